@@ -7,6 +7,7 @@ pub const frames_per_second = 25
 pub const max_frame = 100 * 3600 * frames_per_second - 1
 
 pub type Frame = Int where 0 <= it <= max_frame
+pub type Length = Int where 1 <= it <= max_frame
 
 // At least one frame of footage. As in an edit list, `to` is the first frame that's left out.
 pub type Stretch = Span where 0 <= it.from < it.to <= max_frame

@@ -1,0 +1,19 @@
+// Short ways to write records in the rules' tests.
+import ./records { Passage, PassageId, Program, ProgramId, ReelId, Source }
+import ./spans { Span }
+
+pub fn span(from: Int, to: Int) -> Span { Span { from, to } }
+
+pub fn reel(id: Int) -> Source { :reel(ReelId(id)) }
+
+pub fn lender(id: Int) -> Source { :program(ProgramId(id)) }
+
+pub fn program(id: Int, cuts: [(Source, Int, Int)]) -> Program {
+  var passages = List<Passage>()
+  for at, (source, from, to) in cuts {
+    passages.push(Passage { id: PassageId(at), source, frames: span(from, to) })
+  }
+
+  length = max(cuts.sum(cut => cut.2 - cut.1), 1)
+  Program { id: ProgramId(id), title: "Program {id}", length, passages }
+}

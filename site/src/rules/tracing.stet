@@ -1,0 +1,127 @@
+// Follows a program's frames back to their reels, through any programs that they're borrowed from.
+import ./records { Passage, Program, ProgramId, ReelId, Source }
+import ./spans { Span }
+
+// This defines where a frame comes from: a reel and a frame of it, or none if nobody knows. A
+// lender borrows only from the programs before it in `lenders`, which is how the register orders
+// them.
+pub spec fn origin(lenders: [Program], passages: [Passage], frame: Int) -> (ReelId, Int)? {
+  decreases (lenders.size, passages.size)
+
+  first = try passages.first()
+  size = first.frames.to - first.frames.from
+  if frame >= size { return origin(lenders, passages[1..], frame - size) }
+  origin_in(lenders, first.source, first.frames.from + frame)
+}
+
+pub spec fn origin_in(lenders: [Program], source: Source, frame: Int) -> (ReelId, Int)? {
+  decreases (lenders.size, 0)
+
+  match source {
+    :unidentified => none
+    :reel(reel) => (reel, frame)
+    :program(id) => {
+      at = try position(lenders, id)
+      origin(lenders[..at], lenders[at].passages, frame)
+    }
+  }
+}
+
+pub fn position(programs: [Program], id: ProgramId) -> Size? {
+  programs.find_where(program => program.id == id)
+}
+
+// A lender that a shot came through. Adding `offset` to one of the shot's frames gives the
+// lender's.
+pub data Hop { program: ProgramId, offset: Int }
+
+// An unbroken run of a program's frames, from one reel or from none that's known. Adding `offset`
+// to one of them gives the reel's frame. The nearest lender is first in `via`.
+pub data Shot { frames: Span, reel: ReelId?, offset: Int, via: List<Hop> = [] }
+
+pub fn Shot.reel_frames(self) -> Span { @frames.shifted(@offset) }
+
+// Where the shot says that one of its frames comes from.
+pub spec fn Shot.origin_of(self, frame: Int) -> (ReelId, Int)? { (try @reel, frame + @offset) }
+
+pub spec fn is_exact(shot: Shot, lenders: [Program], passages: [Passage]) -> Bool {
+  every frame in shot.frames.from..shot.frames.to {
+    shot.origin_of(frame) == origin(lenders, passages, frame)
+  }
+}
+
+// The shots run from `from` to `to`, and each begins just where the one before it ends.
+pub spec fn fill(shots: [Shot], from: Int, to: Int) -> Bool {
+  if shots.is_empty() { return to <= from }
+  shots[0].frames.from == from
+    and shots[shots.size - 1].frames.to == to
+    and (every i in 1..shots.size { shots[i - 1].frames.to == shots[i].frames.from })
+    and (every shot in shots { from <= shot.frames.from < shot.frames.to <= to })
+}
+
+pub fn trace(lenders: [Program], program: Program) -> List<Shot> {
+  claim fill(result, 0, program.length)
+  claim every shot in result { is_exact(shot, lenders, program.passages) }
+
+  trace_part(lenders, program.passages, Span { from: 0, to: program.length })
+}
+
+fn trace_part(lenders: [Program], passages: [Passage], wanted: Span) -> List<Shot> {
+  require 0 <= wanted.from
+  claim fill(result, wanted.from, wanted.to)
+  claim every shot in result { is_exact(shot, lenders, passages) }
+
+  var shots = List<Shot>(), start = 0
+  for done, passage in passages {
+    invariant start >= 0 and fill(shots, wanted.from, min(start, wanted.to))
+    invariant every shot in shots { is_exact(shot, lenders, passages) }
+    invariant every frame in start..wanted.to {
+      origin(lenders, passages, frame) == origin(lenders, passages[done..], frame - start)
+    }
+
+    end = start + passage.frames.size()
+    frames = Span { from: start, to: end }.within(wanted)
+    if not frames.is_empty() {
+      shots.append(trace_source(lenders, passage.source, frames, passage.frames.from - start))
+    }
+
+    start = end
+  }
+
+  // Whatever comes after the last passage hasn't been logged, so its source is unknown.
+  beyond = Span { from: max(start, wanted.from), to: wanted.to }
+  if not beyond.is_empty() { shots.push(Shot { frames: beyond, reel: none, offset: 0 }) }
+  shots
+}
+
+// Traces frames that are all from one source, where each is found `offset` frames further on.
+fn trace_source(lenders: [Program], source: Source, frames: Span, offset: Int) -> List<Shot> {
+  require not frames.is_empty() and frames.from + offset >= 0
+  claim fill(result, frames.from, frames.to)
+  claim every shot in result {
+    every frame in shot.frames.from..shot.frames.to {
+      shot.origin_of(frame) == origin_in(lenders, source, frame + offset)
+    }
+  }
+
+  match source {
+    :reel(reel) => [Shot { frames, reel, offset }]
+    :program(id) if position(lenders, id) is some(at) => {
+      lent = trace_part(lenders[..at], lenders[at].passages, frames.shifted(offset))
+      lent.map(shot => shot.borrowed(Hop { program: id, offset }))
+    }
+    else => [Shot { frames, reel: none, offset: 0 }]
+  }
+}
+
+// A lender's shot, as its borrower counts frames.
+fn Shot.borrowed(self, lender: Hop) -> Shot {
+  var via: List<Hop> = [lender]
+  for hop in @via { via.push(Hop { ..hop, offset: hop.offset + lender.offset }) }
+  Shot {
+    frames: @frames.shifted(-lender.offset),
+    reel: @reel,
+    offset: @offset + lender.offset,
+    via,
+  }
+}
