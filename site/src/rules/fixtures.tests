@@ -1,6 +1,11 @@
 // Short ways to write records in the rules' tests.
-import ./records { Passage, PassageId, Program, ProgramId, ReelId, Source }
+import ./records {
+  License, LicenseId, OwnerId, Passage, PassageId, Program, ProgramId, ReelId, Source,
+}
+import ./rights { Rights }
 import ./spans { Span }
+import ./terms { Term }
+import ./territories { Territory }
 
 pub fn span(from: Int, to: Int) -> Span { Span { from, to } }
 
@@ -16,4 +21,19 @@ pub fn program(id: Int, cuts: [(Source, Int, Int)]) -> Program {
 
   length = max(cuts.sum(cut => cut.2 - cut.1), 1)
   Program { id: ProgramId(id), title: "Program {id}", length, passages }
+}
+
+pub fn streaming(places: List<Territory>, term: Term) -> Rights {
+  Rights { territories: places, outlets: [:streaming], term }
+}
+
+pub fn license(id: Int, on_reel: Int, frames: Span, granted: Rights) -> License {
+  License {
+    id: LicenseId(id),
+    reference: "L-{id}",
+    owner: OwnerId(1),
+    reel: ReelId(on_reel),
+    frames,
+    rights: granted,
+  }
 }

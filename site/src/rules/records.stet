@@ -1,11 +1,13 @@
 // The records that the clerk maintains.
 import json { Json }
+import ./rights { Rights }
 import ./timecode { Length, Stretch }
 
 pub type OwnerId = distinct Int
 pub type ReelId = distinct Int
 pub type ProgramId = distinct Int
 pub type PassageId = distinct Int
+pub type LicenseId = distinct Int
 
 pub data Owner is Json { key id: OwnerId, name: Text, contact: Text = "" }
 
@@ -31,4 +33,15 @@ pub fn Program.logged_length(self) -> Int { @passages.sum(passage => passage.fra
 
 pub fn Program.draws_on(self, source: Source) -> Bool {
   @passages.any(passage => passage.source == source)
+}
+
+// A license grants rights in one stretch of one reel.
+pub data License is Json {
+  key id: LicenseId,
+  reference: Text,
+  owner: OwnerId,
+  reel: ReelId,
+  frames: Stretch,
+  rights: Rights,
+  note: Text = "",
 }

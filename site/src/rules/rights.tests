@@ -1,8 +1,5 @@
+import ./fixtures { streaming }
 import ./terms { years }
-
-fn streaming(places: List<Territory>, term: Term) -> Rights {
-  Rights { territories: places, outlets: [:streaming], term }
-}
 
 test "terms that meet leave nothing missing" {
   held = [streaming([:japan], years(2020, 2027)), streaming([:japan], years(2028, none))]

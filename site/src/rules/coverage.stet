@@ -1,0 +1,108 @@
+// Lays the licenses over a program's frames.
+import ./records { License, Program, ReelId }
+import ./rights { Rights, Showing, any_includes }
+import ./spans { Span }
+import ./tracing { Shot, is_exact, origin }
+
+// This defines when a frame may be shown: its source is known, and one license covers that very
+// frame of that reel, for the showing's territory, outlet and day all at once.
+pub spec fn is_licensed(licenses: [License], source: (ReelId, Int)?, showing: Showing) -> Bool {
+  (reel, frame) = source else return false
+  any license in licenses {
+    license.reel == reel
+      and license.frames.from <= frame < license.frames.to
+      and license.rights.includes(showing)
+  }
+}
+
+// A part of a shot in which no license begins or ends, so the same rights are held in every frame.
+pub data Piece { shot: Shot, held: List<Rights> }
+
+pub spec fn Piece.agrees_with(self, licenses: [License]) -> Bool {
+  every frame in @shot.frames.from..@shot.frames.to {
+    every showing: Showing {
+      any_includes(@held, showing) == is_licensed(licenses, @shot.origin_of(frame), showing)
+    }
+  }
+}
+
+pub fn pieces(lenders: [Program], licenses: [License], program: Program) -> List<Piece> {
+  claim every frame in 0..program.length {
+    any piece in result { piece.shot.frames.has(frame) }
+  }
+
+  claim every piece in result {
+    0 <= piece.shot.frames.from < piece.shot.frames.to <= program.length
+  }
+
+  claim every piece in result {
+    is_exact(piece.shot, lenders, program.passages) and piece.agrees_with(licenses)
+  }
+
+  claim every i in 1..result.size { result[i - 1].shot.frames.to == result[i].shot.frames.from }
+
+  shots = tracing.trace(lenders, program)
+  var found = List<Piece>(), next = 0
+  for done, shot in shots {
+    invariant next == if done == 0 { 0 } else { shots[done - 1].frames.to }
+    invariant reach(found, next)
+    invariant every piece in found {
+      is_exact(piece.shot, lenders, program.passages) and piece.agrees_with(licenses)
+    }
+
+    while next < shot.frames.to {
+      invariant shot.frames.from <= next <= shot.frames.to and reach(found, next)
+      invariant every piece in found {
+        is_exact(piece.shot, lenders, program.passages) and piece.agrees_with(licenses)
+      }
+
+      piece = piece_from(licenses, shot, next)
+      next = piece.shot.frames.to
+      found.push(piece)
+    }
+  }
+
+  found
+}
+
+spec fn reach(found: [Piece], end: Int) -> Bool {
+  (every frame in 0..end {
+    any piece in found { piece.shot.frames.has(frame) }
+  })
+    and (every piece in found { 0 <= piece.shot.frames.from < piece.shot.frames.to <= end })
+    and (every i in 1..found.size { found[i - 1].shot.frames.to == found[i].shot.frames.from })
+    and (found.is_empty() or found[found.size - 1].shot.frames.to == end)
+}
+
+fn piece_from(licenses: [License], shot: Shot, from: Int) -> Piece {
+  require shot.frames.has(from)
+  claim result.shot.reel == shot.reel and result.shot.offset == shot.offset
+  claim result.shot.frames.from == from and from < result.shot.frames.to <= shot.frames.to
+  claim result.agrees_with(licenses)
+
+  var held = List<Rights>(), to = shot.frames.to
+  for done, license in licenses {
+    invariant from < to <= shot.frames.to
+    invariant every frame in from..to {
+      every showing: Showing {
+        any_includes(held, showing) == is_licensed(licenses[..done], shot.origin_of(frame), showing)
+      }
+    }
+
+    if license.reel != shot.reel { continue }
+    covered = license.frames.shifted(-shot.offset)
+    if covered.has(from) {
+      held.push(license.rights)
+      to = min(to, covered.to)
+    } else if covered.from > from {
+      to = min(to, covered.from)
+    }
+  }
+
+  Piece { shot: Shot { ..shot, frames: Span { from, to } }, held }
+}
+
+// The licenses that cover any of the shot's frames, whatever they grant.
+pub fn licenses_on(licenses: [License], shot: Shot) -> List<License> {
+  licenses.filter(it => it.reel == shot.reel and it.frames.overlaps(shot.reel_frames()))
+}
