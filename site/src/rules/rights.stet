@@ -24,6 +24,13 @@ pub spec fn any_includes(list: [Rights], showing: Showing) -> Bool {
   any rights in list { rights.includes(showing) }
 }
 
+// Rights are never empty, and a proof can name this showing to see that.
+pub spec fn Rights.first_showing(self) -> Showing {
+  claim @includes(result)
+
+  Showing { territory: @territories[0], outlet: @outlets[0], day: @term.days().from }
+}
+
 // The part of these rights that none of those held covers. Several may cover it between them, as
 // when one term begins on the day after another ends.
 pub fn Rights.without(self, held: [Rights]) -> List<Rights> {

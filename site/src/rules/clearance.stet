@@ -1,0 +1,221 @@
+// Answers the clerk's two questions: what stands in the way of this use, and what uses are open?
+import ./coverage { Piece, is_licensed }
+import ./outlets { Outlet }
+import ./records { License, Program }
+import ./rights { Rights, Showing, any_includes }
+import ./terms
+import ./territories { Territory }
+import ./tracing { Shot, is_exact, origin }
+
+// A stretch that has to be cleared or cut, and the part of the request that it has no license for.
+pub data Gap { shot: Shot, missing: List<Rights> }
+
+// Every frame of the program is licensed for this showing.
+pub spec fn may_show(
+  lenders: [Program],
+  licenses: [License],
+  program: Program,
+  showing: Showing,
+) -> Bool {
+  every frame in 0..program.length {
+    is_licensed(licenses, origin(lenders, program.passages, frame), showing)
+  }
+}
+
+pub fn gaps(
+  lenders: [Program],
+  licenses: [License],
+  program: Program,
+  request: Rights,
+) -> List<Gap> {
+  // A use is cleared just when every frame is licensed for every showing that's asked for.
+  claim result.is_empty() == every showing: Showing {
+    if request.includes(showing) { may_show(lenders, licenses, program, showing) }
+  }
+
+  // No frame that lacks a license is left out, and no frame is cut needlessly.
+  claim every frame in 0..program.length {
+    (any gap in result { gap.shot.frames.has(frame) }) == any showing: Showing {
+      request.includes(showing)
+        and not is_licensed(licenses, origin(lenders, program.passages, frame), showing)
+    }
+  }
+
+  claim every gap in result { gap.is_true(lenders, licenses, program, request) }
+  claim every i in 1..result.size { result[i - 1].shot.frames.to <= result[i].shot.frames.from }
+
+  // Whatever is asked, footage goes out only if its reel is known and has a license on that frame.
+  claim every frame in 0..program.length {
+    (any gap in result { gap.shot.frames.has(frame) })
+      or (origin(lenders, program.passages, frame) is some((reel, at)) and any license in licenses {
+        license.reel == reel and license.frames.from <= at < license.frames.to
+      })
+  }
+
+  found = find_gaps(lenders, licenses, program, request)
+  prove request.includes(request.first_showing())
+  prove every gap in found { any_includes(gap.missing, gap.missing[0].first_showing()) }
+  prove if found.first() is some(gap) {
+    showing = gap.missing[0].first_showing()
+    request.includes(showing)
+      and not is_licensed(
+        licenses,
+        origin(lenders, program.passages, gap.shot.frames.from),
+        showing,
+      )
+  }
+
+  found
+}
+
+fn find_gaps(
+  lenders: [Program],
+  licenses: [License],
+  program: Program,
+  request: Rights,
+) -> List<Gap> {
+  claim every gap in result { gap.is_true(lenders, licenses, program, request) }
+  claim every i in 1..result.size { result[i - 1].shot.frames.to <= result[i].shot.frames.from }
+  claim every frame in 0..program.length {
+    every showing: Showing {
+      if request.includes(showing)
+          and not is_licensed(licenses, origin(lenders, program.passages, frame), showing) {
+        any gap in result { gap.shot.frames.has(frame) }
+      }
+    }
+  }
+
+  pieces = coverage.pieces(lenders, licenses, program)
+  var found = List<Gap>()
+  for done, piece in pieces {
+    invariant every gap in found { gap.is_true(lenders, licenses, program, request) }
+    invariant every i in 1..found.size { found[i - 1].shot.frames.to <= found[i].shot.frames.from }
+    invariant found.is_empty()
+      or (done > 0 and found[found.size - 1].shot.frames.to <= pieces[done - 1].shot.frames.to)
+    invariant every earlier in pieces[..done] {
+      is_cleared(earlier, request) or is_listed(earlier.shot, found)
+    }
+
+    missing = request.without(piece.held)
+    if not missing.is_empty() { add(edit found, Gap { shot: piece.shot, missing }) }
+  }
+
+  found
+}
+
+// The gap names the right frames of the right reel, and exactly what each of them lacks.
+pub spec fn Gap.is_true(
+  self,
+  lenders: [Program],
+  licenses: [License],
+  program: Program,
+  request: Rights,
+) -> Bool {
+  0 <= @shot.frames.from < @shot.frames.to <= program.length
+    and is_exact(@shot, lenders, program.passages)
+    and @missing.size > 0
+    and every frame in @shot.frames.from..@shot.frames.to {
+      every showing: Showing {
+        any_includes(@missing, showing)
+          == (request.includes(showing)
+            and not is_licensed(licenses, origin(lenders, program.passages, frame), showing))
+      }
+    }
+}
+
+spec fn is_cleared(piece: Piece, request: Rights) -> Bool {
+  every showing: Showing {
+    if request.includes(showing) { any_includes(piece.held, showing) }
+  }
+}
+
+spec fn is_listed(shot: Shot, found: [Gap]) -> Bool {
+  any gap in found {
+    gap.shot.frames.from <= shot.frames.from and shot.frames.to <= gap.shot.frames.to
+  }
+}
+
+// A license that has no bearing on the request shouldn't break one gap into several.
+fn add(edit found: List<Gap>, take gap: Gap) {
+  if found.size > 0 and found[found.size - 1].runs_into(gap) {
+    found[found.size - 1].shot.frames.to = gap.shot.frames.to
+  } else {
+    found.push(gap)
+  }
+}
+
+fn Gap.runs_into(self, next: Gap) -> Bool {
+  @shot.frames.to == next.shot.frames.from
+    and @shot.reel == next.shot.reel
+    and @shot.offset == next.shot.offset
+    and @shot.via == next.shot.via
+    and @missing == next.missing
+}
+
+// Where, how and when the whole program may be shown.
+pub fn windows(lenders: [Program], licenses: [License], program: Program) -> List<Rights> {
+  claim every showing: Showing {
+    any_includes(result, showing) == may_show(lenders, licenses, program, showing)
+  }
+
+  everything = all_rights()
+  pieces = coverage.pieces(lenders, licenses, program)
+  var barred = List<Rights>()
+  for done, piece in pieces {
+    invariant every showing: Showing {
+      any_includes(barred, showing)
+        == (everything.includes(showing)
+          and any earlier in pieces[..done] { not any_includes(earlier.held, showing) })
+    }
+
+    barred.append(everything.without(piece.held))
+  }
+
+  prove every showing: Showing {
+    may_show(lenders, licenses, program, showing)
+      == every piece in pieces { any_includes(piece.held, showing) }
+  } by {
+    pieces_decide(lenders, licenses, program, pieces, showing)
+  }
+
+  prove pieces.size > 0
+  prove every showing: Showing {
+    if any_includes(pieces[0].held, showing) { everything.includes(showing) }
+  }
+
+  everything.without(barred)
+}
+
+proof fn pieces_decide(
+  lenders: [Program],
+  licenses: [License],
+  program: Program,
+  pieces: [Piece],
+  showing: Showing,
+) {
+  require every frame in 0..program.length {
+    any piece in pieces { piece.shot.frames.has(frame) }
+  }
+
+  require every piece in pieces {
+    0 <= piece.shot.frames.from < piece.shot.frames.to <= program.length
+  }
+
+  require every piece in pieces {
+    is_exact(piece.shot, lenders, program.passages) and piece.agrees_with(licenses)
+  }
+
+  claim may_show(lenders, licenses, program, showing)
+    == every piece in pieces { any_includes(piece.held, showing) }
+
+  prove every piece in pieces {
+    any_includes(piece.held, showing)
+      == is_licensed(licenses, origin(lenders, program.passages, piece.shot.frames.from), showing)
+  }
+}
+
+fn all_rights() -> Rights {
+  claim every showing: Showing { result.includes(showing) == terms.all_time.has(showing.day) }
+
+  Rights { territories: Territory.all, outlets: Outlet.all, term: terms.from_days(terms.all_time) }
+}
