@@ -1,6 +1,7 @@
 // Short ways to write records in the rules' tests.
 import ./records {
-  License, LicenseId, OwnerId, Passage, PassageId, Program, ProgramId, ReelId, Source,
+  License, LicenseId, Owner, OwnerId, Passage, PassageId, Program, ProgramId, Records, Reel, ReelId,
+  Source,
 }
 import ./rights { Rights }
 import ./spans { Span }
@@ -35,5 +36,15 @@ pub fn license(id: Int, on_reel: Int, frames: Span, granted: Rights) -> License 
     reel: ReelId(on_reel),
     frames,
     rights: granted,
+  }
+}
+
+// These programs, with one owner and reel 7, which has 100 frames.
+pub fn with_reel(programs: List<Program>) -> Records {
+  Records {
+    owners: [Owner { id: OwnerId(1), name: "Owner 1" }],
+    reels: [Reel { id: ReelId(7), code: "R-7", title: "Reel 7", length: 100, owner: OwnerId(1) }],
+    programs,
+    licenses: [],
   }
 }

@@ -45,3 +45,27 @@ pub data License is Json {
   rights: Rights,
   note: Text = "",
 }
+
+// All the records together, before anything has checked that they fit each other.
+pub data Records is Json {
+  owners: List<Owner>,
+  reels: List<Reel>,
+  programs: List<Program>,
+  licenses: List<License>,
+}
+
+pub fn Records.empty() -> Records {
+  Records { owners: [], reels: [], programs: [], licenses: [] }
+}
+
+pub fn Records.owner(self, id: OwnerId?) -> read Owner? { @owners.first_where(it => it.id == id) }
+
+pub fn Records.reel(self, id: ReelId?) -> read Reel? { @reels.first_where(it => it.id == id) }
+
+pub fn Records.program(self, id: ProgramId?) -> read Program? {
+  @programs.first_where(it => it.id == id)
+}
+
+pub fn Records.license(self, id: LicenseId) -> read License? {
+  @licenses.first_where(it => it.id == id)
+}

@@ -1,0 +1,113 @@
+// A register is a set of records that fit each other.
+import json { Json }
+import ./records { License, Passage, Program, ProgramId, Records, ReelId }
+import ./spans { Span }
+import ./tracing { position }
+
+// A fault names the record that doesn't fit.
+pub type Fault =
+  | missing_link(name: Text)
+  | past_the_end(name: Text)
+  | borrows_from_itself(name: Text)
+  | overfull(name: Text)
+  | repeated_id
+
+// These claims are also tested when a register is read from the browser's storage.
+pub type Register { pub readonly records: Records }
+  claim every license in @records.licenses {
+    @records.owner(license.owner) is not none and is_on_reel(@records, license.reel, license.frames)
+  }
+  claim every reel in @records.reels {
+    reel.owner is none or @records.owner(reel.owner) is not none
+  }
+  // A program only borrows from those before it, so none can borrow from itself, even through
+  // others.
+  claim every at, program in @records.programs {
+    every passage in program.passages { is_in_source(@records, @records.programs[..at], passage) }
+  }
+
+pub Register is Json
+
+fn is_on_reel(all: Records, id: ReelId, frames: Span) -> Bool {
+  all.reel(id) is some(reel) and frames.to <= reel.length
+}
+
+fn is_in_source(all: Records, lenders: [Program], passage: Passage) -> Bool {
+  match passage.source {
+    :reel(id) => is_on_reel(all, id, passage.frames)
+    :program(id) => position(lenders, id) is some(at) and passage.frames.to <= lenders[at].length
+    :unidentified => true
+  }
+}
+
+pub fn Register.of(take all: Records) -> Register {
+  check_ids(all)
+  all.programs = lenders_first(all.programs)
+  for reel in all.reels {
+    if reel.owner is not none and all.owner(reel.owner) is none {
+      fail Fault.missing_link(reel.title)
+    }
+  }
+
+  for license in all.licenses { check_license(all, license) }
+  for at, program in all.programs { check_program(all, all.programs[..at], program) }
+  Register { records: all }
+}
+
+fn check_ids(all: Records) {
+  check_distinct(all.owners.map(it => Int(it.id)))
+  check_distinct(all.reels.map(it => Int(it.id)))
+  check_distinct(all.programs.map(it => Int(it.id)))
+  check_distinct(all.licenses.map(it => Int(it.id)))
+  for program in all.programs { check_distinct(program.passages.map(it => Int(it.id))) }
+}
+
+fn check_distinct(ids: [Int]) {
+  if Set.of(ids).size < ids.size { fail Fault.repeated_id }
+}
+
+fn check_license(all: Records, license: License) {
+  reel = all.reel(license.reel) else fail Fault.missing_link(license.reference)
+  if all.owner(license.owner) is none { fail Fault.missing_link(license.reference) }
+  if license.frames.to > reel.length { fail Fault.past_the_end(license.reference) }
+}
+
+fn check_program(all: Records, lenders: [Program], program: Program) {
+  claim if succeeds {
+    every passage in program.passages { is_in_source(all, lenders, passage) }
+  }
+
+  if program.logged_length() > program.length { fail Fault.overfull(program.title) }
+  for passage in program.passages {
+    length = match passage.source {
+      :reel(id) => all.reel(id)?.length
+      :program(id) => position(lenders, id).map(at => lenders[at].length)
+      :unidentified => continue
+    }
+
+    end = length else fail Fault.missing_link(program.title)
+    if passage.frames.to > end { fail Fault.past_the_end(program.title) }
+  }
+}
+
+// Puts each program after all those that it borrows from, which is impossible if they form a loop.
+fn lenders_first(programs: [Program]) -> List<Program> {
+  var ordered = List<Program>(), waiting = Set.of(programs.map(it => it.id))
+  while programs.first_where(it => waiting.has(it.id)) is some(first) {
+    placed = ordered.size
+    for program in programs {
+      if waiting.has(program.id) and not borrows_from_any(program, waiting) {
+        ordered.push(program)
+        _ = waiting.swap_remove(program.id)
+      }
+    }
+
+    if ordered.size == placed { fail Fault.borrows_from_itself(first.title) }
+  }
+
+  ordered
+}
+
+fn borrows_from_any(program: Program, ids: Set<ProgramId>) -> Bool {
+  program.passages.any(passage => passage.source is :program(id) and ids.has(id))
+}
