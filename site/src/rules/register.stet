@@ -11,6 +11,8 @@ pub type Fault =
   | borrows_from_itself(name: Text)
   | overfull(name: Text)
   | repeated_id
+  | too_long
+  | gone
 
 // These claims are also tested when a register is read from the browser's storage.
 pub type Register { pub readonly records: Records }

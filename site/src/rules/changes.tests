@@ -1,0 +1,52 @@
+import ./fixtures { lender, license, program, reel, span, streaming, with_reel }
+import ./terms { years }
+
+// Program 2 borrows the first passage of program 1, and program 3 borrows from program 2.
+fn start() -> Register {
+  Register.of(with_reel([
+    program(1, [(reel(7), 0, 10), (reel(7), 20, 30), (reel(7), 40, 50)]),
+    program(2, [(lender(1), 0, 10)]),
+    program(3, [(lender(2), 2, 8)]),
+  ]))
+}
+
+fn edited(step: Edit) -> Records { apply(start(), :edit_program(ProgramId(1), step)).records }
+
+fn starts(all: Records) -> List<Int> { all.programs[0].passages.map(it => it.frames.from) }
+
+test "a record that's in use can't be removed" {
+  expect apply(start(), :remove_owner(OwnerId(1))) fails Fault.missing_link("Reel 7")
+  expect apply(start(), :remove_reel(ReelId(7))) fails Fault.missing_link("Program 1")
+  expect apply(start(), :remove_program(ProgramId(2))) fails Fault.missing_link("Program 3")
+  expect apply(start(), :remove_program(ProgramId(3))).records.programs.size == 2
+}
+
+test "putting a record twice keeps the second" {
+  first = license(1, 7, span(0, 10), streaming([:japan], years(2000, none)))
+  second = License { ..first, frames: span(5, 20) }
+  expect apply(apply(start(), :put_license(first)), :put_license(second)).records.licenses
+    == [second]
+}
+
+test "a new passage lengthens a program, but removing one doesn't shorten it" {
+  passage = Passage { id: PassageId(9), source: :unidentified, frames: span(0, 5) }
+  expect edited(:put_passage(passage)).programs[0].length == 35
+  expect starts(edited(:remove_passage(PassageId(1)))) == [0, 40]
+  expect edited(:remove_passage(PassageId(1))).programs[0].length == 30
+  expect edited(:put_passage(Passage {
+    ..passage,
+    frames: span(0, timecode.max_frame),
+  })) fails Fault.too_long
+}
+
+test "a passage moves to before another, or to the end" {
+  expect starts(edited(:move_passage(PassageId(0), PassageId(2)))) == [20, 0, 40]
+  expect starts(edited(:move_passage(PassageId(0), none))) == [20, 40, 0]
+}
+
+test "an edit disturbs just the programs whose footage it changes" {
+  before = start().records
+  expect disturbed_borrowers(before, edited(:remove_passage(PassageId(1))), ProgramId(1)).is_empty()
+  disturbed = disturbed_borrowers(before, edited(:remove_passage(PassageId(0))), ProgramId(1))
+  expect disturbed.map(it => it.title) == ["Program 2", "Program 3"]
+}
