@@ -47,9 +47,7 @@ pub fn apply(before: Register, change: Change) -> Register {
   Register.of(all)
 }
 
-fn put<T: Copy>(edit items: List<T>, item: T, is_same: fn(T) -> Bool) {
-  from item
-
+fn put<T: Copy + Owned>(edit items: List<T>, item: T, is_same: fn(T) -> Bool) {
   if items.find_where(is_same) is some(at) { items[at] = item } else { items.push(item) }
 }
 
