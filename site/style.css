@@ -15,7 +15,7 @@
 }
 
 h1 { font-size: 2rem }
-h2 { font-size: 1.35rem }
+h2 { font-family: var(--font-heading); font-size: 1.45rem }
 h1, h2, td { overflow-wrap: anywhere }
 
 .brand { font-family: var(--font-heading); font-size: 1.15rem }
@@ -24,4 +24,29 @@ h1, h2, td { overflow-wrap: anywhere }
   font-family: var(--font-timecode);
   font-size: 0.93em;
   white-space: nowrap;
+}
+
+main.flow { max-width: 86rem }
+
+@media screen and (min-width: 64rem) {
+  .shell > header { padding-inline: max(2.5rem, 50% - 40.5rem) }
+}
+
+.section-head { display: flex; flex-wrap: wrap; align-items: end; gap: 0.5rem }
+.section-head hgroup { flex: 1 1 18rem }
+
+/* A cell or a row whose details go under its first line. */
+.lines { display: grid; gap: 0.1rem; padding-block: 0.3rem; justify-items: start }
+
+.gap-number {
+  display: inline-grid;
+  place-items: center;
+  min-width: 1.3rem;
+  height: 1.3rem;
+  border-radius: 1rem;
+  background: var(--uncleared);
+  color: var(--background);
+  font-size: 0.75rem;
+  font-weight: 700;
+  print-color-adjust: exact;
 }

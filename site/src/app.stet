@@ -1,6 +1,7 @@
 // A register of an archive's footage and licenses, which works out where, when and how each program
 // may be shown.
 import calls { CallError }
+import ./desk/desk
 import ./layout { Layout }
 import ./screens/programs
 

@@ -1,11 +1,30 @@
 // Steps that the page tests share.
-import test_tabs { BrowserTab, css }
+import test_tabs { BrowserTab, css, open_tab, role }
 
 // The cells of each row of a table, leaving out those that have only buttons.
 pub fn rows(tab: BrowserTab, label: Str) -> List<Text> {
   body = `table[aria-label="` + label + `"] tbody tr`
-  List.filled_by(
-    tab.count(css(body)),
+  lines = List.filled_by(
+    tab.count(css(body)) + 1,
     i => tab.texts(css("{body}:nth-child({i + 1}) > :not(:has(button))")).join(" | "),
   )
+
+  // A table that isn't paged begins with a hidden, empty row, which `count` leaves out.
+  lines.filter(line => not line.is_empty())
 }
+
+// Opens the desk on its example, which is streaming The Herring Years in the United States and
+// Australia, and asks about 2027 through 2030.
+pub fn open_desk() -> BrowserTab {
+  tab = open_tab("/")
+  tab.type("First day", "2027-01-01")
+  tab.type("Last day", "2030-12-31")
+  tab
+}
+
+pub fn add_territory(tab: BrowserTab, name: Str) {
+  tab.type("Add a territory", name)
+  tab.click(role(:option, name))
+}
+
+pub fn finding(tab: BrowserTab) -> Text { tab.texts(css(".finding")).join("") }

@@ -8,6 +8,7 @@ pub view Layout(children: view()) {
     <header>
       <a class="brand" href="/"><Icon name={icons.film}/>"Footage Rights Register"</a>
       <nav>
+        <a href="/" aria-current={current("")}><Icon name={icons.stamp}/>"Clearance"</a>
         <a href="/programs" aria-current={current("programs")}>
           <Icon name={icons.clapperboard}/>"Programs"
         </a>

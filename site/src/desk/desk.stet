@@ -1,0 +1,60 @@
+// The clearance desk: a request on one side, and its answer on the other.
+import ../archive
+import ../layout { Layout }
+import ../parts/rights_fields { RightsFields }
+import ../rules/clearance
+import ../rules/records { Program, ProgramId }
+import ../rules/rights { Rights }
+import ./gap_table { GapTable }
+import ./question
+import ./verdict { Verdict }
+
+view Desk() at "/" in Layout {
+  var asked = question.latest
+  live programs = archive.records.programs.sorted_by(it => it.title[..])
+  live chosen = @programs.get(@programs.find_where(it => it.id == @asked.program) else 0)
+
+  task remember {
+    restart on @asked
+
+    question.remember(@asked)
+  }
+
+  <title>"Clearance desk"</title>
+  if @chosen is some(program) {
+    <div class="desk">
+      <aside class="request stack" aria-label="Request">
+        <h1>"May we show it?"</h1>
+        <label>
+          "Program"
+          <select value={Int(program.id)} on.change={@asked.program = ProgramId(value)}>
+            for choice in @programs { <option value="{Int(choice.id)}">{choice.title}</option> }
+          </select>
+        </label>
+        <RightsFields draft={edit @asked.wanted}/>
+        <p class="muted">
+          "A use is cleared only if every frame is licensed for every day, territory and outlet asked for."
+        </p>
+      </aside>
+      <div class="answer">
+        match @asked.wanted.read() {
+          :complete(request) => <Answer program={program} request={request}/>
+          :incomplete(advice) => <p class="alert" role="status">{advice}</p>
+        }
+      </div>
+    </div>
+  } else {
+    <div class="empty">
+      <h1>"There's nothing to clear yet"</h1>
+      <p>"Record your owners, reels and licenses, and then log a program's passages."</p>
+      <a class="button primary" href="/programs">"Go to programs"</a>
+    </div>
+  }
+}
+
+view Answer(program: Program, request: Rights) {
+  live gaps = clearance.gaps(archive.records.programs, archive.records.licenses, program, request)
+
+  <Verdict program={program} request={request} gaps={@gaps}/>
+  if not @gaps.is_empty() { <GapTable gaps={@gaps}/> }
+}

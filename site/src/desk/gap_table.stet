@@ -1,0 +1,72 @@
+// The exact stretches that must be cleared or cut.
+import fields
+import extra/data_table { Table, column }
+import ../archive
+import ../rules/clearance { Gap }
+import ../rules/coverage
+import ../rules/timecode { format_length, format_span }
+import ../rules/tracing { Shot }
+import ../wording
+
+data Row { number: Int, length: Int }
+Row is fields.Fields
+
+pub view GapTable(gaps: List<Gap>) {
+  live rows =
+    List.filled_by(gaps.size, i => Row { number: i + 1, length: gaps[i].shot.frames.size() })
+  live columns = [
+    column("number", "#", width: 52),
+    column("stretch", "In the program", has_data: false),
+    column("source", "Source", cell_class: "wrap", has_data: false),
+    column("missing", "Not licensed for", cell_class: "wrap", has_data: false),
+  ]
+  live table = data_table.table(@rows, row => "{row.number}", @columns, is_paged: false)
+
+  <section class="stack">
+    <header class="section-head">
+      <hgroup>
+        <h2>"Clear or cut"</h2>
+        <p>
+          "Hours, minutes, seconds and frames. An out point is the first frame that's left out."
+        </p>
+      </hgroup>
+    </header>
+    <Table table={@table} label="Stretches to clear or cut">
+      view cell(row, field) {
+        gap = gaps.get(row.number - 1) else return
+        match field {
+          "number" => <span class="gap-number">"{row.number}"</span>
+          "stretch" => <div class="lines">
+            <span class="timecode">{format_span(gap.shot.frames)}</span>
+            <small>{format_length(row.length)}</small>
+          </div>
+          "source" => <SourceCell shot={gap.shot}/>
+          else => <MissingCell gap={gap}/>
+        }
+      }
+    </Table>
+  </section>
+}
+
+view SourceCell(shot: Shot) {
+  <div class="lines">
+    <span>{wording.reel_of(archive.records, shot)}</span>
+    if shot.reel is not none {
+      <small class="timecode">{format_span(shot.reel_frames())}</small>
+    }
+    if not shot.via.is_empty() {
+      <small>"via {wording.lenders_of(archive.records, shot)}"</small>
+    }
+  </div>
+}
+
+view MissingCell(gap: Gap) {
+  <div class="lines">
+    if coverage.licenses_on(archive.records.licenses, gap.shot).is_empty() {
+      <span>"Anything: no license is recorded"</span>
+    } else {
+      for i, missing in gap.missing key i { <span>{wording.scope(missing)}</span> }
+    }
+    <small>{wording.next_step(archive.records, gap.shot)}</small>
+  </div>
+}

@@ -1,0 +1,30 @@
+// The question on the desk. It stays there while the clerk visits other screens or reloads.
+import json { Json }
+import locale
+import storage
+import time
+import ../parts/rights_fields { RightsDraft }
+import ../rules/records { ProgramId }
+import ../sample
+
+pub data Question is Json { program: ProgramId, wanted: RightsDraft }
+
+pub var today = locale.local_date(Clock.now()) else time.date(Clock.now())
+
+live store = storage.slot("question", example(@today), area: :session, shows_notice: false)
+
+pub live latest = @store.value
+
+pub fn remember(asked: Question) { @store.set(asked) }
+
+fn example(first: time.Date) -> Question {
+  last = time.Date.of(first.year + 3, 12, 31)
+  wanted = RightsDraft {
+    territories: [:united_states, :australia],
+    outlets: [:streaming],
+    first,
+    last,
+  }
+
+  Question { program: sample.featured, wanted }
+}

@@ -1,0 +1,41 @@
+// How the page puts records into words.
+import locale
+import ./rules/outlets
+import ./rules/records { Records, Source }
+import ./rules/rights { Rights }
+import ./rules/terms { Term }
+import ./rules/territories
+import ./rules/tracing { Shot }
+
+pub fn term(it: Term) -> Text {
+  first = locale.date(it.first)
+  last = it.last else return "from {first} in perpetuity"
+  if last == it.first { "on {first}" } else { "{first} – {locale.date(last)}" }
+}
+
+pub fn scope(it: Rights) -> Text {
+  "{outlets.describe(it.outlets)} · {territories.describe(it.territories)} · {term(it.term)}"
+}
+
+pub fn source(all: Records, it: Source) -> Text {
+  match it {
+    :reel(id) if all.reel(id) is some(reel) => "{reel.code} {reel.title}"
+    :program(id) if all.program(id) is some(program) => program.title
+    else => "Unidentified footage"
+  }
+}
+
+pub fn reel_of(all: Records, shot: Shot) -> Text {
+  if shot.reel is some(id) { source(all, :reel(id)) } else { "No recorded source" }
+}
+
+pub fn lenders_of(all: Records, shot: Shot) -> Text {
+  shot.via.map(hop => source(all, :program(hop.program))).join(" › ")
+}
+
+// What the clerk has to do to get a shot licensed.
+pub fn next_step(all: Records, shot: Shot) -> Text {
+  reel = all.reel(shot.reel) else return "Find and log its reel first"
+  owner = all.owner(reel.owner) else return "Find the reel's owner first"
+  if owner.contact.is_empty() { "Ask {owner.name}" } else { "Ask {owner.name} ({owner.contact})" }
+}
