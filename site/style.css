@@ -32,7 +32,7 @@ main.flow { max-width: 86rem }
   .shell > header { padding-inline: max(2.5rem, 50% - 40.5rem) }
 }
 
-.section-head { display: flex; flex-wrap: wrap; align-items: end; gap: 0.5rem }
+.section-head { margin: 0; display: flex; flex-wrap: wrap; align-items: end; gap: 0.5rem }
 .section-head hgroup { flex: 1 1 18rem }
 
 /* A cell or a row whose details go under its first line. */
@@ -50,3 +50,16 @@ main.flow { max-width: 86rem }
   font-weight: 700;
   print-color-adjust: exact;
 }
+
+/* Timelines. A bar keeps a sliver of width, so that even a single frame or day can be seen. */
+.bar { position: absolute; inset-block: 0; display: flex; align-items: center; min-width: 2px; overflow: hidden; font-size: 0.75rem; print-color-adjust: exact }
+.bar > span { padding-inline: 0.4rem; overflow: hidden; text-overflow: ellipsis; white-space: nowrap }
+
+.ruler { position: relative; height: 1.5rem; color: var(--muted-foreground); font: 0.72rem var(--font-timecode) }
+.ruler > span { position: absolute; translate: -50% }
+.ruler > .at-start { translate: 0 }
+.ruler > .at-end { translate: -100% }
+
+.track { position: relative; height: 0.8rem; border-radius: 3px; background: var(--muted) }
+.charts { --column-width: 19rem; --gap: 2.5rem; align-items: start }
+.charts > .stack { --gap: 0.75rem }

@@ -28,3 +28,11 @@ pub fn add_territory(tab: BrowserTab, name: Str) {
 }
 
 pub fn finding(tab: BrowserTab) -> Text { tab.texts(css(".finding")).join("") }
+
+// Where a bar begins and how wide it is, as percentages of its timeline.
+pub fn bar_place(tab: BrowserTab, target: Str) -> List<F64> {
+  style = tab.attribute(target, "style") else ""
+  style.split(';')
+    .list()
+    .filter_map(rule => (try rule.cut(':').1).replace("%", "").trim().to_float())
+}

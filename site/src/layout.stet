@@ -1,6 +1,7 @@
 // The frame around every screen.
 import icons { Icon }
 import router
+import widgets/tooltips { Tooltips }
 import ./archive
 
 pub view Layout(children: view()) {
@@ -18,6 +19,7 @@ pub view Layout(children: view()) {
       <StorageWarnings/>
       children()
     </main>
+    <Tooltips/>
   </div>
 }
 

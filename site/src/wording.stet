@@ -1,5 +1,6 @@
 // How the page puts records into words.
 import locale
+import time { Date }
 import ./rules/outlets
 import ./rules/records { Records, Source }
 import ./rules/rights { Rights }
@@ -12,6 +13,8 @@ pub fn term(it: Term) -> Text {
   last = it.last else return "from {first} in perpetuity"
   if last == it.first { "on {first}" } else { "{first} – {locale.date(last)}" }
 }
+
+pub fn last_day(last: Date?) -> Text { locale.date(last else return "In perpetuity") }
 
 pub fn scope(it: Rights) -> Text {
   "{outlets.describe(it.outlets)} · {territories.describe(it.territories)} · {term(it.term)}"

@@ -7,7 +7,9 @@ import ../rules/records { Program, ProgramId }
 import ../rules/rights { Rights }
 import ./gap_table { GapTable }
 import ./question
+import ./trace { Trace }
 import ./verdict { Verdict }
+import ./windows { Windows }
 
 view Desk() at "/" in Layout {
   var asked = question.latest
@@ -38,7 +40,14 @@ view Desk() at "/" in Layout {
       </aside>
       <div class="answer">
         match @asked.wanted.read() {
-          :complete(request) => <Answer program={program} request={request}/>
+          :complete(request) => {
+            <Answer program={program} request={request}/>
+            <Windows
+              program={program}
+              request={request}
+              on.pick={@asked.wanted.territories = [value]}
+            />
+          }
           :incomplete(advice) => <p class="alert" role="status">{advice}</p>
         }
       </div>
@@ -56,5 +65,6 @@ view Answer(program: Program, request: Rights) {
   live gaps = clearance.gaps(archive.records.programs, archive.records.licenses, program, request)
 
   <Verdict program={program} request={request} gaps={@gaps}/>
+  <Trace key={program.id} program={program} gaps={@gaps}/>
   if not @gaps.is_empty() { <GapTable gaps={@gaps}/> }
 }

@@ -14,7 +14,7 @@
 .verdict > div { flex: 1 1 20rem }
 
 h2 { font-size: 1.75rem }
-h2 small { font-size: 1rem; font-weight: 400 }
+h2 small { margin-left: 0.3rem; font-size: 1rem; font-weight: 400 }
 .asked { color: var(--muted-foreground) }
 .finding { margin-top: 0.6rem; font-size: 1.05rem }
 .finding strong { color: var(--ink) }

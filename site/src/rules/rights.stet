@@ -53,6 +53,25 @@ pub fn Rights.without(self, held: [Rights]) -> List<Rights> {
   gather(slots)
 }
 
+// The days of the term on which all of these outlets are held, in all of these territories.
+pub fn Rights.days_covered_by(self, held: [Rights]) -> List<Span> {
+  claim every day: Int {
+    any_has(result, day)
+      == (@term.days().has(day) and every showing: Showing {
+        if showing.day == day and @includes(showing) { any_includes(held, showing) }
+      })
+  }
+
+  missing = @without(held)
+  prove every block in missing {
+    every day: Int {
+      block.term.days().has(day) == block.includes(Showing { ..block.first_showing(), day })
+    }
+  }
+
+  @term.days().without(missing.map(block => block.term.days()))
+}
+
 fn Rights.missing_in(self, territory: Territory, held: [Rights]) -> List<Slot> {
   claim every showing: Showing {
     any_slot_includes(result, showing)

@@ -1,0 +1,84 @@
+// The trace diagram, and the whole story of the one frame that's under its playhead.
+import ../archive
+import ../rules/clearance { Gap }
+import ../rules/coverage
+import ../rules/records { Program }
+import ../rules/spans { Span }
+import ../rules/timecode
+import ../rules/tracing { Shot }
+import ../wording
+import ./trace_diagram { TraceDiagram }
+
+pub view Trace(program: Program, gaps: List<Gap>) {
+  var sought: Int? = none
+  live shots = tracing.trace(archive.records.programs, program)
+
+  // Until it's moved, the playhead rests on the first frame that needs attention.
+  live frame = min(@sought else gaps.first()?.shot.frames.from else 0, program.length - 1)
+
+  <section class="stack">
+    <header class="section-head">
+      <hgroup>
+        <h2>"Where the footage comes from"</h2>
+        <p>"Drag along the film to follow any frame back to its reel."</p>
+      </hgroup>
+    </header>
+    <TraceDiagram
+      shots={@shots}
+      gaps={gaps}
+      axis={Span { from: 0, to: program.length }}
+      frame={@frame}
+      on.seek={@sought = value}
+    />
+    if @shots.first_where(it => it.frames.has(@frame)) is some(shot) {
+      <div class="inspector">
+        <Lineage title={program.title} shot={shot} frame={@frame}/>
+        <FrameLicenses
+          shot={Shot { ..shot, frames: Span { from: @frame, to: @frame + 1 } }}
+          is_cleared={not gaps.any(gap => gap.shot.frames.has(@frame))}
+        />
+      </div>
+    }
+  </section>
+}
+
+view Lineage(title: Str, shot: Shot, frame: Int) {
+  <ol class="lineage" aria-label="This frame's lineage">
+    <Step name={title} frame={frame}/>
+    for i, hop in shot.via key i {
+      <Step
+        name={wording.source(archive.records, :program(hop.program))}
+        frame={frame + hop.offset}
+      />
+    }
+    <Step
+      name={wording.reel_of(archive.records, shot)}
+      frame={shot.reel.map(_ => frame + shot.offset)}
+    />
+  </ol>
+}
+
+view Step(name: Str, frame: Int?) {
+  <li>
+    <small>{name}</small>
+    <strong class="timecode">{frame.map(timecode.format) else "unknown"}</strong>
+  </li>
+}
+
+view FrameLicenses(shot: Shot, is_cleared: Bool) {
+  live licenses = coverage.licenses_on(archive.records.licenses, shot)
+
+  <p class="frame-licenses">
+    if is_cleared {
+      <span class="status success">"This frame is cleared."</span>
+    } else {
+      <span class="status danger">"This frame isn't cleared."</span>
+    }
+    <span class="muted">
+      if @licenses.is_empty() { "It has no license." } else { "Its licenses:" }
+    </span>
+    for license in @licenses {
+      <span class="badge" data-tip="{wording.scope(license.rights)}">{license.reference}</span>
+    }
+  </p>
+}

@@ -1,0 +1,51 @@
+import test_tabs { css }
+import ../helpers { bar_place, open_desk }
+
+with test_tabs
+
+test "the playhead starts on the first gap, and names its frame in each lender and on the reel" {
+  tab = open_desk()
+  expect tab.texts(css(".lineage li")) == [
+    "The Herring Years 00:05:00:00",
+    "Silver Harvest 00:02:30:00",
+    "Coastal News No. 212 00:02:00:00",
+    "C-58 The great storm 00:00:30:00",
+  ]
+  expect tab.texts(css(".frame-licenses"))
+    == ["This frame isn't cleared. Its licenses: CTV-77 CTV-203 CTV-240"]
+}
+
+test "the frame before a gap is cleared, under another license" {
+  tab = open_desk()
+  tab.click("Go to stretch 2")
+  expect tab.texts(css(".lineage strong")) == ["00:06:42:12", "00:04:12:12", "00:01:02:12"]
+  expect tab.texts(css(".frame-licenses"))
+    == ["This frame isn't cleared. Its licenses: HAL-2 HAL-3"]
+  tab.type("Playhead", "10061")
+  expect tab.texts(css(".lineage strong")) == ["00:06:42:11", "00:04:12:11", "00:01:02:11"]
+  expect tab.texts(css(".frame-licenses")) == ["This frame is cleared. Its licenses: HAL-1 HAL-3"]
+}
+
+test "the diagram draws each gap, loan and ribbon in its place" {
+  tab = open_desk()
+  expect tab.texts(css(".strip .shot"))
+    == ["R-101", "R-114", "N-2207", "C-58", "H-03", "A-12", "R-114", "A-12"]
+  expect tab.texts(css(".loan")) == ["Silver Harvest", "Coastal News No. 212"]
+  expect bar_place(tab, css(".loan", text: "Coastal News No. 212")) == [37.5, 12.5]
+  expect bar_place(tab, css(".gap", text: "1")) == [41.67, 8.33]
+
+  // The storm is the fourth of six reels, and 0:30 is a tenth of the way along it.
+  expect tab.attribute(css(".thread"), "d") == "M41.67 0 C41.67 50 52.33 50 52.33 100"
+  expect tab.attribute(css(".is-gap.tone-3"), "d")
+    == "M41.67 0 C41.67 50 52.33 50 52.33 100 H55.33 C55.33 50 50.00 50 50.00 0 Z"
+}
+
+test "the playhead starts over for another program" {
+  tab = open_desk()
+  tab.type("Playhead", "17999")
+  tab.type("Program", "A Century of the Coast")
+  expect tab.texts(css(".lineage strong"))[0] == "00:01:30:00"
+  tab.click("Go to stretch 2")
+  expect tab.texts(css(".lineage li"))[1] == "No recorded source unknown"
+  expect tab.is_visible("It has no license.")
+}
