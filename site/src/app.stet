@@ -3,6 +3,7 @@
 import calls { CallError }
 import ./desk/desk
 import ./layout { Layout }
+import ./screens/owners
 import ./screens/programs
 
 view NotFound(error: CallError) at else in Layout {

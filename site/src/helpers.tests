@@ -36,3 +36,6 @@ pub fn bar_place(tab: BrowserTab, target: Str) -> List<F64> {
     .list()
     .filter_map(rule => (try rule.cut(':').1).replace("%", "").trim().to_float())
 }
+
+// What the open form says is wrong, if anything.
+pub fn problem(tab: BrowserTab) -> Text { tab.texts(css(".problem")).join("") }

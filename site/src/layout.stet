@@ -1,6 +1,7 @@
 // The frame around every screen.
 import icons { Icon }
 import router
+import widgets/toasts { ToastList }
 import widgets/tooltips { Tooltips }
 import ./archive
 
@@ -13,18 +14,42 @@ pub view Layout(children: view()) {
         <a href="/programs" aria-current={current("programs")}>
           <Icon name={icons.clapperboard}/>"Programs"
         </a>
+        <a href="/owners" aria-current={current("owners")}><Icon name={icons.users}/>"Owners"</a>
       </nav>
+      <div class="row"><UndoButtons/></div>
     </header>
     <main class="flow">
       <StorageWarnings/>
       children()
     </main>
     <Tooltips/>
+    <ToastList/>
   </div>
 }
 
 fn current(section: Str) -> Literal? {
   if (router.segments().first() else "") == section { "page" } else { none }
+}
+
+view UndoButtons() {
+  <button
+    class="ghost icon"
+    aria-label="Undo"
+    data-tip="Undo the last change"
+    disabled={not archive.can_undo}
+    on.click={archive.undo_change()}
+  >
+    <Icon name={icons.undo_2}/>
+  </button>
+  <button
+    class="ghost icon"
+    aria-label="Redo"
+    data-tip="Redo it"
+    disabled={not archive.can_redo}
+    on.click={archive.redo_change()}
+  >
+    <Icon name={icons.redo_2}/>
+  </button>
 }
 
 view StorageWarnings() {

@@ -3,6 +3,7 @@ import locale
 import time { Date }
 import ./rules/outlets
 import ./rules/records { Records, Source }
+import ./rules/register { Fault }
 import ./rules/rights { Rights }
 import ./rules/terms { Term }
 import ./rules/territories
@@ -41,4 +42,17 @@ pub fn next_step(all: Records, shot: Shot) -> Text {
   reel = all.reel(shot.reel) else return "Find and log its reel first"
   owner = all.owner(reel.owner) else return "Find the reel's owner first"
   if owner.contact.is_empty() { "Ask {owner.name}" } else { "Ask {owner.name} ({owner.contact})" }
+}
+
+pub fn refusal(fault: Fault) -> Text {
+  match fault {
+    :missing_link(name) => "“{name}” would refer to a record that isn't in the register."
+    :past_the_end(name) => "“{name}” would run past the end of its source."
+    :borrows_from_itself(name) =>
+      "“{name}” would be caught in a loop of programs that borrow from each other."
+    :overfull(name) => "“{name}” would be shorter than its logged passages."
+    :repeated_id => "Two records would have the same id."
+    :too_long => "A program has to be under 100 hours long."
+    :gone => "That record has been deleted."
+  }
 }

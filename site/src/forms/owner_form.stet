@@ -1,0 +1,29 @@
+import ../archive
+import ../rules/records { Owner, OwnerId }
+import ./record_dialog { Entry, RecordDialog }
+
+// Edits the owner that has this id, or adds one if none has.
+pub view OwnerForm(id: OwnerId, on.close) {
+  live saved = archive.records.owner(id)
+  var name: Text = @saved?.name else ""
+  var contact: Text = @saved?.contact else ""
+
+  fn entry() -> Entry {
+    if @name.is_blank() { return :unfinished("Give the owner a name.") }
+    :ready(:put_owner(Owner { id, name: @name.trim(), contact: @contact.trim() }))
+  }
+
+  <RecordDialog
+    noun="owner"
+    entry={entry()}
+    is_new={@saved is none}
+    removal={:remove_owner(id)}
+    on.close={on.close()}
+  >
+    <label>"Name" <input value={edit @name}/></label>
+    <label>
+      "Contact"
+      <input placeholder="An email address, a phone number or a person" value={edit @contact}/>
+    </label>
+  </RecordDialog>
+}

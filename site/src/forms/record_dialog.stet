@@ -1,0 +1,67 @@
+// The dialog in which any record is added, changed or deleted.
+import widgets/dialog { AlertDialog }
+import widgets/toasts
+import ../archive
+import ../rules/changes { Change }
+import ../wording
+
+// What a form's fields amount to so far.
+pub type Entry = ready(Change) | unfinished(advice: Text)
+
+// A click outside doesn't close the dialog, since that would lose what has been typed.
+pub view RecordDialog(
+  noun: Str,
+  entry: Entry,
+  is_new: Bool,
+  removal: Change,
+  children: view(),
+  on.close,
+) {
+  var problem: Text? = none
+  live title = if is_new { "New {noun}" } else { "Edit {noun}" }
+
+  task forget_problem {
+    restart on entry
+
+    @problem = none
+  }
+
+  fn attempt(change: Change, verb: Str) {
+    archive.apply(change) catch fault {
+      @problem = match fault {
+        :missing_link(name) if change == removal =>
+          "This {noun} can't be deleted while “{name}” refers to it."
+        else => wording.refusal(fault)
+      }
+
+      return
+    }
+
+    if not archive.has_save_failed { toasts.show("{verb} the {noun}.") }
+    on.close()
+  }
+
+  fn save() {
+    match entry {
+      :ready(change) => attempt(change, "Saved")
+      :unfinished(advice) => @problem = advice
+    }
+  }
+
+  <AlertDialog aria-label={@title} on.close={on.close()}>
+    <form on.submit={save()}>
+      <h2>{@title}</h2>
+      children()
+      if @problem is some(message) { <p class="alert danger problem" role="alert">{message}</p> }
+      <footer>
+        if not is_new {
+          <button type="button" class="ghost danger delete" on.click={attempt(removal, "Deleted")}>
+            "Delete"
+          </button>
+        }
+        <button type="button" on.click={on.close()}>"Cancel"</button>
+        <button class="primary">"Save"</button>
+      </footer>
+    </form>
+  </AlertDialog>
+}
