@@ -63,3 +63,7 @@ main.flow { max-width: 86rem }
 .track { position: relative; height: 0.8rem; border-radius: 3px; background: var(--muted) }
 .charts { --column-width: 19rem; --gap: 2.5rem; align-items: start }
 .charts > .stack { --gap: 0.75rem }
+
+/* Forms. */
+.pair { display: grid; grid-template-columns: repeat(2, minmax(0, 1fr)); gap: 0.75rem; align-items: start }
+.field-and-button { display: grid; grid-template-columns: minmax(0, 1fr) auto; gap: 0.75rem; align-items: end }

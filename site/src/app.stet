@@ -3,6 +3,7 @@
 import calls { CallError }
 import ./desk/desk
 import ./layout { Layout }
+import ./screens/licenses
 import ./screens/owners
 import ./screens/programs
 

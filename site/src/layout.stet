@@ -14,6 +14,9 @@ pub view Layout(children: view()) {
         <a href="/programs" aria-current={current("programs")}>
           <Icon name={icons.clapperboard}/>"Programs"
         </a>
+        <a href="/licenses" aria-current={current("licenses")}>
+          <Icon name={icons.scroll_text}/>"Licenses"
+        </a>
         <a href="/owners" aria-current={current("owners")}><Icon name={icons.users}/>"Owners"</a>
       </nav>
       <div class="row"><UndoButtons/></div>

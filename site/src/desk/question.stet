@@ -1,17 +1,15 @@
 // The question on the desk. It stays there while the clerk visits other screens or reloads.
 import json { Json }
-import locale
 import storage
 import time
+import ../clock
 import ../parts/rights_fields { RightsDraft }
 import ../rules/records { ProgramId }
 import ../sample
 
 pub data Question is Json { program: ProgramId, wanted: RightsDraft }
 
-pub var today = locale.local_date(Clock.now()) else time.date(Clock.now())
-
-live store = storage.slot("question", example(@today), area: :session, shows_notice: false)
+live store = storage.slot("question", example(clock.today), area: :session, shows_notice: false)
 
 pub live latest = @store.value
 

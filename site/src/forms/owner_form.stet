@@ -1,6 +1,8 @@
 import ../archive
+import ../parts/reading { Reading }
+import ../rules/changes { Change }
 import ../rules/records { Owner, OwnerId }
-import ./record_dialog { Entry, RecordDialog }
+import ./record_dialog { RecordDialog }
 
 // Edits the owner that has this id, or adds one if none has.
 pub view OwnerForm(id: OwnerId, on.close) {
@@ -8,9 +10,9 @@ pub view OwnerForm(id: OwnerId, on.close) {
   var name: Text = @saved?.name else ""
   var contact: Text = @saved?.contact else ""
 
-  fn entry() -> Entry {
-    if @name.is_blank() { return :unfinished("Give the owner a name.") }
-    :ready(:put_owner(Owner { id, name: @name.trim(), contact: @contact.trim() }))
+  fn entry() -> Reading<Change> {
+    if @name.is_blank() { return :incomplete("Give the owner a name.") }
+    :complete(:put_owner(Owner { id, name: @name.trim(), contact: @contact.trim() }))
   }
 
   <RecordDialog

@@ -2,16 +2,14 @@
 import widgets/dialog { AlertDialog }
 import widgets/toasts
 import ../archive
+import ../parts/reading { Reading }
 import ../rules/changes { Change }
 import ../wording
-
-// What a form's fields amount to so far.
-pub type Entry = ready(Change) | unfinished(advice: Text)
 
 // A click outside doesn't close the dialog, since that would lose what has been typed.
 pub view RecordDialog(
   noun: Str,
-  entry: Entry,
+  entry: Reading<Change>,
   is_new: Bool,
   removal: Change,
   children: view(),
@@ -43,8 +41,8 @@ pub view RecordDialog(
 
   fn save() {
     match entry {
-      :ready(change) => attempt(change, "Saved")
-      :unfinished(advice) => @problem = advice
+      :complete(change) => attempt(change, "Saved")
+      :incomplete(advice) => @problem = advice
     }
   }
 

@@ -7,6 +7,7 @@ import ../rules/outlets { Outlet }
 import ../rules/rights { Rights }
 import ../rules/terms { Term }
 import ../rules/territories { Area, Territory }
+import ./reading { Reading }
 
 // Rights that are still being filled in. Perpetuity has to be ticked, so that a last day that's
 // been forgotten or half typed never means forever.
@@ -18,9 +19,18 @@ pub data RightsDraft is Json {
   is_perpetual: Bool = false,
 }
 
-pub type Reading = complete(Rights) | incomplete(advice: Text)
+pub fn RightsDraft.of(it: Rights) -> RightsDraft {
+  Term { first, last } = it.term
+  RightsDraft {
+    territories: it.territories,
+    outlets: it.outlets,
+    first,
+    last,
+    is_perpetual: last is none,
+  }
+}
 
-pub fn RightsDraft.read(self) -> Reading {
+pub fn RightsDraft.read(self) -> Reading<Rights> {
   if @outlets.is_empty() { return :incomplete("Choose at least one outlet.") }
   if @territories.is_empty() { return :incomplete("Choose at least one territory.") }
   first = @first else return :incomplete("Enter the first day.")
@@ -37,7 +47,7 @@ pub fn RightsDraft.read(self) -> Reading {
   :complete(Rights { territories: @territories, outlets: @outlets, term })
 }
 
-pub fn toggle<T: Equal + Copy + Owned>(edit chosen: List<T>, item: T) {
+fn toggle<T: Equal + Copy + Owned>(edit chosen: List<T>, item: T) {
   if chosen.has(item) { chosen.retain(other => other != item) } else { chosen.push(item) }
 }
 

@@ -1,0 +1,75 @@
+import test_tabs { css, open_tab }
+import ../helpers { add_territory, finding, open_desk, problem, rows }
+
+with test_tabs
+
+const listing = "Recorded licenses"
+
+test "licenses are listed with the soonest to end first" {
+  listed = rows(open_tab("/licenses"), listing)
+  expect listed.size == 12
+  expect listed[0]
+    == "SKY-19 Skyline Aerial Surveys | A-12 The coast from the air 00:00:00:00 – 00:07:00:00"
+      + " | All outlets Worldwide | Dec 31, 2027 from Jan 1, 2005 | Ends within a year"
+  expect listed[11].ends_with("In perpetuity from Jan 1, 1974 | In force")
+}
+
+test "a license is saved only once every part of it makes sense" {
+  tab = open_tab("/licenses")
+  tab.click("Add license")
+  tab.type("Reference", "NEW-1")
+  tab.type("Granted by", "Coastal Television")
+  tab.click("Save")
+  expect problem(tab) == "Choose the reel that it covers."
+  tab.type("Reel", "C-58 The great storm")
+  tab.type("In point", "1:00")
+  for (text, advice) in [
+    ("soon", "Enter the out point as a timecode."),
+    ("1:00", "The out point has to come after the in point."),
+    ("00:05:00:01", "The source ends at 00:05:00:00."),
+    ("5:00", "Choose at least one outlet."),
+  ] {
+    tab.type("Out point", text)
+    tab.click("Save")
+    expect problem(tab) == advice
+  }
+
+  tab.click(css("label", text: "Cinema"))
+  add_territory(tab, "Africa")
+  tab.type("First day", "2001-02-03")
+  tab.click("Save")
+  expect problem(tab) == "Enter the last day, or tick “In perpetuity”."
+  tab.type("Last day", "2004-05-06")
+  tab.type("Note", "Box 9")
+  tab.click("Save")
+  expect rows(tab, listing)[0]
+    == "NEW-1 Coastal Television Box 9 | C-58 The great storm 00:01:00:00 – 00:05:00:00"
+      + " | Cinema Africa | May 6, 2004 from Feb 3, 2001 | Expired"
+}
+
+test "a license that's opened and saved is unchanged" {
+  tab = open_tab("/licenses")
+  tab.click(each("Edit HAL-1", "Edit HAL-2"))
+  tab.click("Save")
+  expect tab.is_visible("Saved the license.") and tab.is_disabled("Undo")
+}
+
+test "renewing or deleting a license changes the desk's answer" {
+  set_time_limit(120s)
+  tab = open_desk()
+  tab.click("Licenses")
+  tab.click("Edit CTV-203")
+  tab.type("Last day", "2030-12-31")
+  tab.click("Save")
+  tab.click("Edit HAL-1")
+  tab.click("Cover all of it")
+  tab.click("Save")
+  tab.click("Clearance")
+  expect finding(tab) == "Every frame of its 12 min is licensed for this use."
+
+  tab.click("Licenses")
+  tab.click("Edit SKY-31")
+  tab.click("Delete")
+  tab.click("Clearance")
+  expect finding(tab) == "3 min of 12 min must be cleared or cut, in 2 stretches."
+}
