@@ -6,6 +6,8 @@ import ./layout { Layout }
 import ./screens/licenses
 import ./screens/owners
 import ./screens/programs
+import ./screens/reel_page
+import ./screens/reels
 
 view NotFound(error: CallError) at else in Layout {
   <title>"Not found"</title>

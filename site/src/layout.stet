@@ -14,6 +14,7 @@ pub view Layout(children: view()) {
         <a href="/programs" aria-current={current("programs")}>
           <Icon name={icons.clapperboard}/>"Programs"
         </a>
+        <a href="/reels" aria-current={current("reels")}><Icon name={icons.disc_3}/>"Reels"</a>
         <a href="/licenses" aria-current={current("licenses")}>
           <Icon name={icons.scroll_text}/>"Licenses"
         </a>

@@ -45,7 +45,9 @@ pub view TraceDiagram(shots: List<Shot>, gaps: List<Gap>, axis: Span, frame: Int
     <Ribbons shots={shots} gaps={gaps} reels={@reels} axis={axis} frame={frame}/>
     <ul class="reels" aria-label="Source reels">
       for i, reel in @reels {
-        <li class="tone-{i % tone_count}"><strong>{reel.code}</strong><span>{reel.title}</span></li>
+        <li class="tone-{i % tone_count}">
+          <a href="/reels/{Int(reel.id)}">{reel.code}</a><span>{reel.title}</span>
+        </li>
       }
     </ul>
   </div>

@@ -20,6 +20,10 @@ pub data LicenseDraft {
 
 pub fn LicenseDraft.blank() -> LicenseDraft { LicenseDraft { id: LicenseId(archive.new_id()) } }
 
+pub fn LicenseDraft.on_reel(reel: Reel) -> LicenseDraft {
+  LicenseDraft { ..LicenseDraft.blank(), owner: reel.owner.map(it => Int(it)), reel: Int(reel.id) }
+}
+
 pub fn LicenseDraft.of(license: License) -> LicenseDraft {
   LicenseDraft {
     id: license.id,

@@ -1,6 +1,6 @@
 // Fields for a timecode, and for a stretch between two.
 import ../rules/spans { Span }
-import ../rules/timecode { Stretch, format, format_length, parse }
+import ../rules/timecode { Length, Stretch, format, format_length, parse }
 import ./reading { Reading }
 
 // The hint shows how the text is read, so that 1:04:10 isn't mistaken for a minute and some frames.
@@ -19,6 +19,8 @@ pub view TimecodeField(label: Str, edit text: Text) {
     </small>
   </label>
 }
+
+pub fn read_length(text: Str) -> Length? { Length.of(try parse(text)) }
 
 pub data StretchDraft { from: Text = "", to: Text = "" }
 

@@ -1,0 +1,56 @@
+import test_tabs { css, open_tab }
+import ../helpers { bar_place, problem, rows }
+
+with test_tabs
+
+test "each reel is listed with how much of it has never been licensed" {
+  listed = rows(open_tab("/reels"), "All reels")
+  expect listed.size == 6
+  expect listed[0] == "A-12 The coast from the air | Skyline Aerial Surveys | 00:07:00:00 | 0 s"
+  expect listed[2]
+    == "H-03 Halvorsen home movies | Estate of Ingrid Halvorsen | 00:06:00:00 | 2 min"
+}
+
+test "a reel's chart has its licenses and every use of it, borrowed or not" {
+  tab = open_tab("/reels")
+  tab.click("N-2207 The fleet sails")
+  expect tab.texts(css(".lane")) == [
+    "License MER-0412 00:00:00:00 – 00:04:00:00",
+    "License MER-2291 00:01:00:00 – 00:03:30:00",
+    "Never licensed 00:04:00:00 – 00:08:00:00",
+    "In Coastal News No. 212 00:01:00:00 – 00:03:00:00",
+    "In Silver Harvest 00:02:00:00 – 00:03:00:00",
+    "In The Herring Years 00:02:30:00 – 00:03:00:00",
+    "In A Century of the Coast 00:02:30:00 – 00:03:00:00 00:05:00:00 – 00:06:00:00",
+  ]
+  expect bar_place(tab, css(".bar", text: "00:01:00:00 – 00:03:30:00")) == [12.5, 31.25]
+  expect rows(tab, "Recorded licenses").size == 2
+}
+
+test "a new reel needs a code of its own and a length, and can be deleted" {
+  tab = open_tab("/reels")
+  tab.click("Add reel")
+  tab.type("Code", " c-58")
+  tab.type("Title", "Offcuts")
+  tab.type("Length", "0")
+  tab.click("Save")
+  expect problem(tab) == "Another reel already has that code."
+  tab.type("Code", "X-1")
+  tab.click("Save")
+  expect problem(tab) == "Enter the reel's length as a timecode."
+  tab.type("Length", "2:05")
+  tab.click("Save")
+  tab.click("X-1 Offcuts")
+  expect tab.is_visible("Reel X-1 · 2 min 5 s · Owner unknown")
+  tab.click("Edit details")
+  tab.click("Delete")
+  expect tab.is_visible("This reel isn't in the register")
+}
+
+test "a reel can't be made shorter than what's used of it" {
+  tab = open_tab("/reels/3")
+  tab.click("Edit details")
+  tab.type("Length", "5:59")
+  tab.click("Save")
+  expect problem(tab) == "“A Century of the Coast” would run past the end of its source."
+}
