@@ -5,6 +5,7 @@ import ./desk/desk
 import ./layout { Layout }
 import ./screens/licenses
 import ./screens/owners
+import ./screens/program_page
 import ./screens/programs
 import ./screens/reel_page
 import ./screens/reels

@@ -1,9 +1,12 @@
 // The list of programs.
 import fields
+import router
 import extra/data_table { DataTable, column }
 import ../archive
+import ../forms/program_form { ProgramForm }
 import ../layout { Layout }
-import ../rules/records { Program, Records }
+import ../parts/buttons { AddButton }
+import ../rules/records { Program, ProgramId, Records }
 import ../rules/timecode
 import ../rules/tracing
 
@@ -25,6 +28,7 @@ fn row_for(all: Records, program: Program) -> Row {
 }
 
 view Programs() at "/programs" in Layout {
+  var adding: ProgramId? = none
   live rows = archive.records.programs.map(program => row_for(archive.records, program))
   live columns = [
     column("title", "Title", cell_class: "wrap"),
@@ -35,11 +39,25 @@ view Programs() at "/programs" in Layout {
   ]
   live table = data_table.table(@rows, row => "{row.id}", @columns, default_sort: "title")
 
+  fn finish_adding(id: ProgramId) {
+    @adding = none
+    if archive.records.program(id) is not none { router.push("/programs/{Int(id)}") }
+  }
+
   <title>"Programs"</title>
   <header>
     <hgroup>
       <h1>"Programs"</h1><p>"Finished films, and the footage that each is cut from."</p>
     </hgroup>
+    <AddButton on.click={@adding = ProgramId(archive.new_id())}>"Add program"</AddButton>
   </header>
-  <DataTable table={@table} label="Programs" empty="There are no programs yet."/>
+  <DataTable table={@table} label="Programs" empty="There are no programs yet.">
+    view cell(row, field) {
+      match field {
+        "title" => <a class="row-link" href="/programs/{row.id}">{row.title}</a>
+        else => "{@table.cell_text(row, field)}"
+      }
+    }
+  </DataTable>
+  if @adding is some(id) { <ProgramForm id={id} on.close={finish_adding(id)}/> }
 }

@@ -1,0 +1,45 @@
+import ../archive
+import ../parts/reading { Reading }
+import ../parts/timecode_fields { TimecodeField, read_length }
+import ../rules/changes { Change }
+import ../rules/records { Program, ProgramId }
+import ../rules/timecode
+import ./record_dialog { RecordDialog }
+
+// Edits the program that has this id, or adds one if none has.
+pub view ProgramForm(id: ProgramId, on.close) {
+  live saved = archive.records.program(id)
+  var title: Text = @saved?.title else ""
+  var year_text = @saved?.year.map(year => "{year}") else ""
+  var length_text = @saved.map(program => timecode.format(program.length)) else ""
+
+  fn entry() -> Reading<Change> {
+    if @title.is_blank() { return :incomplete("Give the program a title.") }
+    year = @year_text.trim().to_int()
+    if not @year_text.is_blank() and year is not some(1000..=9999) {
+      return :incomplete("Enter the year in four digits, or leave it blank.")
+    }
+
+    length =
+      read_length(@length_text) else return :incomplete("Enter the running time as a timecode.")
+    if @saved is none {
+      return :complete(:add_program(Program { id, title: @title.trim(), year, length }))
+    }
+
+    :complete(:edit_program(id, :describe(@title.trim(), year, length)))
+  }
+
+  <RecordDialog
+    noun="program"
+    entry={entry()}
+    is_new={@saved is none}
+    removal={:remove_program(id)}
+    on.close={on.close()}
+  >
+    <label>"Program title" <input value={edit @title}/></label>
+    <div class="pair">
+      <label>"Year made" <input inputmode="numeric" value={edit @year_text}/></label>
+      <TimecodeField label="Length" text={edit @length_text}/>
+    </div>
+  </RecordDialog>
+}

@@ -1,0 +1,72 @@
+// A program's edit list, with the reel frames behind each borrowed passage.
+import ../archive
+import ../rules/records { Passage, Program }
+import ../rules/spans { Span }
+import ../rules/timecode { format_length, format_span }
+import ../rules/tracing { Shot }
+import ../wording
+
+// A passage with its place in the program.
+data Placed { number: Int, passage: Passage, frames: Span, shots: List<Shot> }
+
+fn place_passages(lenders: [Program], program: Program) -> List<Placed> {
+  traced = tracing.trace(lenders, program)
+  var placed = List<Placed>(), start = 0
+  for i, passage in program.passages {
+    frames = Span { from: start, to: start + passage.frames.size() }
+    shots = traced.filter(shot => shot.frames.overlaps(frames))
+    placed.push(Placed { number: i + 1, passage, frames, shots })
+    start = frames.to
+  }
+
+  placed
+}
+
+pub view PassageList(program: Program) {
+  live placed = place_passages(archive.records.programs, program)
+
+  <section>
+    <h2>"Passages"</h2>
+    <ul class="list">
+      for it in @placed key it.number { <li><PassageRow placed={it}/></li> }
+    </ul>
+  </section>
+}
+
+view PassageRow(placed: Placed) {
+  live name = wording.source(archive.records, placed.passage.source)
+
+  <div class="passage">
+    <div class="lines">
+      <span class="timecode">{format_span(placed.frames)}</span>
+      <small>{format_length(placed.frames.size())}</small>
+    </div>
+    <div class="lines">
+      match placed.passage.source {
+        :reel(id) => <a href="/reels/{Int(id)}">{@name}</a>
+        :program(id) => <span>"Borrowed from " <a href="/programs/{Int(id)}">{@name}</a></span>
+        :unidentified => <span class="danger">{@name}</span>
+      }
+      if placed.passage.source is not :unidentified {
+        <small class="timecode">{format_span(placed.passage.frames)}</small>
+      }
+    </div>
+    if placed.passage.source is :program(_) { <Sources shots={placed.shots}/> }
+  </div>
+}
+
+view Sources(shots: List<Shot>) {
+  <div class="sources">
+    for i, shot in shots key i {
+      <div class="lines">
+        <span>{wording.reel_of(archive.records, shot)}</span>
+        <small>
+          if shot.reel is not none {
+            <span class="timecode">{format_span(shot.reel_frames())}</span>
+          }
+          " via {wording.lenders_of(archive.records, shot)}"
+        </small>
+      </div>
+    }
+  </div>
+}
