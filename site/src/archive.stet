@@ -2,6 +2,7 @@
 import storage
 import extra/undo
 import ./rules/changes { Change }
+import ./rules/records { Records }
 import ./rules/register { Register }
 import ./sample
 
@@ -24,6 +25,8 @@ pub live can_redo = @history.can_redo()
 
 // Ids are random, so that neither another tab nor an undo can give the same one out again.
 pub fn new_id() -> Int { Random.below(1 << 48) }
+
+pub fn preview(change: Change) -> Records { changes.apply(@store.value, change).records }
 
 pub fn apply(change: Change) {
   before = @store.change(saved => {

@@ -1,6 +1,7 @@
 // The frame around every screen.
 import icons { Icon }
 import router
+import widgets/dialog { ConfirmDialog }
 import widgets/toasts { ToastList }
 import widgets/tooltips { Tooltips }
 import ./archive
@@ -26,6 +27,7 @@ pub view Layout(children: view()) {
       <StorageWarnings/>
       children()
     </main>
+    <ConfirmDialog/>
     <Tooltips/>
     <ToastList/>
   </div>

@@ -5,6 +5,7 @@ import ../archive
 import ../parts/reading { Reading }
 import ../rules/changes { Change }
 import ../wording
+import ./borrowers
 
 // A click outside doesn't close the dialog, since that would lose what has been typed.
 pub view RecordDialog(
@@ -24,7 +25,10 @@ pub view RecordDialog(
     @problem = none
   }
 
-  fn attempt(change: Change, verb: Str) {
+  action attempt(change: Change, verb: Text) {
+    skip if running
+
+    if not await borrowers.is_agreed(change) { return }
     archive.apply(change) catch fault {
       @problem = match fault {
         :missing_link(name) if change == removal =>
@@ -36,7 +40,7 @@ pub view RecordDialog(
     }
 
     if not archive.has_save_failed { toasts.show("{verb} the {noun}.") }
-    on.close()
+    await on.close()
   }
 
   fn save() {

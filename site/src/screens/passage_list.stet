@@ -1,6 +1,12 @@
 // A program's edit list, with the reel frames behind each borrowed passage.
+import extra/sortable { Move, Sortable }
+import widgets/toasts
 import ../archive
-import ../rules/records { Passage, Program }
+import ../forms/borrowers
+import ../forms/passage_form { PassageForm }
+import ../parts/buttons { AddButton, EditButton }
+import ../rules/changes { Change }
+import ../rules/records { Passage, PassageId, Program }
 import ../rules/spans { Span }
 import ../rules/timecode { format_length, format_span }
 import ../rules/tracing { Shot }
@@ -23,14 +29,45 @@ fn place_passages(lenders: [Program], program: Program) -> List<Placed> {
 }
 
 pub view PassageList(program: Program) {
+  var editing: PassageId? = none
   live placed = place_passages(archive.records.programs, program)
 
+  action reorder(move: Move<Int>) {
+    queue if running
+
+    change: Change = :edit_program(
+      program.id,
+      :move_passage(PassageId(move.id), move.before.map(it => PassageId(it))),
+    )
+    if not await borrowers.is_agreed(change) { return }
+    archive.apply(change) catch fault { toasts.show(wording.refusal(fault), kind: :error) }
+  }
+
   <section>
-    <h2>"Passages"</h2>
-    <ul class="list">
-      for it in @placed key it.number { <li><PassageRow placed={it}/></li> }
-    </ul>
+    <header>
+      <hgroup><h2>"Passages"</h2><p>"In the order that they play. Drag one to move it."</p></hgroup>
+      <AddButton on.click={@editing = PassageId(archive.new_id())}>"Add passage"</AddButton>
+    </header>
+    if @placed.is_empty() {
+      <p class="empty">"Log the first passage, from a reel or from another program."</p>
+    }
+    <Sortable
+      class="passages"
+      items={@placed}
+      id={it => Int(it.passage.id)}
+      name={it => "Passage {it.number}"}
+      label="Passages"
+      on.move={reorder(value)}
+    >
+      view row(it) {
+        <PassageRow placed={it}/>
+        <EditButton subject="passage {it.number}" on.click={@editing = it.passage.id}/>
+      }
+    </Sortable>
   </section>
+  if @editing is some(id) {
+    <PassageForm program={program} id={id} on.close={@editing = none}/>
+  }
 }
 
 view PassageRow(placed: Placed) {

@@ -11,7 +11,7 @@ import ./passage_list { PassageList }
 
 view ProgramPage(id: Int) at "/programs/{id}" in Layout {
   if archive.records.program(ProgramId(id)) is some(program) {
-    <ProgramDetails program={program}/>
+    <ProgramDetails key={program.id} program={program}/>
   } else {
     <div class="empty">
       <h1>"This program isn't in the register"</h1><a href="/programs">"See all programs"</a>

@@ -1,0 +1,102 @@
+import ../archive
+import ../parts/reading { Reading }
+import ../parts/timecode_fields { StretchDraft, StretchFields, TimecodeField, read_length }
+import ../rules/changes { Change }
+import ../rules/records { Passage, PassageId, Program, Records, Source }
+import ../rules/spans { Span }
+import ../rules/timecode { Stretch, format, format_length }
+import ./record_dialog { RecordDialog }
+
+data Choice { source: Source, label: Text, length: Int }
+
+fn choices_for(all: Records, program: Program) -> List<Choice> {
+  reels = all.reels.map(it => Choice {
+    source: :reel(it.id),
+    label: "Reel {it.code} {it.title}",
+    length: it.length,
+  })
+
+  others = all.programs.filter(it => it.id != program.id)
+  lenders = others.map(it => Choice {
+    source: :program(it.id),
+    label: "Borrow from {it.title}",
+    length: it.length,
+  })
+
+  unknown = Choice {
+    source: :unidentified,
+    label: "Unidentified footage",
+    length: timecode.max_frame,
+  }
+
+  reels.sorted_by(it => it.label[..]) + lenders.sorted_by(it => it.label[..]) + [unknown]
+}
+
+fn option_value(source: Source) -> Text {
+  match source {
+    :reel(id) => "reel-{Int(id)}"
+    :program(id) => "program-{Int(id)}"
+    :unidentified => "unidentified"
+  }
+}
+
+// Edits the passage that has this id, or adds one at the end if none has.
+pub view PassageForm(program: Program, id: PassageId, on.close) {
+  live saved = program.passages.first_where(it => it.id == id)
+  var picked = @saved.map(it => option_value(it.source)) else ""
+  var stretch = @saved.map(it => StretchDraft.of(it.frames)) else StretchDraft {}
+  var length_text = @saved.map(it => format(it.frames.size())) else ""
+  live choices = choices_for(archive.records, program)
+  live choice = @choices.first_where(it => option_value(it.source) == @picked)
+  live room = program.length - program.logged_length() + (@saved?.frames.size() else 0)
+
+  // Footage with no source has no in or out point, only a length.
+  fn read_frames(chosen: Choice) -> Reading<Stretch> {
+    if chosen.source is not :unidentified { return @stretch.read(chosen.length) }
+    to = read_length(@length_text) else return :incomplete("Enter its length as a timecode.")
+    :complete(Span { from: 0, to })
+  }
+
+  fn entry() -> Reading<Change> {
+    chosen = @choice else return :incomplete("Choose where the passage comes from.")
+    match read_frames(chosen) {
+      :complete(frames) => :complete(:edit_program(program.id, :put_passage(Passage {
+        id,
+        source: chosen.source,
+        frames,
+      })))
+      :incomplete(advice) => :incomplete(advice)
+    }
+  }
+
+  <RecordDialog
+    noun="passage"
+    entry={entry()}
+    is_new={@saved is none}
+    removal={:edit_program(program.id, :remove_passage(id))}
+    on.close={on.close()}
+  >
+    <label>
+      "Source"
+      <select value={edit @picked}>
+        <option value="">"Choose a reel or a program"</option>
+        for it in @choices key option_value(it.source) {
+          <option value={option_value(it.source)}>{it.label}</option>
+        }
+      </select>
+    </label>
+    if @choice?.source is some(:unidentified) {
+      <TimecodeField label="Length" text={edit @length_text}/>
+    } else {
+      <StretchFields draft={edit @stretch}/>
+      <small>
+        "These are timecodes in the source. The out point is the first frame that's left out."
+      </small>
+    }
+    if @choice is some(chosen)
+        and read_frames(chosen) is :complete(frames)
+        and frames.size() > @room {
+      <p class="alert">"This makes the program {format_length(frames.size() - @room)} longer."</p>
+    }
+  </RecordDialog>
+}

@@ -1,0 +1,74 @@
+import test_tabs { BrowserTab, css, open_tab }
+import ../helpers { problem }
+
+with test_tabs
+
+fn fill_passage(tab: BrowserTab, source: Str, from: Str, to: Str) {
+  tab.click("Add passage")
+  tab.type("Source", source)
+  tab.type("In point", from)
+  tab.type("Out point", to)
+}
+
+fn move_first_down(tab: BrowserTab) {
+  tab.focus(css(".passages li:first-child > button:first-of-type"))
+  for key in ["space", "down", "space"] { tab.press(key) }
+}
+
+test "a newly borrowed passage is traced to the frame" {
+  tab = open_tab("/programs/4")
+  fill_passage(tab, "Borrow from Silver Harvest", "00:02:29:24", "00:02:30:02")
+  expect tab.is_visible("This makes the program 3 fr longer.")
+  tab.click("Save")
+  expect tab.is_visible("1988 · 6 min 3 fr")
+  expect tab.texts(css(".sources .timecode"))
+    == ["00:02:59:24 – 00:03:00:00", "00:00:30:00 – 00:00:30:02"]
+}
+
+test "a program can't borrow from one that borrows from it" {
+  tab = open_tab("/programs/1")
+  fill_passage(tab, "Borrow from The Herring Years", "0", "10")
+  tab.click("Save")
+  expect problem(tab)
+    == "“Coastal News No. 212” would be caught in a loop of programs that borrow from each other."
+}
+
+test "a deleted passage leaves time unlogged, which another can fill" {
+  tab = open_tab("/programs/4")
+  tab.click("Edit passage 2")
+  tab.click("Delete")
+  expect tab.has_text(css(".alert"), "The last 1 min (00:05:00:00 – 00:06:00:00) isn't logged")
+  tab.click("Add passage")
+  tab.type("Source", "Unidentified footage")
+  tab.type("Length", "1:00")
+  tab.click("Save")
+  expect tab.texts(css(".passage"))[2] == "00:05:00:00 – 00:06:00:00 1 min Unidentified footage"
+  expect tab.count(css(".alert")) == 0
+}
+
+test "an edit to frames that others have borrowed is made only if the clerk agrees" {
+  tab = open_tab("/programs/2")
+  tab.click("Edit passage 3")
+  tab.type("In point", "0:21")
+  tab.click("Save")
+  expect tab.has_text(css("dialog.confirm"), "Passages in “The Herring Years” will trace")
+  tab.click("Leave it")
+  expect tab.value("In point") == "0:21" and tab.stored(:unsent, "register") is none
+  tab.click("Save")
+  tab.click("Correct the log")
+  tab.visit("/programs/3")
+  expect tab.texts(css(".sources .timecode"))[2] == "00:00:21:00 – 00:01:21:00"
+}
+
+test "passages are put in order by the keys" {
+  tab = open_tab("/programs/4")
+  move_first_down(tab)
+  expect tab.texts(css(".passage"))[1].starts_with("00:01:00:00 – 00:05:00:00 4 min R-114")
+}
+
+test "reordering a lender asks first too" {
+  tab = open_tab("/programs/1")
+  move_first_down(tab)
+  tab.click("Leave it")
+  expect tab.texts(css(".passage a")) == ["N-2207 The fleet sails", "C-58 The great storm"]
+}
