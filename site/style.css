@@ -36,6 +36,7 @@ main.flow { max-width: 86rem }
 .section-head hgroup { flex: 1 1 18rem }
 
 /* A cell or a row whose details go under its first line. */
+.lines small { color: var(--muted-foreground) }
 .lines { display: grid; gap: 0.1rem; padding-block: 0.3rem; justify-items: start }
 
 .gap-number {
@@ -67,3 +68,10 @@ main.flow { max-width: 86rem }
 /* Forms. */
 .pair { display: grid; grid-template-columns: repeat(2, minmax(0, 1fr)); gap: 0.75rem; align-items: start }
 .field-and-button { display: grid; grid-template-columns: minmax(0, 1fr) auto; gap: 0.75rem; align-items: end }
+
+@media (min-width: 56rem) {
+  dialog:has(.halves) { width: 52rem; max-width: none }
+  .halves { grid-template-columns: repeat(2, minmax(0, 1fr)) }
+}
+
+.halves { display: grid; gap: 1rem 2.5rem; align-items: start }

@@ -76,3 +76,12 @@ test "the question outlasts another screen and a reload" {
   expect finding(tab) == "Every frame of its 6 min is licensed for this use."
   expect tab.value("Last day") == "2030-12-31"
 }
+
+test "a country can be left out of a region" {
+  tab = open_desk()
+  add_territory(tab, "Worldwide")
+  add_territory(tab, "Except France")
+  expect tab.is_visible("Streaming · Worldwide except France · Jan 1, 2027 – Dec 31, 2030")
+  add_territory(tab, "France")
+  expect tab.is_visible("Streaming · Worldwide · Jan 1, 2027 – Dec 31, 2030")
+}

@@ -79,36 +79,41 @@ pub view LicenseForm(start: LicenseDraft, on.close) {
     removal={:remove_license(start.id)}
     on.close={on.close()}
   >
-    <div class="pair">
-      <label>"Reference" <input value={edit @draft.reference}/></label>
-      <OwnerSelect label="Granted by" blank="Choose an owner" owner={edit @draft.owner}/>
+    <div class="halves">
+      <div class="stack">
+        <div class="pair">
+          <label>"Reference" <input value={edit @draft.reference}/></label>
+          <OwnerSelect label="Granted by" blank="Choose an owner" owner={edit @draft.owner}/>
+        </div>
+        <div class="field-and-button">
+          <label>
+            "Reel"
+            <select value={edit @draft.reel}>
+              <option value="">"Choose a reel"</option>
+              for choice in @reels {
+                <option value="{Int(choice.id)}">"{choice.code} {choice.title}"</option>
+              }
+            </select>
+          </label>
+          <button
+            type="button"
+            disabled={@reel is none}
+            on.click={@draft.stretch =
+              StretchDraft.of(Span { from: 0, to: @reel?.length else return })}
+          >
+            "Cover all of it"
+          </button>
+        </div>
+        <StretchFields draft={edit @draft.stretch}/>
+        <label>
+          "Note"
+          <input
+            placeholder="A credit line, a fee or where the contract is filed"
+            value={edit @draft.note}
+          />
+        </label>
+      </div>
+      <div class="stack"><RightsFields draft={edit @draft.granted}/></div>
     </div>
-    <div class="field-and-button">
-      <label>
-        "Reel"
-        <select value={edit @draft.reel}>
-          <option value="">"Choose a reel"</option>
-          for choice in @reels {
-            <option value="{Int(choice.id)}">"{choice.code} {choice.title}"</option>
-          }
-        </select>
-      </label>
-      <button
-        type="button"
-        disabled={@reel is none}
-        on.click={@draft.stretch = StretchDraft.of(Span { from: 0, to: @reel?.length else return })}
-      >
-        "Cover all of it"
-      </button>
-    </div>
-    <StretchFields draft={edit @draft.stretch}/>
-    <RightsFields draft={edit @draft.granted}/>
-    <label>
-      "Note"
-      <input
-        placeholder="A credit line, a fee or where the contract is filed"
-        value={edit @draft.note}
-      />
-    </label>
   </RecordDialog>
 }

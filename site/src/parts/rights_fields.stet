@@ -1,13 +1,12 @@
 // The fields for how, where and when, which a request and a license share.
 import json { Json }
-import text_search
 import time { Date }
-import widgets/combobox { MultiSelect, Option }
 import ../rules/outlets { Outlet }
 import ../rules/rights { Rights }
 import ../rules/terms { Term }
-import ../rules/territories { Area, Territory }
+import ../rules/territories { Territory }
 import ./reading { Reading }
+import ./territory_picker { TerritoryPicker }
 
 // Rights that are still being filled in. Perpetuity has to be ticked, so that a last day that's
 // been forgotten or half typed never means forever.
@@ -79,25 +78,3 @@ pub view RightsFields(edit draft: RightsDraft) {
     <label><input type="checkbox" checked={edit @draft.is_perpetual}/>"In perpetuity"</label>
   </div>
 }
-
-view TerritoryPicker(edit chosen: List<Territory>) {
-  var search = ""
-  live offered = territories.all_areas().filter(area => text_search.contains(area.label(), @search))
-
-  fn choose(picked: [Option]) {
-    @chosen =
-      territories.inside(territories.all_areas().filter(area => picked.has(option_for(area))))
-  }
-
-  <MultiSelect
-    aria-label="Add a territory"
-    placeholder={if @chosen.is_empty() { "A country, a region or Worldwide" } else { "Add…" }}
-    chosen={territories.as_areas(@chosen).map(option_for)}
-    options={@offered.map(option_for)}
-    no_options="Not listed. Use its region's “Rest of” entry."
-    on.search={@search = value}
-    on.change={choose(value)}
-  />
-}
-
-fn option_for(area: Area) -> Option { Option { value: area.label(), label: area.label() } }
