@@ -5,16 +5,23 @@ import ../parts/rights_fields { RightsFields }
 import ../rules/clearance
 import ../rules/records { Program, ProgramId }
 import ../rules/rights { Rights }
-import ./gap_table { GapTable }
 import ./question
+import ./remedies { Remedies }
 import ./trace { Trace }
 import ./verdict { Verdict }
 import ./windows { Windows }
 
 view Desk() at "/" in Layout {
   var asked = question.latest
+  var original: ProgramId? = none
   live programs = archive.records.programs.sorted_by(it => it.title[..])
-  live chosen = @programs.get(@programs.find_where(it => it.id == @asked.program) else 0)
+
+  // If a cut that was just made is undone, the desk goes back to the program that it was cut from.
+  live chosen = @programs.get(
+    @programs.find_where(it => it.id == @asked.program)
+      else @programs.find_where(it => it.id == @original)
+      else 0
+  )
 
   task remember {
     restart on @asked
@@ -41,7 +48,11 @@ view Desk() at "/" in Layout {
       <div class="answer">
         match @asked.wanted.read() {
           :complete(request) => {
-            <Answer program={program} request={request}/>
+            <Answer
+              program={program}
+              request={request}
+              on.made={(@original, @asked.program) = (program.id, value)}
+            />
             <Windows
               program={program}
               request={request}
@@ -61,10 +72,12 @@ view Desk() at "/" in Layout {
   }
 }
 
-view Answer(program: Program, request: Rights) {
+view Answer(program: Program, request: Rights, on.made: ProgramId) {
   live gaps = clearance.gaps(archive.records.programs, archive.records.licenses, program, request)
 
   <Verdict program={program} request={request} gaps={@gaps}/>
   <Trace key={program.id} program={program} gaps={@gaps}/>
-  if not @gaps.is_empty() { <GapTable gaps={@gaps}/> }
+  if not @gaps.is_empty() {
+    <Remedies program={program} request={request} gaps={@gaps} on.made={on.made(value)}/>
+  }
 }

@@ -50,7 +50,7 @@ test "footage with no source or no license is never cleared" {
   tab.type("Program", "A Century of the Coast")
   found = rows(tab, stretches)
   expect found[1]
-    == "2 | 00:02:00:00 – 00:02:20:00 20 s | No recorded source | Anything: no license is recorded Find and log its reel first"
+    == "2 | 00:02:00:00 – 00:02:20:00 20 s | No recorded source | Anything: no license is recorded Find and log its reel first | "
   expect found[2].contains("00:05:00:00 – 00:06:00:00 | Anything: no license is recorded")
 }
 

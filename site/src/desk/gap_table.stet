@@ -1,6 +1,6 @@
 // The exact stretches that must be cleared or cut.
 import fields
-import extra/data_table { Table, column }
+import extra/data_table { Table, actions_column, column }
 import ../archive
 import ../rules/clearance { Gap }
 import ../rules/coverage
@@ -11,41 +11,41 @@ import ../wording
 data Row { number: Int, length: Int }
 Row is fields.Fields
 
-pub view GapTable(gaps: List<Gap>) {
+pub view GapTable(gaps: List<Gap>, on.license: Gap) {
   live rows =
     List.filled_by(gaps.size, i => Row { number: i + 1, length: gaps[i].shot.frames.size() })
   live columns = [
-    column("number", "#", width: 52),
-    column("stretch", "In the program", has_data: false),
+    column("number", "#", sortable: false, width: 48),
+    column("stretch", "In the program", width: 216, has_data: false),
     column("source", "Source", cell_class: "wrap", has_data: false),
     column("missing", "Not licensed for", cell_class: "wrap", has_data: false),
+    actions_column("Actions", width: 104),
   ]
   live table = data_table.table(@rows, row => "{row.number}", @columns, is_paged: false)
 
-  <section class="stack">
-    <header class="section-head">
-      <hgroup>
-        <h2>"Clear or cut"</h2>
-        <p>
-          "Hours, minutes, seconds and frames. An out point is the first frame that's left out."
-        </p>
-      </hgroup>
-    </header>
-    <Table table={@table} label="Stretches to clear or cut">
-      view cell(row, field) {
-        gap = gaps.get(row.number - 1) else return
-        match field {
-          "number" => <span class="gap-number">"{row.number}"</span>
-          "stretch" => <div class="lines">
-            <span class="timecode">{format_span(gap.shot.frames)}</span>
-            <small>{format_length(row.length)}</small>
-          </div>
-          "source" => <SourceCell shot={gap.shot}/>
-          else => <MissingCell gap={gap}/>
+  <Table table={@table} label="Stretches to clear or cut">
+    view cell(row, field) {
+      gap = gaps.get(row.number - 1) else return
+      match field {
+        "number" => <span class="gap-number">"{row.number}"</span>
+        "stretch" => <div class="lines">
+          <span class="timecode">{format_span(gap.shot.frames)}</span>
+          <small>{format_length(row.length)}</small>
+        </div>
+        "source" => <SourceCell shot={gap.shot}/>
+        "actions" => if gap.shot.reel is not none {
+          <button
+            class="small"
+            aria-label="License stretch {row.number}"
+            on.click={on.license(gap)}
+          >
+            "License…"
+          </button>
         }
+        else => <MissingCell gap={gap}/>
       }
-    </Table>
-  </section>
+    }
+  </Table>
 }
 
 view SourceCell(shot: Shot) {

@@ -1,0 +1,45 @@
+import test_tabs { css }
+import ../helpers { finding, open_desk }
+
+with test_tabs
+
+test "licensing each gap as it's offered clears the use, and no more than that" {
+  set_time_limit(120s)
+  tab = open_desk()
+  tab.click("License stretch 2")
+  expect tab.value("In point") == "00:01:02:12" and tab.value("Out point") == "00:01:20:00"
+  tab.type("Reference", "HAL-4")
+  tab.click("Save")
+  expect finding(tab) == "1 min of 12 min must be cleared or cut, in 1 stretch."
+  tab.click("License stretch 1")
+  tab.type("Reference", "CTV-300")
+  tab.click("Save")
+  expect tab.texts(css(".stamp")) == ["Cleared"]
+  tab.type("Last day", "2031-01-01")
+  expect tab.texts(css(".stamp")) == ["Not cleared"]
+}
+
+test "a cleared cut is a new program, and Undo goes back to the original" {
+  tab = open_desk()
+  tab.click("Make a cleared cut")
+  expect tab.texts(css(".verdict h2")) == ["The Herring Years (cut 1) 1974"]
+  expect finding(tab) == "Every frame of its 10 min 42 s 12 fr is licensed for this use."
+  tab.click("Undo")
+  expect finding(tab) == "1 min 17 s 13 fr of 12 min must be cleared or cut, in 2 stretches."
+}
+
+test "no cut is offered if nothing would be left" {
+  tab = open_desk()
+  tab.type("First day", "1900-01-01")
+  expect tab.is_disabled("Make a cleared cut")
+}
+
+test "the downloaded list has each gap's frames" {
+  tab = open_desk()
+  tab.click("Download list")
+  lines = tab.downloads()[0].text().replace(`"`, "").lines()
+  expect lines.size == 3
+  expect lines[2].starts_with(
+    "00:06:42:12,00:07:00:00,438,H-03 Halvorsen home movies,00:01:02:12,00:01:20:00,Silver Harvest,Streaming · United States ·"
+  )
+}
