@@ -5,6 +5,7 @@ import widgets/dialog { ConfirmDialog }
 import widgets/toasts { ToastList }
 import widgets/tooltips { Tooltips }
 import ./archive
+import ./backups { BackupButton }
 
 pub view Layout(children: view()) {
   <div class="shell">
@@ -21,7 +22,7 @@ pub view Layout(children: view()) {
         </a>
         <a href="/owners" aria-current={current("owners")}><Icon name={icons.users}/>"Owners"</a>
       </nav>
-      <div class="row"><UndoButtons/></div>
+      <div class="row"><UndoButtons/><BackupButton/></div>
     </header>
     <main class="flow">
       <StorageWarnings/>
@@ -61,10 +62,12 @@ view UndoButtons() {
 view StorageWarnings() {
   if archive.is_unreadable {
     <p class="alert danger" role="alert">
-      "The register that was saved in this browser can't be read, so this is the sample archive."
+      "The register that was saved in this browser can't be read, so this is the sample archive. Restore a backup to carry on."
     </p>
   }
   if archive.has_save_failed {
-    <p class="alert danger" role="alert">"This browser couldn't save your latest changes."</p>
+    <p class="alert danger" role="alert">
+      "This browser couldn't save your latest changes. Download a backup before you close the page."
+    </p>
   }
 }

@@ -1,0 +1,1 @@
+.choices { --gap: 0.5rem }

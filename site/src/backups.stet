@@ -1,0 +1,80 @@
+// Saving the whole register to a file, and replacing it.
+import browser
+import icons { Icon }
+import json
+import uploads { FileButton }
+import widgets/dialog
+import widgets/menus { Popover }
+import widgets/toasts
+import ./archive
+import ./clock
+import ./rules/records { Records }
+import ./sample
+import ./wording
+
+pub view BackupButton() {
+  <Popover
+    class="ghost icon"
+    aria-label="Backups"
+    data-tip="Back up, restore or start over"
+    popup_label="Backups"
+  >
+    view label() { <Icon name={icons.archive}/> }
+    <div class="stack choices">
+      <p class="muted">
+        "The register is kept only in this browser, so download a backup now and then."
+      </p>
+      <button on.click={download()}>"Download a backup"</button>
+      <FileButton
+        accept=".json,application/json"
+        multiple={false}
+        on.files={for file in value { restore(file) }}
+      >
+        "Restore a backup"
+      </FileButton>
+      <button on.click={replace_with(Records.empty(), "an empty one")}>
+        "Start an empty register"
+      </button>
+      <button on.click={replace_with(sample.archive().records, "the sample archive")}>
+        "Load the sample archive"
+      </button>
+    </div>
+  </Popover>
+}
+
+fn download() {
+  Files.download(File([json.encode(archive.records)], "rights-register-{clock.today}.json"))
+  menus.close_popover()
+}
+
+action restore(file: File) {
+  queue if running
+
+  text = await Files.read_text(file) else ""
+  found =
+    json.try_decode<Records>(text) else return refuse("That file isn't a backup of a register.")
+  _ = archive.preview(:replace_all(found)) catch fault { return refuse(wording.refusal(fault)) }
+  replace_with(found, "that backup")
+}
+
+action replace_with(others: Records, name: Text) {
+  skip if running
+
+  menus.close_popover()
+  detail =
+    "All its records will be replaced. Undo brings them back until you close or reload this page."
+  if not await dialog.confirm(
+    "Replace the register with {name}?",
+    detail: detail,
+    accept: "Replace",
+    is_destructive: true,
+  ) {
+    return
+  }
+
+  archive.apply(:replace_all(others)) catch fault { refuse(wording.refusal(fault)) }
+}
+
+fn refuse(reason: Str) {
+  toasts.show("Nothing was changed. {reason}", kind: :error, duration: 0s)
+}
