@@ -23,13 +23,19 @@ h1, h2, td { overflow-wrap: anywhere }
 .timecode {
   font-family: var(--font-timecode);
   font-size: 0.93em;
-  white-space: nowrap;
+  overflow-wrap: normal;
 }
 
 main.flow { max-width: 86rem }
 
 @media screen and (min-width: 64rem) {
   .shell > header { padding-inline: max(2.5rem, 50% - 40.5rem) }
+}
+
+/* On a tablet, the bar has room for the links' words but not for their icons too. */
+@media (min-width: 48rem) and (max-width: 62rem) {
+  .shell > header nav svg { display: none }
+  .shell > header .wide-only { display: none }
 }
 
 .section-head { margin: 0; display: flex; flex-wrap: wrap; align-items: end; gap: 0.5rem }
@@ -75,3 +81,7 @@ main.flow { max-width: 86rem }
 }
 
 .halves { display: grid; gap: 1rem 2.5rem; align-items: start }
+
+@media print {
+  header button, td button { display: none }
+}

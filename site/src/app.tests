@@ -1,4 +1,4 @@
-import test_tabs { css, open_tab, role }
+import test_tabs { css, open_tab }
 
 with test_tabs
 
@@ -11,4 +11,30 @@ test "a saved register that can't be read is reported" {
   expect tab.count(css(".alert")) == 0
   tab.store(:unsent, "register", "damaged")
   expect tab.has_text(css(".alert"), "can't be read")
+}
+
+test "every screen fits a phone, a tablet and a small laptop" {
+  set_time_limit(120s)
+  tab = open_tab("/")
+  tab.resize(each(360, 800, 1040), 800)
+  for address in ["/", "/programs", "/programs/3", "/reels", "/reels/3", "/licenses", "/owners"] {
+    tab.visit(address)
+    expect not tab.overflows_horizontally(css("html"))
+  }
+}
+
+test "no timecode of a gap is cut off" {
+  set_time_limit(120s)
+  tab = open_tab("/")
+  for width in [360, 1040, 1400] {
+    tab.resize(width, 800)
+    for cell in ["00:05:00:00 – 00:06:00:00", "00:00:30:00 – 00:01:30:00"] {
+      expect not tab.overflows_horizontally(css("td", showing: cell))
+    }
+  }
+}
+
+test "clicking and typing at random breaks nothing" {
+  set_time_limit(120s)
+  open_tab(each("/", "/programs/2", "/reels/4", "/licenses")).run_random_steps(80)
 }

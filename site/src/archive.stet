@@ -20,6 +20,7 @@ live store = storage.slot(
 pub live records = @store.value.records
 pub live has_save_failed = @store.has_failed
 pub live is_unreadable = @store.is_unreadable
+pub live is_untouched_sample = @store.found is none
 pub live can_undo = @history.can_undo()
 pub live can_redo = @history.can_redo()
 

@@ -1,1 +1,2 @@
 .choices { --gap: 0.5rem }
+.choices :global(button) { width: 100% }

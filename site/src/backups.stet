@@ -14,12 +14,14 @@ import ./wording
 
 pub view BackupButton() {
   <Popover
-    class="ghost icon"
+    class="ghost"
     aria-label="Backups"
     data-tip="Back up, restore or start over"
     popup_label="Backups"
   >
-    view label() { <Icon name={icons.archive}/> }
+    view label() {
+      <Icon name={icons.archive}/><span class="wide-only">"Backups"</span>
+    }
     <div class="stack choices">
       <p class="muted">
         "The register is kept only in this browser, so download a backup now and then."

@@ -4,13 +4,10 @@ import test_tabs { BrowserTab, css, open_tab, role }
 // The cells of each row of a table, leaving out those that have only buttons.
 pub fn rows(tab: BrowserTab, label: Str) -> List<Text> {
   body = `table[aria-label="` + label + `"] tbody tr`
-  lines = List.filled_by(
-    tab.count(css(body)) + 1,
+  List.filled_by(
+    tab.count(css(body)),
     i => tab.texts(css("{body}:nth-child({i + 1}) > :not(:has(button))")).join(" | "),
   )
-
-  // A table that isn't paged begins with a hidden, empty row, which `count` leaves out.
-  lines.filter(line => not line.is_empty())
 }
 
 // Opens the desk on its example, which is streaming The Herring Years in the United States and

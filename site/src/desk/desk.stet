@@ -44,6 +44,11 @@ view Desk() at "/" in Layout {
         <p class="muted">
           "A use is cleared only if every frame is licensed for every day, territory and outlet asked for."
         </p>
+        if archive.is_untouched_sample {
+          <p class="muted">
+            "This is a made-up archive to try. To start your own, open Backups at the top."
+          </p>
+        }
       </aside>
       <div class="answer">
         match @asked.wanted.read() {

@@ -1,6 +1,6 @@
 // The exact stretches that must be cleared or cut.
 import fields
-import extra/data_table { Table, actions_column, column }
+import extra/data_table { Footer, Query, Table, actions_column, column }
 import ../archive
 import ../rules/clearance { Gap }
 import ../rules/coverage
@@ -12,18 +12,21 @@ data Row { number: Int, length: Int }
 Row is fields.Fields
 
 pub view GapTable(gaps: List<Gap>, on.license: Gap) {
+  // The pages are long, so that a printout has the whole list.
+  var query = Query { page_size: 500 }
   live rows =
     List.filled_by(gaps.size, i => Row { number: i + 1, length: gaps[i].shot.frames.size() })
   live columns = [
-    column("number", "#", sortable: false, width: 48),
-    column("stretch", "In the program", width: 216, has_data: false),
+    column("number", "#", sortable: false),
+    column("stretch", "In the program", cell_class: "wrap", has_data: false),
     column("source", "Source", cell_class: "wrap", has_data: false),
     column("missing", "Not licensed for", cell_class: "wrap", has_data: false),
     actions_column("Actions", width: 104),
   ]
-  live table = data_table.table(@rows, row => "{row.number}", @columns, is_paged: false)
+  live table =
+    data_table.table(@rows, row => "{row.number}", @columns, @query, on.query: @query = value)
 
-  <Table table={@table} label="Stretches to clear or cut">
+  <Table table={@table} class="in-pane" label="Stretches to clear or cut">
     view cell(row, field) {
       gap = gaps.get(row.number - 1) else return
       match field {
@@ -46,6 +49,7 @@ pub view GapTable(gaps: List<Gap>, on.license: Gap) {
       }
     }
   </Table>
+  if @table.page_count > 1 { <Footer table={@table}/> }
 }
 
 view SourceCell(shot: Shot) {

@@ -1,1 +1,2 @@
 .delete { margin-inline-end: auto }
+.problem { max-width: none }

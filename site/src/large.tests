@@ -1,0 +1,51 @@
+// A register of a realistic size, in a real browser.
+import json
+import test_tabs { browser_only, css, open_tab }
+import ./helpers { finding }
+import ./rules/fixtures { lender, license, program, reel, span, with_reel }
+import ./rules/outlets { Outlet }
+import ./rules/records { Records, Reel, ReelId }
+import ./rules/register { Register }
+import ./rules/rights { Rights }
+import ./rules/terms { years }
+import ./rules/territories { Territory }
+
+with test_tabs
+
+// It has 100 programs of 100 passages, and a compilation that borrows five of them whole. Of its
+// 500 reels, all but the last ten have two licenses.
+fn large_register() -> Register {
+  reels = List.filled_by(500, id => Reel {
+    id: ReelId(id),
+    code: "R-{id}",
+    title: "Reel",
+    length: 9000,
+    owner: none,
+  })
+
+  var programs = List.filled_by(
+    100,
+    id => program(id, List.filled_by(100, i => (reel((id * 100 + i) % 500), 0, 250))),
+  )
+  programs.push(program(100, List.filled_by(5, id => (lender(id), 0, 25_000))))
+  licenses = List.filled_by(980, id => {
+    term = if id % 2 == 0 { years(1950 + id % 60, 2028) } else { years(2029, 2040 + id % 50) }
+    license(id, id / 2, span(0, 9000), Rights {
+      territories: Territory.all,
+      outlets: Outlet.all,
+      term,
+    })
+  })
+
+  Register.of(Records { ..with_reel(programs), reels, licenses })
+}
+
+test "a compilation of 500 shots is answered" {
+  set_time_limit(180s)
+  browser_only()
+  tab = open_tab("/")
+  tab.store(:unsent, "register", json.encode(large_register()))
+  tab.type("Program", "Program 100")
+  expect finding(tab) == "1 min 40 s of 1 h 23 min 20 s must be cleared or cut, in 10 stretches."
+  expect tab.count(css(".strip .shot")) == 500
+}
