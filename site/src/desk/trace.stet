@@ -1,4 +1,5 @@
 // The trace diagram, and the whole story of the one frame that's under its playhead.
+import icons { Icon }
 import ../archive
 import ../rules/clearance { Gap }
 import ../rules/coverage
@@ -15,6 +16,8 @@ pub view Trace(program: Program, gaps: List<Gap>) {
 
   // Until it's moved, the playhead rests on the first frame that needs attention.
   live frame = min(@sought else gaps.first()?.shot.frames.from else 0, program.length - 1)
+  live current =
+    @shots.find_where(it => it.frames.has(@frame)) else panic("every frame is in a shot")
 
   <section class="stack">
     <header class="section-head">
@@ -22,6 +25,20 @@ pub view Trace(program: Program, gaps: List<Gap>) {
         <h2>"Where the footage comes from"</h2>
         <p>"Drag along the film to follow any frame back to its reel."</p>
       </hgroup>
+      <button
+        class="ghost"
+        disabled={@current == 0}
+        on.click={@sought = @shots[@current - 1].frames.from}
+      >
+        <Icon name={icons.skip_back}/>"Previous shot"
+      </button>
+      <button
+        class="ghost"
+        disabled={@current == @shots.size - 1}
+        on.click={@sought = @shots[@current + 1].frames.from}
+      >
+        "Next shot"<Icon name={icons.skip_forward}/>
+      </button>
     </header>
     <TraceDiagram
       shots={@shots}
@@ -30,7 +47,7 @@ pub view Trace(program: Program, gaps: List<Gap>) {
       frame={@frame}
       on.seek={@sought = value}
     />
-    if @shots.first_where(it => it.frames.has(@frame)) is some(shot) {
+    if @shots.get(@current) is some(shot) {
       <div class="inspector">
         <Lineage title={program.title} shot={shot} frame={@frame}/>
         <FrameLicenses

@@ -49,3 +49,26 @@ test "the playhead starts over for another program" {
   expect tab.texts(css(".lineage li"))[1] == "No recorded source unknown"
   expect tab.is_visible("It has no license.")
 }
+
+test "the playhead steps from shot to shot" {
+  tab = open_desk()
+  tab.click("Next shot")
+  expect tab.texts(css(".lineage strong")) == ["00:06:00:00", "00:03:30:00", "00:00:20:00"]
+  for _ in 0..4 { tab.click("Previous shot") }
+  expect tab.texts(css(".lineage strong")) == ["00:00:00:00", "00:02:00:00"]
+  expect tab.is_disabled("Previous shot")
+  tab.type("Playhead", "17999")
+  expect tab.is_disabled("Next shot")
+}
+
+test "the playhead follows a drag along the film" {
+  tab = open_desk()
+  width = tab.bounding_box(css(".strip")).width
+  tab.point_at(css(".strip"), width * 0.1, 30.0)
+  tab.pointer_down()
+  tab.point_at(css(".strip"), width * 0.75, 30.0)
+  tab.pointer_up()
+
+  // A pixel is about 20 frames.
+  expect tab.value("Playhead").to_int() is some(13_460..=13_540)
+}

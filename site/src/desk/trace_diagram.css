@@ -72,3 +72,10 @@ svg { display: block; width: 100%; height: 4.5rem }
 .reels li { margin: 0 5%; padding-top: 0.3rem; border-top: 9px solid var(--tone); border-radius: 2px; font-size: 0.8rem }
 .reels li > * { display: block; overflow: hidden; text-overflow: ellipsis; white-space: nowrap }
 .reels span { color: var(--muted-foreground) }
+
+/* With very many reels there's no room for their names, and the playhead's readout has them. */
+.reels li { container-type: inline-size }
+
+@container (max-width: 1.75rem) {
+  .reels li > * { display: none }
+}

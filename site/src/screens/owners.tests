@@ -69,8 +69,10 @@ test "a change that can't be saved is reported" {
   tab.set_storage_full(true)
   add_owner(tab, "Aurora Films")
   expect tab.has_text(css(".alert"), "couldn't save")
-  expect not tab.is_visible("Saved the owner.")
+  expect tab.is_visible("Aurora Films") and not tab.is_visible("Saved the owner.")
   tab.set_storage_full(false)
   add_owner(tab, "Borealis")
   expect tab.is_visible("Saved the owner.")
+  tab.reload()
+  expect tab.is_visible("Aurora Films") and tab.is_visible("Borealis")
 }
