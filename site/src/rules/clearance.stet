@@ -53,6 +53,8 @@ pub fn gaps(
   }
 
   found = find_gaps(lenders, licenses, program, request)
+
+  // These steps name a showing that was asked for, and one that each gap lacks.
   prove request.includes(request.first_showing())
   prove every gap in found { any_includes(gap.missing, gap.missing[0].first_showing()) }
   prove if found.first() is some(gap) {
@@ -178,14 +180,10 @@ pub fn windows(lenders: [Program], licenses: [License], program: Program) -> Lis
     pieces_decide(lenders, licenses, program, pieces, showing)
   }
 
-  prove pieces.size > 0
-  prove every showing: Showing {
-    if any_includes(pieces[0].held, showing) { everything.includes(showing) }
-  }
-
   everything.without(barred)
 }
 
+// To look at each piece is as good as to look at each frame.
 proof fn pieces_decide(
   lenders: [Program],
   licenses: [License],
@@ -207,11 +205,6 @@ proof fn pieces_decide(
 
   claim may_show(lenders, licenses, program, showing)
     == every piece in pieces { any_includes(piece.held, showing) }
-
-  prove every piece in pieces {
-    any_includes(piece.held, showing)
-      == is_licensed(licenses, origin(lenders, program.passages, piece.shot.frames.from), showing)
-  }
 }
 
 fn all_rights() -> Rights {

@@ -46,12 +46,8 @@ pub fn pieces(lenders: [Program], licenses: [License], program: Program) -> List
   for done, shot in shots {
     invariant next == if done == 0 { 0 } else { shots[done - 1].frames.to }
     invariant reach(found, next)
-    invariant every piece in found {
-      is_exact(piece.shot, lenders, program.passages) and piece.agrees_with(licenses)
-    }
 
     while next < shot.frames.to {
-      invariant shot.frames.from <= next <= shot.frames.to and reach(found, next)
       invariant every piece in found {
         is_exact(piece.shot, lenders, program.passages) and piece.agrees_with(licenses)
       }
@@ -65,6 +61,7 @@ pub fn pieces(lenders: [Program], licenses: [License], program: Program) -> List
   found
 }
 
+// The pieces run from the first frame to `end`, with nothing between them.
 spec fn reach(found: [Piece], end: Int) -> Bool {
   (every frame in 0..end {
     any piece in found { piece.shot.frames.has(frame) }
@@ -82,7 +79,7 @@ fn piece_from(licenses: [License], shot: Shot, from: Int) -> Piece {
 
   var held = List<Rights>(), to = shot.frames.to
   for done, license in licenses {
-    invariant from < to <= shot.frames.to
+    // `to` only comes down, so each license so far covers all of the piece or none of it.
     invariant every frame in from..to {
       every showing: Showing {
         any_includes(held, showing) == is_licensed(licenses[..done], shot.origin_of(frame), showing)

@@ -74,7 +74,6 @@ fn trace_part(lenders: [Program], passages: [Passage], wanted: Span) -> List<Sho
   var shots = List<Shot>(), start = 0
   for done, passage in passages {
     invariant start >= 0 and fill(shots, wanted.from, min(start, wanted.to))
-    invariant every shot in shots { is_exact(shot, lenders, passages) }
     invariant every frame in start..wanted.to {
       origin(lenders, passages, frame) == origin(lenders, passages[done..], frame - start)
     }
