@@ -1,6 +1,6 @@
-// A register of a realistic size, in a real browser.
+// A register of a realistic size.
 import json
-import test_tabs { browser_only, css, open_tab }
+import test_tabs { css, open_tab }
 import ./helpers { finding }
 import ./rules/fixtures { lender, license, program, reel, span, with_reel }
 import ./rules/outlets { Outlet }
@@ -42,7 +42,6 @@ fn large_register() -> Register {
 
 test "a compilation of 500 shots is answered" {
   set_time_limit(180s)
-  browser_only()
   tab = open_tab("/")
   tab.store(:unsent, "register", json.encode(large_register()))
   tab.type("Program", "Program 100")
