@@ -8,10 +8,12 @@ test "licensing each gap as it's offered clears the use, and no more than that" 
   tab = open_desk()
   tab.click("License stretch 2")
   expect tab.value("In point") == "00:01:02:12" and tab.value("Out point") == "00:01:20:00"
+  expect tab.count(css("dialog .chip")) == 1
   tab.type("Reference", "HAL-4")
   tab.click("Save")
   expect finding(tab) == "1 min of 12 min must be cleared or cut, in 1 stretch."
   tab.click("License stretch 1")
+  expect tab.value(css("dialog .term label:first-child input")) == "2029-01-01"
   tab.type("Reference", "CTV-300")
   tab.click("Save")
   expect tab.texts(css(".stamp")) == ["Cleared"]
@@ -26,6 +28,14 @@ test "a cleared cut is a new program, and Undo goes back to the original" {
   expect finding(tab) == "Every frame of its 10 min 42 s 12 fr is licensed for this use."
   tab.click("Undo")
   expect finding(tab) == "1 min 17 s 13 fr of 12 min must be cleared or cut, in 2 stretches."
+}
+
+test "a second cut gets a title of its own" {
+  tab = open_desk()
+  tab.click("Make a cleared cut")
+  tab.type("Program", "The Herring Years")
+  tab.click("Make a cleared cut")
+  expect tab.texts(css(".verdict h2")) == ["The Herring Years (cut 2) 1974"]
 }
 
 test "no cut is offered if nothing would be left" {

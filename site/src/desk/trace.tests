@@ -30,6 +30,7 @@ test "the diagram draws each gap, loan and ribbon in its place" {
   tab = open_desk()
   expect tab.texts(css(".strip .shot"))
     == ["R-101", "R-114", "N-2207", "C-58", "H-03", "A-12", "R-114", "A-12"]
+  expect bar_place(tab, css(".diagram .ruler span", text: "8:00")) == [66.67]
   expect tab.texts(css(".loan")) == ["Silver Harvest", "Coastal News No. 212"]
   expect bar_place(tab, css(".loan", text: "Coastal News No. 212")) == [37.5, 12.5]
   expect bar_place(tab, css(".gap", text: "1")) == [41.67, 8.33]
