@@ -59,10 +59,31 @@ main.flow { max-width: 86rem }
 }
 
 /* Timelines. A bar keeps a sliver of width, so that even a single frame or day can be seen. */
-.bar { position: absolute; inset-block: 0; display: flex; align-items: center; min-width: 2px; overflow: hidden; font-size: 0.75rem; print-color-adjust: exact }
-.bar > span { padding-inline: 0.4rem; overflow: hidden; text-overflow: ellipsis; white-space: nowrap }
+.bar {
+  position: absolute;
+  inset-block: 0;
+  display: flex;
+  align-items: center;
+  min-width: 2px;
+  overflow: hidden;
+  font-size: 0.75rem;
+  print-color-adjust: exact;
+}
 
-.ruler { position: relative; height: 1.5rem; color: var(--muted-foreground); font: 0.72rem var(--font-timecode) }
+.bar > span {
+  padding-inline: 0.4rem;
+  overflow: hidden;
+  text-overflow: ellipsis;
+  white-space: nowrap;
+}
+
+.ruler {
+  position: relative;
+  height: 1.5rem;
+  color: var(--muted-foreground);
+  font: 0.72rem var(--font-timecode);
+}
+
 .ruler > span { position: absolute; translate: -50% }
 .ruler > .at-start { translate: 0 }
 .ruler > .at-end { translate: -100% }
@@ -72,8 +93,19 @@ main.flow { max-width: 86rem }
 .charts > .stack { --gap: 0.75rem }
 
 /* Forms. */
-.pair { display: grid; grid-template-columns: repeat(2, minmax(0, 1fr)); gap: 0.75rem; align-items: start }
-.field-and-button { display: grid; grid-template-columns: minmax(0, 1fr) auto; gap: 0.75rem; align-items: end }
+.pair {
+  display: grid;
+  grid-template-columns: repeat(2, minmax(0, 1fr));
+  gap: 0.75rem;
+  align-items: start;
+}
+
+.field-and-button {
+  display: grid;
+  grid-template-columns: minmax(0, 1fr) auto;
+  gap: 0.75rem;
+  align-items: end;
+}
 
 @media (min-width: 56rem) {
   dialog:has(.halves) { width: 52rem; max-width: none }

@@ -26,11 +26,29 @@
   background: repeating-linear-gradient(135deg, #c93a27 0 6px, #e0604c 6px 9px);
 }
 
-.gap button { position: absolute; z-index: 2; left: 50%; min-height: 0; padding: 0; translate: -50% }
+.gap button {
+  position: absolute;
+  z-index: 2;
+  left: 50%;
+  min-height: 0;
+  padding: 0;
+  translate: -50%;
+}
+
 .gap .gap-number { background: white; color: #a82b1b }
 
 /* The browser's slider lies unseen over the strip, and gives the playhead its drag and its keys. */
-input { position: absolute; inset: 0; width: 100%; height: 100%; margin: 0; opacity: 0; cursor: ew-resize; appearance: none }
+input {
+  position: absolute;
+  inset: 0;
+  width: 100%;
+  height: 100%;
+  margin: 0;
+  opacity: 0;
+  cursor: ew-resize;
+  appearance: none;
+}
+
 input::-webkit-slider-thumb { width: 1px; height: 4rem; border: 0; appearance: none }
 input::-moz-range-thumb { width: 1px; height: 4rem; border: 0 }
 .strip:has(input:focus-visible) { outline: 2px solid var(--ring); outline-offset: 2px }
@@ -59,17 +77,42 @@ input::-moz-range-thumb { width: 1px; height: 4rem; border: 0 }
 .lenders .shot { opacity: 0.35 }
 .lenders .is-gap { background: var(--uncleared); opacity: 0.6 }
 .lane { position: relative; z-index: 1; height: 1.4rem }
-.loan { border: 1px solid var(--muted-foreground); border-radius: 4px; background: var(--background) }
+
+.loan {
+  border: 1px solid var(--muted-foreground);
+  border-radius: 4px;
+  background: var(--background);
+}
 
 svg { display: block; width: 100%; height: 4.5rem }
 .ribbon { fill: var(--tone); opacity: 0.35 }
 .ribbon.is-gap { fill: var(--uncleared); opacity: 0.6 }
-.thread { fill: none; stroke: var(--foreground); stroke-width: 2; vector-effect: non-scaling-stroke }
 
-.reels { display: grid; grid-auto-flow: column; grid-auto-columns: minmax(0, 1fr); margin: 0; padding: 0; list-style: none }
+.thread {
+  fill: none;
+  stroke: var(--foreground);
+  stroke-width: 2;
+  vector-effect: non-scaling-stroke;
+}
+
+.reels {
+  display: grid;
+  grid-auto-flow: column;
+  grid-auto-columns: minmax(0, 1fr);
+  margin: 0;
+  padding: 0;
+  list-style: none;
+}
 
 /* The margins match `reel_x` in trace_layout.stet. */
-.reels li { margin: 0 5%; padding-top: 0.3rem; border-top: 9px solid var(--tone); border-radius: 2px; font-size: 0.8rem }
+.reels li {
+  margin: 0 5%;
+  padding-top: 0.3rem;
+  border-top: 9px solid var(--tone);
+  border-radius: 2px;
+  font-size: 0.8rem;
+}
+
 .reels li > * { display: block; overflow: hidden; text-overflow: ellipsis; white-space: nowrap }
 .reels span { color: var(--muted-foreground) }
 

@@ -1,4 +1,9 @@
-.chart { display: grid; grid-template-columns: fit-content(30%) minmax(0, 1fr); gap: 0.4rem 1.25rem }
+.chart {
+  display: grid;
+  grid-template-columns: fit-content(30%) minmax(0, 1fr);
+  gap: 0.4rem 1.25rem;
+}
+
 .scale { grid-column: 2 }
 .lane { display: grid; grid-column: 1 / -1; grid-template-columns: subgrid; align-items: center }
 .lane:not(.used) + .used { margin-top: 1rem }
