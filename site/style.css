@@ -18,7 +18,7 @@ h1 { font-size: 2rem }
 h2 { font-family: var(--font-heading); font-size: 1.45rem }
 h1, h2, td { overflow-wrap: anywhere }
 
-.brand { font-family: var(--font-heading); font-size: 1.15rem }
+.brand { font-family: var(--font-heading); font-size: clamp(0.95rem, 4vw, 1.15rem); line-height: 1 }
 
 .timecode {
   font-family: var(--font-timecode);
