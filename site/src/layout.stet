@@ -61,8 +61,9 @@ view UndoButtons() {
 
 view StorageWarnings() {
   if archive.is_unreadable {
+    shown = if archive.is_untouched_sample { "the sample archive" } else { "an earlier copy" }
     <p class="alert danger" role="alert">
-      "The register that was saved in this browser can't be read, so this is the sample archive. Restore a backup to carry on."
+      "The register that was saved in this browser can't be read, so this is {shown}. Restore a backup to carry on."
     </p>
   }
   if archive.has_save_failed {

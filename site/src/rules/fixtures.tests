@@ -1,4 +1,5 @@
 // Short ways to write records in the rules' tests.
+import json
 import ./records {
   License, LicenseId, Owner, OwnerId, Passage, PassageId, Program, ProgramId, Records, Reel, ReelId,
   Source,
@@ -48,3 +49,6 @@ pub fn with_reel(programs: List<Program>) -> Records {
     licenses: [],
   }
 }
+
+// The text of a saved register that has these records, whether or not they fit each other.
+pub fn as_saved(all: Records) -> Text { `{"records":` + json.encode(all) + "}" }

@@ -29,7 +29,11 @@ pub data Program is Json {
   passages: List<Passage> = [],
 }
 
-pub fn Program.logged_length(self) -> Int { @passages.sum(passage => passage.frames.size()) }
+pub fn Program.logged_length(self) -> Int {
+  claim result == @passages.sum(it => it.frames.to - it.frames.from)
+
+  @passages.sum(passage => passage.frames.size())
+}
 
 pub fn Program.draws_on(self, source: Source) -> Bool {
   @passages.any(passage => passage.source == source)

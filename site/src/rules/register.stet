@@ -14,8 +14,18 @@ pub type Fault =
   | too_long
   | gone
 
-// These claims are also tested when a register is read from the browser's storage.
+// A register that's read from the browser's storage doesn't go through `Register.of`, and is tested
+// only against these claims. So they have to say all that it checks.
 pub type Register { pub readonly records: Records }
+  claim are_distinct(@records.owners.map(it => Int(it.id)))
+  claim are_distinct(@records.reels.map(it => Int(it.id)))
+  claim are_distinct(@records.programs.map(it => Int(it.id)))
+  claim are_distinct(@records.licenses.map(it => Int(it.id)))
+  claim every program in @records.programs { are_distinct(program.passages.map(it => Int(it.id))) }
+  // Footage that's logged past a program's end would never be looked at.
+  claim every program in @records.programs {
+    program.passages.sum(it => it.frames.to - it.frames.from) <= program.length
+  }
   claim every license in @records.licenses {
     @records.owner(license.owner) is not none and is_on_reel(@records, license.reel, license.frames)
   }
@@ -29,6 +39,13 @@ pub type Register { pub readonly records: Records }
   }
 
 pub Register is Json
+
+// A reader can run this, but not std's generic `all_distinct`.
+spec fn are_distinct(ids: [Int]) -> Bool {
+  every later in 0..ids.size {
+    every earlier in 0..later { ids[earlier] != ids[later] }
+  }
+}
 
 fn is_on_reel(all: Records, id: ReelId, frames: Span) -> Bool {
   all.reel(id) is some(reel) and frames.to <= reel.length
@@ -75,9 +92,9 @@ fn check_license(all: Records, license: License) {
 }
 
 fn check_program(all: Records, lenders: [Program], program: Program) {
-  claim if succeeds {
-    every passage in program.passages { is_in_source(all, lenders, passage) }
-  }
+  claim succeeds
+    == (program.passages.sum(it => it.frames.to - it.frames.from) <= program.length
+      and every passage in program.passages { is_in_source(all, lenders, passage) })
 
   if program.logged_length() > program.length { fail Fault.overfull(program.title) }
   for passage in program.passages {
@@ -94,10 +111,17 @@ fn check_program(all: Records, lenders: [Program], program: Program) {
 
 // Puts each program after all those that it borrows from, which is impossible if they form a loop.
 fn lenders_first(programs: [Program]) -> List<Program> {
+  proved require programs.all_distinct(it => it.id)
+  claim if succeeds { is_permutation(result, programs) }
+
   var ordered = List<Program>(), waiting = Set.of(programs.map(it => it.id))
   while programs.first_where(it => waiting.has(it.id)) is some(first) {
+    invariant are_placed(ordered, programs, waiting)
+
     placed = ordered.size
     for program in programs {
+      invariant are_placed(ordered, programs, waiting)
+
       if waiting.has(program.id) and not borrows_from_any(program, waiting) {
         ordered.push(program)
         _ = waiting.swap_remove(program.id)
@@ -108,6 +132,13 @@ fn lenders_first(programs: [Program]) -> List<Program> {
   }
 
   ordered
+}
+
+spec fn are_placed(ordered: [Program], programs: [Program], waiting: Set<ProgramId>) -> Bool {
+  every program: Program {
+    ordered.count_of(program)
+      == if waiting.has(program.id) { 0 } else { programs.count_of(program) }
+  }
 }
 
 fn borrows_from_any(program: Program, ids: Set<ProgramId>) -> Bool {
