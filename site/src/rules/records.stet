@@ -62,14 +62,31 @@ pub fn Records.empty() -> Records {
   Records { owners: [], reels: [], programs: [], licenses: [] }
 }
 
-pub fn Records.owner(self, id: OwnerId?) -> read Owner? { @owners.first_where(it => it.id == id) }
+// Other claims call these four, so each says what it finds without relying on its own code.
+pub fn Records.owner(self, id: OwnerId?) -> read Owner? {
+  claim if result is some(found) { found.id == id and @owners.has(found) }
+  claim (result is none) == every owner in @owners { owner.id != id }
 
-pub fn Records.reel(self, id: ReelId?) -> read Reel? { @reels.first_where(it => it.id == id) }
+  @owners.first_where(it => it.id == id)
+}
+
+pub fn Records.reel(self, id: ReelId?) -> read Reel? {
+  claim if result is some(found) { found.id == id and @reels.has(found) }
+  claim (result is none) == every reel in @reels { reel.id != id }
+
+  @reels.first_where(it => it.id == id)
+}
 
 pub fn Records.program(self, id: ProgramId?) -> read Program? {
+  claim if result is some(found) { found.id == id and @programs.has(found) }
+  claim (result is none) == every program in @programs { program.id != id }
+
   @programs.first_where(it => it.id == id)
 }
 
 pub fn Records.license(self, id: LicenseId) -> read License? {
+  claim if result is some(found) { found.id == id and @licenses.has(found) }
+  claim (result is none) == every license in @licenses { license.id != id }
+
   @licenses.first_where(it => it.id == id)
 }

@@ -28,6 +28,10 @@ pub spec fn origin_in(lenders: [Program], source: Source, frame: Int) -> (ReelId
 }
 
 pub fn position(programs: [Program], id: ProgramId) -> Size? {
+  // `origin` rests on this, so a slip here would otherwise change what the trace is proved to do.
+  claim if result is some(at) { at < programs.size and programs[at].id == id }
+  claim every earlier in programs[..result else programs.size] { earlier.id != id }
+
   programs.find_where(program => program.id == id)
 }
 
@@ -39,7 +43,12 @@ pub data Hop { program: ProgramId, offset: Int }
 // to one of them gives the reel's frame. The nearest lender is first in `via`.
 pub data Shot { frames: Span, reel: ReelId?, offset: Int, via: List<Hop> = [] }
 
-pub fn Shot.reel_frames(self) -> Span { @frames.shifted(@offset) }
+// These are the source timecodes that the page shows, and that it offers for a new license.
+pub fn Shot.reel_frames(self) -> Span {
+  claim result.from == @frames.from + @offset and result.to == @frames.to + @offset
+
+  @frames.shifted(@offset)
+}
 
 // Where the shot says that one of its frames comes from.
 pub spec fn Shot.origin_of(self, frame: Int) -> (ReelId, Int)? { (try @reel, frame + @offset) }
