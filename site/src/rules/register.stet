@@ -59,7 +59,28 @@ fn is_in_source(all: Records, lenders: [Program], passage: Passage) -> Bool {
   }
 }
 
+// The same records, though the programs may be in another order.
+pub spec fn are_same(a: Records, b: Records) -> Bool {
+  a.owners == b.owners
+    and a.reels == b.reels
+    and a.licenses == b.licenses
+    and is_permutation(a.programs, b.programs)
+}
+
 pub fn Register.of(take all: Records) -> Register {
+  // No record is lost, added or altered.
+  claim if succeeds { are_same(result.records, old all) }
+
+  // Whatever could be a register is accepted. So a check can't be added here without its claim on
+  // Register.
+  claim every valid: Register {
+    if are_same(valid.records, old all) { succeeds }
+  }
+
+  claim every valid: Register {
+    if valid.records == old all { succeeds and result == valid }
+  }
+
   check_ids(all)
   all.programs = lenders_first(all.programs)
   for reel in all.reels {
@@ -69,11 +90,25 @@ pub fn Register.of(take all: Records) -> Register {
   }
 
   for license in all.licenses { check_license(all, license) }
+  prove every valid: Register {
+    if are_same(valid.records, old all) { have_sources(all) }
+  } by {
+    permutation_transitive(valid.records.programs, (old all).programs, all.programs)
+    any_order_will_do(valid, all)
+  }
+
   for at, program in all.programs { check_program(all, all.programs[..at], program) }
   Register { records: all }
 }
 
 fn check_ids(all: Records) {
+  claim succeeds
+    == (all.owners.all_distinct(it => it.id)
+      and all.reels.all_distinct(it => it.id)
+      and all.programs.all_distinct(it => it.id)
+      and all.licenses.all_distinct(it => it.id)
+      and every program in all.programs { program.passages.all_distinct(it => it.id) })
+
   check_distinct(all.owners.map(it => Int(it.id)))
   check_distinct(all.reels.map(it => Int(it.id)))
   check_distinct(all.programs.map(it => Int(it.id)))
@@ -112,15 +147,45 @@ fn check_program(all: Records, lenders: [Program], program: Program) {
 // Puts each program after all those that it borrows from, which is impossible if they form a loop.
 fn lenders_first(programs: [Program]) -> List<Program> {
   proved require programs.all_distinct(it => it.id)
-  claim if succeeds { is_permutation(result, programs) }
+  claim if succeeds { is_permutation(result, programs) and are_in_order(result) }
+  claim if are_in_order(programs) { succeeds and result == programs }
+  claim every order: List<Program> {
+    if is_permutation(order, programs) and are_in_order(order) { succeeds }
+  }
 
   var ordered = List<Program>(), waiting = Set.of(programs.map(it => it.id))
   while programs.first_where(it => waiting.has(it.id)) is some(first) {
     invariant are_placed(ordered, programs, waiting)
+    invariant are_in_order(ordered)
+    invariant every it in ordered { not waiting.has(it.id) and not borrows_from_any(it, waiting) }
+    invariant every id in waiting {
+      any it in programs { it.id == id }
+    }
+
+    invariant if are_in_order(programs) {
+      ordered == programs or (ordered.is_empty() and every it in programs { waiting.has(it.id) })
+    }
 
     placed = ordered.size
-    for program in programs {
+    for done, program in programs {
       invariant are_placed(ordered, programs, waiting)
+      invariant are_in_order(ordered)
+      invariant every it in ordered { not waiting.has(it.id) and not borrows_from_any(it, waiting) }
+      invariant every id in waiting {
+        any it in programs { it.id == id }
+      }
+
+      invariant if are_in_order(programs) {
+        ordered == programs[..done]
+          and every at, it in programs { waiting.has(it.id) == (at >= done) }
+      }
+
+      invariant ordered.size >= placed
+      invariant if ordered.size == placed {
+        waiting.has(first.id) and every it in programs[..done] {
+          not waiting.has(it.id) or borrows_from_any(it, waiting)
+        }
+      }
 
       if waiting.has(program.id) and not borrows_from_any(program, waiting) {
         ordered.push(program)
@@ -128,10 +193,61 @@ fn lenders_first(programs: [Program]) -> List<Program> {
       }
     }
 
-    if ordered.size == placed { fail Fault.borrows_from_itself(first.title) }
+    if ordered.size == placed {
+      prove every order: List<Program> {
+        if is_permutation(order, programs) { not are_in_order(order) }
+      } by {
+        stuck_means_loop(order, waiting)
+      }
+
+      fail Fault.borrows_from_itself(first.title)
+    }
   }
 
   ordered
+}
+
+// No program borrows from itself, or from one that comes after it.
+spec fn are_in_order(programs: [Program]) -> Bool {
+  every at, program in programs {
+    every later in at..programs.size {
+      every passage in program.passages { passage.source != :program(programs[later].id) }
+    }
+  }
+}
+
+spec fn have_sources(all: Records) -> Bool {
+  every at, program in all.programs {
+    every passage in program.passages { is_in_source(all, all.programs[..at], passage) }
+  }
+}
+
+proof fn any_order_will_do(valid: Register, all: Records) {
+  require are_same(valid.records, all) and are_in_order(all.programs)
+  require all.programs.all_distinct(it => it.id)
+  claim have_sources(all)
+
+  prove every program in valid.records.programs {
+    every passage in program.passages {
+      if passage.source is :program(id) {
+        any lender in all.programs { lender.id == id and passage.frames.to <= lender.length }
+      }
+    }
+  }
+}
+
+proof fn stuck_means_loop(order: [Program], waiting: Set<ProgramId>) {
+  require any it in order { waiting.has(it.id) }
+  require every id in waiting {
+    any it in order { it.id == id }
+  }
+
+  require every it in order { not waiting.has(it.id) or borrows_from_any(it, waiting) }
+  claim not are_in_order(order)
+
+  // The first that's waiting borrows from one that's waiting too, which can't come before it.
+  at = order.find_where(it => waiting.has(it.id)) else return
+  prove borrows_from_any(order[at], waiting)
 }
 
 spec fn are_placed(ordered: [Program], programs: [Program], waiting: Set<ProgramId>) -> Bool {
