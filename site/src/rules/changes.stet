@@ -25,8 +25,95 @@ pub type Edit =
   | move_passage(id: PassageId, before: PassageId?)
   | remove_passage(PassageId)
 
+// What an edit does to a program, and all that it leaves alone.
+pub spec fn Edit.turns(self, was: Program, now: Program) -> Bool {
+  match self {
+    :describe(title, year, length) => now == Program { ..was, title, year, length }
+    :put_passage(passage) => {
+      is_new = every it in was.passages { it.id != passage.id }
+      now == Program { ..was, passages: now.passages, length: now.length }
+        and now.length == max(was.length, now.passages.sum(it => it.frames.to - it.frames.from))
+        and if is_new {
+          now.passages == was.passages + [passage]
+        } else {
+          now.passages == was.passages.map(it => if it.id == passage.id { passage } else { it })
+        }
+    }
+    :move_passage(id, before) => now == Program { ..was, passages: now.passages }
+      and any from, passage in was.passages {
+        passage.id == id and any to, moved in now.passages {
+          moved == passage
+            and now.passages.get(to + 1)?.id == before
+            and now.passages.without(to) == was.passages.without(from)
+        }
+      }
+    :remove_passage(id) => now == Program { ..was, passages: now.passages }
+      and now.passages == was.passages.filter(it => it.id != id)
+  }
+}
+
 // Makes the change to a copy and checks all of that, so no kind of change can skip a check.
 pub fn apply(before: Register, change: Change) -> Register {
+  // Each of these says exactly which records there are afterward, so nothing else is touched.
+  spec was = if change is :replace_all(others) { others } else { before.records }
+  claim if succeeds {
+    every it: Owner {
+      result.records.owners.has(it) == match change {
+        :put_owner(owner) if owner.id == it.id => it == owner
+        :remove_owner(id) if id == it.id => false
+        else => was.owners.has(it)
+      }
+    }
+  }
+
+  claim if succeeds {
+    every it: Reel {
+      result.records.reels.has(it) == match change {
+        :put_reel(reel) if reel.id == it.id => it == reel
+        :remove_reel(id) if id == it.id => false
+        else => was.reels.has(it)
+      }
+    }
+  }
+
+  claim if succeeds {
+    every it: License {
+      result.records.licenses.has(it) == match change {
+        :put_license(license) if license.id == it.id => it == license
+        :remove_license(id) if id == it.id => false
+        else => was.licenses.has(it)
+      }
+    }
+  }
+
+  claim if succeeds {
+    every it: Program {
+      match change {
+        :add_program(program) if program.id == it.id =>
+          result.records.programs.has(it) == (it == program) and not was.programs.has(it)
+        :remove_program(id) if id == it.id => not result.records.programs.has(it)
+        :edit_program(id, _) if id == it.id => true
+        else => result.records.programs.has(it) == was.programs.has(it)
+      }
+    }
+  }
+
+  claim if succeeds and change is :edit_program(id, step) {
+    was.program(id) is some(original)
+      and result.records.program(id) is some(edited)
+      and step.turns(original, edited)
+  }
+
+  // A license that fits is always recorded, and one that's wrong can always be withdrawn.
+  claim if change is :put_license(license) {
+    succeeds
+      == (was.owner(license.owner) is not none
+        and was.reel(license.reel) is some(reel)
+        and license.frames.to <= reel.length)
+  }
+
+  claim if change is :remove_license(_) { succeeds }
+
   var all = copy before.records
   match change {
     :put_owner(owner) => put(edit all.owners, owner, it => it.id == owner.id)
@@ -55,6 +142,9 @@ fn put<T: Copy + Owned>(edit items: List<T>, item: T, is_same: fn(T) -> Bool) {
 // that isn't cleared leaves time that isn't logged, and that isn't cleared either.
 fn edit_program(edit program: Program, step: Edit) {
   claim step is :describe(_, _, _) or program.length >= old program.length
+  claim if succeeds and (old program).passages.all_distinct(it => it.id) {
+    step.turns(old program, program)
+  }
 
   match step {
     :describe(title, year, length) => program = Program { ..program, title, year, length }
@@ -66,7 +156,8 @@ fn edit_program(edit program: Program, step: Edit) {
     :move_passage(id, before) => {
       from = program.passages.find_where(it => it.id == id) else fail Fault.gone
       passage = program.passages.remove(from)
-      to = program.passages.find_where(it => it.id == before) else program.passages.size
+      if before is none { return program.passages.push(passage) }
+      to = program.passages.find_where(it => it.id == before) else fail Fault.gone
       program.passages.insert(to, passage)
     }
     :remove_passage(id) => program.passages.retain(it => it.id != id)

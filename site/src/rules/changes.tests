@@ -44,6 +44,15 @@ test "a passage moves to before another, or to the end" {
   expect starts(edited(:move_passage(PassageId(0), none))) == [20, 40, 0]
 }
 
+test "a passage or a program that has been deleted can't be moved, or moved to" {
+  expect edited(:move_passage(PassageId(0), PassageId(each(0, 9)))) fails Fault.gone
+  expect edited(:move_passage(PassageId(9), none)) fails Fault.gone
+  expect apply(
+    start(),
+    :edit_program(ProgramId(9), :move_passage(PassageId(0), none)),
+  ) fails Fault.gone
+}
+
 test "an edit disturbs just the programs whose footage it changes" {
   before = start().records
   expect disturbed_borrowers(before, edited(:remove_passage(PassageId(1))), ProgramId(1)).is_empty()

@@ -72,3 +72,16 @@ test "reordering a lender asks first too" {
   tab.click("Leave it")
   expect tab.texts(css(".passage a")) == ["N-2207 The fleet sails", "C-58 The great storm"]
 }
+
+test "a move is refused if another tab has meanwhile deleted the passage that it was to go before" {
+  set_time_limit(120s)
+  (first, second) = (open_tab("/programs/3"), open_tab("/programs/3"))
+  move_first_down(first)
+  second.click("Edit passage 3")
+  second.click("Delete")
+  second.click("Correct the log")
+  left = second.texts(css(".passage"))
+  first.click("Correct the log")
+  expect first.is_visible("That record has been deleted.")
+  expect left.size == 5 and first.texts(css(".passage")) == left
+}
