@@ -4,7 +4,7 @@ import ./records {
 }
 import ./register { Fault, Register }
 import ./timecode { Length }
-import ./tracing
+import ./tracing { origin }
 
 // Putting a record replaces the one that has its id, or else adds it.
 pub type Change =
@@ -167,6 +167,14 @@ fn edit_program(edit program: Program, step: Edit) {
 // A borrowed passage is a span of its lender's frames, so editing the lender can put other footage
 // in it. This finds the programs that an edit would do that to.
 pub fn disturbed_borrowers(before: Records, after: Records, edited: ProgramId) -> List<Program> {
+  // Every frame of any other program comes from where it did.
+  claim every program in after.programs {
+    program.id == edited or result.has(program) or every frame in 0..program.length {
+      origin(before.programs, program.passages, frame)
+        == origin(after.programs, program.passages, frame)
+    }
+  }
+
   after.programs.filter(
     program => program.id != edited
       and tracing.trace(before.programs, program) != tracing.trace(after.programs, program)

@@ -70,6 +70,10 @@ pub spec fn fill(shots: [Shot], from: Int, to: Int) -> Bool {
 
 pub fn trace(lenders: [Program], program: Program) -> List<Shot> {
   claim fill(result, 0, program.length)
+  claim every frame in 0..program.length {
+    any shot in result { shot.frames.has(frame) }
+  }
+
   claim every shot in result { is_exact(shot, lenders, program.passages) }
 
   trace_part(lenders, program.passages, Span { from: 0, to: program.length })
