@@ -14,9 +14,36 @@ pub type Stretch = Span where 0 <= it.from < it.to <= max_frame
 
 // Writes a frame as hours, minutes, seconds and frames, as in 00:04:10:12.
 pub fn format(frame: Int) -> Text {
+  claim if 0 <= frame <= max_frame { frame_named(result) == frame }
+
   seconds = frame / frames_per_second
   parts = [seconds / 3600, seconds / 60 % 60, seconds % 60, frame % frames_per_second]
+  proof fields_read_back(parts)
   parts.map(part => part.zero_pad(2)).join(":")
+}
+
+proof fn fields_read_back(parts: [Int; 4]) {
+  spec text = parts.map(part => zero_padded(part, 2)).join(":")
+  spec fields = text.trim().parts(':')
+  claim if every part in parts { part >= 0 } {
+    fields.size == 4 and every i in 0..4 { fields[i].parse_digits(10) == parts[i] }
+  }
+
+  if any part in parts { part < 0 } { return }
+  a = zero_padded(parts[0], 2)
+  b = zero_padded(parts[1], 2)
+  c = zero_padded(parts[2], 2)
+  d = zero_padded(parts[3], 2)
+  number_reads_back(parts[0], 2)
+  number_reads_back(parts[1], 2)
+  number_reads_back(parts[2], 2)
+  number_reads_back(parts[3], 2)
+  prove text == a + [':'] + b + [':'] + c + [':'] + d
+  prove text.trim() == text
+  parts_join(a, ':', b)
+  parts_join(a + [':'] + b, ':', c)
+  parts_join(a + [':'] + b + [':'] + c, ':', d)
+  prove fields == [a, b, c, d]
 }
 
 pub fn format_span(frames: Span) -> Text { "{format(frames.from)} – {format(frames.to)}" }
@@ -34,10 +61,35 @@ pub fn format_length(frames: Int) -> Text {
   parts.filter(part => part.0 > 0).map(((count, unit)) => "{count} {unit}").join(" ")
 }
 
+// This defines the frame that some text names. It has up to three numbers as on a clock, of which
+// the last counts seconds and only the first may reach 60. A fourth counts frames.
+pub spec fn frame_named(text: [u8]) -> Int? {
+  fields = text.trim().parts(':')
+  if fields.size > 4 or any field in fields { field.parse_digits(10) is none } { return none }
+  numbers = fields.map(field => field.parse_digits(10) else 0)
+  last = min(numbers.size, 3) - 1
+  frames = numbers.get(3) else 0
+  if frames >= 25 or any i in 1..=last { numbers[i] >= 60 } { return none }
+  seconds =
+    numbers[last] + 60 * (numbers.get(last - 1) else 0) + 3600 * (numbers.get(last - 2) else 0)
+  if seconds < 100 * 3600 { 25 * seconds + frames } else { none }
+}
+
 // Reads a whole timecode, or a time as a clock shows it: 1:04:10, 4:10 or just 10 seconds.
 pub fn parse(text: Str) -> Frame? {
+  claim result == frame_named(text)
+
   var parts = List<Frame>()
-  for part in text.trim().split(':') { parts.push(try Frame.of(try part.parse_digits(10))) }
+  spec fields = text.bytes.trim().parts(':')
+  for part in text.trim().split(':') {
+    invariant parts.size <= fields.size and _rest.remaining() == fields[parts.size..]
+    invariant every i, number in parts { fields[i].parse_digits(10) == Int(number) }
+
+    prove part.bytes == fields[parts.size]
+    parts.push(try Frame.of(try part.parse_digits(10)))
+  }
+
+  prove parts.size == fields.size
 
   match parts {
     [seconds] => frame_at(0, 0, seconds, 0)

@@ -18,3 +18,24 @@ test "what isn't a timecode is refused" {
   expect parse(each("", "4:", "-1", "1.5", "4:60", "0:60:00", "0:0:0:25", "1:2:3:4:5")) is none
   expect parse(each("100:00:00", "99999999999999999999")) is none
 }
+
+test "each field stops at its limit" {
+  expect parse("99:59:59:24") == max_frame and parse("359999") == max_frame - 24
+  expect parse(each("0:0:60", "0:0:60:0", "0:60:0:0", "360000", "6000:00", "1: 2", "+1")) is none
+}
+
+test "the words for a length add up to it" (frames: Length) {
+  var total = 0
+  for pair in format_length(frames).words().list().chunks(2) {
+    unit = match pair[1] {
+      "h" => 90_000
+      "min" => 1500
+      "s" => 25
+      else => 1
+    }
+
+    total += unit * (pair[0].to_int() else panic("a unit has no number"))
+  }
+
+  expect total == frames
+}
