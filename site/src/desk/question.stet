@@ -3,7 +3,7 @@ import json { Json }
 import storage
 import time
 import ../clock
-import ../parts/rights_fields { RightsDraft }
+import ../rules/drafts { RightsDraft }
 import ../rules/records { ProgramId }
 import ../sample
 

@@ -3,12 +3,11 @@ import browser
 import icons { Icon }
 import widgets/toasts
 import ../archive
-import ../forms/license_form { LicenseDraft, LicenseForm }
-import ../parts/rights_fields { RightsDraft }
-import ../parts/timecode_fields { StretchDraft }
+import ../forms/license_form { LicenseForm }
 import ../rules/clearance { Gap }
 import ../rules/cutting
-import ../rules/records { Program, ProgramId }
+import ../rules/drafts { LicenseDraft, RightsDraft, StretchDraft }
+import ../rules/records { LicenseId, Program, ProgramId }
 import ../rules/rights { Rights }
 import ../wording
 import ./cut_list
@@ -24,7 +23,7 @@ pub view Remedies(program: Program, request: Rights, gaps: List<Gap>, on.made: P
     // One license can't state several terms, so then it starts from the whole request.
     needed = if gap.missing.size == 1 { gap.missing[0] } else { request }
     @licensing = LicenseDraft {
-      ..LicenseDraft.on_reel(reel),
+      ..LicenseDraft.on_reel(LicenseId(archive.new_id()), reel),
       stretch: StretchDraft.of(gap.shot.reel_frames()),
       granted: RightsDraft.of(needed),
     }

@@ -1,71 +1,10 @@
 import ../archive
 import ../parts/owner_select { OwnerSelect }
-import ../parts/reading { Reading }
-import ../parts/rights_fields { RightsDraft, RightsFields }
-import ../parts/timecode_fields { StretchDraft, StretchFields }
-import ../rules/changes { Change }
-import ../rules/records { License, LicenseId, OwnerId, Reel }
+import ../parts/rights_fields { RightsFields }
+import ../parts/timecode_fields { StretchFields }
+import ../rules/drafts { LicenseDraft, StretchDraft }
 import ../rules/spans { Span }
 import ./record_dialog { RecordDialog }
-
-pub data LicenseDraft {
-  id: LicenseId,
-  reference: Text = "",
-  owner: Int? = none,
-  reel: Int? = none,
-  stretch: StretchDraft = StretchDraft {},
-  granted: RightsDraft = RightsDraft {},
-  note: Text = "",
-}
-
-pub fn LicenseDraft.blank() -> LicenseDraft { LicenseDraft { id: LicenseId(archive.new_id()) } }
-
-pub fn LicenseDraft.on_reel(reel: Reel) -> LicenseDraft {
-  LicenseDraft { ..LicenseDraft.blank(), owner: reel.owner.map(it => Int(it)), reel: Int(reel.id) }
-}
-
-pub fn LicenseDraft.of(license: License) -> LicenseDraft {
-  LicenseDraft {
-    id: license.id,
-    reference: license.reference,
-    owner: Int(license.owner),
-    reel: Int(license.reel),
-    stretch: StretchDraft.of(license.frames),
-    granted: RightsDraft.of(license.rights),
-    note: license.note,
-  }
-}
-
-fn LicenseDraft.read(self, chosen_reel: Reel?) -> Reading<Change> {
-  if @reference.is_blank() {
-    return :incomplete("Give the license a reference, such as its contract number.")
-  }
-
-  owner = @owner else return :incomplete("Choose who granted it.")
-  reel = chosen_reel else return :incomplete("Choose the reel that it covers.")
-  frames = match @stretch.read(reel.length) {
-    :complete(frames) => frames
-    :incomplete(advice) => return :incomplete(advice)
-  }
-
-  rights = match @granted.read() {
-    :complete(rights) => rights
-    :incomplete(advice) => return :incomplete(advice)
-  }
-
-  (reference, note) = (@reference.trim(), @note.trim())
-  license = License {
-    id: @id,
-    reference,
-    owner: OwnerId(owner),
-    reel: reel.id,
-    frames,
-    rights,
-    note,
-  }
-
-  :complete(:put_license(license))
-}
 
 pub view LicenseForm(start: LicenseDraft, on.close) {
   var draft = start
@@ -74,7 +13,7 @@ pub view LicenseForm(start: LicenseDraft, on.close) {
 
   <RecordDialog
     noun="license"
-    entry={@draft.read(@reel)}
+    entry={@draft.read(archive.records)}
     is_new={archive.records.license(start.id) is none}
     removal={:remove_license(start.id)}
     on.close={on.close()}

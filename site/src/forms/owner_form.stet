@@ -1,6 +1,6 @@
 import ../archive
-import ../parts/reading { Reading }
 import ../rules/changes { Change }
+import ../rules/reading { Reading }
 import ../rules/records { Owner, OwnerId }
 import ./record_dialog { RecordDialog }
 

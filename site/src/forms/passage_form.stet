@@ -1,7 +1,8 @@
 import ../archive
-import ../parts/reading { Reading }
-import ../parts/timecode_fields { StretchDraft, StretchFields, TimecodeField, read_length }
+import ../parts/timecode_fields { StretchFields, TimecodeField }
 import ../rules/changes { Change }
+import ../rules/drafts { StretchDraft, read_length }
+import ../rules/reading { Reading }
 import ../rules/records { Passage, PassageId, Program, Records, Source }
 import ../rules/spans { Span }
 import ../rules/timecode { Stretch, format, format_length }

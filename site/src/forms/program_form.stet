@@ -1,7 +1,8 @@
 import ../archive
-import ../parts/reading { Reading }
-import ../parts/timecode_fields { TimecodeField, read_length }
+import ../parts/timecode_fields { TimecodeField }
 import ../rules/changes { Change }
+import ../rules/drafts { read_length }
+import ../rules/reading { Reading }
 import ../rules/records { Program, ProgramId }
 import ../rules/timecode
 import ./record_dialog { RecordDialog }

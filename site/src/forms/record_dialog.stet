@@ -2,8 +2,8 @@
 import widgets/dialog { AlertDialog }
 import widgets/toasts
 import ../archive
-import ../parts/reading { Reading }
 import ../rules/changes { Change }
+import ../rules/reading { Reading }
 import ../wording
 import ./borrowers
 

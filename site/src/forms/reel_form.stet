@@ -1,9 +1,10 @@
 import unicode
 import ../archive
 import ../parts/owner_select { OwnerSelect }
-import ../parts/reading { Reading }
-import ../parts/timecode_fields { TimecodeField, read_length }
+import ../parts/timecode_fields { TimecodeField }
 import ../rules/changes { Change }
+import ../rules/drafts { read_length }
+import ../rules/reading { Reading }
 import ../rules/records { OwnerId, Reel, ReelId }
 import ../rules/timecode
 import ./record_dialog { RecordDialog }

@@ -5,7 +5,8 @@ import time { Date }
 import extra/data_table { DataTable, actions_column, column }
 import ../archive
 import ../clock
-import ../forms/license_form { LicenseDraft, LicenseForm }
+import ../forms/license_form { LicenseForm }
+import ../rules/drafts { LicenseDraft }
 import ../rules/outlets
 import ../rules/records { License, LicenseId, Records }
 import ../rules/terms { Term }

@@ -1,13 +1,14 @@
 // One reel: which of its frames are licensed, and which programs use them.
 import ../archive
-import ../forms/license_form { LicenseDraft, LicenseForm }
+import ../forms/license_form { LicenseForm }
 import ../forms/reel_form { ReelForm }
 import ../layout { Layout }
 import ../parts/bar { Bar }
 import ../parts/buttons { AddButton }
 import ../parts/license_table { LicenseTable }
 import ../parts/ruler { Ruler }
-import ../rules/records { Reel, ReelId }
+import ../rules/drafts { LicenseDraft }
+import ../rules/records { LicenseId, Reel, ReelId }
 import ../rules/reel_use
 import ../rules/spans { Span }
 import ../rules/timecode { format_length, format_span }
@@ -35,7 +36,9 @@ view ReelDetails(reel: Reel) {
       </p>
     </hgroup>
     <button on.click={@is_editing = true}>"Edit details"</button>
-    <AddButton on.click={@adding = LicenseDraft.on_reel(reel)}>"Add license"</AddButton>
+    <AddButton on.click={@adding = LicenseDraft.on_reel(LicenseId(archive.new_id()), reel)}>
+      "Add license"
+    </AddButton>
   </header>
   <ReelChart reel={reel}/>
   <section>
