@@ -67,6 +67,24 @@ test "a request that's incomplete gets advice, and no verdict" {
   expect tab.is_visible("Choose at least one outlet.") and finding(tab) == ""
 }
 
+test "a date that can't be read takes the verdict away, and doesn't leave the old one" {
+  tab = open_desk()
+  tab.type("Program", "Voices of the Quay")
+  expect tab.texts(css(".stamp")) == ["Cleared"]
+  tab.type(each("First day", "Last day"), each("", "20301-12-31"))
+  expect tab.texts(css(".stamp")).is_empty()
+}
+
+test "each outlet's box asks for that outlet" {
+  tab = open_desk()
+  tab.click(css("label", text: "Streaming"))
+  for name in ["Streaming", "Television", "Cinema", "Home video", "Festival", "Education"] {
+    tab.click(css("label", text: name))
+    expect tab.texts(css(".asked"))[0].starts_with("{name} · ")
+    tab.click(css("label", text: name))
+  }
+}
+
 test "the question outlasts another screen and a reload" {
   tab = open_desk()
   tab.type("Program", "Voices of the Quay")

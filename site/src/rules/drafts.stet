@@ -5,11 +5,11 @@ import ./changes { Change }
 import ./outlets { Outlet }
 import ./reading { Reading }
 import ./records { License, LicenseId, OwnerId, Records, Reel, ReelId }
-import ./rights { Rights }
+import ./rights { Rights, Showing }
 import ./spans { Span }
 import ./terms { Term }
 import ./territories { Territory }
-import ./timecode { Length, Stretch, format, parse }
+import ./timecode { Length, Stretch, format, frame_named, parse }
 
 // Rights that are still being filled in. Perpetuity has to be ticked, so that a last day that's
 // been forgotten or half typed never means forever.
@@ -22,6 +22,8 @@ pub data RightsDraft is Json {
 }
 
 pub fn RightsDraft.of(it: Rights) -> RightsDraft {
+  claim result.read() == :complete(it)
+
   Term { first, last } = it.term
   RightsDraft {
     territories: it.territories,
@@ -32,7 +34,33 @@ pub fn RightsDraft.of(it: Rights) -> RightsDraft {
   }
 }
 
+// The rights cover each territory, outlet and date that was entered, and no other.
+pub spec fn RightsDraft.means(self, rights: Rights) -> Bool {
+  first = @first else return false
+  every territory: Territory {
+    every outlet: Outlet {
+      every date: Date {
+        rights.includes(Showing { territory, outlet, day: date.day_number() })
+          == (@territories.has(territory)
+            and @outlets.has(outlet)
+            and first <= date
+            and (@is_perpetual or (@last is some(last) and date <= last)))
+      }
+    }
+  }
+}
+
 pub fn RightsDraft.read(self) -> Reading<Rights> {
+  claim if result is :complete(rights) {
+    @means(rights) and (rights.term.last is none) == @is_perpetual
+  }
+
+  claim (result is :complete(_))
+    == (@outlets.size > 0
+      and @territories.size > 0
+      and @first is some(from)
+      and (@is_perpetual or (@last is some(to) and from <= to)))
+
   if @outlets.is_empty() { return :incomplete("Choose at least one outlet.") }
   if @territories.is_empty() { return :incomplete("Choose at least one territory.") }
   first = @first else return :incomplete("Enter the first day.")
@@ -50,18 +78,40 @@ pub fn RightsDraft.read(self) -> Reading<Rights> {
 }
 
 pub fn toggle<T: Equal + Copy + Owned>(edit chosen: List<T>, item: T) {
+  claim every it: T { chosen.has(it) == ((old chosen).has(it) != (it == item)) }
+
   if chosen.has(item) { chosen.retain(other => other != item) } else { chosen.push(item) }
 }
 
-pub fn read_length(text: Str) -> Length? { Length.of(try parse(text)) }
+pub fn read_length(text: Str) -> Length? {
+  claim if result is some(length) {
+    frame_named(text) == Int(length)
+  } else {
+    frame_named(text) is none | some(0)
+  }
+
+  Length.of(try parse(text))
+}
 
 pub data StretchDraft { from: Text = "", to: Text = "" }
 
 pub fn StretchDraft.of(frames: Span) -> StretchDraft {
+  claim if 0 <= frames.from < frames.to <= timecode.max_frame { result.means(frames) }
+
   StretchDraft { from: format(frames.from), to: format(frames.to) }
 }
 
+pub spec fn StretchDraft.means(self, frames: Span) -> Bool {
+  frame_named(@from) == frames.from and frame_named(@to) == frames.to
+}
+
 pub fn StretchDraft.read(self, source_length: Int) -> Reading<Stretch> {
+  claim if result is :complete(frames) { @means(frames) }
+  claim (result is :complete(_))
+    == (frame_named(@from) is some(start)
+      and frame_named(@to) is some(end)
+      and start < end <= source_length)
+
   from = parse(@from) else return :incomplete("Enter the in point as a timecode.")
   to = parse(@to) else return :incomplete("Enter the out point as a timecode.")
   if to <= from {
@@ -102,6 +152,15 @@ pub fn LicenseDraft.of(license: License) -> LicenseDraft {
 }
 
 pub fn LicenseDraft.read(self, all: Records) -> Reading<Change> {
+  claim if result is :complete(change) {
+    change is :put_license(it)
+      and it.id == @id
+      and Int(it.owner) == @owner
+      and Int(it.reel) == @reel
+      and @stretch.means(it.frames)
+      and @granted.means(it.rights)
+  }
+
   if @reference.is_blank() {
     return :incomplete("Give the license a reference, such as its contract number.")
   }
@@ -131,4 +190,12 @@ pub fn LicenseDraft.read(self, all: Records) -> Reading<Change> {
   }
 
   :complete(:put_license(license))
+}
+
+// A license that's opened and saved again grants just what it did.
+pub proof fn license_reads_back(all: Records, license: License) {
+  require all.reel(license.reel) is some(reel) and license.frames.to <= reel.length
+  require not license.reference.is_blank()
+  claim LicenseDraft.of(license).read(all) is :complete(:put_license(saved))
+    and saved == License { ..license, reference: saved.reference, note: saved.note }
 }
