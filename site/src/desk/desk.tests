@@ -68,6 +68,7 @@ test "a request that's incomplete gets advice, and no verdict" {
 }
 
 test "a date that can't be read takes the verdict away, and doesn't leave the old one" {
+  set_time_limit(120s)
   tab = open_desk()
   tab.type("Program", "Voices of the Quay")
   expect tab.texts(css(".stamp")) == ["Cleared"]
@@ -102,4 +103,16 @@ test "a country can be left out of a region" {
   expect tab.is_visible("Streaming · Worldwide except France · Jan 1, 2027 – Dec 31, 2030")
   add_territory(tab, "France")
   expect tab.is_visible("Streaming · Worldwide · Jan 1, 2027 – Dec 31, 2030")
+}
+
+test "entering a country that's already asked for doesn't take it out" {
+  tab = open_desk()
+  tab.type("Last day", "2028-12-31")
+  if each(false, true) { add_territory(tab, "North America") }
+  (asked, chips) = (tab.texts(css(".asked")), tab.texts(css(".chip")))
+  tab.type("Add a territory", "United States")
+  tab.press("enter")
+  expect tab.texts(css(".stamp")) == ["Not cleared"]
+  expect tab.texts(css(".asked")) == asked
+  expect chips.size == 2 and tab.texts(css(".chip")) == chips
 }

@@ -66,6 +66,8 @@ pub table Territory  | label: Str                | code: Str | region: Region | 
 pub Territory is Json
 
 pub fn Region.territories(self) -> List<Territory> {
+  claim every territory: Territory { result.has(territory) == (territory.region == self) }
+
   Territory.all.filter(territory => territory.region == self)
 }
 
@@ -96,23 +98,62 @@ pub fn all_areas() -> List<Area> {
 }
 
 pub fn inside(areas: [Area]) -> List<Territory> {
+  claim every territory: Territory {
+    result.has(territory) == any area in areas { area.has(territory) }
+  }
+
   Territory.all.filter(territory => areas.any(area => area.has(territory)))
 }
 
 // The fewest names that stand for exactly these territories.
 pub fn as_areas(chosen: [Territory]) -> List<Area> {
+  claim every territory: Territory {
+    chosen.has(territory) == any area in result { area.has(territory) }
+  }
+
+  claim are_apart(result)
+
   if Territory.all.all(territory => chosen.has(territory)) { return [:world] }
   var areas = List<Area>()
-  for region in Region.all {
-    members = region.territories().filter(territory => chosen.has(territory))
-    if members == region.territories() {
-      areas.push(:region(region))
-    } else {
-      for territory in members { areas.push(:single(territory)) }
+  for done, region in Region.all {
+    invariant every territory: Territory {
+      (any area in areas { area.has(territory) })
+        == (chosen.has(territory) and Int(territory.region) < done)
     }
+
+    invariant are_apart(areas)
+
+    areas.append(areas_within(region, chosen))
   }
 
   areas
+}
+
+fn areas_within(region: Region, chosen: [Territory]) -> List<Area> {
+  claim every territory: Territory {
+    (any area in result { area.has(territory) })
+      == (chosen.has(territory) and territory.region == region)
+  }
+
+  claim are_apart(result)
+
+  members = region.territories().filter(territory => chosen.has(territory))
+  if members == region.territories() {
+    [:region(region)]
+  } else {
+    members.map(it => Area.single(it))
+  }
+}
+
+// No territory is in two of the areas.
+pub spec fn are_apart(areas: [Area]) -> Bool {
+  every territory: Territory {
+    every a in areas {
+      every b in areas {
+        if a.has(territory) and b.has(territory) { a == b }
+      }
+    }
+  }
 }
 
 // Names the territories, or else the ones that are left out if that's much shorter.
