@@ -5,7 +5,7 @@ import ./records { License, Program }
 import ./rights { Rights, Showing, any_includes }
 import ./terms
 import ./territories { Territory }
-import ./tracing { Shot, is_exact, origin }
+import ./tracing { Shot, has_true_lenders, is_exact, origin }
 
 // A stretch that has to be cleared or cut, and the part of the request that it has no license for.
 pub data Gap { shot: Shot, missing: List<Rights> }
@@ -105,7 +105,8 @@ fn find_gaps(
   found
 }
 
-// The gap names the right frames of the right reel, and exactly what each of them lacks.
+// The gap names the right frames of the right lenders and reel, and exactly what each of them
+// lacks.
 pub spec fn Gap.is_true(
   self,
   lenders: [Program],
@@ -115,6 +116,7 @@ pub spec fn Gap.is_true(
 ) -> Bool {
   0 <= @shot.frames.from < @shot.frames.to <= program.length
     and is_exact(@shot, lenders, program.passages)
+    and has_true_lenders(@shot, lenders, program.passages)
     and @missing.size > 0
     and every frame in @shot.frames.from..@shot.frames.to {
       every showing: Showing {

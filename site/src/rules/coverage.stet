@@ -2,7 +2,7 @@
 import ./records { License, Program, ReelId }
 import ./rights { Rights, Showing, any_includes }
 import ./spans { Span }
-import ./tracing { Shot, is_exact, origin }
+import ./tracing { Shot, has_true_lenders, is_exact, origin }
 
 // This defines when a frame may be shown: its source is known, and one license covers that very
 // frame of that reel, for the showing's territory, outlet and day all at once.
@@ -39,6 +39,7 @@ pub fn pieces(lenders: [Program], licenses: [License], program: Program) -> List
     is_exact(piece.shot, lenders, program.passages) and piece.agrees_with(licenses)
   }
 
+  claim every piece in result { has_true_lenders(piece.shot, lenders, program.passages) }
   claim every i in 1..result.size { result[i - 1].shot.frames.to == result[i].shot.frames.from }
 
   shots = tracing.trace(lenders, program)
@@ -51,6 +52,8 @@ pub fn pieces(lenders: [Program], licenses: [License], program: Program) -> List
       invariant every piece in found {
         is_exact(piece.shot, lenders, program.passages) and piece.agrees_with(licenses)
       }
+
+      invariant every piece in found { has_true_lenders(piece.shot, lenders, program.passages) }
 
       piece = piece_from(licenses, shot, next)
       next = piece.shot.frames.to
@@ -74,6 +77,7 @@ spec fn reach(found: [Piece], end: Int) -> Bool {
 fn piece_from(licenses: [License], shot: Shot, from: Int) -> Piece {
   require shot.frames.has(from)
   claim result.shot.reel == shot.reel and result.shot.offset == shot.offset
+  claim result.shot.via == shot.via
   claim result.shot.frames.from == from and from < result.shot.frames.to <= shot.frames.to
   claim result.agrees_with(licenses)
 

@@ -27,6 +27,39 @@ pub spec fn origin_in(lenders: [Program], source: Source, frame: Int) -> (ReelId
   }
 }
 
+// This defines the lenders that a frame comes through, and its frame in each. The nearest is at
+// depth 0, and past the last there's none.
+pub spec fn lender_at(
+  lenders: [Program],
+  passages: [Passage],
+  frame: Int,
+  depth: Size,
+) -> (ProgramId, Int)? {
+  decreases (lenders.size, passages.size)
+
+  first = try passages.first()
+  size = first.frames.to - first.frames.from
+  if frame >= size {
+    return lender_at(lenders, passages[1..], frame - size, depth)
+  }
+
+  lender_in(lenders, first.source, first.frames.from + frame, depth)
+}
+
+pub spec fn lender_in(
+  lenders: [Program],
+  source: Source,
+  frame: Int,
+  depth: Size,
+) -> (ProgramId, Int)? {
+  decreases (lenders.size, 0)
+
+  :program(id) = source else return none
+  at = try position(lenders, id)
+  if depth == 0 { return (id, frame) }
+  lender_at(lenders[..at], lenders[at].passages, frame, depth - 1)
+}
+
 pub fn position(programs: [Program], id: ProgramId) -> Size? {
   // `origin` rests on this, so a slip here would otherwise change what the trace is proved to do.
   claim if result is some(at) { at < programs.size and programs[at].id == id }
@@ -59,6 +92,19 @@ pub spec fn is_exact(shot: Shot, lenders: [Program], passages: [Passage]) -> Boo
   }
 }
 
+pub spec fn Shot.lender_of(self, frame: Int, depth: Size) -> (ProgramId, Int)? {
+  hop = try @via.get(depth)
+  (hop.program, frame + hop.offset)
+}
+
+pub spec fn has_true_lenders(shot: Shot, lenders: [Program], passages: [Passage]) -> Bool {
+  every frame in shot.frames.from..shot.frames.to {
+    every depth: Size {
+      shot.lender_of(frame, depth) == lender_at(lenders, passages, frame, depth)
+    }
+  }
+}
+
 // The shots run from `from` to `to`, and each begins just where the one before it ends.
 pub spec fn fill(shots: [Shot], from: Int, to: Int) -> Bool {
   if shots.is_empty() { return to <= from }
@@ -75,6 +121,7 @@ pub fn trace(lenders: [Program], program: Program) -> List<Shot> {
   }
 
   claim every shot in result { is_exact(shot, lenders, program.passages) }
+  claim every shot in result { has_true_lenders(shot, lenders, program.passages) }
 
   trace_part(lenders, program.passages, Span { from: 0, to: program.length })
 }
@@ -83,6 +130,7 @@ fn trace_part(lenders: [Program], passages: [Passage], wanted: Span) -> List<Sho
   require 0 <= wanted.from
   claim fill(result, wanted.from, wanted.to)
   claim every shot in result { is_exact(shot, lenders, passages) }
+  claim every shot in result { has_true_lenders(shot, lenders, passages) }
 
   var shots = List<Shot>(), start = 0
   for done, passage in passages {
@@ -90,6 +138,15 @@ fn trace_part(lenders: [Program], passages: [Passage], wanted: Span) -> List<Sho
     invariant every frame in start..wanted.to {
       origin(lenders, passages, frame) == origin(lenders, passages[done..], frame - start)
     }
+
+    invariant every frame in start..wanted.to {
+      every depth: Size {
+        lender_at(lenders, passages, frame, depth)
+          == lender_at(lenders, passages[done..], frame - start, depth)
+      }
+    }
+
+    invariant every shot in shots { has_true_lenders(shot, lenders, passages) }
 
     end = start + passage.frames.size()
     frames = Span { from: start, to: end }.within(wanted)
@@ -116,6 +173,14 @@ fn trace_source(lenders: [Program], source: Source, frames: Span, offset: Int) -
     }
   }
 
+  claim every shot in result {
+    every frame in shot.frames.from..shot.frames.to {
+      every depth: Size {
+        shot.lender_of(frame, depth) == lender_in(lenders, source, frame + offset, depth)
+      }
+    }
+  }
+
   match source {
     :reel(reel) => [Shot { frames, reel, offset }]
     :program(id) if position(lenders, id) is some(at) => {
@@ -128,6 +193,12 @@ fn trace_source(lenders: [Program], source: Source, frames: Span, offset: Int) -
 
 // A lender's shot, as its borrower counts frames.
 fn Shot.borrowed(self, lender: Hop) -> Shot {
+  claim result.via.size == @via.size + 1 and result.via[0] == lender
+  claim every depth in 1..result.via.size {
+    result.via[depth].program == @via[depth - 1].program
+      and result.via[depth].offset == @via[depth - 1].offset + lender.offset
+  }
+
   var via: List<Hop> = [lender]
   for hop in @via { via.push(Hop { ..hop, offset: hop.offset + lender.offset }) }
   Shot {
