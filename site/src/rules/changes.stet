@@ -98,6 +98,10 @@ pub fn apply(before: Register, change: Change) -> Register {
     }
   }
 
+  claim if succeeds and change is :add_program(program) {
+    result.records.programs == was.programs + [program]
+  }
+
   claim if succeeds and change is :edit_program(id, step) {
     was.program(id) is some(original)
       and result.records.program(id) is some(edited)

@@ -1,13 +1,40 @@
 // Makes a version of a program that leaves out its gaps.
+import ./changes
 import ./clearance { Gap }
-import ./records { Passage, PassageId, Program, ProgramId }
+import ./records { License, Passage, PassageId, Program, ProgramId }
+import ./register { Register, a_loan_has_its_lenders_origin }
+import ./rights { Rights }
 import ./spans { Span }
 import ./timecode
+import ./tracing { origin, origin_in }
+
+spec fn is_in_gap(gaps: [Gap], frame: Int) -> Bool {
+  any gap in gaps { gap.shot.frames.from <= frame < gap.shot.frames.to }
+}
+
+// The version has each of the original's frames that's in no gap, once and in order, and nothing
+// else.
+spec fn is_cut_of(version: Program, original: Program, gaps: [Gap]) -> Bool {
+  passages = version.passages
+  version.length == passages.sum(it => it.frames.to - it.frames.from)
+    and (every it in passages {
+      it.source == :program(original.id) and it.frames.to <= original.length
+    })
+    and (every i in 1..passages.size { passages[i - 1].frames.to < passages[i].frames.from })
+    and every frame in 0..original.length {
+      (any it in passages { it.frames.has(frame) }) != is_in_gap(gaps, frame)
+    }
+}
 
 // The cut borrows what's left of the original, which isn't changed. It's none if nothing is left.
 pub fn cut(original: Program, gaps: [Gap], id: ProgramId, title: Str) -> Program? {
+  claim (result is none) == every frame in 0..original.length { is_in_gap(gaps, frame) }
+  claim if result is some(version) { version.id == id and is_cut_of(version, original, gaps) }
+
   kept = Span { from: 0, to: original.length }.without(gaps.map(gap => gap.shot.frames))
+  proof spans.tidy_spans_fit(kept, original.length)
   length = try timecode.Length.of(kept.sum(frames => frames.size()))
+  prove spans.any_has(kept, kept[0].from) and not is_in_gap(gaps, kept[0].from)
   passages = List.filled_by(kept.size, i => Passage {
     id: PassageId(i),
     source: :program(original.id),
@@ -15,6 +42,58 @@ pub fn cut(original: Program, gaps: [Gap], id: ProgramId, title: Str) -> Program
   })
 
   Program { id, title, year: original.year, length, passages }
+}
+
+// Once it's been added to the register, a cut is cleared for the use that it was made for.
+pub proof fn a_cut_is_cleared(
+  before: Register,
+  original: Program,
+  request: Rights,
+  version: Program,
+  after: Register,
+) {
+  spec was = before.records
+  spec now = after.records
+  spec gaps = clearance.gaps(was.programs, was.licenses, original, request)
+
+  require was.programs.has(original)
+  require cut(original, gaps, version.id, version.title) == version
+  require changes.apply(before, :add_program(version)) returns added and added == after
+
+  claim clearance.gaps(now.programs, now.licenses, version, request).is_empty()
+
+  prove is_cut_of(version, original, gaps)
+  prove now.programs == was.programs + [version]
+  prove every it: License { now.licenses.has(it) == was.licenses.has(it) }
+  prove every kept in 0..original.length {
+    origin_in(now.programs, :program(original.id), kept)
+      == origin(was.programs, original.passages, kept)
+  } by {
+    a_loan_has_its_lenders_origin(after, original, kept)
+    tracing.later_programs_are_ignored(now.programs, was.programs.size, original.passages, kept)
+  }
+
+  prove every frame in 0..version.length {
+    any kept in 0..original.length {
+      not is_in_gap(gaps, kept)
+        and origin(now.programs, version.passages, frame)
+          == origin(was.programs, original.passages, kept)
+    }
+  } by {
+    a_passage_has_it(now.programs, version.passages, frame)
+  }
+}
+
+proof fn a_passage_has_it(lenders: [Program], passages: [Passage], frame: Int) {
+  require 0 <= frame < passages.sum(it => it.frames.to - it.frames.from)
+  claim any it in passages {
+    any at in it.frames.from..it.frames.to {
+      origin(lenders, passages, frame) == origin_in(lenders, it.source, at)
+    }
+  }
+
+  size = passages[0].frames.to - passages[0].frames.from
+  if frame >= size { a_passage_has_it(lenders, passages[1..], frame - size) }
 }
 
 pub fn unused_title(programs: [Program], original: Program) -> Text {

@@ -1,11 +1,9 @@
 // Generated archives are put through the whole engine, and compared with a model that writes out
 // every frame.
 import ./fixtures { lender, license, program, reel, span, streaming, with_reel }
-import ./records { License, Records, Source }
-import ./register { Register }
+import ./records { Records, Source }
 import ./terms { years }
 import ./territories { Territory }
-import ./tracing
 
 type Small = Int where 0 <= it <= 7
 type Few = Int where 0 <= it <= 2

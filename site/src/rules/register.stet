@@ -2,7 +2,7 @@
 import json { Json }
 import ./records { License, Passage, Program, ProgramId, Records, ReelId }
 import ./spans { Span }
-import ./tracing { position }
+import ./tracing { origin, origin_in, position }
 
 // A fault names the record that doesn't fit.
 pub type Fault =
@@ -70,6 +70,7 @@ pub spec fn are_same(a: Records, b: Records) -> Bool {
 pub fn Register.of(take all: Records) -> Register {
   // No record is lost, added or altered.
   claim if succeeds { are_same(result.records, old all) }
+  claim if succeeds and are_in_order((old all).programs) { result.records == old all }
 
   // Whatever could be a register is accepted. So a check can't be added here without its claim on
   // Register.
@@ -99,6 +100,20 @@ pub fn Register.of(take all: Records) -> Register {
 
   for at, program in all.programs { check_program(all, all.programs[..at], program) }
   Register { records: all }
+}
+
+// In a register, a borrowed frame comes from just where that frame of its lender does. So the order
+// that `origin` relies on never hides a source.
+pub proof fn a_loan_has_its_lenders_origin(register: Register, lender: Program, frame: Int) {
+  spec programs = register.records.programs
+
+  require programs.has(lender)
+
+  claim origin_in(programs, :program(lender.id), frame) == origin(programs, lender.passages, frame)
+
+  at = position(programs, lender.id) else return
+  prove programs[at] == lender
+  tracing.later_programs_are_ignored(programs, at, lender.passages, frame)
 }
 
 fn check_ids(all: Records) {
@@ -208,7 +223,7 @@ fn lenders_first(programs: [Program]) -> List<Program> {
 }
 
 // No program borrows from itself, or from one that comes after it.
-spec fn are_in_order(programs: [Program]) -> Bool {
+pub spec fn are_in_order(programs: [Program]) -> Bool {
   every at, program in programs {
     every later in at..programs.size {
       every passage in program.passages { passage.source != :program(programs[later].id) }

@@ -57,3 +57,11 @@ pub fn Span.without(self, holes: [Span]) -> List<Span> {
   if next < @to { left.push(Span { from: next, to: @to }) }
   left
 }
+
+pub proof fn tidy_spans_fit(spans: [Span], end: Int) {
+  require are_tidy(spans) and end >= 0
+  require every span in spans { 0 <= span.from and span.to <= end }
+  claim spans.size <= spans.sum(span => span.to - span.from) <= end
+
+  if spans.last() is some(last) { tidy_spans_fit(spans[..spans.size - 1], last.from) }
+}

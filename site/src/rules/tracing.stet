@@ -208,3 +208,29 @@ fn Shot.borrowed(self, lender: Hop) -> Shot {
     via,
   }
 }
+
+// Programs that come after all of these passages' lenders make no difference to them.
+pub proof fn later_programs_are_ignored(
+  lenders: [Program],
+  count: Size,
+  passages: [Passage],
+  frame: Int,
+) {
+  require count <= lenders.size
+  require every passage in passages {
+    if passage.source is :program(id) { position(lenders[..count], id) is not none }
+  }
+
+  claim origin(lenders[..count], passages, frame) == origin(lenders, passages, frame)
+
+  first = passages.first() else return
+  later_programs_are_ignored(
+    lenders,
+    count,
+    passages[1..],
+    frame - (first.frames.to - first.frames.from),
+  )
+  if first.source is :program(id) {
+    prove position(lenders[..count], id) == position(lenders, id)
+  }
+}
