@@ -73,3 +73,13 @@ test "renewing or deleting a license changes the desk's answer" {
   tab.click("Clearance")
   expect finding(tab) == "3 min of 12 min must be cleared or cut, in 2 stretches."
 }
+
+test "a license that's deleted in another tab takes the stamp away" {
+  (desk, other) = (open_desk(), open_tab("/licenses"))
+  desk.type("Program", "Voices of the Quay")
+  expect desk.texts(css(".stamp")) == ["Cleared"]
+  other.click("Edit SKY-31")
+  other.click("Delete")
+  expect desk.texts(css(".stamp")) == ["Not cleared"]
+  expect finding(desk) == "1 min of 6 min must be cleared or cut, in 1 stretch."
+}

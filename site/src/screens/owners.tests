@@ -64,6 +64,18 @@ test "two tabs with forms open at once keep each other's work" {
   expect second.is_visible("Borealis") and not second.is_visible("Aurora Films")
 }
 
+test "if two tabs edit the same record, the later save wins" {
+  (first, second) = (open_tab("/owners"), open_tab("/owners"))
+  first.click("Edit Coastal Television")
+  second.click("Edit Coastal Television")
+  first.type("Contact", "Ann")
+  second.type("Contact", "Bo")
+  second.click("Save")
+  first.click("Save")
+  expect rows(first, "All owners")[0] == "Coastal Television | Ann | 1 | 3"
+  expect rows(second, "All owners") == rows(first, "All owners")
+}
+
 test "a change that can't be saved is reported" {
   tab = open_tab("/owners")
   tab.set_storage_full(true)

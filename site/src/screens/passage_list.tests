@@ -85,3 +85,10 @@ test "a move is refused if another tab has meanwhile deleted the passage that it
   expect first.is_visible("That record has been deleted.")
   expect left.size == 5 and first.texts(css(".passage")) == left
 }
+
+test "a passage that's opened and saved is unchanged, whatever its source" {
+  tab = open_tab("/programs/5")
+  tab.click("Edit passage {each(1, 2, 3)}")
+  tab.click("Save")
+  expect tab.is_visible("Saved the passage.") and tab.is_disabled("Undo")
+}
