@@ -1,5 +1,5 @@
 // Where a program may be shown, for the outlets and the term that were asked for.
-import ../rules/rights { Rights }
+import ../rules/rights { Rights, Showing, any_includes }
 import ../rules/spans { Span }
 import ../rules/terms
 import ../rules/territories { Territory }
@@ -14,7 +14,24 @@ table Standing | label: Str {
 data Tile { key territory: Territory, standing: Standing, open: List<Span> }
 
 fn tile_for(territory: Territory, request: Rights, windows: [Rights]) -> Tile {
-  open = Rights { ..request, territories: [territory] }.days_covered_by(windows)
+  // The map never calls a territory cleared unless the windows cover the whole request there.
+  claim every showing: Showing {
+    if result.standing == :cleared
+        and showing.territory == territory
+        and request.outlets.has(showing.outlet)
+        and request.term.days().has(showing.day) {
+      any_includes(windows, showing)
+    }
+  }
+
+  here = Rights { ..request, territories: [territory] }
+  open = here.days_covered_by(windows)
+  prove every showing: Showing {
+    if open == [request.term.days()] and here.includes(showing) {
+      spans.any_has(open, showing.day) and any_includes(windows, showing)
+    }
+  }
+
   standing: Standing = if open.is_empty() {
     :uncleared
   } else if open == [request.term.days()] {
