@@ -1,7 +1,7 @@
 // Makes a version of a program that leaves out its gaps.
 import ./changes
 import ./clearance { Gap }
-import ./records { License, Passage, PassageId, Program, ProgramId }
+import ./records { Passage, PassageId, Program, ProgramId }
 import ./register { Register, a_loan_has_its_lenders_origin }
 import ./rights { Rights }
 import ./spans { Span }
@@ -62,9 +62,9 @@ pub proof fn a_cut_is_cleared(
 
   claim clearance.gaps(now.programs, now.licenses, version, request).is_empty()
 
-  prove is_cut_of(version, original, gaps)
+  // The cut goes last, so a frame that it borrows has the origin that the gaps were worked out
+  // from.
   prove now.programs == was.programs + [version]
-  prove every it: License { now.licenses.has(it) == was.licenses.has(it) }
   prove every kept in 0..original.length {
     origin_in(now.programs, :program(original.id), kept)
       == origin(was.programs, original.passages, kept)
@@ -73,6 +73,7 @@ pub proof fn a_cut_is_cleared(
     tracing.later_programs_are_ignored(now.programs, was.programs.size, original.passages, kept)
   }
 
+  // Each of the cut's frames is one of the original's that's in no gap.
   prove every frame in 0..version.length {
     any kept in 0..original.length {
       not is_in_gap(gaps, kept)

@@ -1,7 +1,7 @@
 // Generated archives are put through the whole engine, and compared with a model that writes out
 // every frame.
 import ./fixtures { lender, license, program, reel, span, streaming, with_reel }
-import ./records { Records, Source }
+import ./records { License, Records, Source }
 import ./terms { years }
 import ./territories { Territory }
 

@@ -68,7 +68,6 @@ pub proof fn an_offer_changes_its_area(
   claim territories_for(picks).has(territory)
     == if area.has(territory) { pick is not :excepting(_) } else { chosen.has(territory) }
 
-  prove every it: Area { picks.has(:excepting(it)) == (pick == :excepting(it)) }
   prove every it: Area {
     picks.has(:including(it)) == (as_areas(chosen).has(it) or pick == :including(it))
   }

@@ -112,7 +112,6 @@ pub proof fn a_loan_has_its_lenders_origin(register: Register, lender: Program, 
   claim origin_in(programs, :program(lender.id), frame) == origin(programs, lender.passages, frame)
 
   at = position(programs, lender.id) else return
-  prove programs[at] == lender
   tracing.later_programs_are_ignored(programs, at, lender.passages, frame)
 }
 
@@ -237,6 +236,7 @@ spec fn have_sources(all: Records) -> Bool {
   }
 }
 
+// If the passages fit their sources in one order that puts lenders first, they do in any other.
 proof fn any_order_will_do(valid: Register, all: Records) {
   require are_same(valid.records, all) and are_in_order(all.programs)
   require all.programs.all_distinct(it => it.id)
@@ -261,10 +261,11 @@ proof fn stuck_means_loop(order: [Program], waiting: Set<ProgramId>) {
   claim not are_in_order(order)
 
   // The first that's waiting borrows from one that's waiting too, which can't come before it.
-  at = order.find_where(it => waiting.has(it.id)) else return
-  prove borrows_from_any(order[at], waiting)
+  prove order.first_where(it => waiting.has(it.id)) is some(first)
+    and borrows_from_any(first, waiting)
 }
 
+// `ordered` has each of the programs that's no longer waiting, and no other.
 spec fn are_placed(ordered: [Program], programs: [Program], waiting: Set<ProgramId>) -> Bool {
   every program: Program {
     ordered.count_of(program)

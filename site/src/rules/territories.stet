@@ -121,8 +121,6 @@ pub fn as_areas(chosen: [Territory]) -> List<Area> {
         == (chosen.has(territory) and Int(territory.region) < done)
     }
 
-    invariant are_apart(areas)
-
     areas.append(areas_within(region, chosen))
   }
 

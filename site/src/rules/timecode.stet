@@ -42,6 +42,8 @@ proof fn fields_read_back(parts: [Int; 4]) {
   prove text.trim() == text
   parts_join(a, ':', b)
   parts_join(a + [':'] + b, ':', c)
+
+  // No field has a colon in it, so the text splits just where it was joined.
   parts_join(a + [':'] + b + [':'] + c, ':', d)
   prove fields == [a, b, c, d]
 }
@@ -85,11 +87,8 @@ pub fn parse(text: Str) -> Frame? {
     invariant parts.size <= fields.size and _rest.remaining() == fields[parts.size..]
     invariant every i, number in parts { fields[i].parse_digits(10) == Int(number) }
 
-    prove part.bytes == fields[parts.size]
     parts.push(try Frame.of(try part.parse_digits(10)))
   }
-
-  prove parts.size == fields.size
 
   match parts {
     [seconds] => frame_at(0, 0, seconds, 0)

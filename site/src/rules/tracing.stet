@@ -230,7 +230,4 @@ pub proof fn later_programs_are_ignored(
     passages[1..],
     frame - (first.frames.to - first.frames.from),
   )
-  if first.source is :program(id) {
-    prove position(lenders[..count], id) == position(lenders, id)
-  }
 }
