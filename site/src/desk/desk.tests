@@ -116,3 +116,19 @@ test "entering a country that's already asked for doesn't take it out" {
   expect tab.texts(css(".asked")) == asked
   expect chips.size == 2 and tab.texts(css(".chip")) == chips
 }
+
+test "a country that's entered by its short name is the one that's asked about" {
+  set_time_limit(120s)
+  tab = open_desk()
+  tab.type("Last day", "2028-12-31")
+  tab.click("Remove: United States")
+  for typed in ["US", "UK", "Turkey"] {
+    tab.type("Add a territory", typed)
+    tab.press("enter")
+  }
+
+  expect tab.texts(css(".asked")) == [
+    "Streaming · United States, United Kingdom, Türkiye, Australia · Jan 1, 2027 – Dec 31, 2028",
+  ]
+  expect tab.texts(css(".stamp")) == ["Not cleared"]
+}
