@@ -6,10 +6,26 @@ import ../rules/territories { Territory, all_areas }
 
 fn as_option(pick: Pick) -> Option { Option { value: pick.label(), label: pick.label() } }
 
+// Each word has a space before it, so that "us" isn't found in "Australia".
+fn as_words(text: Str) -> Text { " " + text_search.fold(text.trim()).replace("-", " ") }
+
+type Fit = whole_name | start_of_name | later_word
+
+fn fit(pick: Pick, typed: Str) -> Fit? {
+  names = pick.spellings().map(it => as_words(it))
+  if names.any(it => it == typed) { return :whole_name }
+  if names.any(it => it.starts_with(typed)) { return :start_of_name }
+  if names.any(it => it.contains(typed)) { :later_word } else { none }
+}
+
+// Enter takes the first, so the best fit leads, and an exception never wins a tie.
 fn options_for(search: Str, chosen: [Territory]) -> List<Option> {
+  typed = as_words(search)
   all_areas()
-    .flat_map(area => picking.offers(area, chosen).map(as_option))
-    .filter(it => text_search.contains(it.label, search))
+    .flat_map(area => picking.offers(area, chosen))
+    .filter_map(pick => (pick, try fit(pick, typed)))
+    .sorted_by(((pick, how)) => (Int(how), pick is :excepting(_)))
+    .map(((pick, _)) => as_option(pick))
 }
 
 fn territories_for(options: [Option]) -> List<Territory> {

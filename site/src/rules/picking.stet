@@ -12,6 +12,14 @@ pub fn Pick.label(self) -> Text {
   }
 }
 
+// What may be typed to get this pick.
+pub fn Pick.spellings(self) -> List<Text> {
+  match self {
+    :including(area) | :keeping(area) => area.names()
+    :excepting(area) => area.names().map(name => "Except {name}")
+  }
+}
+
 pub fn all_picks() -> List<Pick> {
   all_areas().flat_map(area => [Pick.including(area), :keeping(area), :excepting(area)])
 }

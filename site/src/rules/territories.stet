@@ -82,6 +82,20 @@ pub fn Area.label(self) -> Str {
   }
 }
 
+// Its label, its code on the map, and any other name that a contract is likely to use.
+pub fn Area.names(self) -> List<Text> {
+  :single(territory) = self else return [@label()]
+  others: List<Text> = match territory {
+    :united_states => ["USA", "United States of America"]
+    :czechia => ["Czech Republic"]
+    :turkey => ["Turkey"]
+    :emirates => ["UAE"]
+    else => []
+  }
+
+  others + [territory.label, territory.code]
+}
+
 pub fn Area.has(self, territory: Territory) -> Bool {
   match self {
     :world => true
