@@ -132,3 +132,15 @@ test "a country that's entered by its short name is the one that's asked about" 
   ]
   expect tab.texts(css(".stamp")) == ["Not cleared"]
 }
+
+test "there's no stamp while a territory has been typed but not picked" {
+  set_time_limit(120s)
+  tab = open_desk()
+  tab.click("Remove: United States")
+  tab.type("Last day", "2028-12-31")
+  expect tab.texts(css(".stamp")) == ["Cleared"]
+  tab.type("Add a territory", "France")
+  tab.press("tab")
+  expect tab.texts(css(".stamp")).is_empty()
+  expect tab.is_visible("Pick “France” from the list of territories, or erase it.")
+}

@@ -83,3 +83,13 @@ test "a license that's deleted in another tab takes the stamp away" {
   expect desk.texts(css(".stamp")) == ["Not cleared"]
   expect finding(desk) == "1 min of 6 min must be cleared or cut, in 1 stretch."
 }
+
+test "a license isn't saved without an exception that's been typed" {
+  set_time_limit(120s)
+  tab = open_tab("/licenses")
+  tab.click("Edit SKY-31")
+  typed = each("Except France", "Except Russia")
+  tab.type("Add a territory", typed)
+  if typed == "Except France" { tab.click("Save") } else { tab.press("enter") }
+  expect problem(tab) == "Pick “{typed}” from the list of territories, or erase it."
+}
