@@ -21,7 +21,7 @@ pub view RightsFields(edit draft: RightsDraft) {
   </fieldset>
   <fieldset>
     <legend>"Territories"</legend>
-    <TerritoryPicker chosen={edit @draft.territories}/>
+    <TerritoryPicker chosen={edit @draft.territories} search={edit @draft.unpicked}/>
   </fieldset>
   <div class="term">
     <label>"First day" <input type="date" value={edit @draft.first}/></label>

@@ -32,9 +32,7 @@ fn territories_for(options: [Option]) -> List<Territory> {
   picking.territories_for(picking.all_picks().filter(pick => options.has(as_option(pick))))
 }
 
-pub view TerritoryPicker(edit chosen: List<Territory>) {
-  var search = ""
-
+pub view TerritoryPicker(edit chosen: List<Territory>, edit search: Text) {
   <MultiSelect
     aria-label="Add a territory"
     placeholder={if @chosen.is_empty() { "A country, a region or Worldwide" } else { "Add…" }}

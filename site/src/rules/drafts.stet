@@ -13,13 +13,16 @@ import ./timecode { Length, Stretch, format, frame_named, parse }
 
 // Rights that are still being filled in. Perpetuity has to be ticked, so that a last day that's
 // been forgotten or half typed never means forever.
-pub data RightsDraft is Json {
+pub data RightsDraft {
   territories: List<Territory> = [],
+  unpicked: Text = "",  // What's typed in the territory field, and isn't yet among the territories.
   outlets: List<Outlet> = [],
   first: Date? = none,
   last: Date? = none,
   is_perpetual: Bool = false,
 }
+
+pub RightsDraft is Json { skip unpicked }
 
 pub fn RightsDraft.of(it: Rights) -> RightsDraft {
   claim result.read() == :complete(it)
@@ -55,8 +58,10 @@ pub fn RightsDraft.read(self) -> Reading<Rights> {
     @means(rights) and (rights.term.last is none) == @is_perpetual
   }
 
+  // Nothing that's been entered is passed over.
   claim (result is :complete(_))
     == (@outlets.size > 0
+      and @unpicked.is_blank()
       and @territories.size > 0
       and @first is some(from)
       and (@is_perpetual or (@last is some(to) and from <= to)))
