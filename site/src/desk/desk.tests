@@ -143,4 +143,9 @@ test "there's no stamp while a territory has been typed but not picked" {
   tab.press("tab")
   expect tab.texts(css(".stamp")).is_empty()
   expect tab.is_visible("Pick “France” from the list of territories, or erase it.")
+
+  // The field comes back empty, so the desk mustn't go on waiting for it.
+  tab.click("Programs")
+  tab.click("Clearance")
+  expect tab.value("Add a territory") == "" and tab.texts(css(".stamp")) == ["Cleared"]
 }

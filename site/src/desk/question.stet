@@ -13,7 +13,10 @@ live store = storage.slot("question", example(clock.today), area: :session, show
 
 pub live latest = @store.value
 
-pub fn remember(asked: Question) { @store.set(asked) }
+// The territory field is empty whenever the desk is opened, so what's typed there isn't kept.
+pub fn remember(asked: Question) {
+  @store.set(Question { ..asked, wanted: RightsDraft { ..asked.wanted, unpicked: "" } })
+}
 
 fn example(first: time.Date) -> Question {
   last = time.Date.of(first.year + 3, 12, 31)

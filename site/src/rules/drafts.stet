@@ -67,6 +67,10 @@ pub fn RightsDraft.read(self) -> Reading<Rights> {
       and (@is_perpetual or (@last is some(to) and from <= to)))
 
   if @outlets.is_empty() { return :incomplete("Choose at least one outlet.") }
+  if not @unpicked.is_blank() {
+    return :incomplete("Pick “{@unpicked.trim()}” from the list of territories, or erase it.")
+  }
+
   if @territories.is_empty() { return :incomplete("Choose at least one territory.") }
   first = @first else return :incomplete("Enter the first day.")
   var term = Term { first, last: none }
