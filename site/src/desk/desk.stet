@@ -40,7 +40,7 @@ view Desk() at "/" in Layout {
             for choice in @programs { <option value="{Int(choice.id)}">{choice.title}</option> }
           </select>
         </label>
-        <RightsFields draft={edit @asked.wanted}/>
+        <RightsFields draft={edit @asked.wanted} purpose={:request}/>
         <p class="muted">
           "A use is cleared only if every frame is licensed for every day, territory and outlet asked for."
         </p>

@@ -52,7 +52,7 @@ pub view LicenseForm(start: LicenseDraft, on.close) {
           />
         </label>
       </div>
-      <div class="stack"><RightsFields draft={edit @draft.granted}/></div>
+      <div class="stack"><RightsFields draft={edit @draft.granted} purpose={:license}/></div>
     </div>
   </RecordDialog>
 }

@@ -3,7 +3,14 @@ import ../rules/drafts { RightsDraft, toggle }
 import ../rules/outlets { Outlet }
 import ./territory_picker { TerritoryPicker }
 
-pub view RightsFields(edit draft: RightsDraft) {
+// A "Rest of" territory is wider than any one country in it. That's safe to ask for, but would
+// record rights that were never granted.
+pub table Purpose | if_unlisted: Str {
+  request         | "To ask about it, add its “Rest of” entry."
+  license         | "Include a “Rest of” entry only if all of it is licensed."
+}
+
+pub view RightsFields(edit draft: RightsDraft, purpose: Purpose) {
   <fieldset>
     <legend>"Outlets"</legend>
     <div class="outlets">
@@ -21,7 +28,11 @@ pub view RightsFields(edit draft: RightsDraft) {
   </fieldset>
   <fieldset>
     <legend>"Territories"</legend>
-    <TerritoryPicker chosen={edit @draft.territories} search={edit @draft.unpicked}/>
+    <TerritoryPicker
+      chosen={edit @draft.territories}
+      search={edit @draft.unpicked}
+      if_unlisted={purpose.if_unlisted}
+    />
   </fieldset>
   <div class="term">
     <label>"First day" <input type="date" value={edit @draft.first}/></label>
