@@ -55,3 +55,9 @@ test "a backup whose records don't fit each other changes nothing" {
     "Nothing was changed. “DEED-1” would refer to a record that isn't in the register."
   )
 }
+
+test "a backup with a misspelled field is refused, and not read as a license in perpetuity" {
+  tab = open_tab("/licenses")
+  restore_from(tab, json.encode(sample.archive().records).replace(`"last":"2028`, `"Last":"2028`))
+  expect tab.is_visible("Nothing was changed. That file isn't a backup of a register.")
+}
