@@ -53,8 +53,12 @@ action restore(file: File) {
   queue if running
 
   text = await Files.read_text(file) else ""
-  found =
-    json.try_decode<Records>(text) else return refuse("That file isn't a backup of a register.")
+
+  // A field that was skipped could be a license's last day.
+  found = json.decode_strict<Records>(text) catch _ {
+    return refuse("That file isn't a backup of a register.")
+  }
+
   _ = archive.preview(:replace_all(found)) catch fault { return refuse(wording.refusal(fault)) }
   replace_with(found, "that backup")
 }
