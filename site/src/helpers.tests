@@ -24,6 +24,12 @@ pub fn add_territory(tab: BrowserTab, name: Str) {
   tab.click(role(:option, name))
 }
 
+pub fn add_owner(tab: BrowserTab, name: Str) {
+  tab.click("Add owner")
+  tab.type("Name", name)
+  tab.click("Save")
+}
+
 pub fn finding(tab: BrowserTab) -> Text { tab.texts(css(".finding")).join("") }
 
 // Where a bar begins and how wide it is, as percentages of its timeline.

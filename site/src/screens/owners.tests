@@ -1,13 +1,7 @@
-import test_tabs { BrowserTab, css, open_tab }
-import ../helpers { problem, rows }
+import test_tabs { css, open_tab }
+import ../helpers { add_owner, problem, rows }
 
 with test_tabs
-
-fn add_owner(tab: BrowserTab, name: Str) {
-  tab.click("Add owner")
-  tab.type("Name", name)
-  tab.click("Save")
-}
 
 test "each owner is listed with their reels and licenses" {
   listed = rows(open_tab("/owners"), "All owners")
