@@ -29,3 +29,29 @@ test "Undo doesn't erase work that was saved while this tab was asleep" {
   tab.click("Undo")
   expect saved_text(tab).contains("Borealis")
 }
+
+type Write = form | cut | undo | redo
+type Lapse = heard | slept | failed_to_save
+
+test "nothing but an agreed replacement saves over what was stored from outside" {
+  set_time_limit(120s)
+  (write, lapse) = (Write.all[each(0..Write.all.size)], Lapse.all[each(0..Lapse.all.size)])
+  tab = open_tab("/owners")
+  add_owner(tab, "Aurora Films")
+  tab.set_storage_full(lapse == :failed_to_save)
+  add_owner(tab, "Borealis")
+  if write == :redo { tab.click("Undo") }
+  tab.set_storage_full(false)
+  if write == :cut { tab.click("Clearance") }
+
+  outside = each(damaged(), damaged().replace("2037-13", "2037-12"))
+  tab.store(:unsent, "register", outside, is_heard: lapse != :slept)
+  match write {
+    :form => add_owner(tab, "Cassiopeia")
+    :cut => tab.click("Make a cleared cut")
+    :undo => if tab.is_enabled("Undo") { tab.click("Undo") }
+    :redo => if tab.is_enabled("Redo") { tab.click("Redo") }
+  }
+
+  expect saved_text(tab).contains("Our own")
+}
