@@ -4,7 +4,7 @@ import ./helpers { add_owner, problem }
 
 with test_tabs
 
-fn saved_text(tab: BrowserTab) -> Text { tab.stored(:unsent, "register") else "" }
+fn stored_text(tab: BrowserTab) -> Text { tab.stored(:unsent, "register") else "" }
 
 // The clerk's register, with one date that's been spoiled.
 fn damaged() -> Text {
@@ -16,22 +16,20 @@ test "a register that can't be read isn't replaced by an edit to the sample" {
   tab.store(:unsent, "register", damaged())
   tab.reload()
   add_owner(tab, "Aurora Films")
-  expect saved_text(tab).contains("Our own")
+  expect stored_text(tab).contains("Our own")
   expect problem(tab) == "The saved register can't be read. Restore a backup first."
 }
 
-test "Undo doesn't erase work that was saved while this tab was asleep" {
+test "Undo doesn't erase a save that this tab hasn't heard of yet" {
   tab = open_tab("/owners")
   add_owner(tab, "Aurora Films")
-  tab.hide()
-  tab.store(:unsent, "register", saved_text(tab).replace("Coastal", "Borealis"), is_heard: false)
-  tab.show()
+  tab.store(:unsent, "register", stored_text(tab).replace("Coastal", "Borealis"), is_heard: false)
   tab.click("Undo")
-  expect saved_text(tab).contains("Borealis")
+  expect stored_text(tab).contains("Borealis")
 }
 
 type Write = form | cut | undo | redo
-type Lapse = heard | slept | failed_to_save
+type Lapse = heard | unheard | failed_to_save
 
 test "nothing but an agreed replacement saves over what was stored from outside" {
   set_time_limit(120s)
@@ -45,7 +43,7 @@ test "nothing but an agreed replacement saves over what was stored from outside"
   if write == :cut { tab.click("Clearance") }
 
   outside = each(damaged(), damaged().replace("2037-13", "2037-12"))
-  tab.store(:unsent, "register", outside, is_heard: lapse != :slept)
+  tab.store(:unsent, "register", outside, is_heard: lapse != :unheard)
   match write {
     :form => add_owner(tab, "Cassiopeia")
     :cut => tab.click("Make a cleared cut")
@@ -53,5 +51,31 @@ test "nothing but an agreed replacement saves over what was stored from outside"
     :redo => if tab.is_enabled("Redo") { tab.click("Redo") }
   }
 
-  expect saved_text(tab).contains("Our own")
+  expect stored_text(tab).contains("Our own")
+}
+
+test "a register that can't be read can be replaced, and then edited again" {
+  tab = open_tab("/owners")
+  tab.store(:unsent, "register", damaged())
+  tab.click("Backups")
+  tab.click(each("Start an empty register", "Load the sample archive"))
+  tab.click("Replace")
+  expect tab.count(css(".alert")) == 0
+  add_owner(tab, "Aurora Films")
+  tab.reload()
+  expect tab.is_visible("Aurora Films")
+}
+
+test "a change that couldn't be saved can still be undone and redone" {
+  tab = open_tab("/owners")
+  tab.set_storage_full(true)
+  for name in ["Aurora Films", "Borealis"] { add_owner(tab, name) }
+  tab.click("Undo")
+  expect tab.is_visible("Aurora Films") and not tab.is_visible("Borealis")
+  tab.click("Undo")
+  expect not tab.is_visible("Aurora Films")
+  tab.set_storage_full(false)
+  for _ in 0..2 { tab.click("Redo") }
+  tab.reload()
+  expect tab.is_visible("Aurora Films") and tab.is_visible("Borealis")
 }
