@@ -79,3 +79,24 @@ test "a change that couldn't be saved can still be undone and redone" {
   tab.reload()
   expect tab.is_visible("Aurora Films") and tab.is_visible("Borealis")
 }
+
+test "a register that can't be read can be downloaded, and the sample can't pass for it" {
+  tab = open_tab("/owners")
+  tab.store(:unsent, "register", damaged())
+  tab.click("Download what was saved")
+  expect tab.downloads().map(it => it.text()) == [damaged()]
+  tab.click("Backups")
+  expect tab.is_disabled("Download a backup")
+  tab.click("Start an empty register")
+  expect tab.has_text(css("dialog.confirm"), "Undo can't bring it back")
+}
+
+test "a replacement doesn't promise more of Undo than it can do" {
+  (first, second) = (open_tab("/owners"), open_tab("/owners"))
+  first.click("Backups")
+  first.click("Start an empty register")
+  expect first.has_text(css("dialog.confirm"), "or another tab makes a change")
+  first.click("Replace")
+  add_owner(second, "Borealis")
+  expect first.is_disabled("Undo")
+}
