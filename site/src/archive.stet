@@ -32,6 +32,9 @@ pub fn new_id() -> Int { Random.below(1 << 48) }
 
 pub fn preview(change: Change) -> Records { changes.apply(@store.value, change).records }
 
+// What the browser has, whether or not it can be read.
+pub fn saved_text() -> Text? { Storage.get(:unsent, storage_key) }
+
 pub fn apply(change: Change) {
   // What can't be read may be the only copy of the clerk's work, so an edit mustn't replace it.
   @store.read_again()

@@ -26,7 +26,7 @@ pub view BackupButton() {
       <p class="muted">
         "The register is kept only in this browser, so download a backup now and then."
       </p>
-      <button on.click={download()}>"Download a backup"</button>
+      <button disabled={archive.is_unreadable and archive.is_untouched_sample} on.click={download()}>"Download a backup"</button>
       <FileButton
         accept=".json,application/json"
         multiple={false}
@@ -42,6 +42,10 @@ pub view BackupButton() {
       </button>
     </div>
   </Popover>
+}
+
+pub fn download_unreadable() {
+  Files.download(File([archive.saved_text() else return], "unreadable-register-{clock.today}.json"))
 }
 
 fn download() {
@@ -67,8 +71,12 @@ action replace_with(others: Records, name: Text) {
   skip if running
 
   menus.close_popover()
-  detail =
-    "All its records will be replaced. Undo brings them back until you close or reload this page."
+  detail = if archive.is_unreadable {
+    "Download what was saved first, if you may want it. Undo can't bring it back."
+  } else {
+    "All its records will be replaced, so download a backup first. Undo brings them back only until this page is closed or reloaded, or another tab makes a change."
+  }
+
   if not await dialog.confirm(
     "Replace the register with {name}?",
     detail: detail,
