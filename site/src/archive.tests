@@ -100,3 +100,22 @@ test "a replacement doesn't promise more of Undo than it can do" {
   add_owner(second, "Borealis")
   expect first.is_disabled("Undo")
 }
+
+fn is_warning_in_sight(tab: BrowserTab) -> Bool {
+  (warning, bar) =
+    (tab.bounding_box(css(".alert.danger")), tab.bounding_box(css(".shell > header")))
+  warning.y >= max(bar.y + bar.height, 0.0) and warning.y + warning.height <= 700.0
+}
+
+test "a license that couldn't be saved is noticed far down the desk, and before a reload" {
+  set_time_limit(120s)
+  tab = open_tab("/")
+  tab.resize(1280, 700)
+  tab.set_storage_full(true)
+  tab.click("License stretch 2")
+  tab.type("Reference", "HAL-4")
+  tab.click("Save")
+  expect is_warning_in_sight(tab)
+  tab.reload()
+  expect tab.browser_messages() == ["Leave site?"]
+}
