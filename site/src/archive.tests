@@ -119,3 +119,25 @@ test "a license that couldn't be saved is noticed far down the desk, and before 
   tab.reload()
   expect tab.browser_messages() == ["Leave site?"]
 }
+
+test "unsaved work is in sight at the foot of any screen, and only leaving the page asks about it" {
+  set_time_limit(120s)
+  tab = open_tab("/owners")
+  tab.resize(each(360, 1280), 700)
+  tab.set_storage_full(true)
+  add_owner(tab, "Aurora Films")
+  for screen in ["Clearance", "Programs", "Reels", "Licenses", "Owners"] {
+    tab.click(css("nav a", text: screen))
+    expect tab.texts(css("nav [aria-current]")) == [screen]
+    tab.scroll_by(css("html"), 0.0, 5000.0)
+    expect is_warning_in_sight(tab)
+  }
+
+  tab.back()
+  expect tab.texts(css("nav [aria-current]")) == ["Licenses"]
+  tab.forward()
+  tab.set_storage_full(false)
+  add_owner(tab, "Borealis")
+  tab.reload()
+  expect tab.browser_messages().is_empty() and tab.is_visible("Aurora Films")
+}
