@@ -128,13 +128,13 @@ test "unsaved work is in sight at the foot of any screen, and only leaving the p
   add_owner(tab, "Aurora Films")
   for screen in ["Clearance", "Programs", "Reels", "Licenses", "Owners"] {
     tab.click(css("nav a", text: screen))
-    expect tab.texts(css("nav [aria-current]")) == [screen]
+    expect tab.texts(css("nav a[aria-current]")) == [screen]
     tab.scroll_by(css("html"), 0.0, 5000.0)
     expect is_warning_in_sight(tab)
   }
 
   tab.back()
-  expect tab.texts(css("nav [aria-current]")) == ["Licenses"]
+  expect tab.texts(css("nav a[aria-current]")) == ["Licenses"]
   tab.forward()
   tab.set_storage_full(false)
   add_owner(tab, "Borealis")

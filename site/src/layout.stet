@@ -60,6 +60,15 @@ view UndoButtons() {
 }
 
 view StorageWarnings() {
+  live leaving = router.hold_before_leaving(archive.has_save_failed, "Leave without saving?")
+
+  // The browser asks before a reload or a close. Another screen loses nothing, so that goes ahead.
+  task allow_other_screens {
+    run while @leaving.is_held
+
+    @leaving.go_on()
+  }
+
   if archive.is_unreadable {
     shown = if archive.is_untouched_sample { "the sample archive" } else { "an earlier copy" }
     <p class="alert danger" role="alert">
@@ -68,7 +77,7 @@ view StorageWarnings() {
     </p>
   }
   if archive.has_save_failed {
-    <p class="alert danger" role="alert">
+    <p class="alert danger unsaved" role="alert">
       "This browser couldn't save your latest changes. Download a backup before you close the page."
     </p>
   }
