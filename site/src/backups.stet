@@ -26,7 +26,12 @@ pub view BackupButton() {
       <p class="muted">
         "The register is kept only in this browser, so download a backup now and then."
       </p>
-      <button disabled={archive.is_unreadable and archive.is_untouched_sample} on.click={download()}>"Download a backup"</button>
+      <button
+        disabled={archive.is_unreadable and archive.is_untouched_sample}
+        on.click={download()}
+      >
+        "Download a backup"
+      </button>
       <FileButton
         accept=".json,application/json"
         multiple={false}

@@ -72,8 +72,12 @@ view StorageWarnings() {
   if archive.is_unreadable {
     shown = if archive.is_untouched_sample { "the sample archive" } else { "an earlier copy" }
     <p class="alert danger" role="alert">
-      "The register that was saved in this browser can't be read, so this is {shown}. Restore a backup to carry on. "
-      <button class="small" on.click={backups.download_unreadable()}>"Download what was saved"</button>
+      <span>
+        "The register that was saved in this browser can't be read, so this is {shown}. Restore a backup to carry on. "
+        <button class="small" on.click={backups.download_unreadable()}>
+          "Download what was saved"
+        </button>
+      </span>
     </p>
   }
   if archive.has_save_failed {
