@@ -1,5 +1,8 @@
 import test_tabs { css }
 import ../helpers { bar_place, finding, open_desk, rows }
+import ../rules/fixtures { license, program, reel, span, streaming, with_reel }
+import ../rules/terms { years }
+import ../rules/territories { Territory }
 
 with test_tabs
 
@@ -59,4 +62,15 @@ test "a program with unidentified footage has no windows" {
   expect tab.is_visible(
     "There are none. No use at all is licensed for every frame of this program."
   )
+}
+
+test "a report has every window, though each territory has one of its own" {
+  var all = with_reel([program(1, [(reel(7), 0, 50)])])
+  for id, territory in Territory.all {
+    all.licenses.push(license(id, 7, span(0, 50), streaming([territory], years(2000, 2030 + id))))
+  }
+
+  tab = open_desk()
+  tab.store(:unsent, "register", fixtures.as_saved(all))
+  expect rows(tab, "All permitted windows").size == 48
 }
