@@ -2,7 +2,7 @@
 import fields
 import locale
 import time { Date }
-import extra/data_table { Footer, Table, column }
+import extra/data_table { Footer, Query, Table, column }
 import ../archive
 import ../rules/clearance
 import ../rules/outlets
@@ -51,6 +51,8 @@ data Row { how: Text, places: Text, opens: Date, closes: Date? }
 Row is fields.Fields
 
 view WindowTable(windows: List<Rights>) {
+  // The pages are long, so that a printout has the whole list.
+  var query = Query { page_size: 500 }
   live rows = windows.map(it => Row {
     how: outlets.describe(it.outlets),
     places: territories.describe(it.territories),
@@ -68,7 +70,9 @@ view WindowTable(windows: List<Rights>) {
     @rows,
     row => "{row.how} {row.places} {row.opens}",
     @columns,
+    @query,
     default_sort: "opens",
+    on.query: @query = value,
   )
 
   <Table table={@table} label="All permitted windows">
