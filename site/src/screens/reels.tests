@@ -1,4 +1,4 @@
-import test_tabs { css, open_tab }
+import test_tabs { css, open_tab, role, wait }
 import ../helpers { bar_place, problem, rows }
 
 with test_tabs
@@ -53,4 +53,13 @@ test "a reel can't be made shorter than what's used of it" {
   tab.type("Length", "5:59")
   tab.click("Save")
   expect problem(tab) == "“A Century of the Coast” would run past the end of its source."
+}
+
+test "the keyboard can read a stretch that's never been licensed, however narrow its bar" {
+  set_time_limit(120s)
+  tab = open_tab("/reels/3")
+  tab.focus("Add license")
+  tab.press("tab")
+  wait(1s)
+  expect tab.texts(role(:tooltip)) == ["00:04:00:00 – 00:08:00:00"]
 }
