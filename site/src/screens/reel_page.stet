@@ -77,12 +77,15 @@ view ReelChart(reel: Reel) {
 }
 
 view Lane(kind: Literal, stretches: List<Span>, length: Int, children: view()) {
+  // A narrow bar cuts its timecodes off, and only the unlicensed ones are listed nowhere else.
+  live tab_stop: Int? = if kind == "unlicensed" { 0 } else { none }
+
   if stretches.is_empty() { return }
   <div class="lane {kind}">
     <span>children()</span>
     <div class="track">
       for i, frames in stretches key i {
-        <Bar span={frames} axis={Span { from: 0, to: length }} data-tip="{format_span(frames)}">
+        <Bar span={frames} axis={Span { from: 0, to: length }} data-tip="{format_span(frames)}" tabindex={@tab_stop}>
           <span class="timecode">{format_span(frames)}</span>
         </Bar>
       }
