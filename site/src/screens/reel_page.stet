@@ -85,7 +85,12 @@ view Lane(kind: Literal, stretches: List<Span>, length: Int, children: view()) {
     <span>children()</span>
     <div class="track">
       for i, frames in stretches key i {
-        <Bar span={frames} axis={Span { from: 0, to: length }} data-tip="{format_span(frames)}" tabindex={@tab_stop}>
+        <Bar
+          span={frames}
+          axis={Span { from: 0, to: length }}
+          data-tip="{format_span(frames)}"
+          tabindex={@tab_stop}
+        >
           <span class="timecode">{format_span(frames)}</span>
         </Bar>
       }
