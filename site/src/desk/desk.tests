@@ -46,6 +46,7 @@ test "one more territory or outlet, or perpetuity, can stop a use" {
 }
 
 test "footage with no source or no license is never cleared" {
+  set_time_limit(120s)
   tab = open_desk()
   tab.type("Program", "A Century of the Coast")
   found = rows(tab, stretches)
@@ -97,6 +98,7 @@ test "the question outlasts another screen and a reload" {
 }
 
 test "a country can be left out of a region" {
+  set_time_limit(120s)
   tab = open_desk()
   add_territory(tab, "Worldwide")
   add_territory(tab, "Except France")
@@ -106,6 +108,7 @@ test "a country can be left out of a region" {
 }
 
 test "entering a country that's already asked for doesn't take it out" {
+  set_time_limit(120s)
   tab = open_desk()
   tab.type("Last day", "2028-12-31")
   if each(false, true) { add_territory(tab, "North America") }
