@@ -101,3 +101,47 @@ test "a license for a country that isn't listed isn't steered to all of its “R
   tab.type("Add a territory", "Iceland")
   expect tab.is_visible("Not listed. Include a “Rest of” entry only if all of it is licensed.")
 }
+
+test "a note doesn't bring back a term that another tab has shortened" {
+  set_time_limit(120s)
+  (first, second) = (open_tab("/licenses"), open_tab("/licenses"))
+  for tab in [first, second] { tab.click("Edit SKY-31") }
+  second.type("Last day", "2028-12-31")
+  second.click("Save")
+  first.type("Note", "Box 9")
+  first.click("Save")
+  expect problem(first).starts_with("This license has been changed in another tab")
+  expect first.value("Note") == "Box 9"
+
+  desk = open_desk()
+  desk.type("Program", "Voices of the Quay")
+  expect desk.texts(css(".stamp")) == ["Not cleared"]
+  [stretch] = rows(desk, "Stretches to clear or cut") else panic("there isn't just one stretch")
+  expect stretch.starts_with("1 | 00:04:00:00 – 00:05:00:00")
+  expect stretch.contains("Streaming · United States, Australia · Jan 1, 2029 – Dec 31, 2030")
+}
+
+test "a note doesn't bring back a license that another tab has deleted" {
+  set_time_limit(120s)
+  (first, second) = (open_tab("/licenses"), open_tab("/licenses"))
+  for tab in [first, second] { tab.click("Edit SKY-31") }
+  second.click("Delete")
+  first.type("Note", "Box 9")
+  first.click("Save")
+  expect rows(second, listing).size == 11
+  expect problem(first).starts_with("This license has been deleted in another tab")
+  expect first.value("Note") == "Box 9"
+}
+
+test "a license is saved though another tab has changed a different one" {
+  set_time_limit(120s)
+  (first, second) = (open_tab("/licenses"), open_tab("/licenses"))
+  first.click("Edit SKY-31")
+  second.click("Edit HAL-1")
+  for (tab, note) in [(second, "Box 4"), (first, "Box 9")] {
+    tab.type("Note", note)
+    tab.click("Save")
+  }
+
+  expect second.is_visible("Box 4") and second.is_visible("Box 9")
+}
