@@ -6,6 +6,7 @@ import widgets/toasts { ToastList }
 import widgets/tooltips { Tooltips }
 import ./archive
 import ./backups { BackupButton }
+import ./forms/open_form { OpenForm }
 
 pub view Layout(children: view()) {
   <div class="shell">
@@ -28,6 +29,7 @@ pub view Layout(children: view()) {
       <StorageWarnings/>
       children()
     </main>
+    <OpenForm/>
     <ConfirmDialog/>
     <Tooltips/>
     <ToastList/>

@@ -3,7 +3,7 @@ import browser
 import icons { Icon }
 import widgets/toasts
 import ../archive
-import ../forms/license_form { LicenseForm }
+import ../forms/open_form
 import ../rules/clearance { Gap }
 import ../rules/cutting
 import ../rules/drafts { LicenseDraft, RightsDraft, StretchDraft }
@@ -14,7 +14,6 @@ import ./cut_list
 import ./gap_table { GapTable }
 
 pub view Remedies(program: Program, request: Rights, gaps: List<Gap>, on.made: ProgramId) {
-  var licensing: LicenseDraft? = none
   live is_all_gap = gaps.sum(gap => gap.shot.frames.size()) == program.length
 
   fn start_license(gap: Gap) {
@@ -22,11 +21,11 @@ pub view Remedies(program: Program, request: Rights, gaps: List<Gap>, on.made: P
 
     // One license can't state several terms, so then it starts from the whole request.
     needed = if gap.missing.size == 1 { gap.missing[0] } else { request }
-    @licensing = LicenseDraft {
+    open_form.show(:license(LicenseDraft {
       ..LicenseDraft.on_reel(LicenseId(archive.new_id()), reel),
       stretch: StretchDraft.of(gap.shot.reel_frames()),
       granted: RightsDraft.of(needed),
-    }
+    }))
   }
 
   fn make_cut() {
@@ -62,8 +61,5 @@ pub view Remedies(program: Program, request: Rights, gaps: List<Gap>, on.made: P
       </button>
     </header>
     <GapTable gaps={gaps} on.license={start_license(value)}/>
-    if @licensing is some(draft) {
-      <LicenseForm start={draft} on.close={@licensing = none}/>
-    }
   </section>
 }

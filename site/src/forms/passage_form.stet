@@ -3,21 +3,21 @@ import ../parts/timecode_fields { StretchFields, TimecodeField }
 import ../rules/changes { Change }
 import ../rules/drafts { StretchDraft, read_length }
 import ../rules/reading { Reading }
-import ../rules/records { Passage, PassageId, Program, Records, Source }
+import ../rules/records { Passage, PassageId, ProgramId, Records, Source }
 import ../rules/spans { Span }
 import ../rules/timecode { Stretch, format, format_length }
 import ./record_dialog { RecordDialog }
 
 data Choice { source: Source, label: Text, length: Int }
 
-fn choices_for(all: Records, program: Program) -> List<Choice> {
+fn choices_for(all: Records, within: ProgramId) -> List<Choice> {
   reels = all.reels.map(it => Choice {
     source: :reel(it.id),
     label: "Reel {it.code} {it.title}",
     length: it.length,
   })
 
-  others = all.programs.filter(it => it.id != program.id)
+  others = all.programs.filter(it => it.id != within)
   lenders = others.map(it => Choice {
     source: :program(it.id),
     label: "Borrow from {it.title}",
@@ -42,14 +42,15 @@ fn option_value(source: Source) -> Text {
 }
 
 // Edits the passage that has this id, or adds one at the end if none has.
-pub view PassageForm(program: Program, id: PassageId, on.close) {
-  live saved = program.passages.first_where(it => it.id == id)
+pub view PassageForm(within: ProgramId, id: PassageId, on.close) {
+  live program = archive.records.program(within)
+  live saved = @program?.passages.first_where(it => it.id == id)
   var picked = @saved.map(it => option_value(it.source)) else ""
   var stretch = @saved.map(it => StretchDraft.of(it.frames)) else StretchDraft {}
   var length_text = @saved.map(it => format(it.frames.size())) else ""
-  live choices = choices_for(archive.records, program)
+  live choices = choices_for(archive.records, within)
   live choice = @choices.first_where(it => option_value(it.source) == @picked)
-  live room = program.length - program.logged_length() + (@saved?.frames.size() else 0)
+  live room = @program.map(it => it.length - it.logged_length() + (@saved?.frames.size() else 0))
 
   // Footage with no source has no in or out point, only a length.
   fn read_frames(chosen: Choice) -> Reading<Stretch> {
@@ -61,7 +62,7 @@ pub view PassageForm(program: Program, id: PassageId, on.close) {
   fn entry() -> Reading<Change> {
     chosen = @choice else return :incomplete("Choose where the passage comes from.")
     match read_frames(chosen) {
-      :complete(frames) => :complete(:edit_program(program.id, :put_passage(Passage {
+      :complete(frames) => :complete(:edit_program(within, :put_passage(Passage {
         id,
         source: chosen.source,
         frames,
@@ -74,7 +75,7 @@ pub view PassageForm(program: Program, id: PassageId, on.close) {
     noun="passage"
     entry={entry()}
     is_new={@saved is none}
-    removal={:edit_program(program.id, :remove_passage(id))}
+    removal={:edit_program(within, :remove_passage(id))}
     on.close={on.close()}
   >
     <label>
@@ -96,8 +97,9 @@ pub view PassageForm(program: Program, id: PassageId, on.close) {
     }
     if @choice is some(chosen)
         and read_frames(chosen) is :complete(frames)
-        and frames.size() > @room {
-      <p class="alert">"This makes the program {format_length(frames.size() - @room)} longer."</p>
+        and @room is some(room)
+        and frames.size() > room {
+      <p class="alert">"This makes the program {format_length(frames.size() - room)} longer."</p>
     }
   </RecordDialog>
 }

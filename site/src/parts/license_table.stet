@@ -5,7 +5,7 @@ import time { Date }
 import extra/data_table { DataTable, actions_column, column }
 import ../archive
 import ../clock
-import ../forms/license_form { LicenseForm }
+import ../forms/open_form
 import ../rules/drafts { LicenseDraft }
 import ../rules/outlets
 import ../rules/records { License, LicenseId, Records }
@@ -68,7 +68,6 @@ fn row_for(all: Records, license: License, today: Date) -> Row {
 }
 
 pub view LicenseTable(licenses: List<License>) {
-  var editing: LicenseDraft? = none
   live rows = licenses.map(license => row_for(archive.records, license, clock.today))
   live columns = [
     column("reference", "License", cell_class: "wrap", also_shows: ["owner", "note"]),
@@ -84,7 +83,7 @@ pub view LicenseTable(licenses: List<License>) {
   live table = data_table.table(@rows, row => "{row.id}", @columns, default_sort: "last")
 
   fn open(id: Int) {
-    @editing = LicenseDraft.of(archive.records.license(LicenseId(id)) else return)
+    open_form.show(:license(LicenseDraft.of(archive.records.license(LicenseId(id)) else return)))
   }
 
   <DataTable table={@table} label="Recorded licenses" empty="No license is recorded.">
@@ -96,7 +95,6 @@ pub view LicenseTable(licenses: List<License>) {
       }
     }
   </DataTable>
-  if @editing is some(draft) { <LicenseForm start={draft} on.close={@editing = none}/> }
 }
 
 view Cell(row: Row, field: Str) {

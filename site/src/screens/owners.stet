@@ -2,7 +2,7 @@
 import fields
 import extra/data_table { DataTable, actions_column, column }
 import ../archive
-import ../forms/owner_form { OwnerForm }
+import ../forms/open_form
 import ../layout { Layout }
 import ../parts/buttons { AddButton, EditButton }
 import ../rules/records { Owner, OwnerId, Records }
@@ -21,7 +21,6 @@ fn row_for(all: Records, owner: Owner) -> Row {
 }
 
 view Owners() at "/owners" in Layout {
-  var editing: Int? = none
   live rows = archive.records.owners.map(owner => row_for(archive.records, owner))
   live columns = [
     column("name", "Owner", cell_class: "wrap"),
@@ -35,15 +34,17 @@ view Owners() at "/owners" in Layout {
   <title>"Owners"</title>
   <header>
     <hgroup><h1>"Owners"</h1><p>"The people and companies who can license footage."</p></hgroup>
-    <AddButton on.click={@editing = archive.new_id()}>"Add owner"</AddButton>
+    <AddButton on.click={open_form.show(:owner(OwnerId(archive.new_id())))}>"Add owner"</AddButton>
   </header>
   <DataTable table={@table} label="All owners" empty="There are no owners yet.">
     view cell(row, field) {
       match field {
-        "actions" => <EditButton subject={row.name} on.click={@editing = row.id}/>
+        "actions" => <EditButton
+          subject={row.name}
+          on.click={open_form.show(:owner(OwnerId(row.id)))}
+        />
         else => "{@table.cell_text(row, field)}"
       }
     }
   </DataTable>
-  if @editing is some(id) { <OwnerForm id={OwnerId(id)} on.close={@editing = none}/> }
 }

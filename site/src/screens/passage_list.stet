@@ -3,7 +3,7 @@ import extra/sortable { Move, Sortable }
 import widgets/toasts
 import ../archive
 import ../forms/borrowers
-import ../forms/passage_form { PassageForm }
+import ../forms/open_form
 import ../parts/buttons { AddButton, EditButton }
 import ../rules/changes { Change }
 import ../rules/records { Passage, PassageId, Program }
@@ -29,8 +29,9 @@ fn place_passages(lenders: [Program], program: Program) -> List<Placed> {
 }
 
 pub view PassageList(program: Program) {
-  var editing: PassageId? = none
   live placed = place_passages(archive.records.programs, program)
+
+  fn open(id: PassageId) { open_form.show(:passage(program.id, id)) }
 
   action reorder(move: Move<Int>) {
     queue if running
@@ -46,7 +47,7 @@ pub view PassageList(program: Program) {
   <section>
     <header>
       <hgroup><h2>"Passages"</h2><p>"In the order that they play. Drag one to move it."</p></hgroup>
-      <AddButton on.click={@editing = PassageId(archive.new_id())}>"Add passage"</AddButton>
+      <AddButton on.click={open(PassageId(archive.new_id()))}>"Add passage"</AddButton>
     </header>
     if @placed.is_empty() {
       <p class="empty">"Log the first passage, from a reel or from another program."</p>
@@ -61,13 +62,10 @@ pub view PassageList(program: Program) {
     >
       view row(it) {
         <PassageRow placed={it}/>
-        <EditButton subject="passage {it.number}" on.click={@editing = it.passage.id}/>
+        <EditButton subject="passage {it.number}" on.click={open(it.passage.id)}/>
       }
     </Sortable>
   </section>
-  if @editing is some(id) {
-    <PassageForm program={program} id={id} on.close={@editing = none}/>
-  }
 }
 
 view PassageRow(placed: Placed) {

@@ -2,7 +2,7 @@
 import router
 import ../archive
 import ../desk/question
-import ../forms/program_form { ProgramForm }
+import ../forms/open_form
 import ../layout { Layout }
 import ../rules/records { Program, ProgramId }
 import ../rules/spans { Span }
@@ -20,7 +20,6 @@ view ProgramPage(id: Int) at "/programs/{id}" in Layout {
 }
 
 view ProgramDetails(program: Program) {
-  var is_editing = false
   live unlogged = Span { from: program.logged_length(), to: program.length }
 
   fn take_to_desk() {
@@ -31,7 +30,7 @@ view ProgramDetails(program: Program) {
   <title>{program.title}</title>
   <header>
     <hgroup><h1>{program.title}</h1><p>{summary(archive.records.programs, program)}</p></hgroup>
-    <button on.click={@is_editing = true}>"Edit details"</button>
+    <button on.click={open_form.show(:program(program.id))}>"Edit details"</button>
     <button on.click={take_to_desk()}>"Check its rights"</button>
   </header>
   if not @unlogged.is_empty() {
@@ -40,9 +39,6 @@ view ProgramDetails(program: Program) {
     </p>
   }
   <PassageList program={program}/>
-  if @is_editing {
-    <ProgramForm id={program.id} on.close={@is_editing = false}/>
-  }
 }
 
 fn summary(programs: [Program], program: Program) -> Text {

@@ -1,9 +1,8 @@
 // The list of programs.
 import fields
-import router
 import extra/data_table { DataTable, column }
 import ../archive
-import ../forms/program_form { ProgramForm }
+import ../forms/open_form
 import ../layout { Layout }
 import ../parts/buttons { AddButton }
 import ../rules/records { Program, ProgramId, Records }
@@ -28,7 +27,6 @@ fn row_for(all: Records, program: Program) -> Row {
 }
 
 view Programs() at "/programs" in Layout {
-  var adding: ProgramId? = none
   live rows = archive.records.programs.map(program => row_for(archive.records, program))
   live columns = [
     column("title", "Title", cell_class: "wrap"),
@@ -39,17 +37,14 @@ view Programs() at "/programs" in Layout {
   ]
   live table = data_table.table(@rows, row => "{row.id}", @columns, default_sort: "title")
 
-  fn finish_adding(id: ProgramId) {
-    @adding = none
-    if archive.records.program(id) is not none { router.push("/programs/{Int(id)}") }
-  }
-
   <title>"Programs"</title>
   <header>
     <hgroup>
       <h1>"Programs"</h1><p>"Finished films, and the footage that each is cut from."</p>
     </hgroup>
-    <AddButton on.click={@adding = ProgramId(archive.new_id())}>"Add program"</AddButton>
+    <AddButton on.click={open_form.show(:new_program(ProgramId(archive.new_id())))}>
+      "Add program"
+    </AddButton>
   </header>
   <DataTable table={@table} label="Programs" empty="There are no programs yet.">
     view cell(row, field) {
@@ -59,5 +54,4 @@ view Programs() at "/programs" in Layout {
       }
     }
   </DataTable>
-  if @adding is some(id) { <ProgramForm id={id} on.close={finish_adding(id)}/> }
 }

@@ -1,7 +1,6 @@
 // One reel: which of its frames are licensed, and which programs use them.
 import ../archive
-import ../forms/license_form { LicenseForm }
-import ../forms/reel_form { ReelForm }
+import ../forms/open_form
 import ../layout { Layout }
 import ../parts/bar { Bar }
 import ../parts/buttons { AddButton }
@@ -24,8 +23,9 @@ view ReelPage(id: Int) at "/reels/{id}" in Layout {
 }
 
 view ReelDetails(reel: Reel) {
-  var is_editing = false
-  var adding: LicenseDraft? = none
+  fn add_license() {
+    open_form.show(:license(LicenseDraft.on_reel(LicenseId(archive.new_id()), reel)))
+  }
 
   <title>{reel.title}</title>
   <header>
@@ -35,18 +35,14 @@ view ReelDetails(reel: Reel) {
         "Reel {reel.code} · {format_length(reel.length)} · {archive.records.owner(reel.owner)?.name else "Owner unknown"}"
       </p>
     </hgroup>
-    <button on.click={@is_editing = true}>"Edit details"</button>
-    <AddButton on.click={@adding = LicenseDraft.on_reel(LicenseId(archive.new_id()), reel)}>
-      "Add license"
-    </AddButton>
+    <button on.click={open_form.show(:reel(reel.id))}>"Edit details"</button>
+    <AddButton on.click={add_license()}>"Add license"</AddButton>
   </header>
   <ReelChart reel={reel}/>
   <section>
     <h2>"Licenses on this reel"</h2>
     <LicenseTable licenses={reel_use.licenses_of(archive.records, reel)}/>
   </section>
-  if @is_editing { <ReelForm id={reel.id} on.close={@is_editing = false}/> }
-  if @adding is some(draft) { <LicenseForm start={draft} on.close={@adding = none}/> }
 }
 
 view ReelChart(reel: Reel) {

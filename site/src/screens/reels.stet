@@ -2,7 +2,7 @@
 import fields
 import extra/data_table { DataTable, column }
 import ../archive
-import ../forms/reel_form { ReelForm }
+import ../forms/open_form
 import ../layout { Layout }
 import ../parts/buttons { AddButton }
 import ../rules/records { Records, Reel, ReelId }
@@ -23,7 +23,6 @@ fn row_for(all: Records, reel: Reel) -> Row {
 }
 
 view Reels() at "/reels" in Layout {
-  var adding: ReelId? = none
   live rows = archive.records.reels.map(reel => row_for(archive.records, reel))
   live columns = [
     column("name", "Reel", cell_class: "wrap"),
@@ -38,7 +37,7 @@ view Reels() at "/reels" in Layout {
     <hgroup>
       <h1>"Reels"</h1><p>"The source footage. Every license is for frames of a reel."</p>
     </hgroup>
-    <AddButton on.click={@adding = ReelId(archive.new_id())}>"Add reel"</AddButton>
+    <AddButton on.click={open_form.show(:reel(ReelId(archive.new_id())))}>"Add reel"</AddButton>
   </header>
   <DataTable table={@table} label="All reels" empty="There are no reels yet.">
     view cell(row, field) {
@@ -51,5 +50,4 @@ view Reels() at "/reels" in Layout {
       }
     }
   </DataTable>
-  if @adding is some(id) { <ReelForm id={id} on.close={@adding = none}/> }
 }
