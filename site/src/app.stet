@@ -5,6 +5,8 @@ import ./archive
 import ./desk/desk
 import ./forms/borrowers
 import ./layout { Layout }
+import ./rules/changes
+import ./rules/staleness
 import ./screens/licenses
 import ./screens/owners
 import ./screens/program_page
@@ -13,9 +15,12 @@ import ./screens/reel_page
 import ./screens/reels
 
 // No screen edits a program without first seeing whether that would disturb its borrowers.
-claim before archive.apply(change) {
-  if change is :edit_program(_, _) { borrowers.is_agreed(change) returned true }
+claim before archive.apply(change, seen) {
+  if change is :edit_program(_, _) { borrowers.is_agreed(change, seen) returned true }
 }
+
+// Nor does any get around the check that its record is still as the clerk saw it.
+claim never uses changes.apply except [staleness.apply_if_current]
 
 view NotFound(error: CallError) at else in Layout {
   <title>"Not found"</title>

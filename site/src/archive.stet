@@ -5,6 +5,7 @@ import extra/undo
 import ./rules/changes { Change }
 import ./rules/records { Records }
 import ./rules/register { Fault, Register }
+import ./rules/staleness { Record }
 import ./sample
 
 const storage_key = "register"
@@ -30,18 +31,21 @@ pub live can_redo = @history.can_redo() and not @is_unreadable
 // Ids are random, so that neither another tab nor an undo can give the same one out again.
 pub fn new_id() -> Int { Random.below(1 << 48) }
 
-pub fn preview(change: Change) -> Records { changes.apply(@store.value, change).records }
+pub fn preview(change: Change, seen: Record? = none) -> Records {
+  staleness.apply_if_current(@store.value, change, seen).records
+}
 
 // What the browser has, whether or not it can be read.
 pub fn saved_text() -> Text? { Storage.get(:unsent, storage_key) }
 
-pub fn apply(change: Change) {
+// A change to a record that's already there is refused unless `seen` is that record as it stands.
+pub fn apply(change: Change, seen: Record? = none) {
   // What can't be read may be the only copy of the clerk's work, so an edit mustn't replace it.
   @store.read_again()
   if @is_unreadable and change is not :replace_all(_) { fail Fault.unreadable }
 
   before = @store.change(saved => {
-    after = changes.apply(saved, change)
+    after = staleness.apply_if_current(saved, change, seen)
     replace(edit saved, after)
   })
 

@@ -54,6 +54,7 @@ pub fn refusal(fault: Fault) -> Text {
     :repeated_id => "Two records would have the same id."
     :too_long => "A program has to be under 100 hours long."
     :gone => "That record has been deleted."
+    :stale => "That record has been changed in another tab."
     :unreadable => "The saved register can't be read. Restore a backup first."
   }
 }

@@ -2,12 +2,13 @@
 import widgets/dialog
 import ../archive
 import ../rules/changes { Change }
+import ../rules/staleness { Record }
 
-pub fn is_agreed(change: Change) -> Bool {
+pub fn is_agreed(change: Change, seen: Record? = none) -> Bool {
   :edit_program(id, _) = change else return true
 
   // A change that the register refuses disturbs nobody.
-  after = archive.preview(change) catch _ { return true }
+  after = archive.preview(change, seen) catch _ { return true }
   titles = changes.disturbed_borrowers(archive.records, after, id).map(it => "“{it.title}”")
   if titles.is_empty() { return true }
   await dialog.confirm(

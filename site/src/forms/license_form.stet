@@ -14,7 +14,6 @@ pub view LicenseForm(start: LicenseDraft, on.close) {
   <RecordDialog
     noun="license"
     entry={@draft.read(archive.records)}
-    is_new={archive.records.license(start.id) is none}
     removal={:remove_license(start.id)}
     on.close={on.close()}
   >

@@ -15,13 +15,7 @@ pub view OwnerForm(id: OwnerId, on.close) {
     :complete(:put_owner(Owner { id, name: @name.trim(), contact: @contact.trim() }))
   }
 
-  <RecordDialog
-    noun="owner"
-    entry={entry()}
-    is_new={@saved is none}
-    removal={:remove_owner(id)}
-    on.close={on.close()}
-  >
+  <RecordDialog noun="owner" entry={entry()} removal={:remove_owner(id)} on.close={on.close()}>
     <label>"Name" <input value={edit @name}/></label>
     <label>
       "Contact"

@@ -74,7 +74,6 @@ pub view PassageForm(within: ProgramId, id: PassageId, on.close) {
   <RecordDialog
     noun="passage"
     entry={entry()}
-    is_new={@saved is none}
     removal={:edit_program(within, :remove_passage(id))}
     on.close={on.close()}
   >

@@ -30,13 +30,7 @@ pub view ProgramForm(id: ProgramId, on.close) {
     :complete(:edit_program(id, :describe(@title.trim(), year, length)))
   }
 
-  <RecordDialog
-    noun="program"
-    entry={entry()}
-    is_new={@saved is none}
-    removal={:remove_program(id)}
-    on.close={on.close()}
-  >
+  <RecordDialog noun="program" entry={entry()} removal={:remove_program(id)} on.close={on.close()}>
     <label>"Program title" <input value={edit @title}/></label>
     <div class="pair">
       <label>"Year made" <input inputmode="numeric" value={edit @year_text}/></label>

@@ -4,6 +4,7 @@ import widgets/toasts
 import ../archive
 import ../rules/changes { Change }
 import ../rules/reading { Reading }
+import ../rules/staleness
 import ../wording
 import ./borrowers
 
@@ -11,13 +12,20 @@ import ./borrowers
 pub view RecordDialog(
   noun: Str,
   entry: Reading<Change>,
-  is_new: Bool,
   removal: Change,
   children: view(),
   on.close,
 ) {
   var problem: Text? = none
-  live title = if is_new { "New {noun}" } else { "Edit {noun}" }
+  var seen = staleness.subject(archive.records, removal)
+  live title = if @seen is none { "New {noun}" } else { "Edit {noun}" }
+
+  live overtaken: Text? = match staleness.subject(archive.records, removal) {
+    // The form's own save changes the record too, just before the form closes.
+    now if now == @seen or attempt.running => none
+    none => "This {noun} has been deleted in another tab, so it can't be saved or deleted here."
+    some(_) => "This {noun} has been changed in another tab, so it can't be saved or deleted here. Cancel, and open it again."
+  }
 
   task forget_problem {
     restart on entry
@@ -28,8 +36,8 @@ pub view RecordDialog(
   action attempt(change: Change, verb: Text) {
     skip if running
 
-    if not await borrowers.is_agreed(change) { return }
-    archive.apply(change) catch fault {
+    if not await borrowers.is_agreed(change, @seen) { return }
+    archive.apply(change, @seen) catch fault {
       @problem = match fault {
         :missing_link(name) if change == removal =>
           "This {noun} can't be deleted while “{name}” refers to it."
@@ -54,9 +62,11 @@ pub view RecordDialog(
     <form on.submit={save()}>
       <h2>{@title}</h2>
       children()
-      if @problem is some(message) { <p class="alert danger problem" role="alert">{message}</p> }
+      if (@overtaken else @problem) is some(message) {
+        <p class="alert danger problem" role="alert">{message}</p>
+      }
       <footer>
-        if not is_new {
+        if @seen is not none {
           <button type="button" class="ghost danger delete" on.click={attempt(removal, "Deleted")}>
             "Delete"
           </button>

@@ -36,13 +36,7 @@ pub view ReelForm(id: ReelId, on.close) {
     }))
   }
 
-  <RecordDialog
-    noun="reel"
-    entry={entry()}
-    is_new={@saved is none}
-    removal={:remove_reel(id)}
-    on.close={on.close()}
-  >
+  <RecordDialog noun="reel" entry={entry()} removal={:remove_reel(id)} on.close={on.close()}>
     <div class="pair">
       <label>"Code" <input placeholder="As on its can" value={edit @code}/></label>
       <TimecodeField label="Length" text={edit @length_text}/>

@@ -13,6 +13,7 @@ pub type Fault =
   | repeated_id
   | too_long
   | gone
+  | stale
   | unreadable
 
 // A register that's read from the browser's storage doesn't go through `Register.of`, and is tested

@@ -58,13 +58,18 @@ test "two tabs with forms open at once keep each other's work" {
   expect second.is_visible("Borealis") and not second.is_visible("Aurora Films")
 }
 
-test "if two tabs edit the same record, the later save wins" {
+test "if two tabs edit the same record, the later save is refused until its form is opened again" {
   (first, second) = (open_tab("/owners"), open_tab("/owners"))
   first.click("Edit Coastal Television")
   second.click("Edit Coastal Television")
   first.type("Contact", "Ann")
   second.type("Contact", "Bo")
   second.click("Save")
+  first.click("Save")
+  expect rows(second, "All owners")[0] == "Coastal Television | Bo | 1 | 3"
+  first.click("Cancel")
+  first.click("Edit Coastal Television")
+  first.type("Contact", "Ann")
   first.click("Save")
   expect rows(first, "All owners")[0] == "Coastal Television | Ann | 1 | 3"
   expect rows(second, "All owners") == rows(first, "All owners")

@@ -1,0 +1,71 @@
+// A form holds a copy of its record, which another tab may have changed or deleted since.
+import ./changes { Change }
+import ./records { License, Owner, Passage, Program, Records, Reel }
+import ./register { Fault, Register }
+
+pub type Record = owner(Owner) | reel(Reel) | program(Program) | passage(Passage) | license(License)
+
+// The record that a change would overwrite or delete, as it stands in `all`.
+pub fn subject(all: Records, change: Change) -> Record? {
+  match change {
+    :put_owner(Owner { id, .. }) | :remove_owner(id) => :owner(try all.owner(id))
+    :put_reel(Reel { id, .. }) | :remove_reel(id) => :reel(try all.reel(id))
+    :put_license(License { id, .. }) | :remove_license(id) => :license(try all.license(id))
+    :add_program(Program { id, .. }) | :remove_program(id) => :program(try all.program(id))
+    :edit_program(within, step) => {
+      program = try all.program(within)
+      match step {
+        :describe(_, _, _) => :program(program)
+        :put_passage(Passage { id, .. }) | :remove_passage(id) =>
+          :passage(try program.passages.first_where(it => it.id == id))
+        :move_passage(_, _) => none
+      }
+    }
+    :replace_all(_) => none
+  }
+}
+
+spec fn holds(all: Records, record: Record) -> Bool {
+  match record {
+    :owner(it) => all.owners.has(it)
+    :reel(it) => all.reels.has(it)
+    :program(it) => all.programs.has(it)
+    :passage(it) => any program in all.programs { program.passages.has(it) }
+    :license(it) => all.licenses.has(it)
+  }
+}
+
+// `seen` is the change's subject as the clerk saw it, or none if she saw none.
+pub fn apply_if_current(before: Register, change: Change, seen: Record?) -> Register {
+  spec was = before.records
+
+  // A record that's been changed or deleted since she saw it is never saved over, or brought back.
+  claim if succeeds and seen is some(record) { holds(was, record) }
+
+  // Nothing is overwritten or deleted but what she saw, unless the whole register is replaced.
+  claim if succeeds and change is not :replace_all(_) {
+    (every it in was.owners { result.records.owners.has(it) or seen == :owner(it) })
+      and (every it in was.reels { result.records.reels.has(it) or seen == :reel(it) })
+      and (every it in was.licenses { result.records.licenses.has(it) or seen == :license(it) })
+  }
+
+  claim if succeeds and change is not :replace_all(_) {
+    every it in was.programs {
+      seen == :program(it)
+        or (result.records.program(it.id) is some(now)
+          and (now.title, now.year) == (it.title, it.year)
+          and now.length >= it.length
+          and every passage in it.passages {
+            now.passages.has(passage) or seen == :passage(passage)
+          })
+    }
+  }
+
+  // Otherwise it's the change as it would have been.
+  claim if subject(was, change) == seen and changes.apply(before, change) returns after {
+    succeeds and result == after
+  }
+
+  if subject(before.records, change) != seen { fail Fault.stale }
+  changes.apply(before, change)
+}
