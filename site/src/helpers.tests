@@ -30,6 +30,11 @@ pub fn add_owner(tab: BrowserTab, name: Str) {
   tab.click("Save")
 }
 
+pub fn move_first_down(tab: BrowserTab) {
+  tab.focus(css(".passages li:first-child > button:first-of-type"))
+  for key in ["space", "down", "space"] { tab.press(key) }
+}
+
 pub fn finding(tab: BrowserTab) -> Text { tab.texts(css(".finding")).join("") }
 
 // Where a bar begins and how wide it is, as percentages of its timeline.

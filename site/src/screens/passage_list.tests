@@ -1,5 +1,5 @@
 import test_tabs { BrowserTab, css, open_tab }
-import ../helpers { problem }
+import ../helpers { move_first_down, problem }
 
 with test_tabs
 
@@ -8,11 +8,6 @@ fn fill_passage(tab: BrowserTab, source: Str, from: Str, to: Str) {
   tab.type("Source", source)
   tab.type("In point", from)
   tab.type("Out point", to)
-}
-
-fn move_first_down(tab: BrowserTab) {
-  tab.focus(css(".passages li:first-child > button:first-of-type"))
-  for key in ["space", "down", "space"] { tab.press(key) }
 }
 
 test "a newly borrowed passage is traced to the frame" {
