@@ -31,6 +31,9 @@ pub live can_redo = @history.can_redo() and not @is_unreadable
 // Ids are random, so that neither another tab nor an undo can give the same one out again.
 pub fn new_id() -> Int { Random.below(1 << 48) }
 
+// Takes in what another tab has saved, even if this one hasn't heard of it yet.
+pub fn read_again() { @store.read_again() }
+
 pub fn preview(change: Change, seen: Record? = none) -> Records {
   staleness.apply_if_current(@store.value, change, seen).records
 }
