@@ -1,5 +1,5 @@
 import test_tabs { BrowserTab, css, open_tab }
-import ../helpers { move_first_down, problem }
+import ../helpers { move_first_down, open_desk, problem, rows }
 
 with test_tabs
 
@@ -39,6 +39,32 @@ test "a deleted passage leaves time unlogged, which another can fill" {
   tab.click("Save")
   expect tab.texts(css(".passage"))[2] == "00:05:00:00 – 00:06:00:00 1 min Unidentified footage"
   expect tab.count(css(".alert")) == 0
+}
+
+test "a deleted passage leaves unidentified footage, which closes up only if the clerk agrees" {
+  set_time_limit(120s)
+  tab = open_tab("/programs/4")
+  tab.click("Edit passage 1")
+  tab.click("Delete")
+  listed = tab.texts(css(".passage"))
+  expect listed[0] == "00:00:00:00 – 00:04:00:00 4 min Unidentified footage"
+  expect listed[1].starts_with("00:04:00:00 – 00:05:00:00 1 min A-12")
+  expect tab.is_visible("1988 · 6 min")
+
+  desk = open_desk()
+  desk.type("Program", "Voices of the Quay")
+  [stretch] = rows(desk, "Stretches to clear or cut") else panic("there isn't just one stretch")
+  expect stretch.starts_with("1 | 00:00:00:00 – 00:04:00:00")
+
+  tab.click("Edit passage 1")
+  tab.click("Delete")
+  expect tab.has_text(css("dialog.confirm"), "2 later passages will move")
+  tab.click("Leave it")
+  expect tab.texts(css(".passage")) == listed
+  tab.click("Delete")
+  tab.click("Close it up")
+  expect tab.texts(css(".passage"))[0].starts_with("00:00:00:00 – 00:01:00:00 1 min A-12")
+  expect tab.has_text(css(".alert"), "The last 4 min (00:02:00:00 – 00:06:00:00) isn't logged")
 }
 
 test "an edit to frames that others have borrowed is made only if the clerk agrees" {
