@@ -52,6 +52,15 @@ pub spec fn Edit.turns(self, was: Program, now: Program) -> Bool {
   }
 }
 
+// The passage at this position is still there, and starts on the same frame of the program.
+spec fn stays_put(was: Program, now: Program, at: Size) -> Bool {
+  at < was.passages.size
+    and at < now.passages.size
+    and now.passages[at] == was.passages[at]
+    and now.passages[..at].sum(it => it.frames.to - it.frames.from)
+      == was.passages[..at].sum(it => it.frames.to - it.frames.from)
+}
+
 // Makes the change to a copy and checks all of that, so no kind of change can skip a check.
 pub fn apply(before: Register, change: Change) -> Register {
   // Each of these says exactly which records there are afterward, so nothing else is touched.
@@ -148,6 +157,13 @@ fn edit_program(edit program: Program, step: Edit) {
   claim step is :describe(_, _, _) or program.length >= old program.length
   claim if succeeds and (old program).passages.all_distinct(it => it.id) {
     step.turns(old program, program)
+  }
+
+  // The film hasn't been recut just because the source of a passage is in doubt.
+  claim if step is :remove_passage(id)
+      and (old program).passages.all_distinct(it => it.id)
+      and (every it in (old program).passages { it.id != id or it.source != :unidentified }) {
+    every at, it in (old program).passages { it.id == id or stays_put(old program, program, at) }
   }
 
   match step {

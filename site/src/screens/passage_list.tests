@@ -1,5 +1,7 @@
 import test_tabs { BrowserTab, css, open_tab }
 import ../helpers { move_first_down, open_desk, problem, rows }
+import ../rules/fixtures { lender, program, reel, with_reel }
+import ../rules/records { Source }
 
 with test_tabs
 
@@ -65,6 +67,37 @@ test "a deleted passage leaves unidentified footage, which closes up only if the
   tab.click("Close it up")
   expect tab.texts(css(".passage"))[0].starts_with("00:00:00:00 – 00:01:00:00 1 min A-12")
   expect tab.has_text(css(".alert"), "The last 4 min (00:02:00:00 – 00:06:00:00) isn't logged")
+}
+
+test "no deletion moves another passage unasked, and none asks needlessly" {
+  set_time_limit(120s)
+  (source, at) = (each(reel(7), lender(2), :unidentified), each(0..3))
+  var cuts = List.filled(3, (each(reel(7), :unidentified), 0, 25))
+  cuts[at] = (source, 10, 60)
+  tab = open_tab("/programs/1")
+  all = with_reel([program(2, [(reel(7), 0, 100)]), program(1, cuts)])
+  tab.store(:unsent, "register", fixtures.as_saved(all))
+  before = tab.texts(css(".passage"))
+  tab.click("Edit passage {at + 1}")
+  tab.click("Delete")
+  after = tab.texts(css(".passage"))
+  for i, row in before { expect i == at or after.get(i) == row }
+  expect tab.is_visible(css("dialog.confirm")) == (source == :unidentified and at < 2)
+}
+
+test "a passage that another tab has just added isn't moved unasked either" {
+  set_time_limit(120s)
+  tab = open_tab("/programs/1")
+  var cuts: List<(Source, Int, Int)> = [(:unidentified, 0, 50)]
+  tab.store(:unsent, "register", fixtures.as_saved(with_reel([program(1, cuts)])))
+  tab.click("Edit passage 1")
+  for button in ["Delete", "Close it up"] {
+    cuts.push((reel(7), 0, 25))
+    text = fixtures.as_saved(with_reel([program(1, cuts)]))
+    tab.store(:unsent, "register", text, is_heard: false)
+    tab.click(button)
+    expect tab.stored(:unsent, "register") == text and tab.is_visible("Close it up")
+  }
 }
 
 test "an edit to frames that others have borrowed is made only if the clerk agrees" {
