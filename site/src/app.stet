@@ -3,7 +3,7 @@
 import calls { CallError }
 import ./archive
 import ./desk/desk
-import ./forms/borrowers
+import ./forms/agreement
 import ./layout { Layout }
 import ./rules/changes
 import ./rules/staleness
@@ -14,9 +14,10 @@ import ./screens/programs
 import ./screens/reel_page
 import ./screens/reels
 
-// No screen edits a program without first seeing whether that would disturb its borrowers.
+// No screen edits a program without first seeing whether that would close up its passages or
+// disturb its borrowers.
 claim before archive.apply(change, seen) {
-  if change is :edit_program(_, _) { borrowers.is_agreed(change, seen) returned true }
+  if change is :edit_program(_, _) { agreement.is_agreed(change, seen) returned true }
 }
 
 // Nor does any get around the check that its record is still as the clerk saw it.

@@ -48,6 +48,7 @@ pub view PassageForm(within: ProgramId, id: PassageId, on.close) {
   var picked = @saved.map(it => option_value(it.source)) else ""
   var stretch = @saved.map(it => StretchDraft.of(it.frames)) else StretchDraft {}
   var length_text = @saved.map(it => format(it.frames.size())) else ""
+  var filler = PassageId(archive.new_id())
   live choices = choices_for(archive.records, within)
   live choice = @choices.first_where(it => option_value(it.source) == @picked)
   live room = @program.map(it => it.length - it.logged_length() + (@saved?.frames.size() else 0))
@@ -74,7 +75,7 @@ pub view PassageForm(within: ProgramId, id: PassageId, on.close) {
   <RecordDialog
     noun="passage"
     entry={entry()}
-    removal={:edit_program(within, :remove_passage(id))}
+    removal={:edit_program(within, :remove_passage(id, @filler))}
     on.close={on.close()}
   >
     <label>

@@ -6,7 +6,7 @@ import ../rules/changes { Change }
 import ../rules/reading { Reading }
 import ../rules/staleness
 import ../wording
-import ./borrowers
+import ./agreement
 
 // A click outside doesn't close the dialog, since that would lose what has been typed.
 pub view RecordDialog(
@@ -36,7 +36,7 @@ pub view RecordDialog(
   action attempt(change: Change, verb: Text) {
     skip if running
 
-    if not await borrowers.is_agreed(change, @seen) { return }
+    if not await agreement.is_agreed(change, @seen) { return }
     archive.apply(change, @seen) catch fault {
       @problem = match fault {
         :missing_link(name) if change == removal =>

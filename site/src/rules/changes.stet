@@ -3,6 +3,7 @@ import ./records {
   License, LicenseId, Owner, OwnerId, Passage, PassageId, Program, ProgramId, Records, Reel, ReelId,
 }
 import ./register { Fault, Register }
+import ./spans { Span }
 import ./timecode { Length }
 import ./tracing { origin }
 
@@ -23,7 +24,8 @@ pub type Edit =
   | describe(title: Text, year: Int?, length: Length)
   | put_passage(Passage)
   | move_passage(id: PassageId, before: PassageId?)
-  | remove_passage(PassageId)
+  // `filler` is the id for the unidentified footage that may take its place.
+  | remove_passage(id: PassageId, filler: PassageId)
 
 // What an edit does to a program, and all that it leaves alone.
 pub spec fn Edit.turns(self, was: Program, now: Program) -> Bool {
@@ -47,8 +49,18 @@ pub spec fn Edit.turns(self, was: Program, now: Program) -> Bool {
             and now.passages.without(to) == was.passages.without(from)
         }
       }
-    :remove_passage(id) => now == Program { ..was, passages: now.passages }
-      and now.passages == was.passages.filter(it => it.id != id)
+    :remove_passage(id, filler) => now == Program { ..was, passages: now.passages }
+      and any at, passage in was.passages {
+        passage.id == id
+          and if passage.source == :unidentified or at == was.passages.size - 1 {
+            now.passages == was.passages.without(at)
+          } else {
+            now.passages.get(at) is some(blank)
+              and (blank.id, blank.source) == (filler, :unidentified)
+              and blank.frames.size() == passage.frames.size()
+              and now.passages.without(at) == was.passages.without(at)
+          }
+      }
   }
 }
 
@@ -152,7 +164,7 @@ fn put<T: Copy + Owned>(edit items: List<T>, item: T, is_same: fn(T) -> Bool) {
 }
 
 // A program grows to fit its passages, but only the clerk can shorten it. So removing a passage
-// that isn't cleared leaves time that isn't logged, and that isn't cleared either.
+// leaves footage that's unidentified or time that isn't logged, and neither is cleared.
 fn edit_program(edit program: Program, step: Edit) {
   claim step is :describe(_, _, _) or program.length >= old program.length
   claim if succeeds and (old program).passages.all_distinct(it => it.id) {
@@ -160,7 +172,7 @@ fn edit_program(edit program: Program, step: Edit) {
   }
 
   // The film hasn't been recut just because the source of a passage is in doubt.
-  claim if step is :remove_passage(id)
+  claim if step is :remove_passage(id, _)
       and (old program).passages.all_distinct(it => it.id)
       and (every it in (old program).passages { it.id != id or it.source != :unidentified }) {
     every at, it in (old program).passages { it.id == id or stays_put(old program, program, at) }
@@ -180,8 +192,33 @@ fn edit_program(edit program: Program, step: Edit) {
       to = program.passages.find_where(it => it.id == before) else fail Fault.gone
       program.passages.insert(to, passage)
     }
-    :remove_passage(id) => program.passages.retain(it => it.id != id)
+    :remove_passage(id, filler) => {
+      at = program.passages.find_where(it => it.id == id) else fail Fault.gone
+      passage = program.passages.remove(at)
+      if passage.source != :unidentified and at < program.passages.size {
+        frames = Span { from: 0, to: passage.frames.size() }
+        program.passages.insert(at, Passage { id: filler, source: :unidentified, frames })
+      }
+    }
   }
+}
+
+// The passages that an edit would move up by deleting what's before them.
+pub fn closed_up(program: Program, step: Edit) -> List<Passage> {
+  // Every other passage stays where it is.
+  claim if step is :remove_passage(id, _) and program.passages.all_distinct(it => it.id) {
+    every now: Program {
+      if step.turns(program, now) {
+        every at, it in program.passages {
+          it.id == id or result.has(it) or stays_put(program, now, at)
+        }
+      }
+    }
+  }
+
+  :remove_passage(id, _) = step else return []
+  at = program.passages.find_where(it => it.id == id and it.source == :unidentified) else return []
+  program.passages[at + 1..]
 }
 
 // A borrowed passage is a span of its lender's frames, so editing the lender can put other footage

@@ -12,6 +12,8 @@ fn start() -> Register {
 
 fn edited(step: Edit) -> Records { apply(start(), :edit_program(ProgramId(1), step)).records }
 
+fn removal(id: Int) -> Edit { :remove_passage(PassageId(id), PassageId(9)) }
+
 fn starts(all: Records) -> List<Int> { all.programs[0].passages.map(it => it.frames.from) }
 
 test "a record that's in use can't be removed" {
@@ -31,8 +33,8 @@ test "putting a record twice keeps the second" {
 test "a new passage lengthens a program, but removing one doesn't shorten it" {
   passage = Passage { id: PassageId(9), source: :unidentified, frames: span(0, 5) }
   expect edited(:put_passage(passage)).programs[0].length == 35
-  expect starts(edited(:remove_passage(PassageId(1)))) == [0, 40]
-  expect edited(:remove_passage(PassageId(1))).programs[0].length == 30
+  expect starts(edited(removal(1))) == [0, 0, 40] and starts(edited(removal(2))) == [0, 20]
+  expect edited(removal(each(1, 2))).programs[0].length == 30
   expect edited(:put_passage(Passage {
     ..passage,
     frames: span(0, timecode.max_frame),
@@ -55,7 +57,7 @@ test "a passage or a program that has been deleted can't be moved, or moved to" 
 
 test "an edit disturbs just the programs whose footage it changes" {
   before = start().records
-  expect disturbed_borrowers(before, edited(:remove_passage(PassageId(1))), ProgramId(1)).is_empty()
-  disturbed = disturbed_borrowers(before, edited(:remove_passage(PassageId(0))), ProgramId(1))
+  expect disturbed_borrowers(before, edited(removal(1)), ProgramId(1)).is_empty()
+  disturbed = disturbed_borrowers(before, edited(removal(0)), ProgramId(1))
   expect disturbed.map(it => it.title) == ["Program 2", "Program 3"]
 }

@@ -16,7 +16,7 @@ pub fn subject(all: Records, change: Change) -> Record? {
       program = try all.program(within)
       match step {
         :describe(_, _, _) => :program(program)
-        :put_passage(Passage { id, .. }) | :remove_passage(id) =>
+        :put_passage(Passage { id, .. }) | :remove_passage(id, _) =>
           :passage(try program.passages.first_where(it => it.id == id))
         :move_passage(_, _) => none
       }

@@ -2,7 +2,7 @@
 import extra/sortable { Move, Sortable }
 import widgets/toasts
 import ../archive
-import ../forms/borrowers
+import ../forms/agreement
 import ../forms/open_form
 import ../parts/buttons { AddButton, EditButton }
 import ../rules/changes { Change }
@@ -40,7 +40,7 @@ pub view PassageList(program: Program) {
       program.id,
       :move_passage(PassageId(move.id), move.before.map(it => PassageId(it))),
     )
-    if not await borrowers.is_agreed(change) { return }
+    if not await agreement.is_agreed(change) { return }
     archive.apply(change) catch fault { toasts.show(wording.refusal(fault), kind: :error) }
   }
 

@@ -30,9 +30,9 @@ test "a program can't borrow from one that borrows from it" {
     == "“Coastal News No. 212” would be caught in a loop of programs that borrow from each other."
 }
 
-test "a deleted passage leaves time unlogged, which another can fill" {
+test "deleting the last passage leaves time unlogged, which another can fill" {
   tab = open_tab("/programs/4")
-  tab.click("Edit passage 2")
+  tab.click("Edit passage 3")
   tab.click("Delete")
   expect tab.has_text(css(".alert"), "The last 1 min (00:05:00:00 – 00:06:00:00) isn't logged")
   tab.click("Add passage")
@@ -137,7 +137,8 @@ test "a move is refused if another tab has meanwhile deleted the passage that it
   left = second.texts(css(".passage"))
   first.click("Correct the log")
   expect first.is_visible("That record has been deleted.")
-  expect left.size == 5 and first.texts(css(".passage")) == left
+  expect left.size == 6 and left[2].ends_with("Unidentified footage")
+  expect first.texts(css(".passage")) == left
 }
 
 test "a passage that's opened and saved is unchanged, whatever its source" {
