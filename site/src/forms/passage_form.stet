@@ -3,7 +3,7 @@ import ../parts/timecode_fields { StretchFields, TimecodeField }
 import ../rules/changes { Change }
 import ../rules/drafts { StretchDraft, read_length }
 import ../rules/reading { Reading }
-import ../rules/records { Passage, PassageId, ProgramId, Records, Source }
+import ../rules/records { Passage, PassageId, Program, ProgramId, Records, Source }
 import ../rules/spans { Span }
 import ../rules/timecode { Stretch, format, format_length }
 import ./record_dialog { RecordDialog }
@@ -39,6 +39,15 @@ fn option_value(source: Source) -> Text {
     :program(id) => "program-{Int(id)}"
     :unidentified => "unidentified"
   }
+}
+
+fn shift_warning(program: Program, id: PassageId, length: Int) -> Text? {
+  at = try program.passages.find_where(it => it.id == id)
+  later = program.passages.size - at - 1
+  shift = length - program.passages[at].frames.size()
+  if later == 0 or shift == 0 { return none }
+  way = if shift > 0 { "later" } else { "earlier" }
+  "This moves the {later.with_noun("passage")} after it {format_length(shift.abs())} {way}."
 }
 
 // Edits the passage that has this id, or adds one at the end if none has.
@@ -95,11 +104,13 @@ pub view PassageForm(within: ProgramId, id: PassageId, on.close) {
         "These are timecodes in the source. The out point is the first frame that's left out."
       </small>
     }
-    if @choice is some(chosen)
-        and read_frames(chosen) is :complete(frames)
-        and @room is some(room)
-        and frames.size() > room {
-      <p class="alert">"This makes the program {format_length(frames.size() - room)} longer."</p>
+    if @choice is some(chosen) and read_frames(chosen) is :complete(frames) {
+      if @room is some(room) and frames.size() > room {
+        <p class="alert">"This makes the program {format_length(frames.size() - room)} longer."</p>
+      }
+      if @program is some(program) and shift_warning(program, id, frames.size()) is some(warning) {
+        <p class="alert warning" role="status">{warning}</p>
+      }
     }
   </RecordDialog>
 }

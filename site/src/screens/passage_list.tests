@@ -100,6 +100,22 @@ test "a passage that another tab has just added isn't moved unasked either" {
   }
 }
 
+test "the form warns of a new length just when it would move later passages" {
+  tab = open_tab("/programs/5")
+  for (number, field, text, warning) in [
+    (1, "Out point", "5:40", "This moves the 3 passages after it 10 s later."),
+    (2, "Length", "00:00:19:24", "This moves the 2 passages after it 1 fr earlier."),
+    (3, "In point", "5:30", "This moves the 1 passage after it 30 s earlier."),
+    (3, "Source", "Reel R-101 Harbor at dawn", ""),
+    (4, "Out point", "5:30", ""),
+  ] {
+    tab.click("Edit passage {number}")
+    tab.type(field, text)
+    expect tab.texts(css("dialog .warning")).join("") == warning
+    tab.click("Cancel")
+  }
+}
+
 test "an edit to frames that others have borrowed is made only if the clerk agrees" {
   tab = open_tab("/programs/2")
   tab.click("Edit passage 3")
