@@ -36,8 +36,9 @@ pub view RecordDialog(
   action attempt(change: Change, verb: Text) {
     skip if running
 
-    if not await agreement.is_agreed(change, @seen) { return }
-    archive.apply(change, @seen) catch fault {
+    original = copy @seen
+    if not await agreement.is_agreed(change, original) { return }
+    archive.apply(change, original) catch fault {
       @problem = match fault {
         :missing_link(name) if change == removal =>
           "This {noun} can't be deleted while “{name}” refers to it."
