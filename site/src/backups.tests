@@ -1,13 +1,7 @@
-import test_tabs { BrowserTab, css, open_tab }
-import ./helpers { rows }
+import test_tabs { css, open_tab }
+import ./helpers { restore_from, rows }
 
 with test_tabs
-
-fn restore_from(tab: BrowserTab, text: Str) {
-  tab.add_file("backup.json", "application/json", text.bytes)
-  tab.click("Backups")
-  tab.type(css("input[type=file]"), "backup.json")
-}
 
 test "a backup brings back a register that was emptied" {
   tab = open_tab("/licenses")

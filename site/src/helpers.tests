@@ -24,6 +24,11 @@ pub fn add_territory(tab: BrowserTab, name: Str) {
   tab.click(role(:option, name))
 }
 
+// The territories that are chosen, as their chips name them.
+pub fn chips(tab: BrowserTab) -> List<Text> {
+  tab.texts(css(".chip")).map(it => it.replace(" ×", ""))
+}
+
 pub fn add_owner(tab: BrowserTab, name: Str) {
   tab.click("Add owner")
   tab.type("Name", name)
@@ -33,6 +38,12 @@ pub fn add_owner(tab: BrowserTab, name: Str) {
 pub fn move_first_down(tab: BrowserTab) {
   tab.focus(css(".passages li:first-child > button:first-of-type"))
   for key in ["space", "down", "space"] { tab.press(key) }
+}
+
+pub fn restore_from(tab: BrowserTab, text: Str) {
+  tab.add_file("backup.json", "application/json", text.bytes)
+  tab.click("Backups")
+  tab.type(css("input[type=file]"), "backup.json")
 }
 
 pub fn finding(tab: BrowserTab) -> Text { tab.texts(css(".finding")).join("") }

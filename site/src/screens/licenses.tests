@@ -1,5 +1,5 @@
 import test_tabs { css, open_tab }
-import ../helpers { add_territory, finding, open_desk, problem, rows }
+import ../helpers { add_territory, chips, finding, open_desk, problem, rows }
 
 with test_tabs
 
@@ -144,4 +144,13 @@ test "a license is saved though another tab has changed a different one" {
   }
 
   expect second.is_visible("Box 4") and second.is_visible("Box 9")
+}
+
+test "“Niger” adds Niger, and not Nigeria" {
+  set_time_limit(120s)
+  tab = open_tab("/licenses")
+  tab.click("Edit CTV-77")
+  tab.type("Add a territory", "Niger")
+  tab.press("enter")
+  expect chips(tab) == ["Europe", "Niger"]
 }

@@ -1,0 +1,76 @@
+// Countries that have no tile of their own, from the license form to the desk's answer.
+import test_tabs { BrowserTab, css, open_tab }
+import ./helpers { add_territory, chips, open_desk, restore_from, rows }
+
+with test_tabs
+
+// The sample, as the page wrote it when each “Rest of” entry was one territory. SKY-31 has only
+// Rest of Europe.
+const old_backup: [u8] = embed "old_backup.json"
+
+fn amend(reference: Str, pick: Str) {
+  tab = open_tab("/licenses")
+  tab.click("Edit {reference}")
+  add_territory(tab, pick)
+  tab.press("escape")
+  tab.click("Save")
+}
+
+// Asks about just this place, and returns the stretches to clear or cut.
+fn stretches_in(desk: BrowserTab, place: Str) -> List<Text> {
+  for chip in chips(desk) { desk.click("Remove: {chip}") }
+  add_territory(desk, place)
+  desk.press("escape")
+  found = rows(desk, "Stretches to clear or cut")
+  expect desk.texts(css(".stamp")) == [if found.is_empty() { "Cleared" } else { "Not cleared" }]
+  found
+}
+
+test "a license for Iceland clears Iceland, and no more of the rest of Europe" {
+  set_time_limit(120s)
+  amend("HAL-2", "Iceland")
+  desk = open_desk()
+  expect stretches_in(desk, "Iceland").is_empty()
+  for place in ["Hungary", "Rest of Europe"] {
+    [stretch] = stretches_in(desk, place) else panic("there isn't just one stretch")
+    expect stretch.starts_with("1 | 00:06:42:12 – 00:07:00:00")
+    expect stretch.contains("Hungary") and not stretch.contains("Iceland")
+  }
+
+  expect desk.texts(css(".tile.is-cleared")) == ["UK", "IE", "DE", "NL", "NO", "SE", "DK"]
+}
+
+test "a license for the world except Russia lacks only Russia" {
+  set_time_limit(120s)
+  amend("SKY-31", "Except Russia")
+  desk = open_desk()
+  desk.type("Program", "Voices of the Quay")
+  expect stretches_in(desk, "Hungary").is_empty()
+  [stretch] = stretches_in(desk, "Worldwide") else panic("there isn't just one stretch")
+  expect stretch.starts_with("1 | 00:04:00:00 – 00:05:00:00")
+  expect stretch.contains("| Streaming · Russia · Jan 1, 2028 – Dec 31, 2030 Ask")
+}
+
+test "an old backup or saved register grants what it did" {
+  set_time_limit(120s)
+  desk = open_desk()
+  if each(true, false) {
+    restore_from(desk, old_backup.utf8_lossy())
+    desk.click("Replace")
+  } else {
+    desk.store(:unsent, "register", `{"records":` + old_backup.utf8_lossy() + "}")
+  }
+
+  desk.type("Program", "Voices of the Quay")
+  for place in ["Iceland", "Kosovo"] { expect stretches_in(desk, place).is_empty() }
+  for place in ["France", "Niger"] { expect stretches_in(desk, place).size == 1 }
+  desk.click("Licenses")
+  listed = rows(desk, "Recorded licenses")
+  for (reference, places) in [
+    ("DEED-1", "Worldwide"),
+    ("CTV-77", "Europe"),
+    ("SKY-31", "Rest of Europe"),
+  ] {
+    expect listed.any(it => it.starts_with(reference) and it.contains("| All outlets {places} |"))
+  }
+}
