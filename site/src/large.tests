@@ -1,7 +1,7 @@
 // A register of a realistic size.
 import json
 import test_tabs { css, open_tab }
-import ./helpers { finding }
+import ./helpers { add_owner, finding }
 import ./rules/fixtures { lender, license, program, reel, span, with_reel }
 import ./rules/outlets { Outlet }
 import ./rules/records { Records, Reel, ReelId }
@@ -47,4 +47,29 @@ test "a compilation of 500 shots is answered" {
   tab.type("Program", "Program 100")
   expect finding(tab) == "1 min 40 s of 1 h 23 min 20 s must be cleared or cut, in 10 stretches."
   expect tab.count(css(".strip .shot")) == 500
+}
+
+// The whole world, as it was written when each “Rest of” entry was one territory.
+const old_world = """
+  united_states canada mexico colombia peru brazil chile argentina other_americas united_kingdom
+  ireland france germany netherlands belgium switzerland austria italy spain portugal greece
+  norway sweden finland denmark poland czechia ukraine other_europe turkey israel emirates
+  other_middle_east morocco egypt nigeria kenya south_africa other_africa china south_korea japan
+  india singapore indonesia australia new_zealand other_asia_pacific
+  """
+
+test "a large register that an earlier version saved opens, and an edit to it still fits" {
+  set_time_limit(180s)
+  var all = large_register().records
+  for edit it in all.licenses { it.rights.territories = [:japan] }
+  saved = fixtures.as_saved(all).replace(`["japan"]`, json.encode(old_world.words().list()))
+  tab = open_tab("/owners")
+  tab.store(:unsent, "register", saved)
+  add_owner(tab, "Aurora Films")
+  expect tab.count(css(".alert")) == 0
+  tab.reload()
+  expect tab.is_visible("Aurora Films") and tab.is_visible("980")
+
+  // A browser keeps about 5 MB, so the new countries mustn't make a Worldwide license any longer.
+  expect (tab.stored(:unsent, "register") else "").size < saved.size + 100
 }

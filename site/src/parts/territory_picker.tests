@@ -40,3 +40,28 @@ test "no two letters add a place that they don't begin a word of, or take one ou
     }
   }
 }
+
+// Every code in ISO 3166-1, and the one that's commonly used for Kosovo.
+const iso_codes = """
+  AD AE AF AG AI AL AM AO AQ AR AS AT AU AW AX AZ BA BB BD BE BF BG BH BI BJ BL BM BN BO BQ BR BS
+  BT BV BW BY BZ CA CC CD CF CG CH CI CK CL CM CN CO CR CU CV CW CX CY CZ DE DJ DK DM DO DZ EC EE
+  EG EH ER ES ET FI FJ FK FM FO FR GA GB GD GE GF GG GH GI GL GM GN GP GQ GR GS GT GU GW GY HK HM
+  HN HR HT HU ID IE IL IM IN IO IQ IR IS IT JE JM JO JP KE KG KH KI KM KN KP KR KW KY KZ LA LB LC
+  LI LK LR LS LT LU LV LY MA MC MD ME MF MG MH MK ML MM MN MO MP MQ MR MS MT MU MV MW MX MY MZ NA
+  NC NE NF NG NI NL NO NP NR NU NZ OM PA PE PF PG PH PK PL PM PN PR PS PT PW PY QA RE RO RS RU RW
+  SA SB SC SD SE SG SH SI SJ SK SL SM SN SO SR SS ST SV SX SY SZ TC TD TF TG TH TJ TK TL TM TN TO
+  TR TT TV TW TZ UA UG UM US UY UZ VA VC VE VG VI VN VU WF WS YE YT ZA ZM ZW XK
+  """
+
+test "every country in the standard can be picked or excepted alone" {
+  var found = Set<Territory>()
+  for code in iso_codes.words() {
+    expect options_for(code, []).size > 0
+    [territory] = entered(code, []) else panic("{code} isn't one territory")
+    expect territory.code == if code == "GB" { "UK" } else { code }
+    expect entered("Except {code}", Territory.all) == Territory.all.filter(it => it != territory)
+    found.add(territory)
+  }
+
+  expect found.size == 250 and Territory.all.size == 250
+}
