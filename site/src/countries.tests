@@ -12,7 +12,6 @@ fn amend(reference: Str, pick: Str) {
   tab = open_tab("/licenses")
   tab.click("Edit {reference}")
   add_territory(tab, pick)
-  tab.press("escape")
   tab.click("Save")
 }
 
@@ -20,7 +19,6 @@ fn amend(reference: Str, pick: Str) {
 fn stretches_in(desk: BrowserTab, place: Str) -> List<Text> {
   for chip in chips(desk) { desk.click("Remove: {chip}") }
   add_territory(desk, place)
-  desk.press("escape")
   found = rows(desk, "Stretches to clear or cut")
   expect desk.texts(css(".stamp")) == [if found.is_empty() { "Cleared" } else { "Not cleared" }]
   found

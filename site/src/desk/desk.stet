@@ -5,6 +5,7 @@ import ../parts/rights_fields { RightsFields }
 import ../rules/clearance
 import ../rules/records { Program, ProgramId }
 import ../rules/rights { Rights }
+import ../rules/territories
 import ./question
 import ./remedies { Remedies }
 import ./trace { Trace }
@@ -40,7 +41,7 @@ view Desk() at "/" in Layout {
             for choice in @programs { <option value="{Int(choice.id)}">{choice.title}</option> }
           </select>
         </label>
-        <RightsFields draft={edit @asked.wanted} purpose={:request}/>
+        <RightsFields draft={edit @asked.wanted}/>
         <p class="muted">
           "A use is cleared only if every frame is licensed for every day, territory and outlet asked for."
         </p>
@@ -61,7 +62,7 @@ view Desk() at "/" in Layout {
             <Windows
               program={program}
               request={request}
-              on.pick={@asked.wanted.territories = [value]}
+              on.pick={@asked.wanted.territories = territories.inside([value])}
             />
           }
           :incomplete(advice) => <p class="alert" role="status">{advice}</p>

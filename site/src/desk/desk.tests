@@ -153,9 +153,9 @@ test "there's no stamp while a territory has been typed but not picked" {
   expect tab.value("Add a territory") == "" and tab.texts(css(".stamp")) == ["Cleared"]
 }
 
-test "a request for a country that isn't listed is told to take in all of its “Rest of”" {
+test "a place that isn't a country isn't steered to a “Rest of” entry" {
   set_time_limit(120s)
   tab = open_desk()
-  tab.type("Add a territory", "Iceland")
-  expect tab.is_visible("Not listed. To ask about it, add its “Rest of” entry.")
+  tab.type("Add a territory", "Scotland")
+  expect tab.is_visible("No country or region has that name.")
 }

@@ -8,12 +8,12 @@ import ../rules/clearance
 import ../rules/outlets
 import ../rules/records { Program }
 import ../rules/rights { Rights }
-import ../rules/territories { Territory }
+import ../rules/territories { Area }
 import ../wording
 import ./calendar { Calendar }
 import ./world_map { WorldMap }
 
-pub view Windows(program: Program, request: Rights, on.pick: Territory) {
+pub view Windows(program: Program, request: Rights, on.pick: Area) {
   live windows = clearance.windows(archive.records.programs, archive.records.licenses, program)
 
   <section class="stack">

@@ -72,5 +72,5 @@ test "a report has every window, though each territory has one of its own" {
 
   tab = open_desk()
   tab.store(:unsent, "register", fixtures.as_saved(all))
-  expect rows(tab, "All permitted windows").size == 48
+  expect rows(tab, "All permitted windows").size == 250
 }

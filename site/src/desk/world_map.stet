@@ -2,8 +2,9 @@
 import ../rules/rights { Rights, Showing, any_includes }
 import ../rules/spans { Span }
 import ../rules/terms
-import ../rules/territories { Territory }
+import ../rules/territories { Area, Territory, inside }
 import ../wording
+import ./map_layout
 
 table Standing | label: Str {
   cleared      | "The whole term"
@@ -11,63 +12,68 @@ table Standing | label: Str {
   uncleared    | "None of it"
 }
 
-data Tile { key territory: Territory, standing: Standing, open: List<Span> }
+data Tile { key area: Area, column: Int, row: Int, standing: Standing, summary: Text }
 
-fn tile_for(territory: Territory, request: Rights, windows: [Rights]) -> Tile {
-  // The map never calls a territory cleared unless the windows cover the whole request there.
+fn open_days(territory: Territory, request: Rights, windows: [Rights]) -> List<Span> {
+  Rights { ..request, territories: [territory] }.days_covered_by(windows)
+}
+
+fn standing_of(area: Area, request: Rights, windows: [Rights]) -> Standing {
+  // The map never calls a tile cleared unless the windows cover the whole request in all of it.
   claim every showing: Showing {
-    if result.standing == :cleared
-        and showing.territory == territory
+    if result == :cleared
+        and area.has(showing.territory)
         and request.outlets.has(showing.outlet)
         and request.term.days().has(showing.day) {
       any_includes(windows, showing)
     }
   }
 
-  here = Rights { ..request, territories: [territory] }
-  open = here.days_covered_by(windows)
-  prove every showing: Showing {
-    if open == [request.term.days()] and here.includes(showing) {
-      spans.any_has(open, showing.day) and any_includes(windows, showing)
-    }
-  }
-
-  standing: Standing = if open.is_empty() {
-    :uncleared
-  } else if open == [request.term.days()] {
-    :cleared
-  } else {
-    :partly
-  }
-
-  Tile { territory, standing, open }
+  places = inside([area])
+  if (Rights { ..request, territories: places }).without(windows).is_empty() { return :cleared }
+  if places.all(it => open_days(it, request, windows).is_empty()) { :uncleared } else { :partly }
 }
 
-fn describe(tile: Tile) -> Text {
-  detail = match tile.standing {
-    :cleared => "cleared"
-    :partly => "only {tile.open.map(days => wording.term(terms.from_days(days))).join(" and ")}"
-    :uncleared => "not cleared"
-  }
-
-  "{tile.territory.label}: {detail}"
+fn describe(open: [Span], request: Rights) -> Text {
+  if open.is_empty() { return "not cleared" }
+  if open == [request.term.days()] { return "cleared" }
+  "only {open.map(days => wording.term(terms.from_days(days))).join(" and ")}"
 }
 
-pub view WorldMap(request: Rights, windows: List<Rights>, on.pick: Territory) {
-  live tiles = Territory.all.map(territory => tile_for(territory, request, windows))
+// If the area's countries differ, this names all but the most numerous kind.
+fn summary_of(area: Area, request: Rights, windows: [Rights]) -> Text {
+  var alike = Map<Text, List<Text>>()
+  for it in inside([area]) {
+    alike.get_or_insert(describe(open_days(it, request, windows), request), []).push(it.label)
+  }
+
+  usual = alike.keys().max_by(it => alike[it].size) else panic("no area is empty")
+  if alike.size == 1 { return "{area.label()}: {usual}" }
+  odd = alike.keys().filter(it => it != usual).map(it => "{alike[it].join(", ")}: {it}.")
+  "{area.label()} varies. {odd.join(" ")} The others: {usual}."
+}
+
+pub view WorldMap(request: Rights, windows: List<Rights>, on.pick: Area) {
+  live tiles = map_layout.tiles.map(((area, column, row)) => Tile {
+    area,
+    column,
+    row,
+    standing: standing_of(area, request, windows),
+    summary: summary_of(area, request, windows),
+  })
 
   <div class="map" role="group" aria-label="Territories of the world">
     for tile in @tiles {
       <button
         class="plain tile is-{tile.standing.name}"
-        style.grid-column="{tile.territory.column}"
-        style.grid-row="{tile.territory.row}"
-        aria-label={describe(tile)}
-        aria-pressed={request.territories.has(tile.territory)}
-        data-tip="{describe(tile)}"
-        on.click={on.pick(tile.territory)}
+        style.grid-column="{tile.column}"
+        style.grid-row="{tile.row}"
+        aria-label={tile.summary}
+        aria-pressed={inside([tile.area]).all(it => request.territories.has(it))}
+        data-tip="{tile.summary}"
+        on.click={on.pick(tile.area)}
       >
-        {tile.territory.code}
+        if tile.area is :single(territory) { {territory.code} } else { "…" }
       </button>
     }
   </div>

@@ -51,7 +51,7 @@ pub view LicenseForm(start: LicenseDraft, on.close) {
           />
         </label>
       </div>
-      <div class="stack"><RightsFields draft={edit @draft.granted} purpose={:license}/></div>
+      <div class="stack"><RightsFields draft={edit @draft.granted}/></div>
     </div>
   </RecordDialog>
 }

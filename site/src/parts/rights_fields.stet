@@ -3,14 +3,7 @@ import ../rules/drafts { RightsDraft, toggle }
 import ../rules/outlets { Outlet }
 import ./territory_picker { TerritoryPicker }
 
-// A "Rest of" territory is wider than any one country in it. That's safe to ask for, but would
-// record rights that were never granted.
-pub table Purpose | if_unlisted: Str {
-  request         | "To ask about it, add its “Rest of” entry."
-  license         | "Include a “Rest of” entry only if all of it is licensed."
-}
-
-pub view RightsFields(edit draft: RightsDraft, purpose: Purpose) {
+pub view RightsFields(edit draft: RightsDraft) {
   <fieldset>
     <legend>"Outlets"</legend>
     <div class="outlets">
@@ -28,11 +21,7 @@ pub view RightsFields(edit draft: RightsDraft, purpose: Purpose) {
   </fieldset>
   <fieldset>
     <legend>"Territories"</legend>
-    <TerritoryPicker
-      chosen={edit @draft.territories}
-      search={edit @draft.unpicked}
-      if_unlisted={purpose.if_unlisted}
-    />
+    <TerritoryPicker chosen={edit @draft.territories} search={edit @draft.unpicked}/>
   </fieldset>
   <div class="term">
     <label>"First day" <input type="date" value={edit @draft.first}/></label>

@@ -32,13 +32,13 @@ fn territories_for(options: [Option]) -> List<Territory> {
   picking.territories_for(picking.all_picks().filter(pick => options.has(as_option(pick))))
 }
 
-pub view TerritoryPicker(edit chosen: List<Territory>, edit search: Text, if_unlisted: Str) {
+pub view TerritoryPicker(edit chosen: List<Territory>, edit search: Text) {
   <MultiSelect
     aria-label="Add a territory"
     placeholder={if @chosen.is_empty() { "A country, a region or Worldwide" } else { "Add…" }}
     chosen={picking.chips(@chosen).map(as_option)}
     options={options_for(@search, @chosen)}
-    no_options="Not listed. {if_unlisted}"
+    no_options="No country or region has that name."
     on.search={@search = value}
     on.change={@chosen = territories_for(value)}
   />

@@ -19,22 +19,20 @@ test "a name adds its area to whatever was chosen" (before: List<Area>, area: Ar
   expect entered(area.label(), inside(before)) == inside(before + [area])
 }
 
-test "each code on the map enters its own territory" (before: List<Area>) {
-  for territory in Territory.all.filter(it => it.code != "…") {
-    for code in [territory.code, territory.code.lower_ascii()[..]] {
-      expect entered(code, inside(before)) == inside(before + [Area.single(territory)])
-      expect entered("Except {code}", Territory.all) == Territory.all.filter(it => it != territory)
-    }
+test "a code adds its territory to whatever was chosen" (before: List<Area>, territory: Territory) {
+  for code in [territory.code, territory.code.lower_ascii()[..]] {
+    expect entered(code, inside(before)) == inside(before + [Area.single(territory)])
+    expect entered("Except {code}", Territory.all) == Territory.all.filter(it => it != territory)
   }
 }
 
-// Two letters may be the code of a country that isn't listed, as RU is.
 test "no two letters add a place that they don't begin a word of, or take one out" {
   letters = "abcdefghijklmnopqrstuvwxyz".chars.list()
   for typed in letters.flat_map(first => letters.map(second => "{first}{second}")) {
-    if Territory.all.any(it => it.code.lower_ascii() == typed) { continue }
+    if iso_codes.lower_ascii().contains(typed) or typed == "uk" { continue }
     if options_for(typed, []).first() is some(taken) {
-      words = text_search.fold(taken.label).replace("-", " ").split(' ').list()
+      area = all_areas().first_where(it => it.label() == taken.label) else panic("it's no area")
+      words = text_search.fold(area.names().join(" ")).replace("-", " ").split(' ').list()
       expect words.any(word => word.starts_with(typed))
       expect entered(typed, Territory.all) == Territory.all
     }
@@ -60,8 +58,25 @@ test "every country in the standard can be picked or excepted alone" {
     [territory] = entered(code, []) else panic("{code} isn't one territory")
     expect territory.code == if code == "GB" { "UK" } else { code }
     expect entered("Except {code}", Territory.all) == Territory.all.filter(it => it != territory)
+    expect entered(territory.code.lower_ascii(), []) == [territory]
     found.add(territory)
   }
 
   expect found.size == 250 and Territory.all.size == 250
+}
+
+test "a name that's part of a longer one, or that a country used to have, enters its own country" {
+  for (typed, country) in [
+    ("Niger", Territory.niger),
+    ("Guinea", :guinea),
+    ("Dominica", :dominica),
+    ("Sudan", :sudan),
+    ("Samoa", :samoa),
+    ("Korea", :south_korea),
+    ("Congo", :congo_brazzaville),
+    ("Ivory Coast", :cote_d_ivoire),
+    ("Aland", :aland_islands),
+  ] {
+    expect entered(typed, []) == [country]
+  }
 }

@@ -212,5 +212,6 @@ proof fn pieces_decide(
 fn all_rights() -> Rights {
   claim every showing: Showing { result.includes(showing) == terms.all_time.has(showing.day) }
 
+  proof territories.all_are_listed()
   Rights { territories: Territory.all, outlets: Outlet.all, term: terms.from_days(terms.all_time) }
 }

@@ -6,6 +6,7 @@ import ./outlets { Outlet }
 import ./reading { Reading }
 import ./records { License, LicenseId, OwnerId, Records, Reel, ReelId }
 import ./rights { Rights, Showing }
+import ./saved_places { SavedPlace, pack, unpack }
 import ./spans { Span }
 import ./terms { Term }
 import ./territories { Territory }
@@ -22,7 +23,25 @@ pub data RightsDraft {
   is_perpetual: Bool = false,
 }
 
-pub RightsDraft is Json { skip unpicked }
+pub data SavedDraft is Json {
+  territories: List<SavedPlace> = [],
+  outlets: List<Outlet> = [],
+  first: Date? = none,
+  last: Date? = none,
+  is_perpetual: Bool = false,
+}
+
+pub RightsDraft is StandIn {
+  fn stand_in(self) -> SavedDraft {
+    RightsDraft { outlets, first, last, is_perpetual, .. } = self
+    SavedDraft { territories: pack(@territories), outlets, first, last, is_perpetual }
+  }
+
+  fn from_stand_in(take saved: SavedDraft) -> RightsDraft? {
+    SavedDraft { outlets, first, last, is_perpetual, .. } = saved
+    RightsDraft { territories: unpack(saved.territories), outlets, first, last, is_perpetual }
+  }
+}
 
 pub fn RightsDraft.of(it: Rights) -> RightsDraft {
   claim result.read() == :complete(it)

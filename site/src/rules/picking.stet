@@ -57,6 +57,7 @@ pub fn territories_for(picks: [Pick]) -> List<Territory> {
         and not any area: Area { area.has(territory) and picks.has(:excepting(area)) })
   }
 
+  proof territories.all_are_listed()
   Territory.all.filter(
     territory => picks.any(pick => pick is :including(area) and area.has(territory))
       and not picks.any(pick => pick is :excepting(area) and area.has(territory))

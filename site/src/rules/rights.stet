@@ -2,14 +2,29 @@
 // wanted.
 import json { Json }
 import ./outlets { Outlet }
+import ./saved_places { SavedPlace, pack, unpack }
 import ./spans { Span, any_has }
 import ./terms { Term }
 import ./territories { Territory }
 
 // Every listed outlet in every listed territory, on every day of the term. It's what a license
 // grants, and what a request asks for. It can't be empty, or any footage at all would clear for it.
-pub data Rights is Json { territories: List<Territory>, outlets: List<Outlet>, term: Term }
+pub data Rights { territories: List<Territory>, outlets: List<Outlet>, term: Term }
   where @territories.size > 0 and @outlets.size > 0
+
+pub data SavedRights is Json { territories: List<SavedPlace>, outlets: List<Outlet>, term: Term }
+
+pub Rights is StandIn {
+  fn stand_in(self) -> SavedRights {
+    SavedRights { territories: pack(@territories), outlets: @outlets, term: @term }
+  }
+
+  fn from_stand_in(take saved: SavedRights) -> Rights? {
+    places = unpack(saved.territories)
+    if places.is_empty() or saved.outlets.is_empty() { return none }
+    Rights { territories: places, outlets: saved.outlets, term: saved.term }
+  }
+}
 
 // The smallest use that there is: one outlet in one territory, on one day.
 pub data Showing { territory: Territory, outlet: Outlet, day: Int }

@@ -88,18 +88,10 @@ test "a license isn't saved without an exception that's been typed" {
   set_time_limit(120s)
   tab = open_tab("/licenses")
   tab.click("Edit SKY-31")
-  typed = each("Except France", "Except Russia")
+  typed = each("Except France", "Except Scotland")
   tab.type("Add a territory", typed)
   if typed == "Except France" { tab.click("Save") } else { tab.press("enter") }
   expect problem(tab) == "Pick “{typed}” from the list of territories, or erase it."
-}
-
-test "a license for a country that isn't listed isn't steered to all of its “Rest of”" {
-  set_time_limit(120s)
-  tab = open_tab("/licenses")
-  tab.click("Add license")
-  tab.type("Add a territory", "Iceland")
-  expect tab.is_visible("Not listed. Include a “Rest of” entry only if all of it is licensed.")
 }
 
 test "a note doesn't bring back a term that another tab has shortened" {
