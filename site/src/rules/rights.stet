@@ -53,6 +53,62 @@ pub fn Rights.without(self, held: [Rights]) -> List<Rights> {
     any_includes(result, showing) == (@includes(showing) and not any_includes(held, showing))
   }
 
+  // Most territories are licensed alike, so the sum is done for just one of each kind.
+  pairs = with_peers(@territories, held)
+  few = Rights { ..self, territories: Set.of(pairs.map(it => it.peer)).keys() }
+  blocks = few.without_in_turn(held)
+  prove every it in pairs {
+    every showing: Showing {
+      if showing.territory == it.territory {
+        any_includes(blocks, Showing { ..showing, territory: it.peer })
+          == (@includes(showing) and not any_includes(held, showing))
+      }
+    }
+  }
+
+  blocks.map(block => block.spread_over(pairs))
+}
+
+fn Rights.spread_over(self, pairs: [Pair]) -> Rights {
+  claim every showing: Showing {
+    result.includes(showing) == any it in pairs {
+      it.territory == showing.territory and @includes(Showing { ..showing, territory: it.peer })
+    }
+  }
+
+  Rights {
+    ..self,
+    territories: pairs.filter(it => @territories.has(it.peer)).map(it => it.territory),
+  }
+}
+
+data Pair { territory: Territory, peer: Territory }
+
+// A territory's peer is the first that's named by just the same of the rights that are held.
+fn with_peers(places: [Territory], held: [Rights]) -> List<Pair> {
+  claim result.map(it => it.territory) == places
+  claim every it in result {
+    every rights in held {
+      rights.territories.has(it.peer) == rights.territories.has(it.territory)
+    }
+  }
+
+  var firsts = Map<List<Bool>, Territory>(), pairs = List<Pair>()
+  for territory in places {
+    invariant every kind, first in firsts { kind == held.map(it => it.territories.has(first)) }
+
+    peer = firsts.get_or_insert(held.map(it => it.territories.has(territory)), territory)
+    pairs.push(Pair { territory, peer })
+  }
+
+  pairs
+}
+
+fn Rights.without_in_turn(self, held: [Rights]) -> List<Rights> {
+  claim every showing: Showing {
+    any_includes(result, showing) == (@includes(showing) and not any_includes(held, showing))
+  }
+
   var slots = List<Slot>()
   for done, territory in @territories {
     invariant every showing: Showing {

@@ -1,5 +1,6 @@
 import ./fixtures { streaming }
 import ./terms { years }
+import ./territories { Area, inside }
 
 test "terms that meet leave nothing missing" {
   held = [streaming([:japan], years(2020, 2027)), streaming([:japan], years(2028, none))]
@@ -37,4 +38,15 @@ test "what's missing alike is gathered into one block" {
     Rights { ..wanted, territories: [:canada, :japan] },
     Rights { ..held, term: years(2029, 2029) },
   ]
+}
+
+type Year = Int where 2027 <= it <= 2030
+
+test "taking one territory of each kind gives the same blocks, in the same order" (
+  grants: List<(Area, Area, Year)>,
+) {
+  held =
+    grants.map(((first, second, year)) => streaming(inside([first, second]), years(year, 2030)))
+  wanted = streaming(Territory.all, years(2027, none))
+  expect wanted.without(held) == wanted.without_in_turn(held)
 }

@@ -360,6 +360,17 @@ pub fn inside(areas: [Area]) -> List<Territory> {
   Territory.all.filter(territory => areas.any(area => area.has(territory)))
 }
 
+// Whether each territory is in a list, by its place in the table. It saves searching the list.
+type Marks = [Bool; Territory.all.size]
+
+fn marks(chosen: [Territory]) -> Marks {
+  claim every territory: Territory { result[Int(territory)] == chosen.has(territory) }
+
+  var found = [false; Territory.all.size]
+  for territory in chosen { found[Int(territory)] = true }
+  found
+}
+
 // The fewest names that stand for exactly these territories.
 pub fn as_areas(chosen: [Territory]) -> List<Area> {
   claim every territory: Territory {
@@ -369,7 +380,8 @@ pub fn as_areas(chosen: [Territory]) -> List<Area> {
   claim are_apart(result)
 
   proof all_are_listed()
-  if Territory.all.all(territory => chosen.has(territory)) { return [:world] }
+  is_chosen = marks(chosen)
+  if Territory.all.all(territory => is_chosen[Int(territory)]) { return [:world] }
   var areas = List<Area>()
   for done, region in Region.all {
     invariant every territory: Territory {
@@ -377,24 +389,24 @@ pub fn as_areas(chosen: [Territory]) -> List<Area> {
         == (chosen.has(territory) and Int(territory.region) < done)
     }
 
-    areas.append(areas_within(region, chosen))
+    areas.append(areas_within(region, is_chosen))
   }
 
   areas
 }
 
-fn areas_within(region: Region, chosen: [Territory]) -> List<Area> {
+fn areas_within(region: Region, is_chosen: Marks) -> List<Area> {
   claim every territory: Territory {
     (any area in result { area.has(territory) })
-      == (chosen.has(territory) and territory.region == region)
+      == (is_chosen[Int(territory)] and territory.region == region)
   }
 
   claim are_apart(result)
 
-  members = region.territories().filter(territory => chosen.has(territory))
+  members = region.territories().filter(territory => is_chosen[Int(territory)])
   if members == region.territories() { return [:region(region)] }
   if Rest.all.first_where(it => it.region == region) is some(rest)
-      and rest.territories().all(territory => members.has(territory)) {
+      and rest.territories().all(territory => is_chosen[Int(territory)]) {
     return members.filter(it => not it.is_in_rest).map(it => Area.single(it)) + [Area.rest(rest)]
   }
 
@@ -415,7 +427,9 @@ pub spec fn are_apart(areas: [Area]) -> Bool {
 // Names the territories, or else the ones that are left out if that's much shorter.
 pub fn describe(chosen: [Territory]) -> Text {
   named = as_areas(chosen)
-  left_out = as_areas(Territory.all.filter(territory => not chosen.has(territory)))
+  if named.size <= 2 { return labels(named) }
+  is_chosen = marks(chosen)
+  left_out = as_areas(Territory.all.filter(territory => not is_chosen[Int(territory)]))
   if weight(named) > weight(left_out) + 2 {
     "Worldwide except {labels(left_out)}"
   } else {
