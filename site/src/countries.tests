@@ -36,6 +36,9 @@ test "a license for Iceland clears Iceland, and no more of the rest of Europe" {
   }
 
   expect desk.texts(css(".tile.is-cleared")) == ["UK", "IE", "DE", "NL", "NO", "SE", "DK"]
+  summary = "Rest of Europe varies. Iceland: cleared. The others: not cleared."
+  expect desk.texts(css(".rest-note")) == [summary]
+  expect desk.attribute(css(".tile.is-partly[aria-pressed=true]"), "aria-label") == summary
 }
 
 test "a license for the world except Russia lacks only Russia" {
@@ -47,6 +50,11 @@ test "a license for the world except Russia lacks only Russia" {
   [stretch] = stretches_in(desk, "Worldwide") else panic("there isn't just one stretch")
   expect stretch.starts_with("1 | 00:04:00:00 – 00:05:00:00")
   expect stretch.contains("| Streaming · Russia · Jan 1, 2028 – Dec 31, 2030 Ask")
+
+  summary = "Rest of Europe varies. Russia: only Jan 1, 2027 – Dec 31, 2027. The others: cleared."
+  expect desk.texts(css(".rest-note")) == [summary] and desk.count(css(".tile.is-cleared")) == 47
+  desk.click(css(".tile.is-partly"))
+  expect chips(desk) == ["Rest of Europe"] and desk.texts(css(".stamp")) == ["Not cleared"]
 }
 
 test "an old backup or saved register grants what it did" {
@@ -71,4 +79,26 @@ test "an old backup or saved register grants what it did" {
   ] {
     expect listed.any(it => it.starts_with(reference) and it.contains("| All outlets {places} |"))
   }
+}
+
+test "the desk and the license form both say which countries are in each “Rest of”" {
+  set_time_limit(120s)
+  tab = open_tab(each("/", "/licenses"))
+  if tab.is_visible("Edit CTV-77") { tab.click("Edit CTV-77") }
+  tab.click("What's in each “Rest of”?")
+  expect tab.texts(css("dt"))[2] == "Rest of the Middle East"
+  expect tab.texts(css("dd"))[2]
+    == "Bahrain, Iran, Iraq, Jordan, Kuwait, Lebanon, Oman, Palestine, Qatar, Saudi Arabia, Syria, Yemen"
+  tab.press("escape")
+  expect tab.texts(css("dd")).is_empty() and tab.is_visible("Add a territory")
+}
+
+test "the dates stay in reach under the many chips that an exception leaves" {
+  set_time_limit(120s)
+  desk = open_desk()
+  desk.resize(1280, 800)
+  for pick in ["Worldwide", "Except Russia"] { add_territory(desk, pick) }
+  desk.scroll_by(css("html"), 0.0, -5000.0)
+  desk.scroll_by(css("html"), 0.0, 500.0)
+  expect desk.bounding_box("In perpetuity").y < 780.0
 }

@@ -18,6 +18,9 @@
 /* In a short window, a request that stayed in place would have its last fields out of reach. */
 @media screen and (min-width: 64rem) and (min-height: 44rem) {
   .request { position: sticky; top: 5rem }
+
+  /* So would one with many countries, as when one is excepted from the world. */
+  .request:has(:global(.chip):nth-child(12)) { position: static }
 }
 
 @media print {

@@ -1,8 +1,9 @@
 // The field in which territories are picked.
 import text_search
 import widgets/combobox { MultiSelect, Option }
+import widgets/menus { Popover }
 import ../rules/picking { Pick }
-import ../rules/territories { Territory, all_areas }
+import ../rules/territories { Rest, Territory, all_areas }
 
 fn as_option(pick: Pick) -> Option { Option { value: pick.label(), label: pick.label() } }
 
@@ -42,4 +43,17 @@ pub view TerritoryPicker(edit chosen: List<Territory>, edit search: Text) {
     on.search={@search = value}
     on.change={@chosen = territories_for(value)}
   />
+  <RestGuide/>
+}
+
+view RestGuide() {
+  <Popover type="button" class="link rest-link" popup_label="“Rest of” entries" popup_class="rest-guide">
+    view label() { "What's in each “Rest of”?" }
+    <dl>
+      for rest in Rest.all {
+        <dt>{rest.label}</dt>
+        <dd>{rest.territories().map(it => it.label).join(", ")}</dd>
+      }
+    </dl>
+  </Popover>
 }
