@@ -138,10 +138,13 @@ test "a license is saved though another tab has changed a different one" {
   expect second.is_visible("Box 4") and second.is_visible("Box 9")
 }
 
-test "“Niger” adds Niger, and not Nigeria" {
+test "Enter in the empty territory field adds nothing, and “Niger” adds Niger and not Nigeria" {
   set_time_limit(120s)
   tab = open_tab("/licenses")
   tab.click("Edit CTV-77")
+  tab.click("Add a territory")
+  tab.press("enter")
+  expect chips(tab) == ["Europe"]
   tab.type("Add a territory", "Niger")
   tab.press("enter")
   expect chips(tab) == ["Europe", "Niger"]
