@@ -14,12 +14,12 @@ fn take_approach(tab: BrowserTab, approach: Approach) {
     :blank => tab.type(field, "  ")
     :erased => for key in ["j", "backspace"] { tab.press(key) }
     :picked => for key in ["j", "p", "enter"] { tab.press(key) }
-    :picked_by_arrows => for key in ["down", "down", "down", "enter"] { tab.press(key) }
+    :picked_by_arrows => for key in ["down", "down", "enter"] { tab.press(key) }
     :moved_then_erased => for key in ["j", "down", "backspace"] { tab.press(key) }
     :reopened => for key in ["down", "escape"] { tab.press(key) }
   }
 
-  if tab.count(role(:option)) == 0 { tab.click(field) }
+  if tab.count(role(:option, "Worldwide")) == 0 { tab.click(field) }
 }
 
 test "with nothing typed, Enter changes no territory however the list was opened" {
@@ -29,10 +29,13 @@ test "with nothing typed, Enter changes no territory however the list was opened
   take_approach(tab, Approach.all[each(0..Approach.all.size)])
   before = chips(tab)
   expect not before.has("Worldwide") and tab.is_visible(role(:option, "Worldwide"))
-  for _ in 0..2 {
-    tab.press("enter")
-    expect chips(tab) == before
-  }
+  tab.press("enter")
+  expect chips(tab) == before
+
+  // With the list closed, Enter saves a form, as it does from any other field.
+  tab.press("enter")
+  if tab.is_visible("Saved the license.") { tab.click("Edit CTV-77") }
+  expect chips(tab) == before
 }
 
 test "with nothing typed, Enter adds the entry that the arrows have moved to" {

@@ -19,14 +19,20 @@ fn fit(pick: Pick, typed: Str) -> Fit? {
   if names.any(it => it.contains(typed)) { :later_word } else { none }
 }
 
+// MultiSelect always has an option ready for Enter. With nothing typed it's this one, which is no
+// pick.
+const prompt = Option { value: "", label: "Type a name, or move to one" }
+
 // Enter takes the first, so the best fit leads, and an exception never wins a tie.
 fn options_for(search: Str, chosen: [Territory]) -> List<Option> {
   typed = as_words(search)
-  all_areas()
+  found = all_areas()
     .flat_map(area => picking.offers(area, chosen))
     .filter_map(pick => (pick, try fit(pick, typed)))
     .sorted_by(((pick, how)) => (Int(how), pick is :excepting(_)))
     .map(((pick, _)) => as_option(pick))
+
+  if typed.is_blank() { [prompt] + found } else { found }
 }
 
 fn territories_for(options: [Option]) -> List<Territory> {
@@ -47,7 +53,12 @@ pub view TerritoryPicker(edit chosen: List<Territory>, edit search: Text) {
 }
 
 view RestGuide() {
-  <Popover type="button" class="link rest-link" popup_label="“Rest of” entries" popup_class="rest-guide">
+  <Popover
+    type="button"
+    class="link rest-link"
+    popup_label="“Rest of” entries"
+    popup_class="rest-guide"
+  >
     view label() { "What's in each “Rest of”?" }
     <dl>
       for rest in Rest.all {
