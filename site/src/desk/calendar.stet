@@ -1,8 +1,8 @@
 // When each outlet is open in all the territories that were asked for.
 import ../parts/bar { Bar, percent }
 import ../rules/outlets { Outlet }
-import ../rules/rights { Rights }
-import ../rules/spans { Span }
+import ../rules/rights { Rights, Showing, any_includes }
+import ../rules/spans { Span, any_has }
 import ../rules/terms { Term, all_time }
 import ../wording
 
@@ -15,6 +15,18 @@ fn years_around(term: Term) -> (Int, Int) {
 fn round_years(first: Int, last: Int) -> List<Int> {
   step = [5, 10, 25, 100, 500].first_where(it => it * 6 > last - first) else 2000
   List.filled_by(last - first, i => first + 1 + i).filter(year => year % step == 0)
+}
+
+fn open_days(outlet: Outlet, request: Rights, windows: [Rights]) -> List<Span> {
+  // An outlet is shown as open just on the days when it's open in every requested territory.
+  claim every day: Int {
+    any_has(result, day) == (all_time.has(day) and every territory in request.territories {
+      any_includes(windows, Showing { territory, outlet, day })
+    })
+  }
+
+  ever = Rights { ..request, outlets: [outlet], term: terms.from_days(all_time) }
+  ever.days_covered_by(windows)
 }
 
 pub view Calendar(request: Rights, windows: List<Rights>) {
@@ -30,10 +42,9 @@ pub view Calendar(request: Rights, windows: List<Rights>) {
       }
     </div>
     for outlet in Outlet.all {
-      ever = Rights { ..request, outlets: [outlet], term: terms.from_days(all_time) }
       <OutletLane
         outlet={outlet}
-        open={ever.days_covered_by(windows)}
+        open={open_days(outlet, request, windows)}
         request={request}
         axis={@axis}
       />

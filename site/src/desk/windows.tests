@@ -1,5 +1,5 @@
 import test_tabs { css }
-import ../helpers { bar_place, finding, open_desk, rows }
+import ../helpers { add_territory, bar_place, finding, open_desk, rows }
 import ../rules/fixtures { license, program, reel, span, streaming, with_reel }
 import ../rules/terms { years }
 import ../rules/territories { Territory }
@@ -42,6 +42,18 @@ test "the calendar shows when each outlet is open in all the chosen territories"
   expect bar_place(tab, css("[data-outlet=festival] .open")) == [27.28, 40.9]
   expect bar_place(tab, css(".calendar .ruler span", text: "2025")) == [27.28]
   expect bar_place(tab, css("[data-outlet=streaming] .wanted")) == [36.36, 18.18]
+}
+
+// Streaming and Television are open in Canada, which comes first, but not in France.
+test "an outlet that's open in only one of the territories has no window" {
+  set_time_limit(120s)
+  tab = open_desk()
+  for name in ["United States", "Australia"] { tab.click("Remove: {name}") }
+  add_territory(tab, "Canada")
+  expect tab.texts(css(".outlet small"))[..2] == List<Text>.filled(2, "Jan 1, 2022 – Dec 31, 2028")
+  add_territory(tab, "France")
+  expect tab.texts(css(".outlet small"))
+    == List<Text>.filled(4, "no window") + List<Text>.filled(2, "Jan 1, 2025 – Dec 31, 2033")
 }
 
 test "the earliest and latest dates can be asked about" {
