@@ -1,0 +1,48 @@
+// Labels on timelines that are crowded.
+import test_tabs { BrowserTab, css, open_tab, role, wait }
+import ./rules/fixtures { license, program, reel, span, streaming, with_reel }
+import ./rules/records { Reel, ReelId }
+import ./rules/terms { years }
+import ./rules/territories { Territory }
+
+with test_tabs
+
+// One program, whose passages each have a length in seconds and are cleared or not. They come from
+// the ten-minute reels 7, which is licensed, and 8.
+fn open_with(address: Str, width: Int, passages: [(Int, Bool)]) -> BrowserTab {
+  cuts =
+    passages.map(((seconds, is_cleared)) => (reel(if is_cleared { 7 } else { 8 }), 0, seconds * 25))
+  var all = with_reel([program(1, cuts)])
+  all.reels[0].length = 15_000
+  all.reels.push(Reel { ..all.reels[0], id: ReelId(8), code: "R-8" })
+  all.licenses.push(license(1, 7, span(0, 15_000), streaming(Territory.all, years(2000, none))))
+  tab = open_tab(address)
+  tab.resize(width, 800)
+  tab.store(:unsent, "register", fixtures.as_saved(all))
+  tab
+}
+
+const numbers = ".diagram .gap-number"
+
+fn are_numbers_apart(tab: BrowserTab) -> Bool {
+  if tab.texts(css(numbers)).is_empty() { return true }
+  boxes = tab.bounding_boxes(css(numbers))
+  List.filled_by(boxes.size - 1, i => boxes[i].x + boxes[i].width <= boxes[i + 1].x).all(it => it)
+}
+
+test "104 stretches in 50 minutes are all listed, and their numbers don't pile up" {
+  set_time_limit(120s)
+  tab = open_with("/", 1280, List.filled_by(300, i => (10, i % 2 == 1 or i >= 208)))
+  expect tab.count(css("td .gap-number")) == 104 and tab.count(css(".strip .gap")) == 104
+  expect are_numbers_apart(tab)
+}
+
+test "a ten-second bar shows no part of a timecode, and resting on it gives them" {
+  set_time_limit(120s)
+  tab = open_with("/reels/7", 1280, [(10, true)])
+  expect tab.texts(css(".licensed .timecode")) == ["00:00:00:00 – 00:10:00:00"]
+  expect tab.texts(css(".used .timecode")).is_empty()
+  tab.hover(css(".used .bar"))
+  wait(1s)
+  expect tab.texts(role(:tooltip)) == ["00:00:00:00 – 00:00:10:00"]
+}
