@@ -46,3 +46,36 @@ test "a ten-second bar shows no part of a timecode, and resting on it gives them
   wait(1s)
   expect tab.texts(role(:tooltip)) == ["00:00:00:00 – 00:00:10:00"]
 }
+
+test "at any width, no two numbers overlap, and one that has room is drawn" {
+  set_time_limit(120s)
+
+  // The stretches get further and further apart, and have two digits or three where they come
+  // clear.
+  crowd = List.filled(each(20, 200), [(1, false), (1, true)]).flat_map(it => it)
+  spread = List.filled_by(14, i => [(1, false), (6 * i + 1, true)]).flat_map(it => it)
+  tab = open_with("/", each(360, 800, 1280), crowd + spread + [(300, true), (1, false)])
+  expect are_numbers_apart(tab) and not tab.overflows_horizontally(css("html"))
+  expect tab.texts(css(numbers)).last() == "{crowd.size / 2 + 15}"
+}
+
+test "at any width, a bar shows all of its timecodes or none of them" {
+  set_time_limit(120s)
+  tab = open_with("/reels/7", each(360, 800, 1280), List.filled_by(60, i => (10 * i + 10, true)))
+  shown = tab.bounding_boxes(css(".used .timecode"))
+  expect shown.size < 60 and shown.all(it => it.width == shown[shown.size - 1].width)
+  expect not tab.overflows_horizontally(css(".licensed .timecode"))
+}
+
+test "the diagram shows all of a reel's code or none of it" {
+  set_time_limit(120s)
+  tab = open_with("/", 1280, List.filled_by(40, i => (i + 1, true)))
+  bars = tab.bounding_boxes(css(".strip .shot"))
+  labels = tab.bounding_boxes(css(".strip .shot span"))
+  widest = labels[39]
+  expect widest.y < bars[39].y + bars[39].height
+  for i, it in labels {
+    is_whole = it.width == widest.width and it.width <= bars[i].width
+    expect is_whole or it.y >= bars[i].y + bars[i].height
+  }
+}
