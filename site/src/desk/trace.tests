@@ -33,7 +33,8 @@ test "the diagram draws each gap, loan and ribbon in its place" {
   expect bar_place(tab, css(".diagram .ruler span", text: "8:00")) == [66.67]
   expect tab.texts(css(".loan")) == ["Silver Harvest", "Coastal News No. 212"]
   expect bar_place(tab, css(".loan", text: "Coastal News No. 212")) == [37.5, 12.5]
-  expect bar_place(tab, css(".gap", text: "1")) == [41.67, 8.33]
+  expect bar_place(tab, css(".gap:has(+ .room [aria-label='Go to stretch 1'])")) == [41.67, 8.33]
+  expect bar_place(tab, css(".room", text: "1"))[0] == 45.83
 
   // The storm is the fourth of six reels, and 0:30 is a tenth of the way along it.
   expect tab.attribute(css(".thread"), "d") == "M41.67 0 C41.67 50 52.33 50 52.33 100"

@@ -19,23 +19,46 @@
 .shot { background: var(--tone) }
 .strip .shot { inset-block: 13px; box-shadow: inset -1px 0 var(--film); color: #1b1815 }
 
+/* A reel's code that doesn't fit wraps out of sight, below an empty first line. */
+.strip .shot { flex-wrap: wrap }
+.strip .shot::before { content: ""; height: 100% }
+
 .strip .gap {
   inset-block: 13px;
   min-width: 3px;
-  overflow: visible;
   background: repeating-linear-gradient(135deg, #c93a27 0 6px, #e0604c 6px 9px);
 }
 
-.gap button {
+/* A stretch's number is drawn only if it clears its neighbors'. */
+.room {
   position: absolute;
   z-index: 2;
-  left: 50%;
-  min-height: 0;
-  padding: 0;
+  inset-block: 0;
+  display: grid;
+  place-content: center;
+  max-width: 1.4rem;
   translate: -50%;
+  container: room / inline-size;
+  pointer-events: none;
 }
 
-.gap .gap-number { background: white; color: #a82b1b }
+.room.is-long { max-width: 2rem }
+
+.room .gap-number {
+  min-height: 0;
+  padding: 0;
+  background: white;
+  color: #a82b1b;
+  pointer-events: auto;
+}
+
+@container room (max-width: 1.35rem) {
+  .room .gap-number { display: none }
+}
+
+@container room (max-width: 1.95rem) {
+  .is-long .gap-number { display: none }
+}
 
 /* The browser's slider lies unseen over the strip, and gives the playhead its drag and its keys. */
 input {

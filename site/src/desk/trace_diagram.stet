@@ -14,13 +14,21 @@ const tone_count = 6
 
 pub view TraceDiagram(shots: List<Shot>, gaps: List<Gap>, axis: Span, frame: Int, on.seek: Int) {
   live reels = trace_layout.reels_used(archive.records, shots)
+  live middles =
+    gaps.map(it => (percent(it.shot.frames.from, axis) + percent(it.shot.frames.to, axis)) / 2.0)
 
   <div class="diagram">
     <Ruler length={axis.to}/>
     <div class="strip">
       <ShotBars shots={shots} reels={@reels} axis={axis} has_labels={true}/>
       for i, gap in gaps key i {
-        <Bar class="gap" span={gap.shot.frames} axis={axis}>
+        <Bar class="gap" span={gap.shot.frames} axis={axis}/>
+        <div
+          class="room"
+          class.is-long={i + 1 >= 100}
+          style.left="{@middles[i].round_to(2)}%"
+          style.width="{trace_layout.room_around(@middles, i).round_to(2)}%"
+        >
           <button
             class="plain gap-number"
             aria-label="Go to stretch {i + 1}"
@@ -28,7 +36,7 @@ pub view TraceDiagram(shots: List<Shot>, gaps: List<Gap>, axis: Span, frame: Int
           >
             "{i + 1}"
           </button>
-        </Bar>
+        </div>
       }
       <input
         type="range"

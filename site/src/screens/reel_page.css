@@ -12,3 +12,10 @@
 .licensed :global(.bar) { background: var(--primary-text) }
 .unlicensed :global(.bar) { background: var(--uncleared) }
 .used :global(.bar) { background: var(--muted-foreground) }
+
+/* Two timecodes and their padding are about 11.3rem wide, and part of one is no use. */
+.track :global(.bar) { container-type: inline-size }
+
+@container (max-width: 11.5rem) {
+  .timecode { display: none }
+}

@@ -73,7 +73,7 @@ view ReelChart(reel: Reel) {
 }
 
 view Lane(kind: Literal, stretches: List<Span>, length: Int, children: view()) {
-  // A narrow bar cuts its timecodes off, and only the unlicensed ones are listed nowhere else.
+  // A narrow bar has no room for its timecodes, and only the unlicensed ones are listed nowhere else.
   live tab_stop: Int? = if kind == "unlicensed" { 0 } else { none }
 
   if stretches.is_empty() { return }
@@ -84,6 +84,8 @@ view Lane(kind: Literal, stretches: List<Span>, length: Int, children: view()) {
         <Bar
           span={frames}
           axis={Span { from: 0, to: length }}
+          role="img"
+          aria-label={format_span(frames)}
           data-tip="{format_span(frames)}"
           tabindex={@tab_stop}
         >

@@ -19,10 +19,21 @@ test "a reel's chart has its licenses and every use of it, borrowed or not" {
     "License MER-2291 00:01:00:00 – 00:03:30:00",
     "Never licensed 00:04:00:00 – 00:08:00:00",
     "In Coastal News No. 212 00:01:00:00 – 00:03:00:00",
-    "In Silver Harvest 00:02:00:00 – 00:03:00:00",
-    "In The Herring Years 00:02:30:00 – 00:03:00:00",
-    "In A Century of the Coast 00:02:30:00 – 00:03:00:00 00:05:00:00 – 00:06:00:00",
+    "In Silver Harvest",
+    "In The Herring Years",
+    "In A Century of the Coast",
   ]
+
+  // Those last bars are too short for their timecodes.
+  for (lane, bar, timecodes) in [
+    (2, 1, "00:02:00:00 – 00:03:00:00"),
+    (3, 1, "00:02:30:00 – 00:03:00:00"),
+    (4, 1, "00:02:30:00 – 00:03:00:00"),
+    (4, 2, "00:05:00:00 – 00:06:00:00"),
+  ] {
+    expect tab.name_of(css(":nth-child({lane} of .used) .bar:nth-child({bar})")) == timecodes
+  }
+
   expect bar_place(tab, css(".bar", text: "00:01:00:00 – 00:03:30:00")) == [12.5, 31.25]
   expect rows(tab, "Recorded licenses").size == 2
 }
