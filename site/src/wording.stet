@@ -1,12 +1,14 @@
 // How the page puts records into words.
 import locale
 import time { Date }
+import unicode
 import ./rules/outlets
-import ./rules/records { Records, Source }
+import ./rules/records { Program, ProgramId, Records, Source }
 import ./rules/register { Fault }
 import ./rules/rights { Rights }
 import ./rules/terms { Term }
 import ./rules/territories
+import ./rules/timecode { format_length }
 import ./rules/tracing { Shot }
 
 pub fn term(it: Term) -> Text {
@@ -27,6 +29,20 @@ pub fn source(all: Records, it: Source) -> Text {
     :program(id) if all.program(id) is some(program) => program.title
     else => "Unidentified footage"
   }
+}
+
+// The browser draws a run of spaces as one.
+fn look_of(title: Str) -> Text { unicode.name_key(title.words().list().join(" ")) }
+
+// What to call each program in a list to choose from, where two may have the same title.
+pub fn program_names(programs: [Program]) -> Map<ProgramId, Text> {
+  var counts = Map<Text, Int>()
+  for it in programs { counts.get_or_insert(look_of(it.title), 0) += 1 }
+  Map.of(programs, it => {
+    if counts[look_of(it.title)] == 1 { return (it.id, copy it.title) }
+    year = it.year.map(year => "{year}, ") else ""
+    (it.id, "{it.title} ({year}{format_length(it.length)})")
+  })
 }
 
 pub fn reel_of(all: Records, shot: Shot) -> Text {

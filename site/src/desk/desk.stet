@@ -6,6 +6,7 @@ import ../rules/clearance
 import ../rules/records { Program, ProgramId }
 import ../rules/rights { Rights }
 import ../rules/territories
+import ../wording
 import ./question
 import ./remedies { Remedies }
 import ./trace { Trace }
@@ -16,6 +17,7 @@ view Desk() at "/" in Layout {
   var asked = question.latest
   var original: ProgramId? = none
   live programs = archive.records.programs.sorted_by(it => it.title[..])
+  live names = wording.program_names(@programs)
 
   // If a cut that was just made is undone, the desk goes back to the program that it was cut from.
   live chosen = @programs.get(
@@ -38,7 +40,7 @@ view Desk() at "/" in Layout {
         <label>
           "Program"
           <select value={Int(program.id)} on.change={@asked.program = ProgramId(value)}>
-            for choice in @programs { <option value="{Int(choice.id)}">{choice.title}</option> }
+            for choice in @programs { <option value="{Int(choice.id)}">{@names[choice.id]}</option> }
           </select>
         </label>
         <RightsFields draft={edit @asked.wanted}/>

@@ -6,6 +6,7 @@ import ../rules/reading { Reading }
 import ../rules/records { Passage, PassageId, Program, ProgramId, Records, Source }
 import ../rules/spans { Span }
 import ../rules/timecode { Stretch, format, format_length }
+import ../wording
 import ./record_dialog { RecordDialog }
 
 data Choice { source: Source, label: Text, length: Int }
@@ -17,10 +18,11 @@ fn choices_for(all: Records, within: ProgramId) -> List<Choice> {
     length: it.length,
   })
 
+  names = wording.program_names(all.programs)
   others = all.programs.filter(it => it.id != within)
   lenders = others.map(it => Choice {
     source: :program(it.id),
-    label: "Borrow from {it.title}",
+    label: "Borrow from {names[it.id]}",
     length: it.length,
   })
 
