@@ -20,9 +20,10 @@ fn round_years(first: Int, last: Int) -> List<Int> {
 fn open_days(outlet: Outlet, request: Rights, windows: [Rights]) -> List<Span> {
   // An outlet is shown as open just on the days when it's open in every requested territory.
   claim every day: Int {
-    any_has(result, day) == (all_time.has(day) and every territory in request.territories {
-      any_includes(windows, Showing { territory, outlet, day })
-    })
+    any_has(result, day)
+      == (all_time.has(day) and every territory in request.territories {
+        any_includes(windows, Showing { territory, outlet, day })
+      })
   }
 
   ever = Rights { ..request, outlets: [outlet], term: terms.from_days(all_time) }

@@ -40,7 +40,9 @@ view Desk() at "/" in Layout {
         <label>
           "Program"
           <select value={Int(program.id)} on.change={@asked.program = ProgramId(value)}>
-            for choice in @programs { <option value="{Int(choice.id)}">{@names[choice.id]}</option> }
+            for choice in @programs {
+              <option value="{Int(choice.id)}">{@names[choice.id]}</option>
+            }
           </select>
         </label>
         <RightsFields draft={edit @asked.wanted}/>

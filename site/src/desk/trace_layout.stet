@@ -37,8 +37,8 @@ pub fn reel_x(reels: [Reel], index: Size, frame: Int) -> F64 {
   (F64(index) + along) * 100.0 / F64(reels.size)
 }
 
-// How wide a label that's centered on one of these places may be, if the others' are too. They're in
-// order.
+// How wide a label that's centered on one of these places may be, if the others' are too. They're
+// in order.
 pub fn room_around(places: [F64], at: Size) -> F64 {
   before = if at > 0 { places[at] - places[at - 1] } else { 100.0 }
   after = if at + 1 < places.size { places[at + 1] - places[at] } else { 100.0 }

@@ -85,6 +85,7 @@ pub view WorldMap(request: Rights, windows: List<Rights>, on.pick: Area) {
       </li>
     }
   </ul>
+
   // A tooltip can't be printed, or read by touch.
   for tile in @tiles if tile.area is :rest(_) and tile.standing == :partly {
     <small class="muted rest-note">{tile.summary}</small>

@@ -97,14 +97,4 @@ pub proof fn a_chip_takes_its_area(
   }
 
   claim territories_for(picks).has(territory) == (chosen.has(territory) and not area.has(territory))
-
-  prove every it: Area { not picks.has(:excepting(it)) }
-  prove every it: Area {
-    picks.has(:including(it)) == (as_areas(chosen).has(it) and it != area)
-  }
-
-  prove chosen.has(territory) == any it: Area { it.has(territory) and as_areas(chosen).has(it) }
-  prove every it in as_areas(chosen) {
-    if it.has(territory) and area.has(territory) { it == area }
-  }
 }

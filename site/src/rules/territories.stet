@@ -273,11 +273,9 @@ pub table Territory        | label: Str                                     | co
   wallis_and_futuna        | "Wallis and Futuna"                            | "WF"      | :asia_pacific  | true
 }
 
-// The table is too long for the prover to see this by trying each row.
+// With a table this long, the prover doesn't find this in the middle of another proof.
 pub proof fn all_are_listed() {
   claim every territory: Territory { Territory.all.has(territory) }
-
-  prove every territory: Territory { Territory.all[Int(territory)] == territory }
 }
 
 pub fn Region.territories(self) -> List<Territory> {

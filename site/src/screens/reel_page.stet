@@ -73,7 +73,8 @@ view ReelChart(reel: Reel) {
 }
 
 view Lane(kind: Literal, stretches: List<Span>, length: Int, children: view()) {
-  // A narrow bar has no room for its timecodes, and only the unlicensed ones are listed nowhere else.
+  // A narrow bar has no room for its timecodes, and only the unlicensed ones are listed nowhere
+  // else.
   live tab_stop: Int? = if kind == "unlicensed" { 0 } else { none }
 
   if stretches.is_empty() { return }
