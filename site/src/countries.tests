@@ -89,6 +89,11 @@ test "the desk and the license form both say which countries are in each “Rest
   expect tab.texts(css("dt"))[2] == "Rest of the Middle East"
   expect tab.texts(css("dd"))[2]
     == "Bahrain, Iran, Iraq, Jordan, Kuwait, Lebanon, Oman, Palestine, Qatar, Saudi Arabia, Syria, Yemen"
+
+  // The last of them can be scrolled into sight.
+  tab.scroll_by(css("dt", text: "Rest of the Americas"), 0.0, 5000.0)
+  (last, panel) = (tab.bounding_boxes(css("dd"))[4], tab.bounding_box(css(".rest-guide")))
+  expect last.y + last.height <= panel.y + panel.height
   tab.press("escape")
   expect tab.texts(css("dd")).is_empty() and tab.is_visible("Add a territory")
 }

@@ -39,7 +39,7 @@ pub data Still { source: (Int, Int)?, lenders: List<(Int, Int)> = [] }
 data Use { place: Int, way: Int, day: Int }
 
 const reel_length = 12
-const places: List<Territory> = [:japan, :france]
+const places: List<Territory> = [:japan, :iceland]
 const ways: List<Outlet> = [:streaming, :cinema]
 
 // These are the days on and around every term, and one that only perpetuity reaches.
