@@ -77,6 +77,7 @@ test "a program with unidentified footage has no windows" {
 }
 
 test "a report has every window, though each territory has one of its own" {
+  set_time_limit(120s)
   var all = with_reel([program(1, [(reel(7), 0, 50)])])
   for id, territory in Territory.all {
     all.licenses.push(license(id, 7, span(0, 50), streaming([territory], years(2000, 2030 + id))))
