@@ -58,3 +58,11 @@ pub fn bar_place(tab: BrowserTab, target: Str) -> List<F64> {
 
 // What the open form says is wrong, if anything.
 pub fn problem(tab: BrowserTab) -> Text { tab.texts(css(".problem")).join("") }
+
+// Changes the start of the reel or the program whose page this is.
+pub fn set_start(tab: BrowserTab, address: Str, start: Str) {
+  tab.visit(address)
+  tab.click("Edit details")
+  tab.type("Start", start)
+  tab.click("Save")
+}

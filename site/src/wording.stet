@@ -6,9 +6,10 @@ import ./rules/outlets
 import ./rules/records { Program, ProgramId, Records, Source }
 import ./rules/register { Fault }
 import ./rules/rights { Rights }
+import ./rules/spans { Span }
 import ./rules/terms { Term }
 import ./rules/territories
-import ./rules/timecode { format_length }
+import ./rules/timecode { format, format_length, format_span }
 import ./rules/tracing { Shot }
 
 pub fn term(it: Term) -> Text {
@@ -29,6 +30,20 @@ pub fn source(all: Records, it: Source) -> Text {
     :program(id) if all.program(id) is some(program) => program.title
     else => "Unidentified footage"
   }
+}
+
+pub fn frames_in(all: Records, it: Source, frames: Span) -> Text {
+  format_span(frames, all.start_of(it))
+}
+
+// A shot's timecodes on its reel, if that's known.
+pub fn reel_frames(all: Records, shot: Shot) -> Text? {
+  frames_in(all, :reel(try shot.reel), shot.reel_frames())
+}
+
+// A length, and the start too unless that's the usual one.
+pub fn extent(length: Int, start: Int) -> Text {
+  if start == 0 { format_length(length) } else { "{format_length(length)} from {format(start)}" }
 }
 
 // The browser draws a run of spaces as one.
@@ -67,6 +82,7 @@ pub fn refusal(fault: Fault) -> Text {
     :borrows_from_itself(name) =>
       "“{name}” would be caught in a loop of programs that borrow from each other."
     :overfull(name) => "“{name}” would be shorter than its logged passages."
+    :ends_too_late(name) => "“{name}” would end past {format(timecode.max_frame)}."
     :repeated_id => "Two records would have the same id."
     :too_long => "A program has to be under 100 hours long."
     :gone => "That record has been deleted."

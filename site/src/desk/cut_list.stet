@@ -1,7 +1,7 @@
 // The gaps as a spreadsheet, to send to an editor or to an owner.
 import csv
 import ../rules/clearance { Gap }
-import ../rules/records { Records }
+import ../rules/records { Program, Records }
 import ../rules/timecode { format }
 import ../wording
 
@@ -10,21 +10,21 @@ const headings: List<Text> = [
   "Not licensed for", "Next step",
 ]
 
-pub fn as_csv(all: Records, gaps: [Gap]) -> Text {
+pub fn as_csv(all: Records, program: Program, gaps: [Gap]) -> Text {
   var sheet = csv.Writer.for_people(',')
   sheet.write_row(headings)
-  for gap in gaps { sheet.write_row(cells(all, gap)) }
+  for gap in gaps { sheet.write_row(cells(all, program, gap)) }
 
   // Excel needs this mark to read the file as UTF-8.
   "\u{feff}{sheet.take_text()}"
 }
 
-fn cells(all: Records, gap: Gap) -> List<Text> {
+fn cells(all: Records, program: Program, gap: Gap) -> List<Text> {
   shot = gap.shot
-  source = shot.reel.map(_ => shot.reel_frames())
+  source = all.reel(shot.reel).map(reel => shot.reel_frames().shifted(reel.start))
   [
-    format(shot.frames.from),
-    format(shot.frames.to),
+    format(program.start + shot.frames.from),
+    format(program.start + shot.frames.to),
     "{shot.frames.size()}",
     wording.reel_of(all, shot),
     source.map(it => format(it.from)) else "",

@@ -11,7 +11,7 @@ import ../wording
 data Row { number: Int, length: Int }
 Row is fields.Fields
 
-pub view GapTable(gaps: List<Gap>, on.license: Gap) {
+pub view GapTable(start: Int, gaps: List<Gap>, on.license: Gap) {
   // The pages are long, so that a printout has the whole list.
   var query = Query { page_size: 500 }
   live rows =
@@ -32,7 +32,7 @@ pub view GapTable(gaps: List<Gap>, on.license: Gap) {
       match field {
         "number" => <span class="gap-number">"{row.number}"</span>
         "stretch" => <div class="lines">
-          <span class="timecode">{format_span(gap.shot.frames)}</span>
+          <span class="timecode">{format_span(gap.shot.frames, start)}</span>
           <small>{format_length(row.length)}</small>
         </div>
         "source" => <SourceCell shot={gap.shot}/>
@@ -55,8 +55,8 @@ pub view GapTable(gaps: List<Gap>, on.license: Gap) {
 view SourceCell(shot: Shot) {
   <div class="lines">
     <span>{wording.reel_of(archive.records, shot)}</span>
-    if shot.reel is not none {
-      <small class="timecode">{format_span(shot.reel_frames())}</small>
+    if wording.reel_frames(archive.records, shot) is some(frames) {
+      <small class="timecode">{frames}</small>
     }
     if not shot.via.is_empty() {
       <small>"via {wording.lenders_of(archive.records, shot)}"</small>

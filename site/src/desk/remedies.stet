@@ -23,7 +23,7 @@ pub view Remedies(program: Program, request: Rights, gaps: List<Gap>, on.made: P
     needed = if gap.missing.size == 1 { gap.missing[0] } else { request }
     open_form.show(:license(LicenseDraft {
       ..LicenseDraft.on_reel(LicenseId(archive.new_id()), reel),
-      stretch: StretchDraft.of(gap.shot.reel_frames()),
+      stretch: StretchDraft.of(gap.shot.reel_frames(), reel.start),
       granted: RightsDraft.of(needed),
     }))
   }
@@ -41,7 +41,7 @@ pub view Remedies(program: Program, request: Rights, gaps: List<Gap>, on.made: P
 
   fn download() {
     Files.download(
-      File([cut_list.as_csv(archive.records, gaps)], "{program.title} - clear or cut.csv")
+      File([cut_list.as_csv(archive.records, program, gaps)], "{program.title} - clear or cut.csv")
     )
   }
 
@@ -60,6 +60,6 @@ pub view Remedies(program: Program, request: Rights, gaps: List<Gap>, on.made: P
         <Icon name={icons.scissors}/>"Make a cleared cut"
       </button>
     </header>
-    <GapTable gaps={gaps} on.license={start_license(value)}/>
+    <GapTable start={program.start} gaps={gaps} on.license={start_license(value)}/>
   </section>
 }

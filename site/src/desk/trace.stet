@@ -43,13 +43,14 @@ pub view Trace(program: Program, gaps: List<Gap>) {
     <TraceDiagram
       shots={@shots}
       gaps={gaps}
+      start={program.start}
       axis={Span { from: 0, to: program.length }}
       frame={@frame}
       on.seek={@sought = value}
     />
     if @shots.get(@current) is some(shot) {
       <div class="inspector">
-        <Lineage title={program.title} shot={shot} frame={@frame}/>
+        <Lineage program={program} shot={shot} frame={@frame}/>
         <FrameLicenses
           shot={Shot { ..shot, frames: Span { from: @frame, to: @frame + 1 } }}
           is_cleared={not gaps.any(gap => gap.shot.frames.has(@frame))}
@@ -59,18 +60,18 @@ pub view Trace(program: Program, gaps: List<Gap>) {
   </section>
 }
 
-view Lineage(title: Str, shot: Shot, frame: Int) {
+view Lineage(program: Program, shot: Shot, frame: Int) {
   <ol class="lineage" aria-label="This frame's lineage">
-    <Step name={title} frame={frame}/>
+    <Step name={program.title} frame={program.start + frame}/>
     for i, hop in shot.via key i {
       <Step
         name={wording.source(archive.records, :program(hop.program))}
-        frame={frame + hop.offset}
+        frame={archive.records.start_of(:program(hop.program)) + frame + hop.offset}
       />
     }
     <Step
       name={wording.reel_of(archive.records, shot)}
-      frame={shot.reel.map(_ => frame + shot.offset)}
+      frame={archive.records.reel(shot.reel).map(reel => reel.start + frame + shot.offset)}
     />
   </ol>
 }

@@ -12,13 +12,20 @@ import ./trace_layout { reel_x }
 
 const tone_count = 6
 
-pub view TraceDiagram(shots: List<Shot>, gaps: List<Gap>, axis: Span, frame: Int, on.seek: Int) {
+pub view TraceDiagram(
+  shots: List<Shot>,
+  gaps: List<Gap>,
+  start: Int,
+  axis: Span,
+  frame: Int,
+  on.seek: Int,
+) {
   live reels = trace_layout.reels_used(archive.records, shots)
   live middles =
     gaps.map(it => (percent(it.shot.frames.from, axis) + percent(it.shot.frames.to, axis)) / 2.0)
 
   <div class="diagram">
-    <Ruler length={axis.to}/>
+    <Ruler start={start} length={axis.to}/>
     <div class="strip">
       <ShotBars shots={shots} reels={@reels} axis={axis} has_labels={true}/>
       for i, gap in gaps key i {
@@ -41,7 +48,7 @@ pub view TraceDiagram(shots: List<Shot>, gaps: List<Gap>, axis: Span, frame: Int
       <input
         type="range"
         aria-label="Playhead"
-        aria-valuetext={timecode.format(frame)}
+        aria-valuetext={timecode.format(start + frame)}
         min="0"
         max={axis.to - 1}
         value={frame}

@@ -3,6 +3,7 @@ import ../parts/owner_select { OwnerSelect }
 import ../parts/rights_fields { RightsFields }
 import ../parts/timecode_fields { StretchFields }
 import ../rules/drafts { LicenseDraft, StretchDraft }
+import ../rules/records { Reel }
 import ../rules/spans { Span }
 import ./record_dialog { RecordDialog }
 
@@ -10,6 +11,10 @@ pub view LicenseForm(start: LicenseDraft, on.close) {
   var draft = start
   live reels = archive.records.reels.sorted_by(it => it.code[..])
   live reel = @reels.first_where(it => Int(it.id) == @draft.reel)
+
+  fn cover(whole: Reel) {
+    @draft.stretch = StretchDraft.of(Span { from: 0, to: whole.length }, whole.start)
+  }
 
   <RecordDialog
     noun="license"
@@ -33,12 +38,7 @@ pub view LicenseForm(start: LicenseDraft, on.close) {
               }
             </select>
           </label>
-          <button
-            type="button"
-            disabled={@reel is none}
-            on.click={@draft.stretch =
-              StretchDraft.of(Span { from: 0, to: @reel?.length else return })}
-          >
+          <button type="button" disabled={@reel is none} on.click={cover(@reel else return)}>
             "Cover all of it"
           </button>
         </div>

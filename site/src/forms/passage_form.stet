@@ -5,16 +5,17 @@ import ../rules/drafts { StretchDraft, read_length }
 import ../rules/reading { Reading }
 import ../rules/records { Passage, PassageId, Program, ProgramId, Records, Source }
 import ../rules/spans { Span }
-import ../rules/timecode { Stretch, format, format_length }
+import ../rules/timecode { Frame, Stretch, format, format_length }
 import ../wording
 import ./record_dialog { RecordDialog }
 
-data Choice { source: Source, label: Text, length: Int }
+data Choice { source: Source, label: Text, start: Frame, length: Int }
 
 fn choices_for(all: Records, within: ProgramId) -> List<Choice> {
   reels = all.reels.map(it => Choice {
     source: :reel(it.id),
     label: "Reel {it.code} {it.title}",
+    start: it.start,
     length: it.length,
   })
 
@@ -23,12 +24,14 @@ fn choices_for(all: Records, within: ProgramId) -> List<Choice> {
   lenders = others.map(it => Choice {
     source: :program(it.id),
     label: "Borrow from {names[it.id]}",
+    start: it.start,
     length: it.length,
   })
 
   unknown = Choice {
     source: :unidentified,
     label: "Unidentified footage",
+    start: 0,
     length: timecode.max_frame,
   }
 
@@ -57,7 +60,8 @@ pub view PassageForm(within: ProgramId, id: PassageId, on.close) {
   live program = archive.records.program(within)
   live saved = @program?.passages.first_where(it => it.id == id)
   var picked = @saved.map(it => option_value(it.source)) else ""
-  var stretch = @saved.map(it => StretchDraft.of(it.frames)) else StretchDraft {}
+  var stretch = @saved.map(it => StretchDraft.of(it.frames, archive.records.start_of(it.source)))
+    else StretchDraft {}
   var length_text = @saved.map(it => format(it.frames.size())) else ""
   var filler = PassageId(archive.new_id())
   live choices = choices_for(archive.records, within)
@@ -66,7 +70,7 @@ pub view PassageForm(within: ProgramId, id: PassageId, on.close) {
 
   // Footage with no source has no in or out point, only a length.
   fn read_frames(chosen: Choice) -> Reading<Stretch> {
-    if chosen.source is not :unidentified { return @stretch.read(chosen.length) }
+    if chosen.source is not :unidentified { return @stretch.read(chosen.start, chosen.length) }
     to = read_length(@length_text) else return :incomplete("Enter its length as a timecode.")
     :complete(Span { from: 0, to })
   }

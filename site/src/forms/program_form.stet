@@ -13,6 +13,7 @@ pub view ProgramForm(id: ProgramId, on.close) {
   var title: Text = @saved?.title else ""
   var year_text = @saved?.year.map(year => "{year}") else ""
   var length_text = @saved.map(program => timecode.format(program.length)) else ""
+  var start_text = timecode.format(@saved?.start else 0)
 
   fn entry() -> Reading<Change> {
     if @title.is_blank() { return :incomplete("Give the program a title.") }
@@ -23,17 +24,19 @@ pub view ProgramForm(id: ProgramId, on.close) {
 
     length =
       read_length(@length_text) else return :incomplete("Enter the running time as a timecode.")
+    start = timecode.parse(@start_text) else return :incomplete("Enter the start as a timecode.")
     if @saved is none {
-      return :complete(:add_program(Program { id, title: @title.trim(), year, length }))
+      return :complete(:add_program(Program { id, title: @title.trim(), year, length, start }))
     }
 
-    :complete(:edit_program(id, :describe(@title.trim(), year, length)))
+    :complete(:edit_program(id, :describe(@title.trim(), year, length, start)))
   }
 
   <RecordDialog noun="program" entry={entry()} removal={:remove_program(id)} on.close={on.close()}>
     <label>"Program title" <input value={edit @title}/></label>
+    <label>"Year made" <input inputmode="numeric" value={edit @year_text}/></label>
     <div class="pair">
-      <label>"Year made" <input inputmode="numeric" value={edit @year_text}/></label>
+      <TimecodeField label="Start" text={edit @start_text}/>
       <TimecodeField label="Length" text={edit @length_text}/>
     </div>
   </RecordDialog>

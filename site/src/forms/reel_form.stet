@@ -15,6 +15,7 @@ pub view ReelForm(id: ReelId, on.close) {
   var code: Text = @saved?.code else ""
   var title: Text = @saved?.title else ""
   var length_text = @saved.map(reel => timecode.format(reel.length)) else ""
+  var start_text = timecode.format(@saved?.start else 0)
   var owner = @saved?.owner.map(it => Int(it))
 
   fn entry() -> Reading<Change> {
@@ -27,21 +28,24 @@ pub view ReelForm(id: ReelId, on.close) {
     if @title.is_blank() { return :incomplete("Give the reel a title.") }
     length =
       read_length(@length_text) else return :incomplete("Enter the reel's length as a timecode.")
+    start = timecode.parse(@start_text) else return :incomplete("Enter the start as a timecode.")
     :complete(:put_reel(Reel {
       id,
       code: @code.trim(),
       title: @title.trim(),
       length,
       owner: @owner.map(it => OwnerId(it)),
+      start,
     }))
   }
 
   <RecordDialog noun="reel" entry={entry()} removal={:remove_reel(id)} on.close={on.close()}>
+    <label>"Code" <input placeholder="As on its can" value={edit @code}/></label>
+    <label>"Title" <input value={edit @title}/></label>
     <div class="pair">
-      <label>"Code" <input placeholder="As on its can" value={edit @code}/></label>
+      <TimecodeField label="Start" text={edit @start_text}/>
       <TimecodeField label="Length" text={edit @length_text}/>
     </div>
-    <label>"Title" <input value={edit @title}/></label>
     <OwnerSelect label="Owned by" blank="Unknown" owner={edit @owner}/>
   </RecordDialog>
 }

@@ -11,7 +11,6 @@ import ../rules/outlets
 import ../rules/records { License, LicenseId, Records }
 import ../rules/terms { Term }
 import ../rules/territories
-import ../rules/timecode
 import ../wording
 import ./buttons { EditButton }
 
@@ -58,7 +57,7 @@ fn row_for(all: Records, license: License, today: Date) -> Row {
     owner: all.owner(license.owner)?.name else "",
     note: license.note,
     reel: wording.source(all, :reel(license.reel)),
-    frames: timecode.format_span(license.frames),
+    frames: wording.frames_in(all, :reel(license.reel), license.frames),
     how: outlets.describe(license.rights.outlets),
     places: territories.describe(license.rights.territories),
     first: term.first,
@@ -83,7 +82,8 @@ pub view LicenseTable(licenses: List<License>) {
   live table = data_table.table(@rows, row => "{row.id}", @columns, default_sort: "last")
 
   fn open(id: Int) {
-    open_form.show(:license(LicenseDraft.of(archive.records.license(LicenseId(id)) else return)))
+    license = archive.records.license(LicenseId(id)) else return
+    open_form.show(:license(LicenseDraft.of(archive.records, license)))
   }
 
   <DataTable table={@table} label="Recorded licenses" empty="No license is recorded.">

@@ -5,32 +5,38 @@ import ./bar { percent }
 
 const seconds_per_step = [1, 5, 10, 30, 60, 120, 300, 600, 1800, 3600, 18_000]
 
-// The round times, in seconds, that divide a length into no more than about seven parts.
-fn marks(length: Int) -> List<Int> {
-  seconds = length / frames_per_second
-  step = seconds_per_step.first_where(it => it * 7 >= seconds) else 72_000
-  List.filled_by(seconds / step + 1, i => i * step)
+// The round times, in seconds, that divide these timecodes into no more than about seven parts.
+// After a later start the labels are longer, so there are fewer.
+fn marks(axis: Span) -> List<Int> {
+  parts = if axis.from == 0 { 7 } else { 4 }
+  seconds = axis.size() / frames_per_second
+  step = seconds_per_step.first_where(it => it * parts >= seconds) else 72_000
+  first = axis.from.ceil_div(step * frames_per_second)
+  last = axis.to / (step * frames_per_second)
+  List.filled_by(last + 1 - first, i => (first + i) * step)
 }
 
 fn clock_time(seconds: Int) -> Text {
   if seconds < 3600 { return "{seconds / 60}:{(seconds % 60).zero_pad(2)}" }
-  "{seconds / 3600}:{(seconds / 60 % 60).zero_pad(2)}:00"
+  "{seconds / 3600}:{(seconds / 60 % 60).zero_pad(2)}:{(seconds % 60).zero_pad(2)}"
 }
 
-pub view Ruler(length: Int) {
+pub view Ruler(start: Int, length: Int) {
+  live axis = Span { from: start, to: start + length }
+
   <div class="ruler" aria-hidden="true">
-    for seconds in marks(length) {
-      left = percent(seconds * frames_per_second, Span { from: 0, to: length })
-      <span
-        class.at-start={seconds == 0}
-        class.at-end={left > 96.0}
-        style.left="{left.round_to(2)}%"
-      >
+    for seconds in marks(@axis) {
+      left = percent(seconds * frames_per_second, @axis)
+      <span class.at-start={left < 4.0} class.at-end={left > 96.0} style.left="{left.round_to(2)}%">
         {clock_time(seconds)}
       </span>
     }
   </div>
 }
 
-expect marks(1) == [0]
-expect marks(90 * 60 * 25).map(clock_time) == ["0:00", "30:00", "1:00:00", "1:30:00"]
+fn labels(from: Int, to: Int) -> List<Text> { marks(Span { from, to }).map(clock_time) }
+
+expect labels(0, 1) == ["0:00"]
+expect labels(0, 90 * 60 * 25) == ["0:00", "30:00", "1:00:00", "1:30:00"]
+expect labels(3595 * 25 + 1, 3625 * 25) == ["1:00:00", "1:00:10", "1:00:20"]
+expect labels(26, 30).is_empty()

@@ -4,7 +4,7 @@ import ./records {
 }
 import ./register { Fault, Register }
 import ./spans { Span }
-import ./timecode { Length }
+import ./timecode { Frame, Length }
 import ./tracing { origin }
 
 // Putting a record replaces the one that has its id, or else adds it.
@@ -21,7 +21,7 @@ pub type Change =
   | replace_all(Records)
 
 pub type Edit =
-  | describe(title: Text, year: Int?, length: Length)
+  | describe(title: Text, year: Int?, length: Length, start: Frame)
   | put_passage(Passage)
   | move_passage(id: PassageId, before: PassageId?)
   // `filler` is the id for the unidentified footage that may take its place.
@@ -30,7 +30,7 @@ pub type Edit =
 // What an edit does to a program, and all that it leaves alone.
 pub spec fn Edit.turns(self, was: Program, now: Program) -> Bool {
   match self {
-    :describe(title, year, length) => now == Program { ..was, title, year, length }
+    :describe(title, year, length, start) => now == Program { ..was, title, year, length, start }
     :put_passage(passage) => {
       is_new = every it in was.passages { it.id != passage.id }
       now == Program { ..was, passages: now.passages, length: now.length }
@@ -166,7 +166,7 @@ fn put<T: Copy + Owned>(edit items: List<T>, item: T, is_same: fn(T) -> Bool) {
 // A program grows to fit its passages, but only the clerk can shorten it. So removing a passage
 // leaves footage that's unidentified or time that isn't logged, and neither is cleared.
 fn edit_program(edit program: Program, step: Edit) {
-  claim step is :describe(_, _, _) or program.length >= old program.length
+  claim step is :describe(_, _, _, _) or program.length >= old program.length
   claim if succeeds and (old program).passages.all_distinct(it => it.id) {
     step.turns(old program, program)
   }
@@ -179,7 +179,13 @@ fn edit_program(edit program: Program, step: Edit) {
   }
 
   match step {
-    :describe(title, year, length) => program = Program { ..program, title, year, length }
+    :describe(title, year, length, start) => program = Program {
+      ..program,
+      title,
+      year,
+      length,
+      start,
+    }
     :put_passage(passage) => {
       put(edit program.passages, passage, it => it.id == passage.id)
       program.length =

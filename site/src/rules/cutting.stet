@@ -30,6 +30,7 @@ spec fn is_cut_of(version: Program, original: Program, gaps: [Gap]) -> Bool {
 pub fn cut(original: Program, gaps: [Gap], id: ProgramId, title: Str) -> Program? {
   claim (result is none) == every frame in 0..original.length { is_in_gap(gaps, frame) }
   claim if result is some(version) { version.id == id and is_cut_of(version, original, gaps) }
+  claim if result is some(version) { version.start == original.start }
 
   kept = Span { from: 0, to: original.length }.without(gaps.map(gap => gap.shot.frames))
   proof spans.tidy_spans_fit(kept, original.length)
@@ -41,7 +42,7 @@ pub fn cut(original: Program, gaps: [Gap], id: ProgramId, title: Str) -> Program
     frames: kept[i],
   })
 
-  Program { id, title, year: original.year, length, passages }
+  Program { id, title, year: original.year, length, passages, start: original.start }
 }
 
 // Once it's been added to the register, a cut is cleared for the use that it was made for.

@@ -10,7 +10,7 @@ import ./saved_places { SavedPlace, pack, unpack }
 import ./spans { Span }
 import ./terms { Term }
 import ./territories { Territory }
-import ./timecode { Length, Stretch, format, frame_named, parse }
+import ./timecode { Frame, Length, Stretch, format, frame_named, parse }
 
 // Rights that are still being filled in. Perpetuity has to be ticked, so that a last day that's
 // been forgotten or half typed never means forever.
@@ -123,22 +123,25 @@ pub fn read_length(text: Str) -> Length? {
 
 pub data StretchDraft { from: Text = "", to: Text = "" }
 
-pub fn StretchDraft.of(frames: Span) -> StretchDraft {
-  claim if 0 <= frames.from < frames.to <= timecode.max_frame { result.means(frames) }
+// In these three, `start` is the start of the source that the stretch is in.
+pub fn StretchDraft.of(frames: Span, start: Frame) -> StretchDraft {
+  claim if 0 <= frames.from < frames.to <= timecode.max_frame - start {
+    result.means(frames, start)
+  }
 
-  StretchDraft { from: format(frames.from), to: format(frames.to) }
+  StretchDraft { from: format(start + frames.from), to: format(start + frames.to) }
 }
 
-pub spec fn StretchDraft.means(self, frames: Span) -> Bool {
-  frame_named(@from) == frames.from and frame_named(@to) == frames.to
+pub spec fn StretchDraft.means(self, frames: Span, start: Frame) -> Bool {
+  frame_named(@from) == start + frames.from and frame_named(@to) == start + frames.to
 }
 
-pub fn StretchDraft.read(self, source_length: Int) -> Reading<Stretch> {
-  claim if result is :complete(frames) { @means(frames) }
+pub fn StretchDraft.read(self, start: Frame, source_length: Int) -> Reading<Stretch> {
+  claim if result is :complete(frames) { @means(frames, start) }
   claim (result is :complete(_))
-    == (frame_named(@from) is some(start)
+    == (frame_named(@from) is some(first)
       and frame_named(@to) is some(end)
-      and start < end <= source_length)
+      and start <= first < end <= start + source_length)
 
   from = parse(@from) else return :incomplete("Enter the in point as a timecode.")
   to = parse(@to) else return :incomplete("Enter the out point as a timecode.")
@@ -146,11 +149,12 @@ pub fn StretchDraft.read(self, source_length: Int) -> Reading<Stretch> {
     return :incomplete("The out point has to come after the in point.")
   }
 
-  if to > source_length {
-    return :incomplete("The source ends at {format(source_length)}.")
+  if from < start { return :incomplete("The source starts at {format(start)}.") }
+  if to - start > source_length {
+    return :incomplete("The source ends at {format(start + source_length)}.")
   }
 
-  :complete(Span { from, to })
+  :complete(Span { from: from - start, to: to - start })
 }
 
 pub data LicenseDraft {
@@ -167,13 +171,13 @@ pub fn LicenseDraft.on_reel(id: LicenseId, reel: Reel) -> LicenseDraft {
   LicenseDraft { id, owner: reel.owner.map(it => Int(it)), reel: Int(reel.id) }
 }
 
-pub fn LicenseDraft.of(license: License) -> LicenseDraft {
+pub fn LicenseDraft.of(all: Records, license: License) -> LicenseDraft {
   LicenseDraft {
     id: license.id,
     reference: license.reference,
     owner: Int(license.owner),
     reel: Int(license.reel),
-    stretch: StretchDraft.of(license.frames),
+    stretch: StretchDraft.of(license.frames, all.start_of(:reel(license.reel))),
     granted: RightsDraft.of(license.rights),
     note: license.note,
   }
@@ -185,7 +189,8 @@ pub fn LicenseDraft.read(self, all: Records) -> Reading<Change> {
       and it.id == @id
       and Int(it.owner) == @owner
       and Int(it.reel) == @reel
-      and @stretch.means(it.frames)
+      and all.reel(it.reel) is some(reel)
+      and @stretch.means(it.frames, reel.start)
       and @granted.means(it.rights)
   }
 
@@ -196,7 +201,7 @@ pub fn LicenseDraft.read(self, all: Records) -> Reading<Change> {
   owner = @owner else return :incomplete("Choose who granted it.")
   reel =
     all.reel(@reel.map(it => ReelId(it))) else return :incomplete("Choose the reel that it covers.")
-  frames = match @stretch.read(reel.length) {
+  frames = match @stretch.read(reel.start, reel.length) {
     :complete(frames) => frames
     :incomplete(advice) => return :incomplete(advice)
   }
@@ -222,8 +227,9 @@ pub fn LicenseDraft.read(self, all: Records) -> Reading<Change> {
 
 // A license that's opened and saved again grants just what it did.
 pub proof fn license_reads_back(all: Records, license: License) {
-  require all.reel(license.reel) is some(reel) and license.frames.to <= reel.length
+  require all.reel(license.reel) is some(reel)
+    and license.frames.to <= reel.length <= timecode.max_frame - reel.start
   require not license.reference.is_blank()
-  claim LicenseDraft.of(license).read(all) is :complete(:put_license(saved))
+  claim LicenseDraft.of(all, license).read(all) is :complete(:put_license(saved))
     and saved == License { ..license, reference: saved.reference, note: saved.note }
 }

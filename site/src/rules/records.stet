@@ -1,7 +1,7 @@
 // The records that the clerk maintains.
 import json { Json }
 import ./rights { Rights }
-import ./timecode { Length, Stretch }
+import ./timecode { Frame, Length, Stretch }
 
 pub type OwnerId = distinct Int
 pub type ReelId = distinct Int
@@ -12,7 +12,19 @@ pub type LicenseId = distinct Int
 pub data Owner is Json { key id: OwnerId, name: Text, contact: Text = "" }
 
 // A reel's owner is whom to ask for a license. Knowing the owner doesn't clear anything.
-pub data Reel is Json { key id: ReelId, code: Text, title: Text, length: Length, owner: OwnerId? }
+//
+// Every record counts a reel's or a program's frames from 0. Its start is just the timecode that
+// people call that frame by, so changing it moves nothing.
+pub data Reel {
+  key id: ReelId,
+  code: Text,
+  title: Text,
+  length: Length,
+  owner: OwnerId?,
+  start: Frame = 0,
+}
+
+pub Reel is Json { omits_defaults = true }
 
 pub type Source = reel(ReelId) | program(ProgramId) | unidentified
 
@@ -21,13 +33,16 @@ pub data Passage is Json { key id: PassageId, source: Source, frames: Stretch }
 
 // A program's passages play one after another from its start. Its length is recorded apart from
 // them, so that a program that's only half logged can't pass for a short one that's cleared.
-pub data Program is Json {
+pub data Program {
   key id: ProgramId,
   title: Text,
   year: Int? = none,
   length: Length,
   passages: List<Passage> = [],
+  start: Frame = 0,
 }
+
+pub Program is Json { omits_defaults = true }
 
 pub fn Program.logged_length(self) -> Int {
   claim result == @passages.sum(it => it.frames.to - it.frames.from)
@@ -89,4 +104,13 @@ pub fn Records.license(self, id: LicenseId) -> read License? {
   claim (result is none) == every license in @licenses { license.id != id }
 
   @licenses.first_where(it => it.id == id)
+}
+
+// The timecode of a source's first frame. Footage with no source is counted from zero.
+pub fn Records.start_of(self, source: Source) -> Frame {
+  match source {
+    :reel(id) if @reel(id) is some(reel) => reel.start
+    :program(id) if @program(id) is some(program) => program.start
+    else => 0
+  }
 }

@@ -2,6 +2,7 @@
 import json { Json }
 import ./records { License, Passage, Program, ProgramId, Records, ReelId }
 import ./spans { Span }
+import ./timecode { max_frame }
 import ./tracing { origin, origin_in, position }
 
 // A fault names the record that doesn't fit.
@@ -10,6 +11,7 @@ pub type Fault =
   | past_the_end(name: Text)
   | borrows_from_itself(name: Text)
   | overfull(name: Text)
+  | ends_too_late(name: Text)
   | repeated_id
   | too_long
   | gone
@@ -34,6 +36,9 @@ pub type Register { pub readonly records: Records }
   claim every reel in @records.reels {
     reel.owner is none or @records.owner(reel.owner) is not none
   }
+  // Every frame has a timecode, and so does the out point after the last.
+  claim every reel in @records.reels { reel.start + reel.length <= max_frame }
+  claim every program in @records.programs { program.start + program.length <= max_frame }
   // A program only borrows from those before it, so none can borrow from itself, even through
   // others.
   claim every at, program in @records.programs {
@@ -85,6 +90,7 @@ pub fn Register.of(take all: Records) -> Register {
   }
 
   check_ids(all)
+  check_ends(all)
   all.programs = lenders_first(all.programs)
   for reel in all.reels {
     if reel.owner is not none and all.owner(reel.owner) is none {
@@ -134,6 +140,20 @@ fn check_ids(all: Records) {
 
 fn check_distinct(ids: [Int]) {
   if Set.of(ids).size < ids.size { fail Fault.repeated_id }
+}
+
+fn check_ends(all: Records) {
+  claim succeeds
+    == ((every reel in all.reels { reel.start + reel.length <= max_frame })
+      and every program in all.programs { program.start + program.length <= max_frame })
+
+  for it in all.reels {
+    if it.start + it.length > max_frame { fail Fault.ends_too_late(it.title) }
+  }
+
+  for it in all.programs {
+    if it.start + it.length > max_frame { fail Fault.ends_too_late(it.title) }
+  }
 }
 
 fn check_license(all: Records, license: License) {

@@ -87,6 +87,8 @@ type Damage =
   | no_lender
   | no_reel_owner
   | no_licensor
+  | late_reel
+  | late_program
 
 test "records that are refused as a backup are refused from storage too" {
   var all = saved_records()
@@ -105,6 +107,8 @@ test "records that are refused as a backup are refused from storage too" {
     :no_lender => all.programs[1].passages[0].source = lender(8)
     :no_reel_owner => all.reels[0].owner = OwnerId(8)
     :no_licensor => all.licenses[0].owner = OwnerId(8)
+    :late_reel => all.reels[0].start = timecode.max_frame - 99
+    :late_program => all.programs[0].start = timecode.max_frame - 54
   }
 
   expect Register.of(all) fails _

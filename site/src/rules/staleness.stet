@@ -15,7 +15,7 @@ pub fn subject(all: Records, change: Change) -> Record? {
     :edit_program(within, step) => {
       program = try all.program(within)
       match step {
-        :describe(_, _, _) => :program(program)
+        :describe(_, _, _, _) => :program(program)
         :put_passage(Passage { id, .. }) | :remove_passage(id, _) =>
           :passage(try program.passages.first_where(it => it.id == id))
         :move_passage(_, _) => none
@@ -53,7 +53,7 @@ pub fn apply_if_current(before: Register, change: Change, seen: Record?) -> Regi
     every it in was.programs {
       seen == :program(it)
         or (result.records.program(it.id) is some(now)
-          and (now.title, now.year) == (it.title, it.year)
+          and (now.title, now.year, now.start) == (it.title, it.year, it.start)
           and now.length >= it.length
           and every passage in it.passages {
             now.passages.has(passage) or seen == :passage(passage)

@@ -48,7 +48,10 @@ proof fn fields_read_back(parts: [Int; 4]) {
   prove fields == [a, b, c, d]
 }
 
-pub fn format_span(frames: Span) -> Text { "{format(frames.from)} – {format(frames.to)}" }
+// Writes frames of a reel or a program that has this start.
+pub fn format_span(frames: Span, start: Int) -> Text {
+  "{format(start + frames.from)} – {format(start + frames.to)}"
+}
 
 // Writes a length exactly, as in "1 min 12 s 5 fr". Rounding could turn a gap into "0 s".
 pub fn format_length(frames: Int) -> Text {

@@ -61,19 +61,19 @@ pub view PassageList(program: Program) {
       on.move={reorder(value)}
     >
       view row(it) {
-        <PassageRow placed={it}/>
+        <PassageRow placed={it} start={program.start}/>
         <EditButton subject="passage {it.number}" on.click={open(it.passage.id)}/>
       }
     </Sortable>
   </section>
 }
 
-view PassageRow(placed: Placed) {
+view PassageRow(placed: Placed, start: Int) {
   live name = wording.source(archive.records, placed.passage.source)
 
   <div class="passage">
     <div class="lines">
-      <span class="timecode">{format_span(placed.frames)}</span>
+      <span class="timecode">{format_span(placed.frames, start)}</span>
       <small>{format_length(placed.frames.size())}</small>
     </div>
     <div class="lines">
@@ -83,7 +83,9 @@ view PassageRow(placed: Placed) {
         :unidentified => <span class="danger">{@name}</span>
       }
       if placed.passage.source is not :unidentified {
-        <small class="timecode">{format_span(placed.passage.frames)}</small>
+        <small class="timecode">
+          {wording.frames_in(archive.records, placed.passage.source, placed.passage.frames)}
+        </small>
       }
     </div>
     if placed.passage.source is :program(_) { <Sources shots={placed.shots}/> }
@@ -96,8 +98,8 @@ view Sources(shots: List<Shot>) {
       <div class="lines">
         <span>{wording.reel_of(archive.records, shot)}</span>
         <small>
-          if shot.reel is not none {
-            <span class="timecode">{format_span(shot.reel_frames())}</span>
+          if wording.reel_frames(archive.records, shot) is some(frames) {
+            <span class="timecode">{frames}</span>
           }
           " via {wording.lenders_of(archive.records, shot)}"
         </small>

@@ -7,6 +7,7 @@ import ../layout { Layout }
 import ../rules/records { Program, ProgramId }
 import ../rules/spans { Span }
 import ../rules/timecode { format_length, format_span }
+import ../wording
 import ./passage_list { PassageList }
 
 view ProgramPage(id: Int) at "/programs/{id}" in Layout {
@@ -35,7 +36,7 @@ view ProgramDetails(program: Program) {
   </header>
   if not @unlogged.is_empty() {
     <p class="alert warning">
-      "The last {format_length(@unlogged.size())} ({format_span(@unlogged)}) isn't logged, so it counts as uncleared."
+      "The last {format_length(@unlogged.size())} ({format_span(@unlogged, program.start)}) isn't logged, so it counts as uncleared."
     </p>
   }
   <PassageList program={program}/>
@@ -45,7 +46,7 @@ fn summary(programs: [Program], program: Program) -> Text {
   borrowers = programs.filter(it => it.draws_on(:program(program.id))).map(it => it.title)
   var parts = List<Text>()
   if program.year is some(year) { parts.push("{year}") }
-  parts.push(format_length(program.length))
+  parts.push(wording.extent(program.length, program.start))
   if not borrowers.is_empty() { parts.push("Lends to {borrowers.join(", ")}") }
   parts.join(" · ")
 }

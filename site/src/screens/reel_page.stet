@@ -10,7 +10,8 @@ import ../rules/drafts { LicenseDraft }
 import ../rules/records { LicenseId, Reel, ReelId }
 import ../rules/reel_use
 import ../rules/spans { Span }
-import ../rules/timecode { format_length, format_span }
+import ../rules/timecode { format_span }
+import ../wording
 
 view ReelPage(id: Int) at "/reels/{id}" in Layout {
   if archive.records.reel(ReelId(id)) is some(reel) {
@@ -32,7 +33,7 @@ view ReelDetails(reel: Reel) {
     <hgroup>
       <h1>{reel.title}</h1>
       <p>
-        "Reel {reel.code} · {format_length(reel.length)} · {archive.records.owner(reel.owner)?.name else "Owner unknown"}"
+        "Reel {reel.code} · {wording.extent(reel.length, reel.start)} · {archive.records.owner(reel.owner)?.name else "Owner unknown"}"
       </p>
     </hgroup>
     <button on.click={open_form.show(:reel(reel.id))}>"Edit details"</button>
@@ -47,24 +48,20 @@ view ReelDetails(reel: Reel) {
 
 view ReelChart(reel: Reel) {
   <div class="chart">
-    <div class="scale"><Ruler length={reel.length}/></div>
+    <div class="scale"><Ruler start={reel.start} length={reel.length}/></div>
     for license in reel_use.licenses_of(archive.records, reel) {
-      <Lane kind="licensed" stretches={[license.frames]} length={reel.length}>
+      <Lane kind="licensed" stretches={[license.frames]} reel={reel}>
         "License {license.reference}"
       </Lane>
     }
-    <Lane
-      kind="unlicensed"
-      stretches={reel_use.unlicensed(archive.records, reel)}
-      length={reel.length}
-    >
+    <Lane kind="unlicensed" stretches={reel_use.unlicensed(archive.records, reel)} reel={reel}>
       "Never licensed"
     </Lane>
     for program in archive.records.programs {
       <Lane
         kind="used"
         stretches={reel_use.frames_used(archive.records, reel, program)}
-        length={reel.length}
+        reel={reel}
       >
         "In {program.title}"
       </Lane>
@@ -72,7 +69,7 @@ view ReelChart(reel: Reel) {
   </div>
 }
 
-view Lane(kind: Literal, stretches: List<Span>, length: Int, children: view()) {
+view Lane(kind: Literal, stretches: List<Span>, reel: Reel, children: view()) {
   // A narrow bar has no room for its timecodes, and only the unlicensed ones are listed nowhere
   // else.
   live tab_stop: Int? = if kind == "unlicensed" { 0 } else { none }
@@ -82,15 +79,16 @@ view Lane(kind: Literal, stretches: List<Span>, length: Int, children: view()) {
     <span>children()</span>
     <div class="track">
       for i, frames in stretches key i {
+        label = format_span(frames, reel.start)
         <Bar
           span={frames}
-          axis={Span { from: 0, to: length }}
+          axis={Span { from: 0, to: reel.length }}
           role="img"
-          aria-label={format_span(frames)}
-          data-tip="{format_span(frames)}"
+          aria-label={label}
+          data-tip="{label}"
           tabindex={@tab_stop}
         >
-          <span class="timecode">{format_span(frames)}</span>
+          <span class="timecode">{label}</span>
         </Bar>
       }
     </div>
