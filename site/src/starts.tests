@@ -1,6 +1,8 @@
 // Start timecodes, on every screen that has a position.
 import test_tabs { BrowserTab, css, open_tab }
 import ./helpers { finding, open_desk, problem, restore_from, rows, set_start }
+import ./rules/fixtures
+import ./sample
 
 with test_tabs
 
@@ -117,4 +119,20 @@ test "a backup keeps the starts, and in an older one they're all zero" {
   restore_from(tab, backup)
   tab.click("Replace")
   expect first_stretch(tab).starts_with(relabeled)
+}
+
+test "a form that's open when its source's start changes never saves other footage" {
+  (address, opener) = each(("/licenses", "Edit MER-2291"), ("/programs/1", "Edit passage 1"))
+  tab = open_tab(address)
+  tab.click(opener)
+  var all = sample.archive().records
+  all.reels[2].start = 250
+  is_heard = each(true, false)
+  tab.store(:unsent, "register", fixtures.as_saved(all), is_heard: is_heard)
+  tab.click("Save")
+  expect tab.stored(:unsent, "register") == fixtures.as_saved(all)
+  if is_heard {
+    expect problem(tab).starts_with("The source's start has been changed in another tab")
+    expect tab.value("In point") == "00:01:00:00"
+  }
 }

@@ -18,6 +18,7 @@ pub view RecordDialog(
 ) {
   var problem: Text? = none
   var seen = staleness.subject(archive.records, removal)
+  var seen_starts = staleness.starts(archive.records)
   live title = if @seen is none { "New {noun}" } else { "Edit {noun}" }
 
   live overtaken: Text? = match staleness.subject(archive.records, removal) {
@@ -54,6 +55,8 @@ pub view RecordDialog(
 
   fn save() {
     match entry {
+      :complete(change) if staleness.is_relabeled(archive.records, change, @seen_starts) =>
+        @problem = "The source's start has been changed in another tab, so these timecodes would name other footage. Cancel, and open the form again."
       :complete(change) => attempt(change, "Saved")
       :incomplete(advice) => @problem = advice
     }

@@ -1,6 +1,6 @@
 // A form holds a copy of its record, which another tab may have changed or deleted since.
 import ./changes { Change }
-import ./records { License, Owner, Passage, Program, Records, Reel }
+import ./records { License, Owner, Passage, Program, Records, Reel, Source }
 import ./register { Fault, Register }
 
 pub type Record = owner(Owner) | reel(Reel) | program(Program) | passage(Passage) | license(License)
@@ -68,4 +68,23 @@ pub fn apply_if_current(before: Register, change: Change, seen: Record?) -> Regi
 
   if subject(before.records, change) != seen { fail Fault.stale }
   changes.apply(before, change)
+}
+
+pub fn starts(all: Records) -> Map<Source, Int> {
+  var found = Map<Source, Int>()
+  for reel in all.reels { found[:reel(reel.id)] = reel.start }
+  for program in all.programs { found[:program(program.id)] = program.start }
+  found
+}
+
+// A form's timecodes were written for the starts that it opened on. Against another start, the same
+// text would name other footage.
+pub fn is_relabeled(all: Records, change: Change, seen_starts: Map<Source, Int>) -> Bool {
+  typed_in: List<Source> = match change {
+    :put_license(license) => [:reel(license.reel)]
+    :edit_program(_, :put_passage(passage)) => [passage.source]
+    else => []
+  }
+
+  typed_in.any(source => seen_starts.get(source) is some(start) and start != all.start_of(source))
 }
