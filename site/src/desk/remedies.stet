@@ -14,7 +14,7 @@ import ./cut_list
 import ./gap_table { GapTable }
 
 pub view Remedies(program: Program, request: Rights, gaps: List<Gap>, on.made: ProgramId) {
-  live is_all_gap = gaps.sum(gap => gap.shot.frames.size()) == program.length
+  live is_all_gap = cutting.uncleared_length(program, gaps) == program.length
 
   fn start_license(gap: Gap) {
     reel = archive.records.reel(gap.shot.reel) else return

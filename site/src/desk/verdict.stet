@@ -1,12 +1,13 @@
 // The answer, in a stamp and a sentence.
 import ../rules/clearance { Gap }
+import ../rules/cutting
 import ../rules/records { Program }
 import ../rules/rights { Rights }
 import ../rules/timecode { format_length }
 import ../wording
 
 pub view Verdict(program: Program, request: Rights, gaps: List<Gap>) {
-  live uncleared = gaps.sum(gap => gap.shot.frames.size())
+  live uncleared = cutting.uncleared_length(program, gaps)
 
   <div class="verdict" class.is-cleared={gaps.is_empty()} role="status">
     <div>

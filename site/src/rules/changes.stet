@@ -5,7 +5,7 @@ import ./records {
 import ./register { Fault, Register }
 import ./spans { Span }
 import ./timecode { Frame, Length }
-import ./tracing { origin }
+import ./tracing { pictures }
 
 // Putting a record replaces the one that has its id, or else adds it.
 pub type Change =
@@ -52,11 +52,12 @@ pub spec fn Edit.turns(self, was: Program, now: Program) -> Bool {
     :remove_passage(id, filler) => now == Program { ..was, passages: now.passages }
       and any at, passage in was.passages {
         passage.id == id
-          and if passage.source == :unidentified or at == was.passages.size - 1 {
+          and if passage.is_blank() or at == was.passages.size - 1 {
             now.passages == was.passages.without(at)
           } else {
             now.passages.get(at) is some(blank)
-              and (blank.id, blank.source) == (filler, :unidentified)
+              and blank.id == filler
+              and blank.is_blank()
               and blank.frames.size() == passage.frames.size()
               and now.passages.without(at) == was.passages.without(at)
           }
@@ -174,7 +175,7 @@ fn edit_program(edit program: Program, step: Edit) {
   // The film hasn't been recut just because the source of a passage is in doubt.
   claim if step is :remove_passage(id, _)
       and (old program).passages.all_distinct(it => it.id)
-      and (every it in (old program).passages { it.id != id or it.source != :unidentified }) {
+      and (every it in (old program).passages { it.id != id or not it.is_blank() }) {
     every at, it in (old program).passages { it.id == id or stays_put(old program, program, at) }
   }
 
@@ -201,7 +202,7 @@ fn edit_program(edit program: Program, step: Edit) {
     :remove_passage(id, filler) => {
       at = program.passages.find_where(it => it.id == id) else fail Fault.gone
       passage = program.passages.remove(at)
-      if passage.source != :unidentified and at < program.passages.size {
+      if not passage.is_blank() and at < program.passages.size {
         frames = Span { from: 0, to: passage.frames.size() }
         program.passages.insert(at, Passage { id: filler, source: :unidentified, frames })
       }
@@ -223,18 +224,18 @@ pub fn closed_up(program: Program, step: Edit) -> List<Passage> {
   }
 
   :remove_passage(id, _) = step else return []
-  at = program.passages.find_where(it => it.id == id and it.source == :unidentified) else return []
+  at = program.passages.find_where(it => it.id == id and it.is_blank()) else return []
   program.passages[at + 1..]
 }
 
 // A borrowed passage is a span of its lender's frames, so editing the lender can put other footage
 // in it. This finds the programs that an edit would do that to.
 pub fn disturbed_borrowers(before: Records, after: Records, edited: ProgramId) -> List<Program> {
-  // Every frame of any other program comes from where it did.
+  // Every frame of any other program has the pictures that it did.
   claim every program in after.programs {
     program.id == edited or result.has(program) or every frame in 0..program.length {
-      origin(before.programs, program.passages, frame)
-        == origin(after.programs, program.passages, frame)
+      pictures(before.programs, program.passages, frame)
+        == pictures(after.programs, program.passages, frame)
     }
   }
 

@@ -1,4 +1,5 @@
 import ./fixtures { lender, license, program, reel, span, streaming, with_reel }
+import ./records { Second }
 import ./terms { years }
 
 // Program 2 borrows the first passage of program 1, and program 3 borrows from program 2.
@@ -60,4 +61,13 @@ test "an edit disturbs just the programs whose footage it changes" {
   expect disturbed_borrowers(before, edited(removal(1)), ProgramId(1)).is_empty()
   disturbed = disturbed_borrowers(before, edited(removal(0)), ProgramId(1))
   expect disturbed.map(it => it.title) == ["Program 2", "Program 3"]
+}
+
+test "unidentified footage that has a second source doesn't close up when it's deleted" {
+  second = Second { source: reel(7), from: 0 }
+  passage = Passage { id: PassageId(1), source: :unidentified, frames: span(0, 10), second }
+  before = apply(start(), :edit_program(ProgramId(1), :put_passage(passage)))
+  expect closed_up(before.records.programs[0], removal(1)).is_empty()
+  after = apply(before, :edit_program(ProgramId(1), removal(1))).records
+  expect starts(after) == [0, 0, 40] and after.programs[0].passages[1].second is none
 }

@@ -5,12 +5,13 @@ import ./records { License, Program }
 import ./rights { Rights, Showing, any_includes }
 import ./terms
 import ./territories { Territory }
-import ./tracing { Shot, has_true_lenders, is_exact, origin }
+import ./tracing { Shot, is_exact, pictures }
 
-// A stretch that has to be cleared or cut, and the part of the request that it has no license for.
+// A stretch of one source that has to be cleared or cut, and the part of the request that it has no
+// license for. Gaps overlap where several of a frame's pictures lack something.
 pub data Gap { shot: Shot, missing: List<Rights> }
 
-// Every frame of the program is licensed for this showing.
+// Every picture in every frame of the program is licensed for this showing.
 pub spec fn may_show(
   lenders: [Program],
   licenses: [License],
@@ -18,7 +19,9 @@ pub spec fn may_show(
   showing: Showing,
 ) -> Bool {
   every frame in 0..program.length {
-    is_licensed(licenses, origin(lenders, program.passages, frame), showing)
+    every picture in pictures(lenders, program.passages, frame) {
+      is_licensed(licenses, picture.origin, showing)
+    }
   }
 }
 
@@ -33,26 +36,36 @@ pub fn gaps(
     if request.includes(showing) { may_show(lenders, licenses, program, showing) }
   }
 
-  // No frame that lacks a license is left out, and no frame is cut needlessly.
+  // No picture that lacks a license is left out, and no frame is cut needlessly.
+  claim are_all_listed(result, lenders, licenses, program, request)
   claim every frame in 0..program.length {
-    (any gap in result { gap.shot.frames.has(frame) }) == any showing: Showing {
-      request.includes(showing)
-        and not is_licensed(licenses, origin(lenders, program.passages, frame), showing)
-    }
+    (any gap in result { gap.shot.frames.has(frame) })
+      == any picture in pictures(lenders, program.passages, frame) {
+        any showing: Showing {
+          request.includes(showing) and not is_licensed(licenses, picture.origin, showing)
+        }
+      }
   }
 
   claim every gap in result { gap.is_true(lenders, licenses, program, request) }
-  claim every i in 1..result.size { result[i - 1].shot.frames.to <= result[i].shot.frames.from }
-
-  // Whatever is asked, footage goes out only if its reel is known and has a license on that frame.
+  claim every i in 1..result.size { result[i - 1].shot.frames.from <= result[i].shot.frames.from }
   claim every frame in 0..program.length {
-    (any gap in result { gap.shot.frames.has(frame) })
-      or (origin(lenders, program.passages, frame) is some((reel, at)) and any license in licenses {
-        license.reel == reel and license.frames.from <= at < license.frames.to
-      })
+    result.count(it => it.shot.frames.has(frame)) <= pictures(lenders, program.passages, frame).size
   }
 
-  found = find_gaps(lenders, licenses, program, request)
+  // Whatever is asked, a frame goes out only if each of its pictures is from a known reel, which
+  // has a license on it.
+  claim every frame in 0..program.length {
+    (any gap in result { gap.shot.frames.has(frame) })
+      or every picture in pictures(lenders, program.passages, frame) {
+        picture.origin is some((reel, at)) and any license in licenses {
+          license.reel == reel and license.frames.from <= at < license.frames.to
+        }
+      }
+  }
+
+  var found = find_gaps(lenders, licenses, program, request)
+  found.sort_by(gap => gap.shot.frames.from)
 
   // These steps name a showing that was asked for, and one that each gap lacks.
   prove request.includes(request.first_showing())
@@ -60,11 +73,7 @@ pub fn gaps(
   prove if found.first() is some(gap) {
     showing = gap.missing[0].first_showing()
     request.includes(showing)
-      and not is_licensed(
-        licenses,
-        origin(lenders, program.passages, gap.shot.frames.from),
-        showing,
-      )
+      and not is_licensed(licenses, gap.shot.picture(gap.shot.frames.from).origin, showing)
   }
 
   found
@@ -77,23 +86,15 @@ fn find_gaps(
   request: Rights,
 ) -> List<Gap> {
   claim every gap in result { gap.is_true(lenders, licenses, program, request) }
-  claim every i in 1..result.size { result[i - 1].shot.frames.to <= result[i].shot.frames.from }
+  claim are_all_listed(result, lenders, licenses, program, request)
   claim every frame in 0..program.length {
-    every showing: Showing {
-      if request.includes(showing)
-          and not is_licensed(licenses, origin(lenders, program.passages, frame), showing) {
-        any gap in result { gap.shot.frames.has(frame) }
-      }
-    }
+    result.count(it => it.shot.frames.has(frame)) <= pictures(lenders, program.passages, frame).size
   }
 
   pieces = coverage.pieces(lenders, licenses, program)
   var found = List<Gap>()
   for done, piece in pieces {
     invariant every gap in found { gap.is_true(lenders, licenses, program, request) }
-    invariant every i in 1..found.size { found[i - 1].shot.frames.to <= found[i].shot.frames.from }
-    invariant found.is_empty()
-      or (done > 0 and found[found.size - 1].shot.frames.to <= pieces[done - 1].shot.frames.to)
     invariant every earlier in pieces[..done] {
       is_cleared(earlier, request) or is_listed(earlier.shot, found)
     }
@@ -116,15 +117,35 @@ pub spec fn Gap.is_true(
 ) -> Bool {
   0 <= @shot.frames.from < @shot.frames.to <= program.length
     and is_exact(@shot, lenders, program.passages)
-    and has_true_lenders(@shot, lenders, program.passages)
     and @missing.size > 0
     and every frame in @shot.frames.from..@shot.frames.to {
       every showing: Showing {
         any_includes(@missing, showing)
           == (request.includes(showing)
-            and not is_licensed(licenses, origin(lenders, program.passages, frame), showing))
+            and not is_licensed(licenses, @shot.origin_of(frame), showing))
       }
     }
+}
+
+// Each picture that lacks something is named by a gap, even if its frame is in another already.
+pub spec fn are_all_listed(
+  found: [Gap],
+  lenders: [Program],
+  licenses: [License],
+  program: Program,
+  request: Rights,
+) -> Bool {
+  every frame in 0..program.length {
+    every picture in pictures(lenders, program.passages, frame) {
+      every showing: Showing {
+        if request.includes(showing) and not is_licensed(licenses, picture.origin, showing) {
+          any gap in found {
+            gap.shot.frames.has(frame) and gap.shot.picture(frame) == picture
+          }
+        }
+      }
+    }
+  }
 }
 
 spec fn is_cleared(piece: Piece, request: Rights) -> Bool {
@@ -134,9 +155,7 @@ spec fn is_cleared(piece: Piece, request: Rights) -> Bool {
 }
 
 spec fn is_listed(shot: Shot, found: [Gap]) -> Bool {
-  any gap in found {
-    gap.shot.frames.from <= shot.frames.from and shot.frames.to <= gap.shot.frames.to
-  }
+  any gap in found { shot.is_part_of(gap.shot) }
 }
 
 // A license that has no bearing on the request shouldn't break one gap into several.
@@ -194,7 +213,11 @@ proof fn pieces_decide(
   showing: Showing,
 ) {
   require every frame in 0..program.length {
-    any piece in pieces { piece.shot.frames.has(frame) }
+    every picture in pictures(lenders, program.passages, frame) {
+      any piece in pieces {
+        piece.shot.frames.has(frame) and piece.shot.picture(frame) == picture
+      }
+    }
   }
 
   require every piece in pieces {

@@ -2,9 +2,9 @@
 import ./records { License, Program, ReelId }
 import ./rights { Rights, Showing, any_includes }
 import ./spans { Span }
-import ./tracing { Shot, has_true_lenders, is_exact, origin }
+import ./tracing { Shot, is_exact, pictures }
 
-// This defines when a frame may be shown: its source is known, and one license covers that very
+// This defines when a picture may be shown: its source is known, and one license covers that very
 // frame of that reel, for the showing's territory, outlet and day all at once.
 pub spec fn is_licensed(licenses: [License], source: (ReelId, Int)?, showing: Showing) -> Bool {
   (reel, frame) = source else return false
@@ -27,10 +27,6 @@ pub spec fn Piece.agrees_with(self, licenses: [License]) -> Bool {
 }
 
 pub fn pieces(lenders: [Program], licenses: [License], program: Program) -> List<Piece> {
-  claim every frame in 0..program.length {
-    any piece in result { piece.shot.frames.has(frame) }
-  }
-
   claim every piece in result {
     0 <= piece.shot.frames.from < piece.shot.frames.to <= program.length
   }
@@ -39,39 +35,33 @@ pub fn pieces(lenders: [Program], licenses: [License], program: Program) -> List
     is_exact(piece.shot, lenders, program.passages) and piece.agrees_with(licenses)
   }
 
-  claim every piece in result { has_true_lenders(piece.shot, lenders, program.passages) }
-  claim every i in 1..result.size { result[i - 1].shot.frames.to == result[i].shot.frames.from }
-
-  shots = tracing.trace(lenders, program)
-  var found = List<Piece>(), next = 0
-  for done, shot in shots {
-    invariant next == if done == 0 { 0 } else { shots[done - 1].frames.to }
-    invariant reach(found, next)
-
-    while next < shot.frames.to {
-      invariant every piece in found {
-        is_exact(piece.shot, lenders, program.passages) and piece.agrees_with(licenses)
+  // Each picture of each frame is in one piece.
+  claim every frame in 0..program.length {
+    every picture in pictures(lenders, program.passages, frame) {
+      any piece in result {
+        piece.shot.frames.has(frame) and piece.shot.picture(frame) == picture
       }
-
-      invariant every piece in found { has_true_lenders(piece.shot, lenders, program.passages) }
-
-      piece = piece_from(licenses, shot, next)
-      next = piece.shot.frames.to
-      found.push(piece)
     }
   }
 
+  claim every frame in 0..program.length {
+    result.count(it => it.shot.frames.has(frame)) == pictures(lenders, program.passages, frame).size
+  }
+
+  var found = List<Piece>()
+  for shot in tracing.trace(lenders, program) { found.append(pieces_of(licenses, shot)) }
   found
 }
 
-// The pieces run from the first frame to `end`, with nothing between them.
-spec fn reach(found: [Piece], end: Int) -> Bool {
-  (every frame in 0..end {
-    any piece in found { piece.shot.frames.has(frame) }
-  })
-    and (every piece in found { 0 <= piece.shot.frames.from < piece.shot.frames.to <= end })
-    and (every i in 1..found.size { found[i - 1].shot.frames.to == found[i].shot.frames.from })
-    and (found.is_empty() or found[found.size - 1].shot.frames.to == end)
+fn pieces_of(licenses: [License], shot: Shot) -> List<Piece> {
+  var found = List<Piece>(), next = shot.frames.from
+  while next < shot.frames.to {
+    piece = piece_from(licenses, shot, next)
+    next = piece.shot.frames.to
+    found.push(piece)
+  }
+
+  found
 }
 
 fn piece_from(licenses: [License], shot: Shot, from: Int) -> Piece {

@@ -2,11 +2,11 @@
 import ./changes
 import ./clearance { Gap }
 import ./records { Passage, PassageId, Program, ProgramId }
-import ./register { Register, a_loan_has_its_lenders_origin }
+import ./register { Register, a_loan_has_its_lenders_pictures }
 import ./rights { Rights }
 import ./spans { Span }
 import ./timecode
-import ./tracing { origin, origin_in }
+import ./tracing { pictures, pictures_in }
 
 spec fn is_in_gap(gaps: [Gap], frame: Int) -> Bool {
   any gap in gaps { gap.shot.frames.from <= frame < gap.shot.frames.to }
@@ -18,12 +18,20 @@ spec fn is_cut_of(version: Program, original: Program, gaps: [Gap]) -> Bool {
   passages = version.passages
   version.length == passages.sum(it => it.frames.to - it.frames.from)
     and (every it in passages {
-      it.source == :program(original.id) and it.frames.to <= original.length
+      it.source == :program(original.id) and it.second is none and it.frames.to <= original.length
     })
     and (every i in 1..passages.size { passages[i - 1].frames.to < passages[i].frames.from })
     and every frame in 0..original.length {
       (any it in passages { it.frames.has(frame) }) != is_in_gap(gaps, frame)
     }
+}
+
+// How many frames have to be cleared or cut. One that's in several gaps counts once.
+pub fn uncleared_length(program: Program, gaps: [Gap]) -> Int {
+  claim result == range_list(0, program.length).count(frame => is_in_gap(gaps, frame))
+
+  kept = Span { from: 0, to: program.length }.without(gaps.map(gap => gap.shot.frames))
+  program.length - kept.sum(frames => frames.size())
 }
 
 // The cut borrows what's left of the original, which isn't changed. It's none if nothing is left.
@@ -63,14 +71,14 @@ pub proof fn a_cut_is_cleared(
 
   claim clearance.gaps(now.programs, now.licenses, version, request).is_empty()
 
-  // The cut goes last, so a frame that it borrows has the origin that the gaps were worked out
+  // The cut goes last, so a frame that it borrows has the pictures that the gaps were worked out
   // from.
   prove now.programs == was.programs + [version]
   prove every kept in 0..original.length {
-    origin_in(now.programs, :program(original.id), kept)
-      == origin(was.programs, original.passages, kept)
+    pictures_in(now.programs, :program(original.id), kept)
+      == pictures(was.programs, original.passages, kept).map(it => it.lent_by(original.id, kept))
   } by {
-    a_loan_has_its_lenders_origin(after, original, kept)
+    a_loan_has_its_lenders_pictures(after, original, kept)
     tracing.later_programs_are_ignored(now.programs, was.programs.size, original.passages, kept)
   }
 
@@ -78,8 +86,9 @@ pub proof fn a_cut_is_cleared(
   prove every frame in 0..version.length {
     any kept in 0..original.length {
       not is_in_gap(gaps, kept)
-        and origin(now.programs, version.passages, frame)
-          == origin(was.programs, original.passages, kept)
+        and pictures(now.programs, version.passages, frame)
+          == pictures(was.programs, original.passages, kept)
+            .map(it => it.lent_by(original.id, kept))
     }
   } by {
     a_passage_has_it(now.programs, version.passages, frame)
@@ -88,9 +97,10 @@ pub proof fn a_cut_is_cleared(
 
 proof fn a_passage_has_it(lenders: [Program], passages: [Passage], frame: Int) {
   require 0 <= frame < passages.sum(it => it.frames.to - it.frames.from)
+  require every it in passages { it.second is none }
   claim any it in passages {
     any at in it.frames.from..it.frames.to {
-      origin(lenders, passages, frame) == origin_in(lenders, it.source, at)
+      pictures(lenders, passages, frame) == pictures_in(lenders, it.source, at)
     }
   }
 

@@ -1,5 +1,6 @@
 // A model that writes out every frame of a generated archive, and uses none of the rules' code. The
-// archives have three reels, two territories, two outlets, perpetuity and time that isn't logged.
+// archives have three reels, two territories, two outlets, perpetuity, second sources and time that
+// isn't logged.
 import time { Date }
 import ./changes
 import ./clearance
@@ -7,7 +8,7 @@ import ./coverage
 import ./cutting
 import ./fixtures { lender, license, program, reel, span, with_reel }
 import ./outlets { Outlet }
-import ./records { Program, ProgramId, Records, Reel, ReelId, Source }
+import ./records { Program, ProgramId, Records, Reel, ReelId, Second, Source }
 import ./reel_use
 import ./register { Register }
 import ./rights { Rights }
@@ -20,7 +21,7 @@ pub type Small = Int where 0 <= it <= 5
 pub type Which = both | first | second
 
 pub type Footage = from_reel(Few) | borrowed(Few) | unknown
-pub data Splice { footage: Footage, from: Small, more: Small }
+pub data Splice { footage: Footage, from: Small, more: Small, second: (Footage, Small)? = none }
 pub type Splices = List<Splice> where it.size <= 4
 pub data Log { splices: Splices, unlogged: Few }
 
@@ -33,8 +34,11 @@ pub type Grants = List<Grant> where it.size <= 10
 
 pub data Archive { logs: [Log; 4], grants: Grants }
 
-// One frame: its reel and its frame there, and the same for each lender that it came through.
+// One picture: its reel and its frame there, and the same for each lender that it came through.
 pub data Still { source: (Int, Int)?, lenders: List<(Int, Int)> = [] }
+
+// The pictures in each frame of a program.
+pub type Film = List<List<Still>>
 
 data Use { place: Int, way: Int, day: Int }
 
@@ -83,22 +87,44 @@ fn Archive.allows(self, still: Still, use: Use) -> Bool {
   @grants_on(still).any(it => it.scope.has(use))
 }
 
-pub fn Archive.clears(self, still: Still, asked: Scope) -> Bool {
-  uses.all(use => not asked.has(use) or @allows(still, use))
+fn Archive.lacks(self, still: Still, asked: Scope) -> List<Use> {
+  uses.filter(use => asked.has(use) and not @allows(still, use))
+}
+
+pub fn Archive.clears(self, frame: [Still], asked: Scope) -> Bool {
+  frame.all(still => @lacks(still, asked).is_empty())
 }
 
 // Returns the register, and the frames of each program in the order of their ids.
-pub fn Archive.build(self) -> (Register, List<List<Still>>) {
-  var programs = List<Program>(), films = List<List<Still>>()
+pub fn Archive.build(self) -> (Register, List<Film>) {
+  var programs = List<Program>(), films = List<Film>()
   for id, log in @logs {
-    var cuts = List<(Source, Int, Int)>(), film = List<Still>()
-    for splice in log.splices { cuts.push(add_splice(edit film, films, splice)) }
-    if cuts.is_empty() {
-      cuts.push(add_splice(edit film, films, Splice { footage: :borrowed(0), from: 0, more: 5 }))
+    var cuts = List<(Source, Int, Int)>(), seconds = List<Second?>(), film: Film = []
+    var splices: List<Splice> = log.splices
+    if splices.is_empty() {
+      splices.push(Splice { footage: :borrowed(0), from: 0, more: 5 })
     }
 
-    film.grow_by(log.unlogged, Still { source: none })
-    programs.push(Program { ..program(id, cuts), length: film.size })
+    for splice in splices {
+      (source, from, own) = footage_from(films, splice.footage, splice.from)
+      var size = min(splice.more + 1, own.size)
+      if splice.second is some((footage, at)) {
+        (other, other_from, under) = footage_from(films, footage, at)
+        size = min(size, under.size)
+        seconds.push(Second { source: other, from: other_from })
+        for i in 0..size { film.push(own[i] + under[i]) }
+      } else {
+        seconds.push(none)
+        film.extend(own[..size])
+      }
+
+      cuts.push((source, from, from + size))
+    }
+
+    film.grow_by(log.unlogged, [Still { source: none }])
+    var logged = Program { ..program(id, cuts), length: film.size }
+    for at, second in seconds { logged.passages[at].second = second }
+    programs.push(logged)
     films.push(film)
   }
 
@@ -117,33 +143,24 @@ pub fn Archive.build(self) -> (Register, List<List<Still>>) {
   (Register.of(all), films)
 }
 
-fn add_splice(
-  edit film: List<Still>,
-  earlier: [List<Still>],
-  splice: Splice,
-) -> (Source, Int, Int) {
-  var from: Int = splice.from, to = splice.from + splice.more + 1
-  match splice.footage {
+// Returns a source, a frame of it, and all that it shows from there on.
+fn footage_from(earlier: [Film], footage: Footage, wanted: Small) -> (Source, Int, Film) {
+  match footage {
     :borrowed(back) if back < earlier.size => {
       id = earlier.size - 1 - back
-      from %= earlier[id].size
-      to = min(from + splice.more + 1, earlier[id].size)
-      for frame in from..to {
-        var still = copy earlier[id][frame]
-        still.lenders.insert(0, (id, frame))
-        film.push(still)
-      }
-
-      (lender(id), from, to)
+      from = wanted % earlier[id].size
+      (
+        lender(id),
+        from,
+        List.filled_by(earlier[id].size - from, i => earlier[id][from + i].map(still => Still {
+          ..still,
+          lenders: [(Int(id), from + i)] + still.lenders,
+        })),
+      )
     }
-    :from_reel(can) | :borrowed(can) => {
-      for frame in from..to { film.push(Still { source: (Int(can), frame) }) }
-      (reel(can), from, to)
-    }
-    :unknown => {
-      film.grow_by(to - from, Still { source: none })
-      (:unidentified, from, to)
-    }
+    :from_reel(can) | :borrowed(can) =>
+      (reel(can), wanted, List.filled_by(6, i => [Still { source: (Int(can), wanted + i) }]))
+    :unknown => (:unidentified, wanted, List.filled(6, [Still { source: none }]))
   }
 }
 
@@ -152,6 +169,15 @@ fn stills_of(shot: Shot) -> List<Still> {
     source: shot.reel.map(it => (Int(it), shot.reel_frames().from + i)),
     lenders: shot.via.map(hop => (Int(hop.program), shot.frames.from + i + hop.offset)),
   })
+}
+
+fn film_of(shots: [Shot]) -> Film {
+  var film = List.filled(shots.map(shot => shot.frames.to).max() else 0, List<Still>())
+  for shot in shots {
+    for i, still in stills_of(shot) { film[shot.frames.from + i].push(still) }
+  }
+
+  film
 }
 
 fn uses_in(blocks: [Rights]) -> List<Use> {
@@ -169,7 +195,7 @@ test "each frame has the model's source, lenders and licenses" (archive: Archive
   all = built.records
   for it in all.programs {
     (film, shots) = (films[Int(it.id)], tracing.trace(all.programs, it))
-    expect shots.flat_map(stills_of) == film
+    expect film_of(shots) == film
     for shot in shots {
       is_bare = stills_of(shot).all(still => archive.grants_on(still).is_empty())
       expect coverage.licenses_on(all.licenses, shot).is_empty() == is_bare
@@ -177,8 +203,9 @@ test "each frame has the model's source, lenders and licenses" (archive: Archive
 
     for id, can in all.reels {
       used = reel_use.frames_used(all, can, it)
-      expect used.flat_map(part => List.filled_by(part.size(), i => (Int(id), part.from + i)))
-        == film.filter_map(still => still.source).filter(source => source.0 == id)
+      frames = used.flat_map(part => List.filled_by(part.size(), i => (Int(id), part.from + i)))
+      sources = film.flat_map(frame => frame.filter_map(still => still.source))
+      expect frames.sorted() == sources.filter(source => source.0 == id).sorted()
     }
   }
 
@@ -199,16 +226,24 @@ test "each frame lacks what the model says, and the windows are the model's" (
   for it in all.programs {
     film = films[Int(it.id)]
     gaps = clearance.gaps(all.programs, all.licenses, it, asked.rights())
-    expect gaps.flat_map(gap => stills_of(gap.shot))
-      == film.filter(still => not archive.clears(still, asked))
-    for frame, still in film {
-      missing = gaps.filter(gap => gap.shot.frames.has(frame)).flat_map(gap => gap.missing)
-      expect uses_in(missing)
-        == uses.filter(use => asked.has(use) and not archive.allows(still, use))
+    expect gaps == gaps.sorted_by(gap => gap.shot.frames.from)
+    expect gaps.all(gap => 0 <= gap.shot.frames.from < gap.shot.frames.to <= film.size)
+    expect cutting.uncleared_length(it, gaps)
+      == film.count(frame => not archive.clears(frame, asked))
+    for at, frame in film {
+      listed = gaps
+        .filter(gap => gap.shot.frames.has(at))
+        .map(gap => (stills_of(gap.shot)[at - gap.shot.frames.from], uses_in(gap.missing)))
+      lacking =
+        frame.map(still => (still, archive.lacks(still, asked))).filter(row => row.1.size > 0)
+      expect listed.size == lacking.size
+      for row in lacking {
+        expect listed.count(other => other == row) == lacking.count(other => other == row)
+      }
     }
 
     expect uses_in(clearance.windows(all.programs, all.licenses, it))
-      == uses.filter(use => film.all(still => archive.allows(still, use)))
+      == uses.filter(use => film.all(frame => frame.all(still => archive.allows(still, use))))
   }
 }
 
@@ -219,14 +254,15 @@ test "the register accepts each cut, which plays the frames that the model clear
   (built, films) = archive.build()
   all = built.records
   for it in all.programs {
-    kept = films[Int(it.id)].filter(still => archive.clears(still, asked))
+    kept = films[Int(it.id)].filter(frame => archive.clears(frame, asked))
     gaps = clearance.gaps(all.programs, all.licenses, it, asked.rights())
     made = cutting.cut(it, gaps, ProgramId(9), "Cut")
     expect (made is none) == kept.is_empty()
     version = made else continue
     after = changes.apply(built, :add_program(version)).records
-    played = tracing.trace(after.programs, version).flat_map(stills_of)
-    expect played.map(still => still.source) == kept.map(still => still.source)
+    played = film_of(tracing.trace(after.programs, version))
+    expect played.map(frame => frame.map(still => still.source))
+      == kept.map(frame => frame.map(still => still.source))
     expect clearance.gaps(after.programs, after.licenses, version, asked.rights()).is_empty()
   }
 }

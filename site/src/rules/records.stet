@@ -28,8 +28,24 @@ pub Reel is Json { omits_defaults = true }
 
 pub type Source = reel(ReelId) | program(ProgramId) | unidentified
 
+// A picture that shows at the same time as its passage's own, as in a dissolve. It begins at this
+// frame of its source, and is as long as the passage.
+pub data Second is Json { source: Source, from: Frame }
+
 // The frames are counted in the source, and not in the program that the passage is in.
-pub data Passage is Json { key id: PassageId, source: Source, frames: Stretch }
+pub data Passage is Json {
+  key id: PassageId,
+  source: Source,
+  frames: Stretch,
+  second: Second? = none,
+}
+
+pub fn Passage.draws_on(self, source: Source) -> Bool {
+  @source == source or @second?.source == source
+}
+
+// Nothing is recorded about it but its length.
+pub fn Passage.is_blank(self) -> Bool { @source == :unidentified and @second is none }
 
 // A program's passages play one after another from its start. Its length is recorded apart from
 // them, so that a program that's only half logged can't pass for a short one that's cleared.
@@ -51,7 +67,7 @@ pub fn Program.logged_length(self) -> Int {
 }
 
 pub fn Program.draws_on(self, source: Source) -> Bool {
-  @passages.any(passage => passage.source == source)
+  @passages.any(passage => passage.draws_on(source))
 }
 
 // A license grants rights in one stretch of one reel.

@@ -1,9 +1,8 @@
 // A register is a set of records that fit each other.
 import json { Json }
-import ./records { License, Passage, Program, ProgramId, Records, ReelId }
-import ./spans { Span }
+import ./records { License, Passage, Program, ProgramId, Records, ReelId, Source }
 import ./timecode { max_frame }
-import ./tracing { origin, origin_in, position }
+import ./tracing { pictures, pictures_in, position }
 
 // A fault names the record that doesn't fit.
 pub type Fault =
@@ -31,7 +30,8 @@ pub type Register { pub readonly records: Records }
     program.passages.sum(it => it.frames.to - it.frames.from) <= program.length
   }
   claim every license in @records.licenses {
-    @records.owner(license.owner) is not none and is_on_reel(@records, license.reel, license.frames)
+    @records.owner(license.owner) is not none
+      and is_on_reel(@records, license.reel, license.frames.to)
   }
   claim every reel in @records.reels {
     reel.owner is none or @records.owner(reel.owner) is not none
@@ -54,14 +54,21 @@ spec fn are_distinct(ids: [Int]) -> Bool {
   }
 }
 
-fn is_on_reel(all: Records, id: ReelId, frames: Span) -> Bool {
-  all.reel(id) is some(reel) and frames.to <= reel.length
+fn is_on_reel(all: Records, id: ReelId, end: Int) -> Bool {
+  all.reel(id) is some(reel) and end <= reel.length
 }
 
 fn is_in_source(all: Records, lenders: [Program], passage: Passage) -> Bool {
-  match passage.source {
-    :reel(id) => is_on_reel(all, id, passage.frames)
-    :program(id) => position(lenders, id) is some(at) and passage.frames.to <= lenders[at].length
+  reaches(all, lenders, passage.source, passage.frames.to)
+    and (passage.second is none
+      or (passage.second is some(it)
+        and reaches(all, lenders, it.source, it.from + passage.frames.size())))
+}
+
+fn reaches(all: Records, lenders: [Program], source: Source, end: Int) -> Bool {
+  match source {
+    :reel(id) => is_on_reel(all, id, end)
+    :program(id) => position(lenders, id) is some(at) and end <= lenders[at].length
     :unidentified => true
   }
 }
@@ -110,14 +117,15 @@ pub fn Register.of(take all: Records) -> Register {
   Register { records: all }
 }
 
-// In a register, a borrowed frame comes from just where that frame of its lender does. So the order
-// that `origin` relies on never hides a source.
-pub proof fn a_loan_has_its_lenders_origin(register: Register, lender: Program, frame: Int) {
+// In a register, a borrowed frame has just the pictures of that frame of its lender. So the order
+// that `pictures` relies on never hides a source.
+pub proof fn a_loan_has_its_lenders_pictures(register: Register, lender: Program, frame: Int) {
   spec programs = register.records.programs
 
   require programs.has(lender)
 
-  claim origin_in(programs, :program(lender.id), frame) == origin(programs, lender.passages, frame)
+  claim pictures_in(programs, :program(lender.id), frame)
+    == pictures(programs, lender.passages, frame).map(it => it.lent_by(lender.id, frame))
 
   at = position(programs, lender.id) else return
   tracing.later_programs_are_ignored(programs, at, lender.passages, frame)
@@ -169,15 +177,23 @@ fn check_program(all: Records, lenders: [Program], program: Program) {
 
   if program.logged_length() > program.length { fail Fault.overfull(program.title) }
   for passage in program.passages {
-    length = match passage.source {
-      :reel(id) => all.reel(id)?.length
-      :program(id) => position(lenders, id).map(at => lenders[at].length)
-      :unidentified => continue
+    check_source(all, lenders, passage.source, passage.frames.to, program.title)
+    if passage.second is some(it) {
+      check_source(all, lenders, it.source, it.from + passage.frames.size(), program.title)
     }
-
-    end = length else fail Fault.missing_link(program.title)
-    if passage.frames.to > end { fail Fault.past_the_end(program.title) }
   }
+}
+
+fn check_source(all: Records, lenders: [Program], source: Source, end: Int, title: Str) {
+  claim succeeds == reaches(all, lenders, source, end)
+
+  length = match source {
+    :reel(id) => all.reel(id)?.length
+    :program(id) => position(lenders, id).map(at => lenders[at].length)
+    :unidentified => return
+  }
+
+  if end > (length else fail Fault.missing_link(title)) { fail Fault.past_the_end(title) }
 }
 
 // Puts each program after all those that it borrows from, which is impossible if they form a loop.
@@ -247,7 +263,7 @@ fn lenders_first(programs: [Program]) -> List<Program> {
 pub spec fn are_in_order(programs: [Program]) -> Bool {
   every at, program in programs {
     every later in at..programs.size {
-      every passage in program.passages { passage.source != :program(programs[later].id) }
+      every passage in program.passages { not passage.draws_on(:program(programs[later].id)) }
     }
   }
 }
@@ -268,6 +284,16 @@ proof fn any_order_will_do(valid: Register, all: Records) {
     every passage in program.passages {
       if passage.source is :program(id) {
         any lender in all.programs { lender.id == id and passage.frames.to <= lender.length }
+      }
+    }
+  }
+
+  prove every program in valid.records.programs {
+    every passage in program.passages {
+      if passage.second is some(it) and it.source is :program(id) {
+        any lender in all.programs {
+          lender.id == id and it.from + passage.frames.size() <= lender.length
+        }
       }
     }
   }
@@ -296,5 +322,8 @@ spec fn are_placed(ordered: [Program], programs: [Program], waiting: Set<Program
 }
 
 fn borrows_from_any(program: Program, ids: Set<ProgramId>) -> Bool {
-  program.passages.any(passage => passage.source is :program(id) and ids.has(id))
+  program.passages.any(
+    passage => (passage.source is :program(id) and ids.has(id))
+      or (passage.second?.source is some(:program(other)) and ids.has(other))
+  )
 }

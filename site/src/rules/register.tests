@@ -1,5 +1,5 @@
 import ./fixtures { as_saved, lender, license, program, reel, span, streaming, with_reel }
-import ./records { OwnerId }
+import ./records { OwnerId, Second }
 import ./terms { years }
 
 test "lenders are put first, so a long chain of borrowing traces to its reel" {
@@ -87,6 +87,10 @@ type Damage =
   | no_lender
   | no_reel_owner
   | no_licensor
+  | second_past_reel
+  | second_past_lender
+  | second_loop
+  | no_second_reel
   | late_reel
   | late_program
 
@@ -107,6 +111,13 @@ test "records that are refused as a backup are refused from storage too" {
     :no_lender => all.programs[1].passages[0].source = lender(8)
     :no_reel_owner => all.reels[0].owner = OwnerId(8)
     :no_licensor => all.licenses[0].owner = OwnerId(8)
+    :second_past_reel => all.programs[0].passages[0].second = Second { source: reel(7), from: 51 }
+    :second_past_lender => all.programs[1].passages[0].second = Second {
+      source: lender(1),
+      from: 46,
+    }
+    :second_loop => all.programs[0].passages[1].second = Second { source: lender(2), from: 0 }
+    :no_second_reel => all.programs[0].passages[0].second = Second { source: reel(8), from: 0 }
     :late_reel => all.reels[0].start = timecode.max_frame - 99
     :late_program => all.programs[0].start = timecode.max_frame - 54
   }

@@ -82,7 +82,10 @@ pub fn starts(all: Records) -> Map<Source, Int> {
 pub fn is_relabeled(all: Records, change: Change, seen_starts: Map<Source, Int>) -> Bool {
   typed_in: List<Source> = match change {
     :put_license(license) => [:reel(license.reel)]
-    :edit_program(_, :put_passage(passage)) => [passage.source]
+    :edit_program(_, :put_passage(passage)) => [
+      passage.source,
+      passage.second?.source else :unidentified,
+    ]
     else => []
   }
 

@@ -2,66 +2,43 @@
 import ./records { Passage, Program, ProgramId, ReelId, Source }
 import ./spans { Span }
 
-// This defines where a frame comes from: a reel and a frame of it, or none if nobody knows. A
-// lender borrows only from the programs before it in `lenders`, which is how the register orders
-// them.
-pub spec fn origin(lenders: [Program], passages: [Passage], frame: Int) -> (ReelId, Int)? {
-  decreases (lenders.size, passages.size)
+// One of the pictures in a frame. Its origin is a reel and a frame of it, or none if nobody knows.
+// It came through these frames of these lenders, of which the nearest is first.
+pub spec data Picture { origin: (ReelId, Int)?, via: [(ProgramId, Int)] = [] }
 
-  first = try passages.first()
-  size = first.frames.to - first.frames.from
-  if frame >= size { return origin(lenders, passages[1..], frame - size) }
-  origin_in(lenders, first.source, first.frames.from + frame)
+pub spec fn Picture.lent_by(self, lender: ProgramId, frame: Int) -> Picture {
+  Picture { origin: @origin, via: [(lender, frame)] + @via }
 }
 
-pub spec fn origin_in(lenders: [Program], source: Source, frame: Int) -> (ReelId, Int)? {
+// This defines what a frame shows. That's one picture, or more where a passage has a second source.
+// A lender borrows only from the programs before it in `lenders`, which is how the register orders
+// them.
+pub spec fn pictures(lenders: [Program], passages: [Passage], frame: Int) -> [Picture] {
+  decreases (lenders.size, passages.size)
+  claim result.size > 0
+
+  first = passages.first() else return [Picture { origin: none }]
+  size = first.frames.to - first.frames.from
+  if frame >= size { return pictures(lenders, passages[1..], frame - size) }
+  own = pictures_in(lenders, first.source, first.frames.from + frame)
+  second = first.second else return own
+  own + pictures_in(lenders, second.source, second.from + frame)
+}
+
+pub spec fn pictures_in(lenders: [Program], source: Source, frame: Int) -> [Picture] {
   decreases (lenders.size, 0)
+  claim result.size > 0
 
   match source {
-    :unidentified => none
-    :reel(reel) => (reel, frame)
-    :program(id) => {
-      at = try position(lenders, id)
-      origin(lenders[..at], lenders[at].passages, frame)
-    }
+    :reel(reel) => [Picture { origin: (reel, frame) }]
+    :program(id) if position(lenders, id) is some(at) =>
+      pictures(lenders[..at], lenders[at].passages, frame).map(it => it.lent_by(id, frame))
+    else => [Picture { origin: none }]
   }
-}
-
-// This defines the lenders that a frame comes through, and its frame in each. The nearest is at
-// depth 0, and past the last there's none.
-pub spec fn lender_at(
-  lenders: [Program],
-  passages: [Passage],
-  frame: Int,
-  depth: Size,
-) -> (ProgramId, Int)? {
-  decreases (lenders.size, passages.size)
-
-  first = try passages.first()
-  size = first.frames.to - first.frames.from
-  if frame >= size {
-    return lender_at(lenders, passages[1..], frame - size, depth)
-  }
-
-  lender_in(lenders, first.source, first.frames.from + frame, depth)
-}
-
-pub spec fn lender_in(
-  lenders: [Program],
-  source: Source,
-  frame: Int,
-  depth: Size,
-) -> (ProgramId, Int)? {
-  decreases (lenders.size, 0)
-
-  :program(id) = source else return none
-  at = try position(lenders, id)
-  if depth == 0 { return (id, frame) }
-  lender_at(lenders[..at], lenders[at].passages, frame, depth - 1)
 }
 
 pub fn position(programs: [Program], id: ProgramId) -> Size? {
-  // `origin` rests on this, so a slip here would otherwise change what the trace is proved to do.
+  // `pictures` rests on this, so a slip here would otherwise change what the trace is proved to do.
   claim if result is some(at) { at < programs.size and programs[at].id == id }
   claim every earlier in programs[..result else programs.size] { earlier.id != id }
 
@@ -86,72 +63,70 @@ pub fn Shot.reel_frames(self) -> Span {
 // Where the shot says that one of its frames comes from.
 pub spec fn Shot.origin_of(self, frame: Int) -> (ReelId, Int)? { (try @reel, frame + @offset) }
 
+pub spec fn Shot.picture(self, frame: Int) -> Picture {
+  Picture { origin: @origin_of(frame), via: @via.map(hop => (hop.program, frame + hop.offset)) }
+}
+
+pub spec fn Shot.is_part_of(self, whole: Shot) -> Bool {
+  self == Shot { ..whole, frames: @frames }
+    and whole.frames.from <= @frames.from < @frames.to <= whole.frames.to
+}
+
+// The pictures that these shots say a frame has.
+pub spec fn shown(shots: [Shot], frame: Int) -> [Picture] {
+  shots.flat_map(shot => if shot.frames.has(frame) { [shot.picture(frame)] } else { [] })
+}
+
+// The shot names the right frames of the right lenders and reel, for one of the pictures there.
 pub spec fn is_exact(shot: Shot, lenders: [Program], passages: [Passage]) -> Bool {
   every frame in shot.frames.from..shot.frames.to {
-    shot.origin_of(frame) == origin(lenders, passages, frame)
+    pictures(lenders, passages, frame).has(shot.picture(frame))
   }
 }
 
-pub spec fn Shot.lender_of(self, frame: Int, depth: Size) -> (ProgramId, Int)? {
-  hop = try @via.get(depth)
-  (hop.program, frame + hop.offset)
-}
-
-pub spec fn has_true_lenders(shot: Shot, lenders: [Program], passages: [Passage]) -> Bool {
-  every frame in shot.frames.from..shot.frames.to {
-    every depth: Size {
-      shot.lender_of(frame, depth) == lender_at(lenders, passages, frame, depth)
-    }
-  }
-}
-
-// The shots run from `from` to `to`, and each begins just where the one before it ends.
-pub spec fn fill(shots: [Shot], from: Int, to: Int) -> Bool {
-  if shots.is_empty() { return to <= from }
-  shots[0].frames.from == from
-    and shots[shots.size - 1].frames.to == to
-    and (every i in 1..shots.size { shots[i - 1].frames.to == shots[i].frames.from })
-    and (every shot in shots { from <= shot.frames.from < shot.frames.to <= to })
-}
-
+// Shots overlap where a frame has several pictures. Those of a passage's second source come after
+// its own.
 pub fn trace(lenders: [Program], program: Program) -> List<Shot> {
-  claim fill(result, 0, program.length)
+  claim every shot in result { 0 <= shot.frames.from < shot.frames.to <= program.length }
   claim every frame in 0..program.length {
-    any shot in result { shot.frames.has(frame) }
+    shown(result, frame) == pictures(lenders, program.passages, frame)
   }
-
-  claim every shot in result { is_exact(shot, lenders, program.passages) }
-  claim every shot in result { has_true_lenders(shot, lenders, program.passages) }
 
   trace_part(lenders, program.passages, Span { from: 0, to: program.length })
 }
 
 fn trace_part(lenders: [Program], passages: [Passage], wanted: Span) -> List<Shot> {
   require 0 <= wanted.from
-  claim fill(result, wanted.from, wanted.to)
-  claim every shot in result { is_exact(shot, lenders, passages) }
-  claim every shot in result { has_true_lenders(shot, lenders, passages) }
+  claim every shot in result {
+    wanted.from <= shot.frames.from < shot.frames.to <= wanted.to
+  }
+
+  claim every frame in wanted.from..wanted.to {
+    shown(result, frame) == pictures(lenders, passages, frame)
+  }
 
   var shots = List<Shot>(), start = 0
   for done, passage in passages {
-    invariant start >= 0 and fill(shots, wanted.from, min(start, wanted.to))
-    invariant every frame in start..wanted.to {
-      origin(lenders, passages, frame) == origin(lenders, passages[done..], frame - start)
+    invariant start >= 0
+    invariant every shot in shots {
+      wanted.from <= shot.frames.from < shot.frames.to <= min(start, wanted.to)
     }
 
     invariant every frame in start..wanted.to {
-      every depth: Size {
-        lender_at(lenders, passages, frame, depth)
-          == lender_at(lenders, passages[done..], frame - start, depth)
-      }
+      pictures(lenders, passages, frame) == pictures(lenders, passages[done..], frame - start)
     }
 
-    invariant every shot in shots { has_true_lenders(shot, lenders, passages) }
+    invariant every frame in wanted.from..min(start, wanted.to) {
+      shown(shots, frame) == pictures(lenders, passages, frame)
+    }
 
     end = start + passage.frames.size()
     frames = Span { from: start, to: end }.within(wanted)
     if not frames.is_empty() {
       shots.append(trace_source(lenders, passage.source, frames, passage.frames.from - start))
+      if passage.second is some(second) {
+        shots.append(trace_source(lenders, second.source, frames, second.from - start))
+      }
     }
 
     start = end
@@ -164,21 +139,14 @@ fn trace_part(lenders: [Program], passages: [Passage], wanted: Span) -> List<Sho
 }
 
 // Traces frames that are all from one source, where each is found `offset` frames further on.
-fn trace_source(lenders: [Program], source: Source, frames: Span, offset: Int) -> List<Shot> {
+pub fn trace_source(lenders: [Program], source: Source, frames: Span, offset: Int) -> List<Shot> {
   require not frames.is_empty() and frames.from + offset >= 0
-  claim fill(result, frames.from, frames.to)
   claim every shot in result {
-    every frame in shot.frames.from..shot.frames.to {
-      shot.origin_of(frame) == origin_in(lenders, source, frame + offset)
-    }
+    frames.from <= shot.frames.from < shot.frames.to <= frames.to
   }
 
-  claim every shot in result {
-    every frame in shot.frames.from..shot.frames.to {
-      every depth: Size {
-        shot.lender_of(frame, depth) == lender_in(lenders, source, frame + offset, depth)
-      }
-    }
+  claim every frame in frames.from..frames.to {
+    shown(result, frame) == pictures_in(lenders, source, frame + offset)
   }
 
   match source {
@@ -193,10 +161,9 @@ fn trace_source(lenders: [Program], source: Source, frames: Span, offset: Int) -
 
 // A lender's shot, as its borrower counts frames.
 fn Shot.borrowed(self, lender: Hop) -> Shot {
-  claim result.via.size == @via.size + 1 and result.via[0] == lender
-  claim every depth in 1..result.via.size {
-    result.via[depth].program == @via[depth - 1].program
-      and result.via[depth].offset == @via[depth - 1].offset + lender.offset
+  claim every frame: Int {
+    result.picture(frame)
+      == @picture(frame + lender.offset).lent_by(lender.program, frame + lender.offset)
   }
 
   var via: List<Hop> = [lender]
@@ -218,10 +185,12 @@ pub proof fn later_programs_are_ignored(
 ) {
   require count <= lenders.size
   require every passage in passages {
-    if passage.source is :program(id) { position(lenders[..count], id) is not none }
+    every id: ProgramId {
+      if passage.draws_on(:program(id)) { position(lenders[..count], id) is not none }
+    }
   }
 
-  claim origin(lenders[..count], passages, frame) == origin(lenders, passages, frame)
+  claim pictures(lenders[..count], passages, frame) == pictures(lenders, passages, frame)
 
   first = passages.first() else return
   later_programs_are_ignored(
