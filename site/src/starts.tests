@@ -136,3 +136,17 @@ test "a form that's open when its source's start changes never saves other foota
     expect tab.value("In point") == "00:01:00:00"
   }
 }
+
+test "a second source counts from its own start" {
+  tab = open_with_starts("/programs/4")
+  tab.click("Edit passage 2")
+  tab.type("Second source", "Reel C-58 The great storm")
+  tab.type("Second in point", "00:59:59:24")
+  tab.click("Save")
+  expect problem(tab) == "The second source starts at 01:00:00:00."
+  tab.type("Second in point", "01:00:10:00")
+  tab.click("Save")
+  expect tab.texts(css(".passage"))[1].ends_with("01:00:10:00 – 01:01:10:00")
+  tab.click("Edit passage 2")
+  expect tab.value("Second in point") == "01:00:10:00"
+}

@@ -1,9 +1,9 @@
 import ../archive
 import ../parts/timecode_fields { StretchFields, TimecodeField }
 import ../rules/changes { Change }
-import ../rules/drafts { StretchDraft, read_length }
+import ../rules/drafts { StretchDraft, read_length, read_second }
 import ../rules/reading { Reading }
-import ../rules/records { Passage, PassageId, Program, ProgramId, Records, Source }
+import ../rules/records { Passage, PassageId, Program, ProgramId, Records, Second, Source }
 import ../rules/spans { Span }
 import ../rules/timecode { Frame, Stretch, format, format_length }
 import ../wording
@@ -63,9 +63,12 @@ pub view PassageForm(within: ProgramId, id: PassageId, on.close) {
   var stretch = @saved.map(it => StretchDraft.of(it.frames, archive.records.start_of(it.source)))
     else StretchDraft {}
   var length_text = @saved.map(it => format(it.frames.size())) else ""
+  var second_picked = @saved?.second.map(it => option_value(it.source)) else ""
+  var second_text = @saved?.second.map(it => format(archive.records.start_of(it.source) + it.from)) else ""
   var filler = PassageId(archive.new_id())
   live choices = choices_for(archive.records, within)
   live choice = @choices.first_where(it => option_value(it.source) == @picked)
+  live second_choice = @choices.first_where(it => option_value(it.source) == @second_picked)
   live room = @program.map(it => it.length - it.logged_length() + (@saved?.frames.size() else 0))
 
   // Footage with no source has no in or out point, only a length.
@@ -77,14 +80,21 @@ pub view PassageForm(within: ProgramId, id: PassageId, on.close) {
 
   fn entry() -> Reading<Change> {
     chosen = @choice else return :incomplete("Choose where the passage comes from.")
-    match read_frames(chosen) {
-      :complete(frames) => :complete(:edit_program(within, :put_passage(Passage {
-        id,
-        source: chosen.source,
-        frames,
-      })))
-      :incomplete(advice) => :incomplete(advice)
+    var passage = match read_frames(chosen) {
+      :complete(frames) => Passage { id, source: chosen.source, frames }
+      :incomplete(advice) => return :incomplete(advice)
     }
+
+    if not @second_picked.is_empty() {
+      other = @second_choice else return :incomplete("Choose the second source again, or “None”.")
+      text = if other.source == :unidentified { "0" } else { @second_text }
+      match read_second(text, passage.frames.size(), other.start, other.length) {
+        :complete(from) => passage.second = Second { source: other.source, from }
+        :incomplete(advice) => return :incomplete(advice)
+      }
+    }
+
+    :complete(:edit_program(within, :put_passage(passage)))
   }
 
   <RecordDialog
@@ -93,15 +103,7 @@ pub view PassageForm(within: ProgramId, id: PassageId, on.close) {
     removal={:edit_program(within, :remove_passage(id, @filler))}
     on.close={on.close()}
   >
-    <label>
-      "Source"
-      <select value={edit @picked}>
-        <option value="">"Choose a reel or a program"</option>
-        for it in @choices key option_value(it.source) {
-          <option value={option_value(it.source)}>{it.label}</option>
-        }
-      </select>
-    </label>
+    <SourceSelect label="Source" blank="Choose a reel or a program" choices={@choices} picked={edit @picked}/>
     if @choice?.source is some(:unidentified) {
       <TimecodeField label="Length" text={edit @length_text}/>
     } else {
@@ -110,6 +112,11 @@ pub view PassageForm(within: ProgramId, id: PassageId, on.close) {
         "These are timecodes in the source. The out point is the first frame that's left out."
       </small>
     }
+    <SourceSelect label="Second source" blank="None" choices={@choices} picked={edit @second_picked}/>
+    if @second_choice is some(other) and other.source != :unidentified {
+      <TimecodeField label="Second in point" text={edit @second_text}/>
+    }
+    <small>"A second source shows for the whole passage too, as in a dissolve or a wipe."</small>
     if @choice is some(chosen) and read_frames(chosen) is :complete(frames) {
       if @room is some(room) and frames.size() > room {
         <p class="alert">"This makes the program {format_length(frames.size() - room)} longer."</p>
@@ -119,4 +126,16 @@ pub view PassageForm(within: ProgramId, id: PassageId, on.close) {
       }
     }
   </RecordDialog>
+}
+
+view SourceSelect(label: Str, blank: Str, choices: List<Choice>, edit picked: Text) {
+  <label>
+    {label}
+    <select value={edit @picked}>
+      <option value="">{blank}</option>
+      for it in choices key option_value(it.source) {
+        <option value={option_value(it.source)}>{it.label}</option>
+      }
+    </select>
+  </label>
 }

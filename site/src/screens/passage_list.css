@@ -3,4 +3,5 @@
 
 @media (min-width: 64rem) {
   .passage { grid-template-columns: 13rem minmax(0, 2fr) minmax(0, 4fr) }
+  .layer { grid-column: 2 }
 }

@@ -6,23 +6,39 @@ import ../forms/agreement
 import ../forms/open_form
 import ../parts/buttons { AddButton, EditButton }
 import ../rules/changes { Change }
-import ../rules/records { Passage, PassageId, Program }
+import ../rules/records { Passage, PassageId, Program, Source }
 import ../rules/spans { Span }
 import ../rules/timecode { format_length, format_span }
 import ../rules/tracing { Shot }
 import ../wording
 
+// One of a passage's sources, its frames there, and the shots that they trace to.
+data Layer { source: Source, frames: Span, shots: List<Shot> }
+
 // A passage with its place in the program.
-data Placed { number: Int, passage: Passage, frames: Span, shots: List<Shot> }
+data Placed { number: Int, passage: Passage, frames: Span, layers: List<Layer> }
+
+fn layer(lenders: [Program], source: Source, frames: Span) -> Layer {
+  Layer { source, frames, shots: tracing.trace_source(lenders, source, frames, 0) }
+}
 
 fn place_passages(lenders: [Program], program: Program) -> List<Placed> {
-  traced = tracing.trace(lenders, program)
   var placed = List<Placed>(), start = 0
   for i, passage in program.passages {
-    frames = Span { from: start, to: start + passage.frames.size() }
-    shots = traced.filter(shot => shot.frames.overlaps(frames))
-    placed.push(Placed { number: i + 1, passage, frames, shots })
-    start = frames.to
+    size = passage.frames.size()
+    var layers: List<Layer> = [layer(lenders, passage.source, passage.frames)]
+    if passage.second is some(it) {
+      layers.push(layer(lenders, it.source, Span { from: it.from, to: it.from + size }))
+    }
+
+    placed.push(Placed {
+      number: i + 1,
+      passage,
+      frames: Span { from: start, to: start + size },
+      layers,
+    })
+
+    start += size
   }
 
   placed
@@ -69,26 +85,26 @@ pub view PassageList(program: Program) {
 }
 
 view PassageRow(placed: Placed, start: Int) {
-  live name = wording.source(archive.records, placed.passage.source)
-
   <div class="passage">
     <div class="lines">
       <span class="timecode">{format_span(placed.frames, start)}</span>
       <small>{format_length(placed.frames.size())}</small>
     </div>
-    <div class="lines">
-      match placed.passage.source {
-        :reel(id) => <a href="/reels/{Int(id)}">{@name}</a>
-        :program(id) => <span>"Borrowed from " <a href="/programs/{Int(id)}">{@name}</a></span>
-        :unidentified => <span class="danger">{@name}</span>
-      }
-      if placed.passage.source is not :unidentified {
-        <small class="timecode">
-          {wording.frames_in(archive.records, placed.passage.source, placed.passage.frames)}
-        </small>
-      }
-    </div>
-    if placed.passage.source is :program(_) { <Sources shots={placed.shots}/> }
+    for i, it in placed.layers key i {
+      name = wording.source(archive.records, it.source)
+      <div class="lines layer">
+        if i > 0 { <small>"At the same time"</small> }
+        match it.source {
+          :reel(id) => <a href="/reels/{Int(id)}">{name}</a>
+          :program(id) => <span>"Borrowed from " <a href="/programs/{Int(id)}">{name}</a></span>
+          :unidentified => <span class="danger">{name}</span>
+        }
+        if it.source is not :unidentified {
+          <small class="timecode">{wording.frames_in(archive.records, it.source, it.frames)}</small>
+        }
+      </div>
+      if it.source is :program(_) { <Sources shots={it.shots}/> }
+    }
   </div>
 }
 

@@ -163,3 +163,36 @@ test "a passage that's opened and saved is unchanged, whatever its source" {
   tab.click("Save")
   expect tab.is_visible("Saved the passage.") and tab.is_disabled("Undo")
 }
+
+test "a second source is added, changed and removed by hand" {
+  tab = open_tab("/programs/4")
+  tab.click("Edit passage 2")
+  tab.type("Second source", "Reel C-58 The great storm")
+  tab.click("Save")
+  expect problem(tab) == "Enter the second in point as a timecode."
+  tab.type("Second in point", "00:04:00:01")
+  tab.click("Save")
+  expect problem(tab) == "The second source ends at 00:05:00:00."
+  tab.type("Second in point", "4:00")
+  tab.click("Save")
+  own = "00:04:00:00 – 00:05:00:00 1 min A-12 The coast from the air 00:00:30:00 – 00:01:30:00"
+  expect tab.texts(css(".passage"))[1]
+    == "{own} At the same time C-58 The great storm 00:04:00:00 – 00:05:00:00"
+
+  tab.click("Edit passage 2")
+  expect tab.value("Second in point") == "00:04:00:00"
+  tab.type("Second source", "Borrow from Silver Harvest")
+  tab.click("Save")
+  expect tab.texts(css(".sources .lines"))
+    == ["H-03 Halvorsen home movies 00:00:50:00 – 00:01:50:00 via Silver Harvest"]
+
+  for (pick, rest) in [
+    ("Unidentified footage", " At the same time Unidentified footage"),
+    ("None", ""),
+  ] {
+    tab.click("Edit passage 2")
+    tab.type("Second source", pick)
+    tab.click("Save")
+    expect tab.texts(css(".passage"))[1] == "{own}{rest}"
+  }
+}
