@@ -33,3 +33,5 @@
   gap: 0.25rem 0.5rem;
   min-height: 1.75rem;
 }
+
+.several { font-weight: 600 }

@@ -16,8 +16,10 @@ pub view Trace(program: Program, gaps: List<Gap>) {
 
   // Until it's moved, the playhead rests on the first frame that needs attention.
   live frame = min(@sought else gaps.first()?.shot.frames.from else 0, program.length - 1)
-  live current =
-    @shots.find_where(it => it.frames.has(@frame)) else panic("every frame is in a shot")
+  live cuts = Set.of(@shots.map(it => it.frames.from)).keys().sorted()
+  live current = @cuts.find_last_where(it => it <= @frame) else panic("every frame is in a shot")
+  live showing = @shots.filter(it => it.frames.has(@frame))
+  live lacking = gaps.filter(it => it.shot.frames.has(@frame)).map(it => at_frame(it.shot, @frame))
 
   <section class="stack">
     <header class="section-head">
@@ -25,17 +27,13 @@ pub view Trace(program: Program, gaps: List<Gap>) {
         <h2>"Where the footage comes from"</h2>
         <p>"Drag along the film to follow any frame back to its reel."</p>
       </hgroup>
-      <button
-        class="ghost"
-        disabled={@current == 0}
-        on.click={@sought = @shots[@current - 1].frames.from}
-      >
+      <button class="ghost" disabled={@current == 0} on.click={@sought = @cuts[@current - 1]}>
         <Icon name={icons.skip_back}/>"Previous shot"
       </button>
       <button
         class="ghost"
-        disabled={@current == @shots.size - 1}
-        on.click={@sought = @shots[@current + 1].frames.from}
+        disabled={@current == @cuts.size - 1}
+        on.click={@sought = @cuts[@current + 1]}
       >
         "Next shot"<Icon name={icons.skip_forward}/>
       </button>
@@ -48,16 +46,26 @@ pub view Trace(program: Program, gaps: List<Gap>) {
       frame={@frame}
       on.seek={@sought = value}
     />
-    if @shots.get(@current) is some(shot) {
-      <div class="inspector">
+    <div class="inspector">
+      if @showing.size > 1 {
+        <p class="several">
+          "This frame has {@showing.size} pictures, and {if @lacking.is_empty() { "is" } else { "isn't" }} cleared."
+        </p>
+      }
+      for i, shot in @showing key i {
         <Lineage program={program} shot={shot} frame={@frame}/>
         <FrameLicenses
-          shot={Shot { ..shot, frames: Span { from: @frame, to: @frame + 1 } }}
-          is_cleared={not gaps.any(gap => gap.shot.frames.has(@frame))}
+          noun={if @showing.size > 1 { "picture" } else { "frame" }}
+          shot={at_frame(shot, @frame)}
+          is_cleared={not @lacking.has(at_frame(shot, @frame))}
         />
-      </div>
-    }
+      }
+    </div>
   </section>
+}
+
+fn at_frame(shot: Shot, frame: Int) -> Shot {
+  Shot { ..shot, frames: Span { from: frame, to: frame + 1 } }
 }
 
 view Lineage(program: Program, shot: Shot, frame: Int) {
@@ -83,14 +91,14 @@ view Step(name: Str, frame: Int?) {
   </li>
 }
 
-view FrameLicenses(shot: Shot, is_cleared: Bool) {
+view FrameLicenses(noun: Str, shot: Shot, is_cleared: Bool) {
   live licenses = coverage.licenses_on(archive.records.licenses, shot)
 
   <p class="frame-licenses">
     if is_cleared {
-      <span class="status success">"This frame is cleared."</span>
+      <span class="status success">"This {noun} is cleared."</span>
     } else {
-      <span class="status danger">"This frame isn't cleared."</span>
+      <span class="status danger">"This {noun} isn't cleared."</span>
     }
     <span class="muted">
       if @licenses.is_empty() { "It has no license." } else { "Its licenses:" }

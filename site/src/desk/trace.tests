@@ -1,5 +1,8 @@
 import test_tabs { css }
-import ../helpers { bar_place, open_desk }
+import ../helpers { bar_place, finding, open_desk }
+import ../rules/fixtures
+import ../rules/records { ProgramId, Second }
+import ../sample
 
 with test_tabs
 
@@ -73,4 +76,30 @@ test "the playhead follows a drag along the film" {
 
   // A pixel is about 20 frames.
   expect tab.value("Playhead").to_int() is some(13_460..=13_540)
+}
+
+// The Herring Years borrows Silver Harvest from 4:30 to 7:00, and here has Voices of the Quay over
+// it.
+test "a frame with two pictures traces to both, and each loan has a lane" {
+  var all = sample.archive().records
+  all.programs[2].passages[2].second = Second { source: :program(ProgramId(4)), from: 3750 }
+  all.programs.swap(2, 3)
+  tab = open_desk()
+  tab.store(:unsent, "register", fixtures.as_saved(all))
+  expect finding(tab) == "1 min 17 s 13 fr of 12 min must be cleared or cut, in 2 stretches."
+  expect tab.is_visible("This frame has 2 pictures, and isn't cleared.")
+  expect tab.texts(css(".lineage li:last-child"))
+    == ["C-58 The great storm 00:00:30:00", "R-114 Interviews on the quay 00:07:00:00"]
+  expect tab.texts(css(".frame-licenses .status"))
+    == ["This picture isn't cleared.", "This picture is cleared."]
+  expect tab.count(css(".thread")) == 2 and tab.count(css(".strip .is-under")) == 2
+  expect tab.texts(css(".lenders .lane"))
+    == ["Silver Harvest", "Voices of the Quay", "Coastal News No. 212"]
+  expect bar_place(tab, css(".loan", text: "Voices of the Quay")) == [37.5, 20.83]
+
+  // Both sources have a cut at 6:00, which is one stop.
+  tab.click("Next shot")
+  expect tab.is_visible("This frame has 2 pictures, and is cleared.")
+  tab.click("Next shot")
+  expect tab.texts(css(".lineage strong")) == ["00:07:00:00", "00:03:00:00"]
 }

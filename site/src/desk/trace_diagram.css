@@ -19,6 +19,9 @@
 .shot { background: var(--tone) }
 .strip .shot { inset-block: 13px; box-shadow: inset -1px 0 var(--film); color: #1b1815 }
 
+/* A frame's other pictures are a band below its first one's code. */
+.strip .shot.is-under { top: 62%; box-shadow: 0 -1px var(--film) }
+
 /* A reel's code that doesn't fit wraps out of sight, below an empty first line. */
 .strip .shot { flex-wrap: wrap }
 .strip .shot::before { content: ""; height: 100% }

@@ -8,7 +8,7 @@ import ../rules/spans { Span }
 import ../rules/timecode
 import ../rules/tracing { Shot }
 import ../wording
-import ./trace_layout { reel_x }
+import ./trace_layout { Loan, reel_x }
 
 const tone_count = 6
 
@@ -23,6 +23,7 @@ pub view TraceDiagram(
   live reels = trace_layout.reels_used(archive.records, shots)
   live middles =
     gaps.map(it => (percent(it.shot.frames.from, axis) + percent(it.shot.frames.to, axis)) / 2.0)
+  live middles_in_order = @middles.sorted()
 
   <div class="diagram">
     <Ruler start={start} length={axis.to}/>
@@ -34,7 +35,7 @@ pub view TraceDiagram(
           class="room"
           class.is-long={i + 1 >= 100}
           style.left="{@middles[i].round_to(2)}%"
-          style.width="{trace_layout.room_around(@middles, i).round_to(2)}%"
+          style.width="{trace_layout.room_around(@middles_in_order, @middles[i]).round_to(2)}%"
         >
           <button
             class="plain gap-number"
@@ -69,10 +70,12 @@ pub view TraceDiagram(
 }
 
 view ShotBars(shots: List<Shot>, reels: List<Reel>, axis: Span, has_labels: Bool) {
+  live rows = trace_layout.rows(shots.map(it => it.frames))
+
   for i, shot in shots key i {
     if reels.find_where(it => it.id == shot.reel) is some(index) {
-      <Bar class="shot tone-{index % tone_count}" span={shot.frames} axis={axis}>
-        if has_labels { <span>{reels[index].code}</span> }
+      <Bar class="shot tone-{index % tone_count}" class.is-under={@rows[i] > 0} span={shot.frames} axis={axis}>
+        if has_labels and @rows[i] == 0 { <span>{reels[index].code}</span> }
       </Bar>
     }
   }
@@ -85,17 +88,25 @@ view Lenders(shots: List<Shot>, gaps: List<Gap>, reels: List<Reel>, axis: Span, 
       <Bar class="is-gap" span={gap.shot.frames} axis={axis}/>
     }
     for depth in 0..(shots.map(shot => shot.via.size).max() else 0) {
-      <div class="lane">
-        for i, loan in trace_layout.loans(shots, depth) key i {
-          title = wording.source(archive.records, :program(loan.lender))
-          <Bar class="loan" span={loan.frames} axis={axis} data-tip="Borrowed from {title}">
-            <span>{title}</span>
-          </Bar>
-        }
-      </div>
+      <Loans loans={trace_layout.loans(shots, depth)} axis={axis}/>
     }
     <div class="playhead" style.left="{percent(frame, axis)}%"></div>
   </div>
+}
+
+view Loans(loans: List<Loan>, axis: Span) {
+  live rows = trace_layout.rows(loans.map(it => it.frames))
+
+  for row in 0..=(@rows.max() else 0) {
+    <div class="lane">
+      for i, loan in loans if @rows[i] == row key i {
+        title = wording.source(archive.records, :program(loan.lender))
+        <Bar class="loan" span={loan.frames} axis={axis} data-tip="Borrowed from {title}">
+          <span>{title}</span>
+        </Bar>
+      }
+    </div>
+  }
 }
 
 view Ribbons(shots: List<Shot>, gaps: List<Gap>, reels: List<Reel>, axis: Span, frame: Int) {
@@ -106,8 +117,8 @@ view Ribbons(shots: List<Shot>, gaps: List<Gap>, reels: List<Reel>, axis: Span, 
     for i, gap in gaps key i {
       <Ribbon shot={gap.shot} reels={reels} axis={axis} is_gap={true}/>
     }
-    if shots.first_where(it => it.frames.has(frame)) is some(shot)
-        and reels.find_where(it => it.id == shot.reel) is some(index) {
+    for i, shot in shots.filter(it => it.frames.has(frame)) key i {
+      index = reels.find_where(it => it.id == shot.reel) else continue
       <path
         class="thread"
         d={trace_layout.thread(percent(frame, axis), reel_x(reels, index, frame + shot.offset))}

@@ -22,10 +22,23 @@ pub fn loans(shots: [Shot], depth: Int) -> List<Loan> {
   for i, shot in shots {
     hop = shot.via.get(depth) else continue
     if i > 0 and shots[i - 1].via.starts_with(shot.via[..depth + 1]) {
-      found[found.size - 1].frames.to = shot.frames.to
+      edit frames = found[found.size - 1].frames
+      frames = Span { from: min(frames.from, shot.frames.from), to: max(frames.to, shot.frames.to) }
     } else {
       found.push(Loan { lender: hop.program, frames: shot.frames })
     }
+  }
+
+  found
+}
+
+// A row for each span, counted from 0, so that those that overlap are in different rows.
+pub fn rows(spans: [Span]) -> List<Int> {
+  var found = List<Int>(), ends = List<Int>()
+  for span in spans {
+    row = ends.find_where(end => end <= span.from) else ends.size
+    if row == ends.size { ends.push(span.to) } else { ends[row] = span.to }
+    found.push(row)
   }
 
   found
@@ -39,7 +52,8 @@ pub fn reel_x(reels: [Reel], index: Size, frame: Int) -> F64 {
 
 // How wide a label that's centered on one of these places may be, if the others' are too. They're
 // in order.
-pub fn room_around(places: [F64], at: Size) -> F64 {
+pub fn room_around(places: [F64], place: F64) -> F64 {
+  at = places.partition_point(it => it < place)
   before = if at > 0 { places[at] - places[at - 1] } else { 100.0 }
   after = if at + 1 < places.size { places[at + 1] - places[at] } else { 100.0 }
   min(before, after)
