@@ -52,3 +52,23 @@ pub fn with_reel(programs: List<Program>) -> Records {
 
 // The text of a saved register that has these records, whether or not they fit each other.
 pub fn as_saved(all: Records) -> Text { `{"records":` + json.encode(all) + "}" }
+
+// An edit list with sound, a dissolve, a hole and a clip name, for the sample archive.
+pub const harbor_lights = """
+  TITLE: Harbor Lights
+  FCM: NON-DROP FRAME
+
+  001  r-101   V   C        00:02:00:00 00:02:10:00 10:00:00:00 10:00:10:00
+  002  MUSIC   AA  C        00:00:00:00 00:00:40:00 10:00:00:00 10:00:40:00
+  003  H-03    B   C        00:00:52:12 00:01:02:12 10:00:10:00 10:00:20:00
+  004  H-03    V   C        00:01:02:12 00:01:02:12 10:00:20:00 10:00:20:00
+  004  A-12    V   D  025   00:03:00:00 00:03:10:00 10:00:20:00 10:00:30:00
+  005  AX      V   C        00:02:25:00 00:02:33:00 10:00:32:00 10:00:40:00
+  * FROM CLIP NAME: harvest.mov
+  """
+
+// That list, with one part of it written another way.
+pub fn harbor_lights_with(was: Str, now: Str) -> Text {
+  if harbor_lights.split_text(was).list().size != 2 { panic("“{was}” isn't there just once") }
+  harbor_lights.replace(was, now)
+}
