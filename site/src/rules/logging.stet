@@ -1,0 +1,158 @@
+// Turns an edit list into a program, given what each of its names stands for.
+import unicode
+import ./edit_list { Clip, EditList, Segment }
+import ./records { Passage, PassageId, Program, ProgramId, Records, Reel, ReelId, Second, Source }
+import ./spans { Span }
+import ./timecode { frames_per_second, max_frame }
+import ./tracing { Picture, pictures, pictures_in }
+
+// What a name stands for. It holds the record as the clerk saw it when she chose.
+pub type Choice = reel(Reel) | program(Program) | new_reel(Reel) | unidentified
+
+// A name that has no choice here is unidentified.
+pub type Choices = Map<Text, Choice>
+
+pub fn Choice.source(self) -> Source {
+  match self {
+    :reel(it) | :new_reel(it) => :reel(it.id)
+    :program(it) => :program(it.id)
+    :unidentified => :unidentified
+  }
+}
+
+// The timecodes that the source has.
+fn Choice.extent(self) -> Span? {
+  match self {
+    :reel(it) | :new_reel(it) => Span { from: it.start, to: it.start + it.length }
+    :program(it) => Span { from: it.start, to: it.start + it.length }
+    :unidentified => none
+  }
+}
+
+pub fn reels_coded(all: Records, name: Str) -> List<Reel> {
+  spelling = unicode.name_key(name)
+  all.reels.filter(it => unicode.name_key(it.code) == spelling)
+}
+
+pub fn first_choices(all: Records, list: EditList) -> Choices {
+  Map.of(list.names, name => match reels_coded(all, name) {
+    [only] => (name, Choice.reel(only))
+    else => (name, Choice.unidentified)
+  })
+}
+
+// A shot that stays unidentified uses none of the reel. If all of them do, the reel still needs a
+// length, and takes it from where the list says that they are.
+pub fn new_reel(list: EditList, name: Str, id: ReelId) -> Reel {
+  named = list.clips.filter(it => it.name == name)
+  usable = named.filter(
+    it => not it.has_speed_change
+      and it.source.size() == it.record.size()
+      and it.source.to <= max_frame
+  )
+  used = (if usable.is_empty() { named } else { usable }).map(it => it.source)
+  first = used.map(it => it.from).min() else panic("the list has no such name")
+  end = used.map(it => min(max(it.to, it.from + 1), max_frame)).max() else panic("it has a first")
+  start = first - first % (3600 * frames_per_second)
+  Reel { id, code: name, title: name, length: end - start, owner: none, start }
+}
+
+// Why some frames are unidentified.
+pub type Doubt = no_picture | speed_change | unequal_lengths | no_source | outside_source
+
+type Finding = found(source: Source, from: Int) | doubted(Doubt)
+
+// Finds a clip's first frame in its source, counted as the records count it.
+fn locate(clip: Clip, choices: Choices) -> Finding {
+  if clip.has_speed_change { return :doubted(:speed_change) }
+  if clip.source.size() != clip.record.size() { return :doubted(:unequal_lengths) }
+  choice = choices.get(clip.name) else return :doubted(:no_source)
+  extent = choice.extent() else return :doubted(:no_source)
+  if clip.source.from < extent.from or clip.source.to > extent.to {
+    return :doubted(:outside_source)
+  }
+
+  :found(choice.source(), clip.source.from - extent.from)
+}
+
+// This defines what a clip shows at a timecode of the program: the frame of its source that has the
+// list's timecode for it, or nothing known if there's any doubt of that.
+pub spec fn given_by(clip: Clip, choices: Choices, lenders: [Program], at: Int) -> [Picture] {
+  unknown = [Picture { origin: none }]
+  (source, start, length): (Source, Int, Int) = match choices.get(clip.name) {
+    some(:reel(it)) | some(:new_reel(it)) => (:reel(it.id), it.start, it.length)
+    some(:program(it)) => (:program(it.id), it.start, it.length)
+    else => return unknown
+  }
+
+  if clip.has_speed_change
+      or clip.source.to - clip.source.from != clip.record.to - clip.record.from
+      or not (start <= clip.source.from and clip.source.to <= start + length) {
+    return unknown
+  }
+
+  pictures_in(lenders, source, clip.source.from + (at - clip.record.from) - start)
+}
+
+// The pictures of all the clips that show at a timecode, with the incoming one's first.
+pub spec fn given_at(list: EditList, choices: Choices, lenders: [Program], at: Int) -> [Picture] {
+  showing = list.clips.filter(clip => clip.record.has(at))
+  if showing.is_empty() { return [Picture { origin: none }] }
+  showing.reversed().flat_map(clip => given_by(clip, choices, lenders, at))
+}
+
+pub fn program(list: EditList, choices: Choices, id: ProgramId, title: Str) -> Program {
+  claim result.start == list.record.from and result.start + result.length == list.record.to
+
+  // Every frame traces to exactly what the list gives it, whatever the lenders are cut from.
+  claim every lenders: List<Program> {
+    every frame in 0..result.length {
+      pictures(lenders, result.passages, frame)
+        == given_at(list, choices, lenders, result.start + frame)
+    }
+  }
+
+  passages =
+    List.filled_by(list.segments.size, i => passage_for(list.segments[i], choices, PassageId(i)))
+  Program { id, title, length: list.record.size(), passages, start: list.record.from }
+}
+
+fn passage_for(segment: Segment, choices: Choices, id: PassageId) -> Passage {
+  (source, from) = match segment.clips.last() {
+    some(clip) => footage_at(clip, choices, segment.record.from)
+    none => (Source.unidentified, 0)
+  }
+
+  var passage = Passage { id, source, frames: Span { from, to: from + segment.record.size() } }
+  if segment.clips is [outgoing, _] {
+    (other, at) = footage_at(outgoing, choices, segment.record.from)
+    passage.second = Second { source: other, from: at }
+  }
+
+  passage
+}
+
+fn footage_at(clip: Clip, choices: Choices, at: Int) -> (Source, Int) {
+  :found(source, from) = locate(clip, choices) else return (:unidentified, 0)
+  (source, from + (at - clip.record.from))
+}
+
+// An unidentified stretch, by the list's record timecodes. Time with no picture has no clip.
+pub data Unknown { record: Span, doubt: Doubt, clip: Clip? }
+
+pub fn unknowns(list: EditList, choices: Choices) -> List<Unknown> {
+  var found = List<Unknown>()
+  for clip in list.clips {
+    if locate(clip, choices) is :doubted(doubt) {
+      found.push(Unknown { record: clip.record, doubt, clip })
+    }
+  }
+
+  for it in list.segments {
+    if it.clips.is_empty() {
+      found.push(Unknown { record: it.record, doubt: :no_picture, clip: none })
+    }
+  }
+
+  found.sorted_by(it => it.record.from)
+}
