@@ -1,4 +1,5 @@
 // The changes that the clerk can make to the register.
+import ./logging { Choice }
 import ./records {
   License, LicenseId, Owner, OwnerId, Passage, PassageId, Program, ProgramId, Records, Reel, ReelId,
 }
@@ -13,6 +14,8 @@ pub type Change =
   | put_reel(Reel)
   | put_license(License)
   | add_program(Program)
+  // Adds a program that was logged with these choices, and the new reels among them.
+  | import_program(Program, List<Choice>)
   | edit_program(ProgramId, Edit)
   | remove_owner(OwnerId)
   | remove_reel(ReelId)
@@ -93,6 +96,7 @@ pub fn apply(before: Register, change: Change) -> Register {
       result.records.reels.has(it) == match change {
         :put_reel(reel) if reel.id == it.id => it == reel
         :remove_reel(id) if id == it.id => false
+        :import_program(_, choices) => was.reels.has(it) or choices.has(:new_reel(it))
         else => was.reels.has(it)
       }
     }
@@ -111,7 +115,7 @@ pub fn apply(before: Register, change: Change) -> Register {
   claim if succeeds {
     every it: Program {
       match change {
-        :add_program(program) if program.id == it.id =>
+        :add_program(program) | :import_program(program, _) if program.id == it.id =>
           result.records.programs.has(it) == (it == program) and not was.programs.has(it)
         :remove_program(id) if id == it.id => not result.records.programs.has(it)
         :edit_program(id, _) if id == it.id => true
@@ -120,7 +124,7 @@ pub fn apply(before: Register, change: Change) -> Register {
     }
   }
 
-  claim if succeeds and change is :add_program(program) {
+  claim if succeeds and change is :add_program(program) | :import_program(program, _) {
     result.records.programs == was.programs + [program]
   }
 
@@ -146,6 +150,10 @@ pub fn apply(before: Register, change: Change) -> Register {
     :put_reel(reel) => put(edit all.reels, reel, it => it.id == reel.id)
     :put_license(license) => put(edit all.licenses, license, it => it.id == license.id)
     :add_program(program) => all.programs.push(program)
+    :import_program(program, choices) => {
+      all.reels.append(logging.new_reels(choices))
+      all.programs.push(program)
+    }
     :edit_program(id, step) => {
       at = tracing.position(all.programs, id) else fail Fault.gone
       edit_program(edit all.programs[at], step)

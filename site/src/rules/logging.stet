@@ -41,6 +41,22 @@ pub fn first_choices(all: Records, list: EditList) -> Choices {
   })
 }
 
+// The same choice among the records as they are now, if it can still be made.
+pub fn Choice.brought_up_to(self, all: Records) -> Choice {
+  match self {
+    :reel(it) if all.reel(it.id) is some(now) => :reel(now)
+    :program(it) if all.program(it.id) is some(now) => :program(now)
+    :new_reel(it) if reels_coded(all, it.code).is_empty() => self
+    else => :unidentified
+  }
+}
+
+pub fn new_reels(choices: [Choice]) -> List<Reel> {
+  claim every reel: Reel { result.has(reel) == choices.has(:new_reel(reel)) }
+
+  choices.filter_map(choice => if choice is :new_reel(reel) { reel } else { none })
+}
+
 // A shot that stays unidentified uses none of the reel. If all of them do, the reel still needs a
 // length, and takes it from where the list says that they are.
 pub fn new_reel(list: EditList, name: Str, id: ReelId) -> Reel {

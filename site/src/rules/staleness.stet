@@ -1,5 +1,6 @@
 // A form holds a copy of its record, which another tab may have changed or deleted since.
 import ./changes { Change }
+import ./logging
 import ./records { License, Owner, Passage, Program, Records, Reel, Source }
 import ./register { Fault, Register }
 
@@ -21,7 +22,7 @@ pub fn subject(all: Records, change: Change) -> Record? {
         :move_passage(_, _) => none
       }
     }
-    :replace_all(_) => none
+    :import_program(_, _) | :replace_all(_) => none
   }
 }
 
@@ -61,13 +62,33 @@ pub fn apply_if_current(before: Register, change: Change, seen: Record?) -> Regi
     }
   }
 
+  // An import's sources are just as she saw them, and the codes of its new reels are free.
+  claim if succeeds and change is :import_program(_, choices) {
+    every choice in choices {
+      match choice {
+        :reel(it) => was.reels.has(it)
+        :program(it) => was.programs.has(it)
+        :new_reel(it) => logging.reels_coded(was, it.code).is_empty()
+        :unidentified => true
+      }
+    }
+  }
+
   // Otherwise it's the change as it would have been.
-  claim if subject(was, change) == seen and changes.apply(before, change) returns after {
+  claim if subject(was, change) == seen
+      and are_sources_current(was, change)
+      and changes.apply(before, change) returns after {
     succeeds and result == after
   }
 
   if subject(before.records, change) != seen { fail Fault.stale }
+  if not are_sources_current(before.records, change) { fail Fault.stale }
   changes.apply(before, change)
+}
+
+fn are_sources_current(all: Records, change: Change) -> Bool {
+  :import_program(_, choices) = change else return true
+  choices.all(it => it.brought_up_to(all) == it)
 }
 
 pub fn starts(all: Records) -> Map<Source, Int> {
