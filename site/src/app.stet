@@ -7,6 +7,7 @@ import ./forms/agreement
 import ./layout { Layout }
 import ./rules/changes
 import ./rules/staleness
+import ./screens/import_page
 import ./screens/licenses
 import ./screens/owners
 import ./screens/program_page

@@ -66,3 +66,10 @@ pub fn set_start(tab: BrowserTab, address: Str, start: Str) {
   tab.type("Start", start)
   tab.click("Save")
 }
+
+pub fn preview_list(tab: BrowserTab, text: Str) {
+  tab.visit("/programs")
+  tab.click("Import an edit list")
+  tab.add_file("list.edl", "text/plain", text.bytes)
+  tab.type(css("main input[type=file]"), "list.edl")
+}

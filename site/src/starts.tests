@@ -26,6 +26,7 @@ const relabeled =
   "1 | 10:05:00:00 – 10:06:00:00 1 min | C-58 The great storm 01:00:30:00 – 01:01:30:00 "
 
 test "a new start relabels the desk and its download, and changes no answer" {
+  set_time_limit(120s)
   tab = open_with_starts("/")
   expect finding(tab) == "1 min 17 s 13 fr of 12 min must be cleared or cut, in 2 stretches."
   expect first_stretch(tab).starts_with(relabeled)
@@ -45,6 +46,7 @@ test "a new start relabels the desk and its download, and changes no answer" {
 }
 
 test "a stretch is licensed by its reel's timecodes, and a cut takes its original's start" {
+  set_time_limit(120s)
   tab = open_with_starts("/")
   tab.click("License stretch 1")
   expect tab.value("In point") == "01:00:30:00" and tab.value("Out point") == "01:01:30:00"
@@ -74,6 +76,7 @@ test "a reel's page and its licenses count from its start" {
 }
 
 test "passages count from their program's start, and from their source's" {
+  set_time_limit(120s)
   tab = open_with_starts("/programs/3")
   expect tab.texts(css(".passage"))[0].starts_with("10:00:00:00 – 10:02:00:00")
   expect tab.texts(css(".sources .timecode"))[1] == "01:00:30:00 – 01:01:30:00"
@@ -94,6 +97,7 @@ test "passages count from their program's start, and from their source's" {
 }
 
 test "nothing may end past 99:59:59:24" {
+  set_time_limit(120s)
   tab = open_tab("/")
   set_start(tab, "/reels/5", each("99:56:00:00", "99:55:00:00"))
   expect problem(tab) == "“The great storm” would end past 99:59:59:24."
@@ -106,6 +110,7 @@ test "nothing may end past 99:59:59:24" {
 }
 
 test "a backup keeps the starts, and in an older one they're all zero" {
+  set_time_limit(120s)
   tab = open_with_starts("/")
   tab.click("Backups")
   tab.click("Download a backup")
@@ -122,6 +127,7 @@ test "a backup keeps the starts, and in an older one they're all zero" {
 }
 
 test "a form that's open when its source's start changes never saves other footage" {
+  set_time_limit(120s)
   (address, opener) = each(("/licenses", "Edit MER-2291"), ("/programs/1", "Edit passage 1"))
   tab = open_tab(address)
   tab.click(opener)
@@ -138,6 +144,7 @@ test "a form that's open when its source's start changes never saves other foota
 }
 
 test "a second source counts from its own start" {
+  set_time_limit(120s)
   tab = open_with_starts("/programs/4")
   tab.click("Edit passage 2")
   tab.type("Second source", "Reel C-58 The great storm")

@@ -2,6 +2,7 @@
 import locale
 import time { Date }
 import unicode
+import ./rules/events { Flaw, Refusal }
 import ./rules/outlets
 import ./rules/records { Program, ProgramId, Records, Source }
 import ./rules/register { Fault }
@@ -88,5 +89,21 @@ pub fn refusal(fault: Fault) -> Text {
     :gone => "That record has been deleted."
     :stale => "That record has been changed in another tab."
     :unreadable => "The saved register can't be read. Restore a backup first."
+  }
+}
+
+pub fn list_refusal(it: Refusal) -> Text {
+  :at(line, flaw) = it else return "The list has no picture."
+  "Line {line} {list_flaw(flaw)}."
+}
+
+fn list_flaw(it: Flaw) -> Text {
+  match it {
+    :unreadable => "can't be read as part of an event"
+    :drop_frame => "is drop-frame, and every list is read at 25 frames a second"
+    :frame_over_24 => "has a frame number over 24, and every list is read at 25 frames a second"
+    :key => "has a key (K), which can't be logged"
+    :long_transition => "has a transition that's longer than its incoming shot"
+    :overlaps(other) => "has a picture that overlaps an earlier one, on line {other}"
   }
 }

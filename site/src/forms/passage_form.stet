@@ -1,50 +1,13 @@
 import ../archive
+import ../parts/source_offers { Offer, offers_for, option_value }
 import ../parts/timecode_fields { StretchFields, TimecodeField }
 import ../rules/changes { Change }
 import ../rules/drafts { StretchDraft, read_length, read_second }
 import ../rules/reading { Reading }
-import ../rules/records { Passage, PassageId, Program, ProgramId, Records, Second, Source }
+import ../rules/records { Passage, PassageId, Program, ProgramId, Second }
 import ../rules/spans { Span }
-import ../rules/timecode { Frame, Stretch, format, format_length }
-import ../wording
+import ../rules/timecode { Stretch, format, format_length }
 import ./record_dialog { RecordDialog }
-
-data Choice { source: Source, label: Text, start: Frame, length: Int }
-
-fn choices_for(all: Records, within: ProgramId) -> List<Choice> {
-  reels = all.reels.map(it => Choice {
-    source: :reel(it.id),
-    label: "Reel {it.code} {it.title}",
-    start: it.start,
-    length: it.length,
-  })
-
-  names = wording.program_names(all.programs)
-  others = all.programs.filter(it => it.id != within)
-  lenders = others.map(it => Choice {
-    source: :program(it.id),
-    label: "Borrow from {names[it.id]}",
-    start: it.start,
-    length: it.length,
-  })
-
-  unknown = Choice {
-    source: :unidentified,
-    label: "Unidentified footage",
-    start: 0,
-    length: timecode.max_frame,
-  }
-
-  reels.sorted_by(it => it.label[..]) + lenders.sorted_by(it => it.label[..]) + [unknown]
-}
-
-fn option_value(source: Source) -> Text {
-  match source {
-    :reel(id) => "reel-{Int(id)}"
-    :program(id) => "program-{Int(id)}"
-    :unidentified => "unidentified"
-  }
-}
 
 fn shift_warning(program: Program, id: PassageId, length: Int) -> Text? {
   at = try program.passages.find_where(it => it.id == id)
@@ -66,13 +29,13 @@ pub view PassageForm(within: ProgramId, id: PassageId, on.close) {
   var second_picked = @saved?.second.map(it => option_value(it.source)) else ""
   var second_text = @saved?.second.map(it => format(archive.records.start_of(it.source) + it.from)) else ""
   var filler = PassageId(archive.new_id())
-  live choices = choices_for(archive.records, within)
+  live choices = offers_for(archive.records, within)
   live choice = @choices.first_where(it => option_value(it.source) == @picked)
   live second_choice = @choices.first_where(it => option_value(it.source) == @second_picked)
   live room = @program.map(it => it.length - it.logged_length() + (@saved?.frames.size() else 0))
 
   // Footage with no source has no in or out point, only a length.
-  fn read_frames(chosen: Choice) -> Reading<Stretch> {
+  fn read_frames(chosen: Offer) -> Reading<Stretch> {
     if chosen.source is not :unidentified { return @stretch.read(chosen.start, chosen.length) }
     to = read_length(@length_text) else return :incomplete("Enter its length as a timecode.")
     :complete(Span { from: 0, to })
@@ -128,7 +91,7 @@ pub view PassageForm(within: ProgramId, id: PassageId, on.close) {
   </RecordDialog>
 }
 
-view SourceSelect(label: Str, blank: Str, choices: List<Choice>, edit picked: Text) {
+view SourceSelect(label: Str, blank: Str, choices: List<Offer>, edit picked: Text) {
   <label>
     {label}
     <select value={edit @picked}>

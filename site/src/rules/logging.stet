@@ -21,7 +21,7 @@ pub fn Choice.source(self) -> Source {
 }
 
 // The timecodes that the source has.
-fn Choice.extent(self) -> Span? {
+pub fn Choice.extent(self) -> Span? {
   match self {
     :reel(it) | :new_reel(it) => Span { from: it.start, to: it.start + it.length }
     :program(it) => Span { from: it.start, to: it.start + it.length }

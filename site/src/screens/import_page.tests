@@ -1,0 +1,158 @@
+import test_tabs { BrowserTab, css, open_tab, role }
+import ../helpers { finding, open_desk, preview_list, problem, rows, set_start }
+import ../rules/fixtures { harbor_lights, harbor_lights_with }
+import ../sample
+
+with test_tabs
+
+const hole = "10:00:30:00 – 10:00:32:00 |  | There's no picture."
+
+fn open_preview(text: Str) -> BrowserTab {
+  tab = open_desk()
+  preview_list(tab, text)
+  tab.type("Source for harvest.mov", "Borrow from Silver Harvest")
+  tab
+}
+
+fn import_and_check(tab: BrowserTab) {
+  tab.click("Import")
+  tab.click("Check its rights")
+}
+
+fn unknowns(tab: BrowserTab) -> List<Text> { rows(tab, "Unidentified stretches") }
+
+fn stretches(tab: BrowserTab) -> List<Text> { rows(tab, "Stretches to clear or cut") }
+
+test "the preview matches the reels, leaves out the sound, and saves nothing" {
+  set_time_limit(120s)
+  tab = open_tab("/")
+  preview_list(tab, harbor_lights)
+  expect tab.value("Program title") == "Harbor Lights"
+  expect tab.texts(css(".stats dd")) == ["10:00:00:00", "40 s"]
+  expect tab.texts(css("[aria-label='Names in the list'] tbody tr > :not(:has(select))"))
+    == ["r-101", "10 s", "H-03", "11 s", "A-12", "10 s", "harvest.mov", "8 s"]
+  expect ["r-101", "H-03", "A-12", "harvest.mov"].map(it => tab.value("Source for {it}"))
+    == ["reel-1", "reel-4", "reel-6", "unidentified"]
+  expect unknowns(tab)
+    == [hole, "10:00:32:00 – 10:00:40:00 | harvest.mov, line 9 | Its name has no source."]
+
+  // Only a code that's free can be a new reel's.
+  expect tab.count(css("option[value=new]")) == 1
+  tab.type("Program title", " ")
+  tab.click("Import")
+  expect problem(tab) == "Give the program a title."
+  expect tab.stored(:unsent, "register") is none
+}
+
+test "an imported list is answered to the frame, and has a cleared cut" {
+  set_time_limit(120s)
+  tab = open_preview(
+    each(harbor_lights, harbor_lights.replace("\n", "\r\n"), harbor_lights_with(" D ", " W001 "))
+  )
+  expect unknowns(tab) == [hole]
+  tab.click("Import")
+  expect tab.is_visible("40 s from 10:00:00:00")
+  tab.click("Check its rights")
+  expect finding(tab) == "6 s of 40 s must be cleared or cut, in 3 stretches."
+  expect stretches(tab).map(it => it.cut_text(" Ask ").0) == [
+    "1 | 10:00:20:00 – 10:00:21:00 1 s | H-03 Halvorsen home movies 00:01:02:12 – 00:01:03:12"
+      + " | Streaming · United States · Jan 1, 2027 – Dec 31, 2030",
+    "2 | 10:00:30:00 – 10:00:32:00 2 s | No recorded source"
+      + " | Anything: no license is recorded Find and log its reel first | ",
+    "3 | 10:00:37:00 – 10:00:40:00 3 s"
+      + " | C-58 The great storm 00:00:30:00 – 00:00:33:00 via Silver Harvest › Coastal News No. 212"
+      + " | Streaming · United States, Australia · Jan 1, 2029 – Dec 31, 2030",
+  ]
+
+  tab.click("Make a cleared cut")
+  expect finding(tab) == "Every frame of its 34 s is licensed for this use."
+  expect tab.texts(css(".stamp")) == ["Cleared"]
+  expect tab.texts(css(".lineage strong"))[0] == "10:00:00:00"
+}
+
+test "a shot that's in doubt is unidentified, with its reason" {
+  set_time_limit(120s)
+  (was, now, why) = each(
+    ("\n002", "\nM2   r-101   050.0   00:02:00:00\n002", "Its event has a speed change (M2)."),
+    ("00:02:10:00", "00:02:20:00", "Its source and record lengths differ."),
+    ("00:02:00:00 00:02:10:00", "00:09:55:00 00:10:05:00", "It falls outside its source."),
+  )
+  tab = open_preview(harbor_lights_with(was, now))
+  expect unknowns(tab) == ["10:00:00:00 – 10:00:10:00 | r-101, line 4 | {why}", hole]
+  import_and_check(tab)
+  expect finding(tab) == "16 s of 40 s must be cleared or cut, in 4 stretches."
+  expect stretches(tab)[0].starts_with("1 | 10:00:00:00 – 10:00:10:00 10 s | No recorded source")
+}
+
+test "a list that's refused names its line, and leaves the register as it was" {
+  set_time_limit(120s)
+  tab = open_tab("/")
+  for (was, now, why) in [
+    ("NON-DROP", "DROP", "Line 2 is drop-frame"),
+    ("00:02:10:00", "00:02:10:29", "Line 4 has a frame number over 24"),
+    ("10:00:10:00 10:00:20:00", "10:00:09:00 10:00:19:00", "Line 6 has a picture that overlaps"),
+    ("D  025", "D 300", "Line 8 has a transition that's longer"),
+    (harbor_lights, "TITLE: Silence", "The list has no picture."),
+  ] {
+    preview_list(tab, harbor_lights_with(was, now))
+    expect problem(tab).starts_with("Nothing was imported. {why}")
+    expect not tab.is_visible(role(:button, "Import")) and tab.stored(:unsent, "register") is none
+  }
+}
+
+test "one Undo takes back an import and its new reel" {
+  set_time_limit(120s)
+  tab = open_desk()
+  preview_list(tab, """
+    001  BBC7  V  C  03:10:00:00 03:10:05:00 01:00:00:00 01:00:05:00
+    002  BBC7  V  C  03:02:00:00 03:02:04:00 01:00:05:00 01:00:09:00
+    003  BL    V  C  00:00:00:00 00:00:01:00 01:00:09:00 01:00:10:00
+    """)
+  tab.type("Program title", "Trailer")
+  tab.type("Source for BBC7", "A new reel")
+  tab.click("Import")
+  expect tab.is_visible("10 s from 01:00:00:00")
+  tab.click("Check its rights")
+  expect finding(tab) == "10 s of 10 s must be cleared or cut, in 3 stretches."
+  tab.click(css(".reels a"))
+  expect tab.is_visible("Reel BBC7 · 10 min 5 s from 03:00:00:00 · Owner unknown")
+  tab.click("Undo")
+  expect tab.stored(:unsent, "register") == fixtures.as_saved(sample.archive().records)
+}
+
+test "making the unmatched names new reels leaves every other choice alone" {
+  set_time_limit(120s)
+  tab = open_preview(harbor_lights_with("r-101", "BBC7"))
+  tab.type("Source for A-12", "Unidentified footage")
+  tab.click("Make all unmatched names new reels")
+  expect ["BBC7", "H-03", "A-12", "harvest.mov"].map(it => tab.value("Source for {it}"))
+    == ["new", "reel-4", "unidentified", "program-2"]
+  expect tab.is_disabled("Make all unmatched names new reels")
+}
+
+test "an import is refused if another tab has changed a source, and the choices are kept" {
+  set_time_limit(120s)
+  tab = open_preview(harbor_lights)
+  tab.type("Program title", "Lights")
+  if each(true, false) {
+    set_start(open_tab("/"), "/reels/1", "00:01:00:00")
+  } else {
+    var all = sample.archive().records
+    all.reels[0].start = 1500
+    tab.store(:unsent, "register", fixtures.as_saved(all), is_heard: false)
+  }
+
+  before = tab.stored(:unsent, "register")
+  tab.click("Import")
+  expect problem(tab)
+    .starts_with("Nothing was imported, because the source for “r-101” has been changed")
+  expect tab.stored(:unsent, "register") == before
+  expect tab.value("Source for harvest.mov") == "program-2"
+    and tab.value("Program title") == "Lights"
+  expect tab.is_visible("00:01:00:00 – 00:11:00:00")
+
+  // A second try goes by the new start.
+  import_and_check(tab)
+  tab.type("Playhead", "0")
+  expect tab.texts(css(".lineage li")) == ["Lights 10:00:00:00", "R-101 Harbor at dawn 00:02:00:00"]
+}
