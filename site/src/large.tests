@@ -1,7 +1,7 @@
 // A register of a realistic size.
 import json
 import test_tabs { css, open_tab }
-import ./helpers { add_owner, finding }
+import ./helpers { add_owner, finding, open_desk, preview_list }
 import ./rules/fixtures { lender, license, program, reel, span, with_reel }
 import ./rules/outlets { Outlet }
 import ./rules/records { Records, Reel, ReelId }
@@ -9,6 +9,7 @@ import ./rules/register { Register }
 import ./rules/rights { Rights }
 import ./rules/terms { years }
 import ./rules/territories { Territory }
+import ./rules/timecode { format }
 
 with test_tabs
 
@@ -72,4 +73,37 @@ test "a large register that an earlier version saved opens, and an edit to it st
 
   // A browser keeps about 5 MB, so the new countries mustn't make a Worldwide license any longer.
   expect (tab.stored(:unsent, "register") else "").size < saved.size + 100
+}
+
+// It has 2,000 events of two seconds, from 200 names. Every tenth comes in by a dissolve.
+fn long_list() -> Text {
+  var text = "TITLE: Long\n"
+  for i in 0..2000 {
+    (from, at) = (100 * i, 90_000 + 50 * i)
+    var kind = "C"
+    if i % 10 == 9 {
+      out = format(from - 50)
+      text += "{i + 1} TAPE{(i - 1) % 200} V C {out} {out} {format(at)} {format(at)}\n"
+      kind = "D 012"
+    }
+
+    times = [from, from + 50, at, at + 50].map(it => format(it)).join(" ")
+    text += "{i + 1} TAPE{i % 200} V {kind} {times}\n"
+  }
+
+  text
+}
+
+test "a list of 2,000 events is imported with 200 new reels, and none of it is cleared" {
+  set_time_limit(240s)
+  tab = open_desk()
+  preview_list(tab, long_list())
+  tab.click("Make all unmatched names new reels")
+  expect tab.is_visible("There are none.")
+  tab.click("Import")
+  expect tab.is_visible("1 h 6 min 40 s from 01:00:00:00")
+  tab.click("Check its rights")
+  tab.reload()
+  expect finding(tab).starts_with("1 h 6 min 40 s of 1 h 6 min 40 s must be cleared or cut")
+  expect tab.count(css(".reels li")) == 200
 }

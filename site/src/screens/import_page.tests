@@ -156,3 +156,68 @@ test "an import is refused if another tab has changed a source, and the choices 
   tab.type("Playhead", "0")
   expect tab.texts(css(".lineage li")) == ["Lights 10:00:00:00", "R-101 Harbor at dawn 00:02:00:00"]
 }
+
+test "both sources of a dissolve are listed, and the total counts its frames once" {
+  set_time_limit(120s)
+  tab = open_preview(
+    harbor_lights_with(
+      "A-12    V   D  025   00:03:00:00 00:03:10:00",
+      "N-2207  V   D  025   00:05:00:00 00:05:10:00",
+    )
+  )
+  import_and_check(tab)
+  expect finding(tab) == "15 s of 40 s must be cleared or cut, in 5 stretches."
+  expect stretches(tab)[..3].map(it => it.split('|').list()[..3].join("|")) == [
+    "1 | 10:00:20:00 – 10:00:21:00 1 s | N-2207 The fleet sails 00:05:00:00 – 00:05:01:00 ",
+    "2 | 10:00:20:00 – 10:00:21:00 1 s | H-03 Halvorsen home movies 00:01:02:12 – 00:01:03:12 ",
+    "3 | 10:00:21:00 – 10:00:30:00 9 s | N-2207 The fleet sails 00:05:01:00 – 00:05:10:00 ",
+  ]
+
+  tab.click("License stretch 2")
+  tab.type("Reference", "HAL-4")
+  tab.click("Save")
+  expect finding(tab) == "15 s of 40 s must be cleared or cut, in 3 stretches."
+  expect not stretches(tab).any(it => it.contains("H-03"))
+}
+
+test "a borrowed dissolve needs both its sources, until one is taken out of the lender" {
+  set_time_limit(120s)
+  tab = open_preview(harbor_lights)
+  tab.click("Import")
+  lender = tab.address()
+  tab.click("Programs")
+  tab.click("Add program")
+  tab.type("Program title", "Sting")
+  tab.type("Length", "2")
+  tab.click("Save")
+  tab.click("Add passage")
+  tab.type("Source", "Borrow from Harbor Lights")
+  tab.type("In point", "10:00:19:12")
+  tab.type("Out point", "10:00:21:12")
+  tab.click("Save")
+  tab.click("Check its rights")
+  [stretch] = stretches(tab) else panic("there isn't just one stretch")
+  expect stretch.starts_with(
+    "1 | 00:00:00:13 – 00:00:01:13 1 s | H-03 Halvorsen home movies 00:01:02:12 – 00:01:03:12 via"
+  )
+  expect tab.texts(css(".lineage")) == [
+    "Sting 00:00:00:13 Harbor Lights 10:00:20:00 A-12 The coast from the air 00:03:00:00",
+    "Sting 00:00:00:13 Harbor Lights 10:00:20:00 H-03 Halvorsen home movies 00:01:02:12",
+  ]
+
+  // The outgoing reel's page has the frames that run on, for the lender and for the borrower.
+  tab.visit("/reels/4")
+  for lane in [1, 2] {
+    expect tab.name_of(css(":nth-last-child({lane} of .used) .bar:last-child"))
+      == "00:01:02:12 – 00:01:03:12"
+  }
+
+  tab.visit(lender)
+  tab.click("Edit passage 3")
+  tab.type("Second source", "None")
+  tab.click("Save")
+  expect tab.has_text(css("dialog.confirm"), "Passages in “Sting” will trace")
+  tab.click("Correct the log")
+  tab.click("Clearance")
+  expect finding(tab) == "Every frame of its 2 s is licensed for this use."
+}
