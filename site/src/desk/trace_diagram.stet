@@ -31,6 +31,7 @@ pub view TraceDiagram(
       <ShotBars shots={shots} reels={@reels} axis={axis} has_labels={true}/>
       for i, gap in gaps key i {
         <Bar class="gap" span={gap.shot.frames} axis={axis}/>
+        if @middles[..i].has(@middles[i]) { continue }
         <div
           class="room"
           class.is-long={i + 1 >= 100}

@@ -51,11 +51,10 @@ pub fn reel_x(reels: [Reel], index: Size, frame: Int) -> F64 {
 }
 
 // How wide a label that's centered on one of these places may be, if the others' are too. They're
-// in order.
+// in order, and a place that's repeated has one label.
 pub fn room_around(places: [F64], place: F64) -> F64 {
-  at = places.partition_point(it => it < place)
-  before = if at > 0 { places[at] - places[at - 1] } else { 100.0 }
-  after = if at + 1 < places.size { places[at + 1] - places[at] } else { 100.0 }
+  before = places.get(places.partition_point(it => it < place) - 1).map(it => place - it) else 100.0
+  after = places.get(places.partition_point(it => it <= place)).map(it => it - place) else 100.0
   min(before, after)
 }
 

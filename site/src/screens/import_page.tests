@@ -173,6 +173,7 @@ test "both sources of a dissolve are listed, and the total counts its frames onc
     "3 | 10:00:21:00 – 10:00:30:00 9 s | N-2207 The fleet sails 00:05:01:00 – 00:05:10:00 ",
   ]
 
+  expect tab.texts(css(".diagram .gap-number")) == ["1", "3", "4", "5"]
   tab.click("License stretch 2")
   tab.type("Reference", "HAL-4")
   tab.click("Save")
@@ -195,6 +196,8 @@ test "a borrowed dissolve needs both its sources, until one is taken out of the 
   tab.type("In point", "10:00:19:12")
   tab.type("Out point", "10:00:21:12")
   tab.click("Save")
+  expect tab.texts(css(".sources .lines")).map(it => it.starts_with("At the same time H-03"))
+    == [false, false, true, false]
   tab.click("Check its rights")
   [stretch] = stretches(tab) else panic("there isn't just one stretch")
   expect stretch.starts_with(

@@ -3,3 +3,4 @@
 .stats { display: flex; gap: 2.5rem; margin: 0 }
 .stats dd { font-size: 1.25rem; white-space: nowrap }
 select { width: 100%; max-width: 26rem }
+.summary > button { align-self: end }

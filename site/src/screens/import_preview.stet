@@ -115,7 +115,7 @@ view Names(list: EditList, edit choices: Choices) {
               }
             </select>
             if choice.extent() is some(extent) {
-              <small class="timecode">{format_span(extent, 0)}</small>
+              <small>"It runs " <span class="timecode">{format_span(extent, 0)}</span></small>
             }
           </div>
         }
