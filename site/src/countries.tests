@@ -29,10 +29,13 @@ test "a license for Iceland clears Iceland, and no more of the rest of Europe" {
   amend("HAL-2", "Iceland")
   desk = open_desk()
   expect stretches_in(desk, "Iceland").is_empty()
-  for place in ["Hungary", "Rest of Europe"] {
+  for (place, lacking) in [
+    ("Hungary", "Hungary"),
+    ("Rest of Europe", "Rest of Europe except Iceland"),
+  ] {
     [stretch] = stretches_in(desk, place) else panic("there isn't just one stretch")
     expect stretch.starts_with("1 | 00:06:42:12 – 00:07:00:00")
-    expect stretch.contains("Hungary") and not stretch.contains("Iceland")
+    expect stretch.contains("| Streaming · {lacking} · ")
   }
 
   expect desk.texts(css(".tile.is-cleared")) == ["UK", "IE", "DE", "NL", "NO", "SE", "DK"]

@@ -422,25 +422,78 @@ pub spec fn are_apart(areas: [Area]) -> Bool {
   }
 }
 
-// Names the territories, or else the ones that are left out if that's much shorter.
-pub fn describe(chosen: [Territory]) -> Text {
-  named = as_areas(chosen)
-  if named.size <= 2 { return labels(named) }
+// Some territories, as the areas that they lie in and the parts of those that are left out.
+pub data Naming { named: List<Area>, excepted: List<Area> }
+
+pub fn naming(chosen: [Territory]) -> Naming {
+  claim every territory: Territory {
+    chosen.has(territory)
+      == ((any area in result.named { area.has(territory) })
+        and not any area in result.excepted { area.has(territory) })
+  }
+
+  claim are_apart(result.named) and are_apart(result.excepted)
+
+  plain = as_areas(chosen)
+  if plain.size <= 2 { return Naming { named: plain, excepted: [] } }
   is_chosen = marks(chosen)
-  left_out = as_areas(Territory.all.filter(territory => not is_chosen[Int(territory)]))
-  if weight(named) > weight(left_out) + 2 {
-    "Worldwide except {labels(left_out)}"
-  } else {
-    labels(named)
+  missing = Territory.all.filter(territory => not is_chosen[Int(territory)])
+  wholes = nearly_whole(is_chosen, marks(missing))
+  left_out = missing.filter(territory => wholes.any(area => area.has(territory)))
+  Naming { named: as_areas(left_out + chosen), excepted: as_areas(left_out) }
+}
+
+// The areas that it's shorter to name with their exceptions than part by part.
+fn nearly_whole(is_chosen: Marks, is_missing: Marks) -> List<Area> {
+  var wholes = List<Area>(), names = 0, missing_names = 0
+  for region in Region.all {
+    (parts, missing) = (areas_within(region, is_chosen), areas_within(region, is_missing))
+    var count = parts.size
+    saving = parts.count(is_from_rest) - missing.count(is_from_rest) - 1
+    if saving > 0 and Rest.all.first_where(it => it.region == region) is some(rest) {
+      wholes.push(:rest(rest))
+      count -= saving
+    }
+
+    // A handful of countries are clearer by name than as "Africa except Rest of Africa".
+    is_handful = count <= 8 and missing.any(it => it is :rest(_))
+    if 1 + missing.size < count and not is_handful {
+      wholes.push(:region(region))
+      count = 1 + missing.size
+    }
+
+    names += count
+    missing_names += missing.size
+  }
+
+  if names > missing_names + 2 { [:world] } else { wholes }
+}
+
+fn is_from_rest(area: Area) -> Bool { area is :single(it) and it.is_in_rest }
+
+fn Area.takes_in(self, part: Area) -> Bool {
+  match part {
+    :single(territory) => @has(territory)
+    :rest(rest) => self == :world or self == :region(rest.region)
+    else => self == :world
   }
 }
 
-// Countries from one “Rest of” entry count as one name, or those of Europe without Iceland would be
-// given as the world except everywhere else.
-fn weight(areas: [Area]) -> Int {
-  rests =
-    areas.filter_map(area => if area is :single(it) and it.is_in_rest { it.region } else { none })
-  areas.size - rests.size + Set.of(rests).size
+// Areas that have exceptions come last, so that no other name can be taken for an exception.
+pub fn describe(chosen: [Territory]) -> Text {
+  Naming { named, excepted } = naming(chosen)
+  var whole = List<Area>(), phrases = List<Text>()
+  for area in named {
+    left_out = excepted.filter(it => area.takes_in(it))
+    if left_out.is_empty() {
+      whole.push(area)
+    } else {
+      phrases.push("{area.label()} except {labels(left_out)}")
+    }
+  }
+
+  if not whole.is_empty() { phrases.insert(0, labels(whole)) }
+  phrases.join("; ")
 }
 
 fn labels(areas: [Area]) -> Text { areas.map(area => area.label()).join(", ") }
