@@ -1,6 +1,7 @@
 // Countries that have no tile of their own, from the license form to the desk's answer.
 import test_tabs { BrowserTab, css, open_tab }
 import ./helpers { add_territory, chips, open_desk, restore_from, rows }
+import ./rules/territories { Territory }
 
 with test_tabs
 
@@ -101,12 +102,37 @@ test "the desk and the license form both say which countries are in each “Rest
   expect tab.texts(css("dd")).is_empty() and tab.is_visible("Add a territory")
 }
 
-test "the dates stay in reach under the many chips that an exception leaves" {
+test "the dates stay in reach under many chips" {
   set_time_limit(120s)
   desk = open_desk()
   desk.resize(1280, 800)
-  for pick in ["Worldwide", "Except Russia"] { add_territory(desk, pick) }
+  for it in Territory.all.filter(it => it.is_in_rest and Int(it) % 10 == 0) {
+    add_territory(desk, it.label)
+  }
+
+  expect chips(desk).size > 20
   desk.scroll_by(css("html"), 0.0, -5000.0)
   desk.scroll_by(css("html"), 0.0, 500.0)
   expect desk.bounding_box("In perpetuity").y < 780.0
+}
+
+test "an exception has a chip of its own, and removing that puts the place back" {
+  set_time_limit(120s)
+  desk = open_desk()
+  for pick in ["Worldwide", "Except Russia"] { add_territory(desk, pick) }
+  expect chips(desk) == ["Worldwide", "Except Russia"]
+  add_territory(desk, "Except Europe")
+  expect chips(desk) == ["Worldwide", "Except Europe"]
+  desk.click("Remove: Except Europe")
+  expect chips(desk) == ["Worldwide"]
+  add_territory(desk, "Except Russia")
+  desk.click("Remove: Worldwide")
+  expect chips(desk).is_empty()
+
+  for pick in ["Europe", "Except France"] { add_territory(desk, pick) }
+  expect chips(desk) == ["Europe", "Except France"]
+  expect desk.is_visible("Streaming · Europe except France · Jan 1, 2027 – Dec 31, 2030")
+  desk.type("Add a territory", "Europe")
+  desk.press("enter")
+  expect chips(desk) == ["Europe"]
 }

@@ -7,6 +7,10 @@ import ../rules/territories { Rest, Territory, all_areas }
 
 fn as_option(pick: Pick) -> Option { Option { value: pick.label(), label: pick.label() } }
 
+// MultiSelect hides an option that has a chip's value, but "Europe" has to be on offer while the
+// chips say "Europe" and "Except France".
+fn as_chip(pick: Pick) -> Option { Option { value: "Chip {pick.label()}", label: pick.label() } }
+
 // Each word has a space before it, so that "us" isn't found in "Australia".
 fn as_words(text: Str) -> Text { " " + text_search.fold(text.trim()).replace("-", " ") }
 
@@ -35,19 +39,29 @@ fn options_for(search: Str, chosen: [Territory]) -> List<Option> {
   if typed.is_blank() { [prompt] + found } else { found }
 }
 
-fn territories_for(options: [Option]) -> List<Territory> {
-  picking.territories_for(picking.all_picks().filter(pick => options.has(as_option(pick))))
+// MultiSelect gives the chips that are left, and any option that's been taken.
+fn territories_for(options: [Option], before: [Territory]) -> List<Territory> {
+  var chosen: List<Territory> = before
+  for chip in picking.chips(before) {
+    if not options.has(as_chip(chip)) { chosen = picking.without_chip(chosen, chip) }
+  }
+
+  for pick in picking.all_picks() {
+    if options.has(as_option(pick)) { chosen = picking.with_pick(chosen, pick) }
+  }
+
+  chosen
 }
 
 pub view TerritoryPicker(edit chosen: List<Territory>, edit search: Text) {
   <MultiSelect
     aria-label="Add a territory"
     placeholder={if @chosen.is_empty() { "A country, a region or Worldwide" } else { "Add…" }}
-    chosen={picking.chips(@chosen).map(as_option)}
+    chosen={picking.chips(@chosen).map(as_chip)}
     options={options_for(@search, @chosen)}
     no_options="No country or region has that name."
     on.search={@search = value}
-    on.change={@chosen = territories_for(value)}
+    on.change={@chosen = territories_for(value, @chosen)}
   />
   <RestGuide/>
 }

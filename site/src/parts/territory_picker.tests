@@ -2,7 +2,7 @@ import ../rules/territories { Area, inside }
 
 // What's chosen after typing this text and pressing Enter.
 fn entered(text: Str, chosen: [Territory]) -> List<Territory> {
-  territories_for(picking.chips(chosen).map(as_option) + [options_for(text, chosen)[0]])
+  territories_for(picking.chips(chosen).map(as_chip) + [options_for(text, chosen)[0]], chosen)
 }
 
 test "each name adds just its own area, and each exception removes just its own" {
@@ -17,6 +17,16 @@ test "each name adds just its own area, and each exception removes just its own"
 
 test "a name adds its area to whatever was chosen" (before: List<Area>, area: Area) {
   expect entered(area.label(), inside(before)) == inside(before + [area])
+}
+
+test "a name adds all of its area, even one that has a chip with exceptions" (
+  area: Area,
+  left_out: Area,
+) {
+  before = inside([area]).filter(it => not left_out.has(it))
+  expect entered(area.label(), before) == inside([area])
+  expect entered(left_out.label(), before) == inside([area, left_out])
+  expect not picking.chips(before).any(it => options_for("", before).has(as_chip(it)))
 }
 
 test "a code adds its territory to whatever was chosen" (before: List<Area>, territory: Territory) {

@@ -1,8 +1,14 @@
-// How territories are picked by country or region. Whatever lies inside those that are chosen is
+// How territories are picked by country or region. Whatever has some of those that are chosen is
 // offered as an exception, which is how to enter "Worldwide except France".
-import ./territories { Area, Territory, all_areas, as_areas, inside }
+import ./territories { Area, Naming, Territory, all_areas, inside, naming }
 
 pub type Pick = including(Area) | keeping(Area) | excepting(Area)
+
+fn Pick.area(self) -> Area {
+  claim self == :including(result) or self == :keeping(result) or self == :excepting(result)
+
+  match self { :including(area) | :keeping(area) | :excepting(area) => area }
+}
 
 pub fn Pick.label(self) -> Text {
   match self {
@@ -24,12 +30,16 @@ pub fn all_picks() -> List<Pick> {
   all_areas().flat_map(area => [Pick.including(area), :keeping(area), :excepting(area)])
 }
 
+// The chips stand for exactly the territories that are chosen.
 pub fn chips(chosen: [Territory]) -> List<Pick> {
-  claim every pick: Pick {
-    result.has(pick) == (pick is :including(area) and as_areas(chosen).has(area))
+  claim every territory: Territory {
+    chosen.has(territory)
+      == ((any area: Area { area.has(territory) and result.has(:including(area)) })
+        and not any area: Area { area.has(territory) and result.has(:excepting(area)) })
   }
 
-  as_areas(chosen).map(area => Pick.including(area))
+  Naming { named, excepted } = naming(chosen)
+  named.map(area => Pick.including(area)) + excepted.map(area => Pick.excepting(area))
 }
 
 pub fn offers(area: Area, chosen: [Territory]) -> List<Pick> {
@@ -43,58 +53,37 @@ pub fn offers(area: Area, chosen: [Territory]) -> List<Pick> {
       })
   }
 
-  if inside([area]).all(territory => chosen.has(territory)) {
+  members = inside([area])
+  if members.all(territory => chosen.has(territory)) {
     [:keeping(area), :excepting(area)]
+  } else if members.any(territory => chosen.has(territory)) {
+    [:including(area), :excepting(area)]
   } else {
     [:including(area)]
   }
 }
 
-pub fn territories_for(picks: [Pick]) -> List<Territory> {
+// Taking an offer adds just its area, or if it's an exception, removes just that.
+pub fn with_pick(chosen: [Territory], pick: Pick) -> List<Territory> {
   claim every territory: Territory {
     result.has(territory)
-      == ((any area: Area { area.has(territory) and picks.has(:including(area)) })
-        and not any area: Area { area.has(territory) and picks.has(:excepting(area)) })
+      == if pick.area().has(territory) { pick is not :excepting(_) } else { chosen.has(territory) }
   }
 
+  with_area(chosen, pick.area(), pick is not :excepting(_))
+}
+
+// Removing a chip removes just its area, or if it's an exception, puts just that back.
+pub fn without_chip(chosen: [Territory], chip: Pick) -> List<Territory> {
+  claim every territory: Territory {
+    result.has(territory)
+      == if chip.area().has(territory) { chip is :excepting(_) } else { chosen.has(territory) }
+  }
+
+  with_area(chosen, chip.area(), chip is :excepting(_))
+}
+
+fn with_area(chosen: [Territory], area: Area, is_in: Bool) -> List<Territory> {
   proof territories.all_are_listed()
-  Territory.all.filter(
-    territory => picks.any(pick => pick is :including(area) and area.has(territory))
-      and not picks.any(pick => pick is :excepting(area) and area.has(territory))
-  )
-}
-
-// Taking an offer adds just its area, or if it's an exception, removes just that.
-pub proof fn an_offer_changes_its_area(
-  chosen: [Territory],
-  area: Area,
-  pick: Pick,
-  picks: [Pick],
-  territory: Territory,
-) {
-  require offers(area, chosen).has(pick)
-  require every it: Pick { picks.has(it) == (chips(chosen).has(it) or it == pick) }
-  claim territories_for(picks).has(territory)
-    == if area.has(territory) { pick is not :excepting(_) } else { chosen.has(territory) }
-
-  prove every it: Area {
-    picks.has(:including(it)) == (as_areas(chosen).has(it) or pick == :including(it))
-  }
-
-  prove chosen.has(territory) == any it: Area { it.has(territory) and as_areas(chosen).has(it) }
-}
-
-// Removing a chip removes all of its area, and nothing else.
-pub proof fn a_chip_takes_its_area(
-  chosen: [Territory],
-  area: Area,
-  picks: [Pick],
-  territory: Territory,
-) {
-  require chips(chosen).has(:including(area))
-  require every it: Pick {
-    picks.has(it) == (chips(chosen).has(it) and it != :including(area))
-  }
-
-  claim territories_for(picks).has(territory) == (chosen.has(territory) and not area.has(territory))
+  Territory.all.filter(territory => if area.has(territory) { is_in } else { chosen.has(territory) })
 }
