@@ -38,7 +38,9 @@ test "every screen fits a phone, a tablet and a small laptop" {
   set_time_limit(120s)
   tab = open_tab("/")
   tab.resize(each(360, 800, 1040), 800)
-  for address in ["/", "/programs", "/programs/3", "/reels", "/reels/3", "/licenses", "/owners", "/import"] {
+  for address in [
+    "/", "/programs", "/programs/3", "/reels", "/reels/3", "/licenses", "/owners", "/import",
+  ] {
     tab.visit(address)
     expect not tab.overflows_horizontally(css("html"))
   }

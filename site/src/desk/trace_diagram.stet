@@ -75,7 +75,12 @@ view ShotBars(shots: List<Shot>, reels: List<Reel>, axis: Span, has_labels: Bool
 
   for i, shot in shots key i {
     if reels.find_where(it => it.id == shot.reel) is some(index) {
-      <Bar class="shot tone-{index % tone_count}" class.is-under={@rows[i] > 0} span={shot.frames} axis={axis}>
+      <Bar
+        class="shot tone-{index % tone_count}"
+        class.is-under={@rows[i] > 0}
+        span={shot.frames}
+        axis={axis}
+      >
         if has_labels and @rows[i] == 0 { <span>{reels[index].code}</span> }
       </Bar>
     }

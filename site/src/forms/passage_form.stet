@@ -27,7 +27,8 @@ pub view PassageForm(within: ProgramId, id: PassageId, on.close) {
     else StretchDraft {}
   var length_text = @saved.map(it => format(it.frames.size())) else ""
   var second_picked = @saved?.second.map(it => option_value(it.source)) else ""
-  var second_text = @saved?.second.map(it => format(archive.records.start_of(it.source) + it.from)) else ""
+  var second_text =
+    @saved?.second.map(it => format(archive.records.start_of(it.source) + it.from)) else ""
   var filler = PassageId(archive.new_id())
   live choices = offers_for(archive.records, within)
   live choice = @choices.first_where(it => option_value(it.source) == @picked)
@@ -66,7 +67,12 @@ pub view PassageForm(within: ProgramId, id: PassageId, on.close) {
     removal={:edit_program(within, :remove_passage(id, @filler))}
     on.close={on.close()}
   >
-    <SourceSelect label="Source" blank="Choose a reel or a program" choices={@choices} picked={edit @picked}/>
+    <SourceSelect
+      label="Source"
+      blank="Choose a reel or a program"
+      choices={@choices}
+      picked={edit @picked}
+    />
     if @choice?.source is some(:unidentified) {
       <TimecodeField label="Length" text={edit @length_text}/>
     } else {
@@ -75,7 +81,12 @@ pub view PassageForm(within: ProgramId, id: PassageId, on.close) {
         "These are timecodes in the source. The out point is the first frame that's left out."
       </small>
     }
-    <SourceSelect label="Second source" blank="None" choices={@choices} picked={edit @second_picked}/>
+    <SourceSelect
+      label="Second source"
+      blank="None"
+      choices={@choices}
+      picked={edit @second_picked}
+    />
     if @second_choice is some(other) and other.source != :unidentified {
       <TimecodeField label="Second in point" text={edit @second_text}/>
     }

@@ -6,7 +6,7 @@ import ./records {
 import ./register { Fault, Register }
 import ./spans { Span }
 import ./timecode { Frame, Length }
-import ./tracing { pictures }
+import ./tracing { have_same_logs, pictures }
 
 // Putting a record replaces the one that has its id, or else adds it.
 pub type Change =
@@ -134,6 +134,12 @@ pub fn apply(before: Register, change: Change) -> Register {
       and step.turns(original, edited)
   }
 
+  // These are the two changes that can give a record another start.
+  claim if succeeds and change is :put_reel(_) | :edit_program(_, :describe(_, _, _, _)) {
+    result.records.licenses == was.licenses
+      and have_same_logs(was.programs, result.records.programs)
+  }
+
   // A license that fits is always recorded, and one that's wrong can always be withdrawn.
   claim if change is :put_license(license) {
     succeeds
@@ -166,6 +172,24 @@ pub fn apply(before: Register, change: Change) -> Register {
   }
 
   Register.of(all)
+}
+
+// Changing a start never changes which footage is used or licensed.
+pub proof fn a_start_moves_nothing(before: Register, change: Change, after: Register, frame: Int) {
+  spec was = before.records
+  spec now = after.records
+
+  require change is :put_reel(_) | :edit_program(_, :describe(_, _, _, _))
+  require apply(before, change) returns changed and changed == after
+
+  claim now.licenses == was.licenses and now.programs.size == was.programs.size
+  claim every at, it in was.programs {
+    now.programs[at].id == it.id
+      and pictures(now.programs, now.programs[at].passages, frame)
+        == pictures(was.programs, it.passages, frame)
+  } by {
+    tracing.only_logs_matter(was.programs, now.programs, it.passages, frame)
+  }
 }
 
 fn put<T: Copy + Owned>(edit items: List<T>, item: T, is_same: fn(T) -> Bool) {

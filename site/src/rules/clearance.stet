@@ -99,6 +99,11 @@ fn find_gaps(
       is_cleared(earlier, request) or is_listed(earlier.shot, found)
     }
 
+    invariant every frame in 0..program.length {
+      found.count(it => it.shot.frames.has(frame))
+        <= pieces[..done].count(it => it.shot.frames.has(frame))
+    }
+
     missing = request.without(piece.held)
     if not missing.is_empty() { add(edit found, Gap { shot: piece.shot, missing }) }
   }

@@ -48,14 +48,63 @@ pub fn pieces(lenders: [Program], licenses: [License], program: Program) -> List
     result.count(it => it.shot.frames.has(frame)) == pictures(lenders, program.passages, frame).size
   }
 
+  shots = tracing.trace(lenders, program)
+  prove every frame in 0..program.length {
+    all = pictures(lenders, program.passages, frame)
+    all.size == shots.count(it => it.frames.has(frame))
+      and (every shot in shots { not shot.frames.has(frame) or all.has(shot.picture(frame)) })
+      and every picture in all {
+        any shot in shots { shot.frames.has(frame) and shot.picture(frame) == picture }
+      }
+  } by {
+    tracing.each_shot_shows_one(shots, frame)
+  }
+
   var found = List<Piece>()
-  for shot in tracing.trace(lenders, program) { found.append(pieces_of(licenses, shot)) }
+  for done, shot in shots {
+    invariant every piece in found {
+      0 <= piece.shot.frames.from < piece.shot.frames.to <= program.length
+        and is_exact(piece.shot, lenders, program.passages)
+        and piece.agrees_with(licenses)
+    }
+
+    invariant every earlier in shots[..done] {
+      every frame in earlier.frames.from..earlier.frames.to {
+        any piece in found {
+          piece.shot.frames.has(frame) and piece.shot.is_part_of(earlier)
+        }
+      }
+    }
+
+    invariant every frame in 0..program.length {
+      found.count(it => it.shot.frames.has(frame))
+        == shots[..done].count(it => it.frames.has(frame))
+    }
+
+    found.append(pieces_of(licenses, shot))
+  }
+
   found
 }
 
 fn pieces_of(licenses: [License], shot: Shot) -> List<Piece> {
+  claim every piece in result { piece.shot.is_part_of(shot) and piece.agrees_with(licenses) }
+  claim every frame: Int {
+    result.count(it => it.shot.frames.has(frame)) == Int(shot.frames.has(frame))
+  }
+
+  claim every frame in shot.frames.from..shot.frames.to {
+    any piece in result { piece.shot.frames.has(frame) }
+  }
+
   var found = List<Piece>(), next = shot.frames.from
   while next < shot.frames.to {
+    invariant shot.frames.from <= next <= max(shot.frames.from, shot.frames.to)
+    invariant every piece in found { piece.shot.is_part_of(shot) and piece.agrees_with(licenses) }
+    invariant every frame: Int {
+      found.count(it => it.shot.frames.has(frame)) == Int(shot.frames.from <= frame < next)
+    }
+
     piece = piece_from(licenses, shot, next)
     next = piece.shot.frames.to
     found.push(piece)

@@ -1,9 +1,10 @@
 // Makes a version of a program that leaves out its gaps.
 import ./changes
 import ./clearance { Gap }
+import ./coverage { is_licensed }
 import ./records { Passage, PassageId, Program, ProgramId }
 import ./register { Register, a_loan_has_its_lenders_pictures }
-import ./rights { Rights }
+import ./rights { Rights, Showing }
 import ./spans { Span }
 import ./timecode
 import ./tracing { pictures, pictures_in }
@@ -31,6 +32,12 @@ pub fn uncleared_length(program: Program, gaps: [Gap]) -> Int {
   claim result == range_list(0, program.length).count(frame => is_in_gap(gaps, frame))
 
   kept = Span { from: 0, to: program.length }.without(gaps.map(gap => gap.shot.frames))
+  proof spans.tidy_spans_add_up(kept, program.length)
+  proof count_same(
+    range_list(0, program.length),
+    frame => is_in_gap(gaps, frame),
+    n => not spans.any_has(kept, n),
+  )
   program.length - kept.sum(frames => frames.size())
 }
 
@@ -92,6 +99,23 @@ pub proof fn a_cut_is_cleared(
     }
   } by {
     a_passage_has_it(now.programs, version.passages, frame)
+  }
+
+  prove now.licenses == was.licenses
+  prove every kept in 0..original.length {
+    is_in_gap(gaps, kept) or every picture in pictures(was.programs, original.passages, kept) {
+      every showing: Showing {
+        if request.includes(showing) { is_licensed(was.licenses, picture.origin, showing) }
+      }
+    }
+  }
+
+  prove every frame in 0..version.length {
+    every picture in pictures(now.programs, version.passages, frame) {
+      every showing: Showing {
+        if request.includes(showing) { is_licensed(now.licenses, picture.origin, showing) }
+      }
+    }
   }
 }
 

@@ -112,7 +112,10 @@ pub spec fn given_by(clip: Clip, choices: Choices, lenders: [Program], at: Int) 
 
 // The pictures of all the clips that show at a timecode, with the incoming one's first.
 pub spec fn given_at(list: EditList, choices: Choices, lenders: [Program], at: Int) -> [Picture] {
-  showing = list.clips.filter(clip => clip.record.has(at))
+  given_by_all(list.clips.filter(clip => clip.record.has(at)), choices, lenders, at)
+}
+
+spec fn given_by_all(showing: [Clip], choices: Choices, lenders: [Program], at: Int) -> [Picture] {
   if showing.is_empty() { return [Picture { origin: none }] }
   showing.reversed().flat_map(clip => given_by(clip, choices, lenders, at))
 }
@@ -130,10 +133,58 @@ pub fn program(list: EditList, choices: Choices, id: ProgramId, title: Str) -> P
 
   passages =
     List.filled_by(list.segments.size, i => passage_for(list.segments[i], choices, PassageId(i)))
+  prove every lenders: List<Program> {
+    every frame in 0..list.record.size() {
+      pictures(lenders, passages, frame)
+        == given_at(list, choices, lenders, list.record.from + frame)
+    }
+  } by {
+    passages_play_in_turn(list, choices, lenders, passages, 0, list.record.from + frame)
+  }
+
   Program { id, title, length: list.record.size(), passages, start: list.record.from }
 }
 
+// The passage is as long as the segment, and has the pictures of its clips.
+spec fn plays(passage: Passage, segment: Segment, choices: Choices) -> Bool {
+  passage.frames.to - passage.frames.from == segment.record.to - segment.record.from
+    and every lenders: List<Program> {
+      every at in segment.record.from..segment.record.to {
+        pictures(lenders, [passage], at - segment.record.from)
+          == given_by_all(segment.clips, choices, lenders, at)
+      }
+    }
+}
+
+proof fn passages_play_in_turn(
+  list: EditList,
+  choices: Choices,
+  lenders: List<Program>,
+  passages: [Passage],
+  first: Size,
+  at: Int,
+) {
+  decreases passages.size - first
+  require first < passages.size and passages.size == list.segments.size
+  require every i, passage in passages { plays(passage, list.segments[i], choices) }
+  require list.segments[first].record.from <= at < list.record.to
+  claim pictures(lenders, passages[first..], at - list.segments[first].record.from)
+    == given_at(list, choices, lenders, at)
+
+  segment = list.segments[first]
+  if at >= segment.record.to {
+    prove passages[first..][1..] == passages[first + 1..]
+    passages_play_in_turn(list, choices, lenders, passages, first + 1, at)
+  } else {
+    prove segment.clips == list.clips.filter(clip => clip.record.has(at))
+    prove pictures(lenders, passages[first..], at - segment.record.from)
+      == pictures(lenders, [passages[first]], at - segment.record.from)
+  }
+}
+
 fn passage_for(segment: Segment, choices: Choices, id: PassageId) -> Passage {
+  claim if segment.clips.size <= 2 { plays(result, segment, choices) }
+
   (source, from) = match segment.clips.last() {
     some(clip) => footage_at(clip, choices, segment.record.from)
     none => (Source.unidentified, 0)

@@ -7,7 +7,9 @@ pub type Pick = including(Area) | keeping(Area) | excepting(Area)
 fn Pick.area(self) -> Area {
   claim self == :including(result) or self == :keeping(result) or self == :excepting(result)
 
-  match self { :including(area) | :keeping(area) | :excepting(area) => area }
+  match self {
+    :including(area) | :keeping(area) | :excepting(area) => area
+  }
 }
 
 pub fn Pick.label(self) -> Text {

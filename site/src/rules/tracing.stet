@@ -153,14 +153,70 @@ pub fn trace_source(lenders: [Program], source: Source, frames: Span, offset: In
     :reel(reel) => [Shot { frames, reel, offset }]
     :program(id) if position(lenders, id) is some(at) => {
       lent = trace_part(lenders[..at], lenders[at].passages, frames.shifted(offset))
-      lent.map(shot => shot.borrowed(Hop { program: id, offset }))
+      borrow(lent, Hop { program: id, offset }, frames)
     }
     else => [Shot { frames, reel: none, offset: 0 }]
   }
 }
 
+// The lender's shots for these frames of its borrower.
+fn borrow(lent: [Shot], lender: Hop, frames: Span) -> List<Shot> {
+  require 0 <= frames.from + lender.offset and frames.to + lender.offset <= Int.max_value()
+  claim result.size == lent.size and every i, shot in result {
+    shot.frames.from == lent[i].frames.from - lender.offset
+      and shot.frames.to == lent[i].frames.to - lender.offset
+  }
+
+  claim every frame in frames.from..frames.to {
+    at = frame + lender.offset
+    shown(result, frame) == shown(lent, at).map(it => it.lent_by(lender.program, at))
+  } by {
+    a_loan_shows_the_same(lent, result, lender.program, frame, frame + lender.offset)
+  }
+
+  lent.map(shot => shot.borrowed(lender))
+}
+
+proof fn a_loan_shows_the_same(
+  lent: [Shot],
+  shots: [Shot],
+  lender: ProgramId,
+  frame: Int,
+  at: Int,
+) {
+  require shots.size == lent.size
+  require every i in 0..lent.size {
+    shots[i].frames.has(frame) == lent[i].frames.has(at)
+      and shots[i].picture(frame) == lent[i].picture(at).lent_by(lender, at)
+  }
+
+  claim shown(shots, frame) == shown(lent, at).map(it => it.lent_by(lender, at))
+
+  if lent.is_empty() { return }
+  last = lent.size - 1
+  a_loan_shows_the_same(lent[..last], shots[..last], lender, frame, at)
+  prove shown(shots, frame) == shown(shots[..last], frame) + shown([shots[last]], frame)
+  prove shown(lent, at) == shown(lent[..last], at) + shown([lent[last]], at)
+}
+
+// Each shot that has a frame shows one picture there.
+pub proof fn each_shot_shows_one(shots: [Shot], frame: Int) {
+  claim shown(shots, frame).size == shots.count(it => it.frames.has(frame))
+  claim every shot in shots {
+    if shot.frames.has(frame) { shown(shots, frame).has(shot.picture(frame)) }
+  }
+
+  claim every picture in shown(shots, frame) {
+    any shot in shots { shot.frames.has(frame) and shot.picture(frame) == picture }
+  }
+
+  if not shots.is_empty() { each_shot_shows_one(shots[..shots.size - 1], frame) }
+}
+
 // A lender's shot, as its borrower counts frames.
 fn Shot.borrowed(self, lender: Hop) -> Shot {
+  claim result.frames.from == @frames.from - lender.offset
+  claim result.frames.to == @frames.to - lender.offset
   claim every frame: Int {
     result.picture(frame)
       == @picture(frame + lender.offset).lent_by(lender.program, frame + lender.offset)
@@ -199,4 +255,32 @@ pub proof fn later_programs_are_ignored(
     passages[1..],
     frame - (first.frames.to - first.frames.from),
   )
+}
+
+// The same programs in the same order, though their other details may differ.
+pub spec fn have_same_logs(a: [Program], b: [Program]) -> Bool {
+  a.size == b.size
+    and every i in 0..a.size { a[i].id == b[i].id and a[i].passages == b[i].passages }
+}
+
+pub proof fn only_logs_matter(a: [Program], b: [Program], passages: [Passage], frame: Int) {
+  decreases (a.size, passages.size)
+  require have_same_logs(a, b)
+  claim pictures(a, passages, frame) == pictures(b, passages, frame)
+
+  first = passages.first() else return
+  only_logs_matter(a, b, passages[1..], frame - (first.frames.to - first.frames.from))
+  only_logs_matter_in(a, b, first.source, first.frames.from + frame)
+  if first.second is some(it) { only_logs_matter_in(a, b, it.source, it.from + frame) }
+}
+
+proof fn only_logs_matter_in(a: [Program], b: [Program], source: Source, frame: Int) {
+  decreases (a.size, 0)
+  require have_same_logs(a, b)
+  claim pictures_in(a, source, frame) == pictures_in(b, source, frame)
+
+  :program(id) = source else return
+  prove position(a, id) == position(b, id)
+  at = position(a, id) else return
+  only_logs_matter(a[..at], b[..at], a[at].passages, frame)
 }

@@ -112,7 +112,9 @@ view Sources(shots: List<Shot>) {
   <div class="sources">
     for i, shot in shots key i {
       <div class="lines">
-        if shots[..i].any(it => it.frames.overlaps(shot.frames)) { <small>"At the same time"</small> }
+        if shots[..i].any(it => it.frames.overlaps(shot.frames)) {
+          <small>"At the same time"</small>
+        }
         <span>{wording.reel_of(archive.records, shot)}</span>
         <small>
           if wording.reel_frames(archive.records, shot) is some(frames) {
