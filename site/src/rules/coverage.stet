@@ -62,12 +62,6 @@ pub fn pieces(lenders: [Program], licenses: [License], program: Program) -> List
 
   var found = List<Piece>()
   for done, shot in shots {
-    invariant every piece in found {
-      0 <= piece.shot.frames.from < piece.shot.frames.to <= program.length
-        and is_exact(piece.shot, lenders, program.passages)
-        and piece.agrees_with(licenses)
-    }
-
     invariant every earlier in shots[..done] {
       every frame in earlier.frames.from..earlier.frames.to {
         any piece in found {
@@ -99,8 +93,7 @@ fn pieces_of(licenses: [License], shot: Shot) -> List<Piece> {
 
   var found = List<Piece>(), next = shot.frames.from
   while next < shot.frames.to {
-    invariant shot.frames.from <= next <= max(shot.frames.from, shot.frames.to)
-    invariant every piece in found { piece.shot.is_part_of(shot) and piece.agrees_with(licenses) }
+    // Each frame so far is in just one piece.
     invariant every frame: Int {
       found.count(it => it.shot.frames.has(frame)) == Int(shot.frames.from <= frame < next)
     }

@@ -173,12 +173,7 @@ proof fn passages_play_in_turn(
 
   segment = list.segments[first]
   if at >= segment.record.to {
-    prove passages[first..][1..] == passages[first + 1..]
     passages_play_in_turn(list, choices, lenders, passages, first + 1, at)
-  } else {
-    prove segment.clips == list.clips.filter(clip => clip.record.has(at))
-    prove pictures(lenders, passages[first..], at - segment.record.from)
-      == pictures(lenders, [passages[first]], at - segment.record.from)
   }
 }
 

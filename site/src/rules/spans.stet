@@ -75,9 +75,6 @@ pub proof fn tidy_spans_add_up(spans: [Span], end: Int) {
   last = spans.last() else return count_range(range_list(0, end), n => any_has(spans, n))
   rest = spans[..spans.size - 1]
   tidy_spans_add_up(rest, last.from)
-  count_same(range_list(0, last.from), n => not any_has(spans, n), n => not any_has(rest, n))
   prove range_list(last.from, last.to).count(n => not any_has(spans, n)) == 0
   prove range_list(last.to, end).count(n => not any_has(spans, n)) == end - last.to
-  prove range_list(0, end)
-    == range_list(0, last.from) + range_list(last.from, last.to) + range_list(last.to, end)
 }

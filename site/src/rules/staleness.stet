@@ -83,7 +83,15 @@ pub fn apply_if_current(before: Register, change: Change, seen: Record?) -> Regi
 
   if subject(before.records, change) != seen { fail Fault.stale }
   if not are_sources_current(before.records, change) { fail Fault.stale }
-  changes.apply(before, change)
+  after = changes.apply(before, change)
+
+  // An edit keeps every passage of its program but the one that it names.
+  prove if change is :edit_program(id, _) and was.program(id) is some(original) {
+    after.records.program(id) is some(now)
+      and every it in original.passages { now.passages.has(it) or seen == :passage(it) }
+  }
+
+  after
 }
 
 fn are_sources_current(all: Records, change: Change) -> Bool {

@@ -107,7 +107,6 @@ fn trace_part(lenders: [Program], passages: [Passage], wanted: Span) -> List<Sho
 
   var shots = List<Shot>(), start = 0
   for done, passage in passages {
-    invariant start >= 0
     invariant every shot in shots {
       wanted.from <= shot.frames.from < shot.frames.to <= min(start, wanted.to)
     }
@@ -195,8 +194,6 @@ proof fn a_loan_shows_the_same(
   if lent.is_empty() { return }
   last = lent.size - 1
   a_loan_shows_the_same(lent[..last], shots[..last], lender, frame, at)
-  prove shown(shots, frame) == shown(shots[..last], frame) + shown([shots[last]], frame)
-  prove shown(lent, at) == shown(lent[..last], at) + shown([lent[last]], at)
 }
 
 // Each shot that has a frame shows one picture there.
@@ -271,6 +268,8 @@ pub proof fn only_logs_matter(a: [Program], b: [Program], passages: [Passage], f
   first = passages.first() else return
   only_logs_matter(a, b, passages[1..], frame - (first.frames.to - first.frames.from))
   only_logs_matter_in(a, b, first.source, first.frames.from + frame)
+
+  // The same goes for a second source.
   if first.second is some(it) { only_logs_matter_in(a, b, it.source, it.from + frame) }
 }
 
@@ -280,7 +279,6 @@ proof fn only_logs_matter_in(a: [Program], b: [Program], source: Source, frame: 
   claim pictures_in(a, source, frame) == pictures_in(b, source, frame)
 
   :program(id) = source else return
-  prove position(a, id) == position(b, id)
   at = position(a, id) else return
   only_logs_matter(a[..at], b[..at], a[at].passages, frame)
 }
