@@ -33,6 +33,9 @@ test "programs that share a title are told apart wherever one is chosen" {
 
   tab.visit("/programs/3")
   tab.click("Add passage")
-  expect tab.texts(css("option[value^=program]"))
-    == ["Borrow from Coastal News No. 212"] + namesakes.map(it => "Borrow from {it}")
+  lenders: List<Text> =
+    ["Borrow from Coastal News No. 212"] + namesakes.map(it => "Borrow from {it}")
+
+  // They're offered for the source, and again for the second source.
+  expect tab.texts(css("option[value^=program]")) == lenders + lenders
 }
