@@ -6,7 +6,7 @@ import ../rules/edit_list { EditList }
 import ../wording
 import ./import_preview { ImportPreview }
 
-view ImportPage() at "/import" in Layout {
+view ImportPage() at "/programs/import" in Layout {
   var list: EditList? = none
   var refusal: Text? = none
   var files_read = 0

@@ -224,3 +224,27 @@ test "a borrowed dissolve needs both its sources, until one is taken out of the 
   tab.click("Clearance")
   expect finding(tab) == "Every frame of its 2 s is licensed for this use."
 }
+
+test "the preview is under Programs, and fits a phone" {
+  set_time_limit(120s)
+  tab = open_preview(harbor_lights)
+  expect tab.texts(css("nav [aria-current=page]"))[0] == "Programs"
+  tab.resize(360, 800)
+  expect not tab.overflows_horizontally(css("html"))
+}
+
+test "a name whose source has been deleted, or whose code has been taken, becomes unidentified" {
+  set_time_limit(120s)
+  tab = open_preview(harbor_lights_with("r-101", "BBC7"))
+  tab.type("Source for BBC7", "A new reel")
+  tab.type("Source for H-03", "Borrow from Voices of the Quay")
+  var all = sample.archive().records
+  all.programs.retain(it => it.title != "Voices of the Quay")
+  all.reels[1].code = "bbc7"
+  tab.store(:unsent, "register", fixtures.as_saved(all))
+  tab.click("Import")
+  expect problem(tab).contains("“BBC7” and “H-03”")
+  expect tab.stored(:unsent, "register") == fixtures.as_saved(all)
+  expect ["BBC7", "H-03", "A-12", "harvest.mov"].map(it => tab.value("Source for {it}"))
+    == ["unidentified", "unidentified", "reel-6", "program-2"]
+}

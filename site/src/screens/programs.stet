@@ -42,7 +42,7 @@ view Programs() at "/programs" in Layout {
     <hgroup>
       <h1>"Programs"</h1><p>"Finished films, and the footage that each is cut from."</p>
     </hgroup>
-    <a class="button" href="/import">"Import an edit list"</a>
+    <a class="button" href="/programs/import">"Import an edit list"</a>
     <AddButton on.click={open_form.show(:new_program(ProgramId(archive.new_id())))}>
       "Add program"
     </AddButton>
