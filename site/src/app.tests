@@ -39,7 +39,8 @@ test "every screen fits a phone, a tablet and a small laptop" {
   tab = open_tab("/")
   tab.resize(each(360, 800, 1040), 800)
   for address in [
-    "/", "/programs", "/programs/3", "/reels", "/reels/3", "/licenses", "/owners", "/programs/import",
+    "/", "/programs", "/programs/3", "/reels", "/reels/3", "/licenses", "/owners",
+    "/programs/import",
   ] {
     tab.visit(address)
     expect not tab.overflows_horizontally(css("html"))

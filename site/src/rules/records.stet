@@ -45,7 +45,12 @@ pub fn Passage.draws_on(self, source: Source) -> Bool {
 }
 
 // Nothing is recorded about it but its length.
-pub fn Passage.is_blank(self) -> Bool { @source == :unidentified and @second is none }
+pub fn Passage.is_blank(self) -> Bool {
+  // The claims on deleting a passage rest on this.
+  claim result == (self == Passage { id: @id, source: :unidentified, frames: @frames })
+
+  @source == :unidentified and @second is none
+}
 
 // A program's passages play one after another from its start. Its length is recorded apart from
 // them, so that a program that's only half logged can't pass for a short one that's cleared.
