@@ -87,6 +87,11 @@ main.flow { max-width: 86rem }
 .ruler > span { position: absolute; translate: -50% }
 .ruler > .at-start { translate: 0 }
 .ruler > .at-end { translate: -100% }
+.ruler.has-long-labels { container: ruler / inline-size }
+
+@container ruler (max-width: 28rem) {
+  .ruler > span:nth-child(even) { display: none }
+}
 
 .track { position: relative; height: 0.8rem; border-radius: 3px; background: var(--muted) }
 .charts { --column-width: 19rem; --gap: 2.5rem; align-items: start }

@@ -79,3 +79,21 @@ test "the diagram shows all of a reel's code or none of it" {
     expect is_whole or it.y >= bars[i].y + bars[i].height
   }
 }
+
+test "after a late start, a ruler's times keep apart and on the screen" {
+  set_time_limit(120s)
+  var all = with_reel([program(1, [(reel(7), 0, 100)])])
+  start = each(900_000, 900_005, 900_020)
+  (all.reels[0].start, all.programs[0].start) = (start, start)
+  tab = open_tab("/")
+  tab.store(:unsent, "register", fixtures.as_saved(all))
+  for (address, width) in [("/", 360), ("/", 520), ("/reels/7", 360), ("/reels/7", 800)] {
+    tab.resize(width, 800)
+    tab.visit(address)
+    boxes = tab.bounding_boxes(css(".ruler span"))
+    expect boxes.size >= 2 and not tab.overflows_horizontally(css("html"))
+    for i in 1..boxes.size {
+      expect boxes[i - 1].x + boxes[i - 1].width + 4.0 <= boxes[i].x
+    }
+  }
+}

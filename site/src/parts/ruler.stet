@@ -23,11 +23,12 @@ fn clock_time(seconds: Int) -> Text {
 
 pub view Ruler(start: Int, length: Int) {
   live axis = Span { from: start, to: start + length }
+  live edge = if start > 0 { 10.0 } else { 4.0 }
 
-  <div class="ruler" aria-hidden="true">
+  <div class="ruler" class.has-long-labels={start > 0} aria-hidden="true">
     for seconds in marks(@axis) {
       left = percent(seconds * frames_per_second, @axis)
-      <span class.at-start={left < 4.0} class.at-end={left > 96.0} style.left="{left.round_to(2)}%">
+      <span class.at-start={left < @edge} class.at-end={left > 100.0 - @edge} style.left="{left.round_to(2)}%">
         {clock_time(seconds)}
       </span>
     }
