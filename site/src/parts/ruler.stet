@@ -28,7 +28,11 @@ pub view Ruler(start: Int, length: Int) {
   <div class="ruler" class.has-long-labels={start > 0} aria-hidden="true">
     for seconds in marks(@axis) {
       left = percent(seconds * frames_per_second, @axis)
-      <span class.at-start={left < @edge} class.at-end={left > 100.0 - @edge} style.left="{left.round_to(2)}%">
+      <span
+        class.at-start={left < @edge}
+        class.at-end={left > 100.0 - @edge}
+        style.left="{left.round_to(2)}%"
+      >
         {clock_time(seconds)}
       </span>
     }
