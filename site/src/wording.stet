@@ -4,7 +4,7 @@ import time { Date }
 import unicode
 import ./rules/events { Flaw, Refusal }
 import ./rules/outlets
-import ./rules/records { Program, ProgramId, Records, Source }
+import ./rules/records { Program, ProgramId, Records, Reel, Source }
 import ./rules/register { Fault }
 import ./rules/rights { Rights }
 import ./rules/spans { Span }
@@ -25,9 +25,14 @@ pub fn scope(it: Rights) -> Text {
   "{outlets.describe(it.outlets)} · {territories.describe(it.territories)} · {term(it.term)}"
 }
 
+// An import gives a new reel its code as its title.
+pub fn reel_name(it: Reel) -> Text {
+  if it.title == it.code { it.code } else { "{it.code} {it.title}" }
+}
+
 pub fn source(all: Records, it: Source) -> Text {
   match it {
-    :reel(id) if all.reel(id) is some(reel) => "{reel.code} {reel.title}"
+    :reel(id) if all.reel(id) is some(reel) => reel_name(reel)
     :program(id) if all.program(id) is some(program) => program.title
     else => "Unidentified footage"
   }

@@ -63,7 +63,8 @@ pub view TraceDiagram(
     <ul class="reels" aria-label="Source reels">
       for i, reel in @reels {
         <li class="tone-{i % tone_count}">
-          <a href="/reels/{Int(reel.id)}">{reel.code}</a><span>{reel.title}</span>
+          <a href="/reels/{Int(reel.id)}">{reel.code}</a>
+          if reel.title != reel.code { <span>{reel.title}</span> }
         </li>
       }
     </ul>

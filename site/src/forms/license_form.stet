@@ -5,6 +5,7 @@ import ../parts/timecode_fields { StretchFields }
 import ../rules/drafts { LicenseDraft, StretchDraft }
 import ../rules/records { Reel }
 import ../rules/spans { Span }
+import ../wording
 import ./record_dialog { RecordDialog }
 
 pub view LicenseForm(start: LicenseDraft, on.close) {
@@ -34,7 +35,7 @@ pub view LicenseForm(start: LicenseDraft, on.close) {
             <select value={edit @draft.reel}>
               <option value="">"Choose a reel"</option>
               for choice in @reels {
-                <option value="{Int(choice.id)}">"{choice.code} {choice.title}"</option>
+                <option value="{Int(choice.id)}">{wording.reel_name(choice)}</option>
               }
             </select>
           </label>

@@ -9,7 +9,7 @@ pub data Offer { source: Source, label: Text, start: Frame, length: Int }
 pub fn offers_for(all: Records, within: ProgramId?) -> List<Offer> {
   reels = all.reels.map(it => Offer {
     source: :reel(it.id),
-    label: "Reel {it.code} {it.title}",
+    label: "Reel {wording.reel_name(it)}",
     start: it.start,
     length: it.length,
   })

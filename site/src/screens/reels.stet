@@ -8,6 +8,7 @@ import ../parts/buttons { AddButton }
 import ../rules/records { Records, Reel, ReelId }
 import ../rules/reel_use
 import ../rules/timecode
+import ../wording
 
 data Row { id: Int, name: Text, owner: Text, length: Text, unlicensed: Int }
 Row is fields.Fields
@@ -15,7 +16,7 @@ Row is fields.Fields
 fn row_for(all: Records, reel: Reel) -> Row {
   Row {
     id: Int(reel.id),
-    name: "{reel.code} {reel.title}",
+    name: wording.reel_name(reel),
     owner: all.owner(reel.owner)?.name else "Unknown",
     length: timecode.format(reel.length),
     unlicensed: reel_use.unlicensed(all, reel).sum(span => span.size()),

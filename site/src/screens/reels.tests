@@ -1,5 +1,7 @@
 import test_tabs { css, open_tab, role, wait }
-import ../helpers { bar_place, problem, rows }
+import ../helpers { bar_place, open_desk, problem, rows }
+import ../rules/fixtures
+import ../sample
 
 with test_tabs
 
@@ -73,4 +75,28 @@ test "the keyboard can read a stretch that's never been licensed, however narrow
   tab.press("tab")
   wait(1s)
   expect tab.texts(role(:tooltip)) == ["00:04:00:00 – 00:08:00:00"]
+}
+
+test "a reel whose title is its code is named once" {
+  set_time_limit(120s)
+  var all = sample.archive().records
+  all.reels[4].title = "C-58"
+  tab = open_desk()
+  tab.store(:unsent, "register", fixtures.as_saved(all))
+  expect tab.texts(css(".reels li")).has("C-58") and tab.texts(css(".lineage li")).size == 4
+  expect tab.texts(css(".lineage li"))[3] == "C-58 00:00:30:00"
+  expect rows(tab, "Stretches to clear or cut")[0].contains("| C-58 00:00:30:00 – 00:01:30:00 via")
+  tab.click("Download list")
+  expect tab.downloads()[0].text().replace(`"`, "").contains(",C-58,00:00:30:00,")
+  tab.click("License stretch 1")
+  expect tab.texts(css("dialog option")).has("C-58")
+  tab.visit("/reels")
+  expect rows(tab, "All reels")[1].starts_with("C-58 | Coastal Television")
+  for address in ["/licenses", "/programs/1"] {
+    tab.visit(address)
+    expect tab.screen().contains("C-58") and not tab.screen().contains("C-58 C-58")
+  }
+
+  tab.click("Add passage")
+  expect tab.texts(css("dialog option")).has("Reel C-58")
 }
