@@ -64,8 +64,7 @@ pub fn gaps(
       }
   }
 
-  var found = find_gaps(lenders, licenses, program, request)
-  found.sort_by(gap => gap.shot.frames.from)
+  found = find_gaps(lenders, licenses, program, request)
 
   // These steps name a showing that was asked for, and one that each gap lacks.
   prove request.includes(request.first_showing())
@@ -91,8 +90,11 @@ fn find_gaps(
     result.count(it => it.shot.frames.has(frame)) <= pictures(lenders, program.passages, frame).size
   }
 
-  pieces = coverage.pieces(lenders, licenses, program)
+  pieces = coverage.pieces(lenders, licenses, program).sorted_by(it => it.shot.frames.from)
   var found = List<Gap>()
+
+  // So many of the first gaps ended before this piece, and needn't be looked at again.
+  var ended: Size = 0
   for done, piece in pieces {
     invariant every gap in found { gap.is_true(lenders, licenses, program, request) }
     invariant every earlier in pieces[..done] {
@@ -104,8 +106,9 @@ fn find_gaps(
         <= pieces[..done].count(it => it.shot.frames.has(frame))
     }
 
+    while ended < found.size and found[ended].shot.frames.to < piece.shot.frames.from { ended += 1 }
     missing = request.without(piece.held)
-    if not missing.is_empty() { add(edit found, Gap { shot: piece.shot, missing }) }
+    if not missing.is_empty() { add(edit found, ended, Gap { shot: piece.shot, missing }) }
   }
 
   found
@@ -163,10 +166,11 @@ spec fn is_listed(shot: Shot, found: [Gap]) -> Bool {
   any gap in found { shot.is_part_of(gap.shot) }
 }
 
-// A license that has no bearing on the request shouldn't break one gap into several.
-fn add(edit found: List<Gap>, take gap: Gap) {
-  if found.size > 0 and found[found.size - 1].runs_into(gap) {
-    found[found.size - 1].shot.frames.to = gap.shot.frames.to
+// Neither a license that has no bearing on the request, nor a dissolve's edge, should break one gap
+// into several. At a dissolve, the other picture's gaps may have come between the two parts.
+fn add(edit found: List<Gap>, ended: Size, take gap: Gap) {
+  if found[ended..].find_last_where(it => it.runs_into(gap)) is some(at) {
+    found[ended + at].shot.frames.to = gap.shot.frames.to
   } else {
     found.push(gap)
   }

@@ -242,6 +242,21 @@ test "each frame lacks what the model says, and the windows are the model's" (
       }
     }
 
+    // No gap takes up where another leaves off, if they lack the same.
+    for gap in gaps {
+      last = stills_of(gap.shot)[gap.shot.frames.size() - 1]
+      next = Still {
+        source: last.source.map(((can, frame)) => (can, frame + 1)),
+        lenders: last.lenders.map(((id, frame)) => (id, frame + 1)),
+      }
+
+      expect not gaps.any(
+        other => other.shot.frames.from == gap.shot.frames.to
+          and stills_of(other.shot)[0] == next
+          and uses_in(other.missing) == uses_in(gap.missing)
+      )
+    }
+
     expect uses_in(clearance.windows(all.programs, all.licenses, it))
       == uses.filter(use => film.all(frame => frame.all(still => archive.allows(still, use))))
   }

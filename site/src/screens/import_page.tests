@@ -166,19 +166,30 @@ test "both sources of a dissolve are listed, and the total counts its frames onc
     )
   )
   import_and_check(tab)
-  expect finding(tab) == "15 s of 40 s must be cleared or cut, in 5 stretches."
-  expect stretches(tab)[..3].map(it => it.split('|').list()[..3].join("|")) == [
-    "1 | 10:00:20:00 – 10:00:21:00 1 s | N-2207 The fleet sails 00:05:00:00 – 00:05:01:00 ",
+  expect finding(tab) == "15 s of 40 s must be cleared or cut, in 4 stretches."
+  expect stretches(tab)[..2].map(it => it.split('|').list()[..3].join("|")) == [
+    "1 | 10:00:20:00 – 10:00:30:00 10 s | N-2207 The fleet sails 00:05:00:00 – 00:05:10:00 ",
     "2 | 10:00:20:00 – 10:00:21:00 1 s | H-03 Halvorsen home movies 00:01:02:12 – 00:01:03:12 ",
-    "3 | 10:00:21:00 – 10:00:30:00 9 s | N-2207 The fleet sails 00:05:01:00 – 00:05:10:00 ",
   ]
 
-  expect tab.texts(css(".diagram .gap-number")) == ["1", "3", "4", "5"]
+  expect tab.texts(css(".diagram .gap-number")) == ["1", "2", "3", "4"]
   tab.click("License stretch 2")
   tab.type("Reference", "HAL-4")
   tab.click("Save")
   expect finding(tab) == "15 s of 40 s must be cleared or cut, in 3 stretches."
   expect not stretches(tab).any(it => it.contains("H-03"))
+}
+
+test "where two stretches coincide, the diagram numbers the first" {
+  set_time_limit(120s)
+  tab = open_preview(
+    harbor_lights_with(
+      "A-12    V   D  025   00:03:00:00 00:03:10:00 10:00:20:00 10:00:30:00",
+      "N-2207  V   D  025   00:05:00:00 00:05:01:00 10:00:20:00 10:00:21:00",
+    )
+  )
+  import_and_check(tab)
+  expect tab.texts(css(".diagram .gap-number")) == ["1", "3", "4"]
 }
 
 test "a borrowed dissolve needs both its sources, until one is taken out of the lender" {
