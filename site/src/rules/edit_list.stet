@@ -2,7 +2,7 @@
 import unicode
 import ./events { Entry, Event, Refusal }
 import ./spans { Span }
-import ./timecode { Stretch }
+import ./timecode { Stretch, max_frame }
 
 // The shot on one line of the list. An outgoing shot takes in the frames by which it runs on.
 pub data Clip {
@@ -12,6 +12,11 @@ pub data Clip {
   record: Span,
   has_speed_change: Bool,
   outgoing_line: Int? = none,  // The shot that this one dissolves or wipes from.
+}
+
+// It would be identified if its source had its timecodes, and a source could have them.
+pub fn Clip.is_usable(self) -> Bool {
+  not @has_speed_change and @source.size() == @record.size() and @source.to <= max_frame
 }
 
 // A run of frames in which no clip begins or ends.

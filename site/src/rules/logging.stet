@@ -23,7 +23,7 @@ pub fn Choice.source(self) -> Source {
 // The timecodes that the source has.
 pub fn Choice.extent(self) -> Span? {
   match self {
-    :reel(it) | :new_reel(it) => Span { from: it.start, to: it.start + it.length }
+    :reel(it) | :new_reel(it) => it.range()
     :program(it) => Span { from: it.start, to: it.start + it.length }
     :unidentified => none
   }
@@ -61,11 +61,7 @@ pub fn new_reels(choices: [Choice]) -> List<Reel> {
 // length, and takes it from where the list says that they are.
 pub fn new_reel(list: EditList, name: Str, id: ReelId) -> Reel {
   named = list.clips.filter(it => it.name == name)
-  usable = named.filter(
-    it => not it.has_speed_change
-      and it.source.size() == it.record.size()
-      and it.source.to <= max_frame
-  )
+  usable = named.filter(it => it.is_usable())
   used = (if usable.is_empty() { named } else { usable }).map(it => it.source)
   first = used.map(it => it.from).min() else panic("the list has no such name")
   end = used.map(it => min(max(it.to, it.from + 1), max_frame)).max() else panic("it has a first")

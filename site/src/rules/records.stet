@@ -1,6 +1,7 @@
 // The records that the clerk maintains.
 import json { Json }
 import ./rights { Rights }
+import ./spans { Span }
 import ./timecode { Frame, Length, Stretch }
 
 pub type OwnerId = distinct Int
@@ -25,6 +26,9 @@ pub data Reel {
 }
 
 pub Reel is Json { omits_defaults = true }
+
+// The timecodes that it has.
+pub fn Reel.range(self) -> Span { Span { from: @start, to: @start + @length } }
 
 pub type Source = reel(ReelId) | program(ProgramId) | unidentified
 
