@@ -1,5 +1,7 @@
 // The changes that the clerk can make to the register.
-import ./logging { Choice }
+import ./edit_list { EditList }
+import ./extending { Extensions }
+import ./logging { Choice, Choices }
 import ./records {
   License, LicenseId, Owner, OwnerId, Passage, PassageId, Program, ProgramId, Records, Reel, ReelId,
 }
@@ -14,8 +16,9 @@ pub type Change =
   | put_reel(Reel)
   | put_license(License)
   | add_program(Program)
-  // Adds a program that was logged with these choices, and the new reels among them.
-  | import_program(Program, List<Choice>)
+  // Extends these reels, and then adds a program that was logged with these choices, and the new
+  // reels among them.
+  | import_program(Program, List<Choice>, Extensions)
   | edit_program(ProgramId, Edit)
   | remove_owner(OwnerId)
   | remove_reel(ReelId)
@@ -77,10 +80,28 @@ spec fn stays_put(was: Program, now: Program, at: Size) -> Bool {
       == was.passages[..at].sum(it => it.frames.to - it.frames.from)
 }
 
+// `chosen` has the reels that the clerk chose to extend.
+pub fn import_of(
+  list: EditList,
+  choices: Choices,
+  chosen: Set<ReelId>,
+  id: ProgramId,
+  title: Str,
+) -> Change {
+  extensions = extending.among(extending.offered(list, choices), chosen)
+  program = logging.program(list, extending.extend_choices(choices, extensions), id, title)
+  :import_program(program, choices.values(), extensions)
+}
+
 // Makes the change to a copy and checks all of that, so no kind of change can skip a check.
 pub fn apply(before: Register, change: Change) -> Register {
   // Each of these says exactly which records there are afterward, so nothing else is touched.
-  spec was = if change is :replace_all(others) { others } else { before.records }
+  spec was = match change {
+    :replace_all(others) => others
+    :import_program(_, _, extensions) => extending.extend_records(before.records, extensions)
+    else => before.records
+  }
+
   claim if succeeds {
     every it: Owner {
       result.records.owners.has(it) == match change {
@@ -96,7 +117,7 @@ pub fn apply(before: Register, change: Change) -> Register {
       result.records.reels.has(it) == match change {
         :put_reel(reel) if reel.id == it.id => it == reel
         :remove_reel(id) if id == it.id => false
-        :import_program(_, choices) => was.reels.has(it) or choices.has(:new_reel(it))
+        :import_program(_, choices, _) => was.reels.has(it) or choices.has(:new_reel(it))
         else => was.reels.has(it)
       }
     }
@@ -115,7 +136,7 @@ pub fn apply(before: Register, change: Change) -> Register {
   claim if succeeds {
     every it: Program {
       match change {
-        :add_program(program) | :import_program(program, _) if program.id == it.id =>
+        :add_program(program) | :import_program(program, _, _) if program.id == it.id =>
           result.records.programs.has(it) == (it == program) and not was.programs.has(it)
         :remove_program(id) if id == it.id => not result.records.programs.has(it)
         :edit_program(id, _) if id == it.id => true
@@ -124,7 +145,7 @@ pub fn apply(before: Register, change: Change) -> Register {
     }
   }
 
-  claim if succeeds and change is :add_program(program) | :import_program(program, _) {
+  claim if succeeds and change is :add_program(program) | :import_program(program, _, _) {
     result.records.programs == was.programs + [program]
   }
 
@@ -134,7 +155,7 @@ pub fn apply(before: Register, change: Change) -> Register {
       and step.turns(original, edited)
   }
 
-  // These are the two changes that can give a record another start.
+  // Apart from extending a reel, these are the two changes that can give a record another start.
   claim if succeeds and change is :put_reel(_) | :edit_program(_, :describe(_, _, _, _)) {
     result.records.licenses == was.licenses
       and have_same_logs(was.programs, result.records.programs)
@@ -156,7 +177,8 @@ pub fn apply(before: Register, change: Change) -> Register {
     :put_reel(reel) => put(edit all.reels, reel, it => it.id == reel.id)
     :put_license(license) => put(edit all.licenses, license, it => it.id == license.id)
     :add_program(program) => all.programs.push(program)
-    :import_program(program, choices) => {
+    :import_program(program, choices, extensions) => {
+      all = extending.extend_records(before.records, extensions)
       all.reels.append(logging.new_reels(choices))
       all.programs.push(program)
     }

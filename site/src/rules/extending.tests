@@ -1,6 +1,12 @@
+import ./changes
 import ./fixtures { span }
-import ./records { ProgramId, ReelId }
+import ./model { Archive, Scope }
+import ./records { ProgramId }
+import ./register { Register }
 import ./timecode { format, max_frame }
+import ./clearance
+import ./staleness
+import ./tracing
 
 type Small = Int where 0 <= it <= 12
 type Name = tape | same_tape | other_tape | lent | unknown
@@ -90,4 +96,58 @@ test "a reel may be extended to the last timecode, and no further" {
   shot = Take { name: :tape, from: 12, more: 6, runs_on: 1, oddity: :plain }
   expect offered(list_of([shot], start), choices_from(start)).values() == [span(start, max_frame)]
   expect offered(list_of([Take { ..shot, runs_on: 2 }], start), choices_from(start)).is_empty()
+}
+
+// A program's gaps, by their reels' timecodes.
+fn answer(all: Records, program: Program, asked: Scope) -> List<clearance.Gap> {
+  var found = clearance.gaps(all.programs, all.licenses, program, asked.rights())
+  for edit it in found { it.shot.offset += all.reel(it.shot.reel)?.start else 0 }
+  found
+}
+
+test "an import extends just the chosen reels, and changes no answer and no license's timecodes" (
+  archive: Archive,
+  asked: Scope,
+  first: Take,
+  rest: List<Take>,
+  extends_second: Bool,
+) {
+  var was = archive.build().0.records
+  for edit it in was.reels { it.start = 105 }
+  var choices = Choices(), chosen = Set.of([ReelId(0)])
+  choices["tape"] = :reel(was.reels[0])
+  choices["same_tape"] = :reel(was.reels[0])
+  choices["other_tape"] = :reel(was.reels[1])
+  if extends_second { chosen.add(ReelId(1)) }
+
+  list = list_of([first] + rest, 100)
+  change = changes.import_of(list, choices, chosen, ProgramId(9), "New")
+  now = staleness.apply_if_current(Register.of(was), change, none).records
+  expect now.reels.size == 3 and now.licenses.size == was.licenses.size
+  for at, it in was.reels {
+    range = offered(list, choices).get(it)
+    expect now.reels[at] == match range {
+      some(wider) if chosen.has(it.id) => Reel { ..it, start: wider.from, length: wider.size() }
+      else => it
+    }
+  }
+
+  for at, it in was.licenses {
+    frames = now.licenses[at].frames
+    expect now.licenses[at] == License { ..it, frames }
+    expect frames.shifted(now.start_of(:reel(it.reel))) == it.frames.shifted(105)
+  }
+
+  for at, it in was.programs {
+    expect answer(now, now.programs[at], asked) == answer(was, it, asked)
+  }
+
+  // The new program's shots are at the timecodes that the list gives them.
+  for shot in tracing.trace(now.programs, now.programs[was.programs.size]) {
+    source = shot.reel_frames().shifted(now.reel(shot.reel)?.start else continue)
+    expect list.clips.any(
+      it => it.record.has(shot.frames.from)
+        and source.from == it.source.from + shot.frames.from - it.record.from
+    )
+  }
 }

@@ -22,7 +22,7 @@ pub fn subject(all: Records, change: Change) -> Record? {
         :move_passage(_, _) => none
       }
     }
-    :import_program(_, _) | :replace_all(_) => none
+    :import_program(_, _, _) | :replace_all(_) => none
   }
 }
 
@@ -63,7 +63,7 @@ pub fn apply_if_current(before: Register, change: Change, seen: Record?) -> Regi
   }
 
   // An import's sources are just as she saw them, and the codes of its new reels are free.
-  claim if succeeds and change is :import_program(_, choices) {
+  claim if succeeds and change is :import_program(_, choices, _) {
     every choice in choices {
       match choice {
         :reel(it) => was.reels.has(it)
@@ -95,7 +95,7 @@ pub fn apply_if_current(before: Register, change: Change, seen: Record?) -> Regi
 }
 
 fn are_sources_current(all: Records, change: Change) -> Bool {
-  :import_program(_, choices) = change else return true
+  :import_program(_, choices, _) = change else return true
   choices.all(it => it.brought_up_to(all) == it)
 }
 

@@ -16,7 +16,7 @@ fn import_into(all: Records) -> Records {
     :unidentified,
   ]
   logged = program(2, [(reel(7), 0, 5), (lender(1), 0, 5), (reel(8), 0, 5)])
-  apply_if_current(Register.of(all), :import_program(logged, choices), none).records
+  apply_if_current(Register.of(all), :import_program(logged, choices, Map()), none).records
 }
 
 test "an import adds its program and its new reels, beside another tab's changes" {

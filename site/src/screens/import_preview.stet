@@ -21,7 +21,7 @@ pub view ImportPreview(list: EditList) {
   fn save() {
     if @title.is_blank() { return refuse("Give the program a title.") }
     program = logging.program(list, @choices, ProgramId(archive.new_id()), @title.trim())
-    archive.apply(:import_program(program, @choices.values())) catch fault {
+    archive.apply(:import_program(program, @choices.values(), Map())) catch fault {
       return refuse(if fault == :stale { catch_up() } else { wording.refusal(fault) })
     }
 
