@@ -5,28 +5,34 @@ import extra/data_table { DataTable, Footer, Table, column }
 import widgets/toasts
 import ../archive
 import ../parts/source_offers { offers_for, option_value }
+import ../rules/changes
 import ../rules/edit_list { EditList }
+import ../rules/extending
 import ../rules/logging { Choice, Choices, Doubt, Unknown }
 import ../rules/records { ProgramId, ReelId }
 import ../rules/timecode { format, format_length, format_span }
 import ../wording
+import ./extension_offers { ExtensionOffers }
 
 pub view ImportPreview(list: EditList) {
   var title = list.title
   var choices = logging.first_choices(archive.records, list)
+  var to_extend = Set<ReelId>()
   var problem: Text? = none
+  live offered = extending.offered(list, @choices)
+  live extended = extending.extend_choices(@choices, extending.among(@offered, @to_extend))
 
   fn refuse(reason: Str) { @problem = reason }
 
   fn save() {
     if @title.is_blank() { return refuse("Give the program a title.") }
-    program = logging.program(list, @choices, ProgramId(archive.new_id()), @title.trim())
-    archive.apply(:import_program(program, @choices.values(), Map())) catch fault {
+    id = ProgramId(archive.new_id())
+    archive.apply(changes.import_of(list, @choices, @to_extend, id, @title.trim())) catch fault {
       return refuse(if fault == :stale { catch_up() } else { wording.refusal(fault) })
     }
 
-    if not archive.has_save_failed { toasts.show("Imported “{program.title}”.") }
-    router.push("/programs/{Int(program.id)}")
+    if not archive.has_save_failed { toasts.show("Imported “{@title.trim()}”.") }
+    router.push("/programs/{Int(id)}")
   }
 
   // Brings the choices up to date, so that the preview shows what another try would import.
@@ -51,7 +57,8 @@ pub view ImportPreview(list: EditList) {
   </form>
   if @problem is some(message) { <p class="alert danger problem" role="alert">{message}</p> }
   <Names list={list} choices={edit @choices}/>
-  <Unknowns unknowns={logging.unknowns(list, @choices)}/>
+  <ExtensionOffers offered={@offered} chosen={edit @to_extend}/>
+  <Unknowns unknowns={logging.unknowns(list, @extended)}/>
 }
 
 data NameRow { name: Text, used: Int }
