@@ -107,3 +107,21 @@ test "a list of 2,000 events is imported with 200 new reels, and none of it is c
   expect finding(tab).starts_with("1 h 6 min 40 s of 1 h 6 min 40 s must be cleared or cut")
   expect tab.count(css(".reels li")) == 200
 }
+
+test "a list of 2,000 events extends 200 reels at both ends, under passages and licenses" {
+  set_time_limit(240s)
+  var all = large_register().records
+  for at, edit it in all.reels { (it.code, it.start) = ("TAPE{at}", 20_000) }
+  tab = open_desk()
+  tab.store(:unsent, "register", fixtures.as_saved(all))
+  preview_list(tab, long_list())
+  tab.click("Extend all")
+  expect tab.is_visible("1–25 of 200") and tab.is_visible("There are none.")
+  tab.click("Import")
+  expect tab.is_visible("1 h 6 min 40 s from 01:00:00:00")
+  tab.visit("/reels/1")
+  expect tab.is_visible("Reel TAPE1 · 2 h 2 s from 00:00:04:00 · Owner unknown")
+  tab.visit("/")
+  tab.type("Program", "Program 100")
+  expect finding(tab) == "1 min 40 s of 1 h 23 min 20 s must be cleared or cut, in 10 stretches."
+}
