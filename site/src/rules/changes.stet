@@ -179,6 +179,7 @@ pub fn apply(before: Register, change: Change) -> Register {
     :add_program(program) => all.programs.push(program)
     :import_program(program, choices, extensions) => {
       all = extending.extend_records(before.records, extensions)
+      proof extending.order_is_kept(before, all, program)
       all.reels.append(logging.new_reels(choices))
       all.programs.push(program)
     }

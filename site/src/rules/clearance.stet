@@ -53,6 +53,8 @@ pub fn gaps(
     result.count(it => it.shot.frames.has(frame)) <= pictures(lenders, program.passages, frame).size
   }
 
+  claim are_unbroken(result)
+
   // Whatever is asked, a frame goes out only if each of its pictures is from a known reel, which
   // has a license on it.
   claim every frame in 0..program.length {
@@ -86,6 +88,8 @@ fn find_gaps(
 ) -> List<Gap> {
   claim every gap in result { gap.is_true(lenders, licenses, program, request) }
   claim are_all_listed(result, lenders, licenses, program, request)
+  claim every i in 1..result.size { result[i - 1].shot.frames.from <= result[i].shot.frames.from }
+  claim are_unbroken(result)
   claim every frame in 0..program.length {
     result.count(it => it.shot.frames.has(frame)) <= pictures(lenders, program.passages, frame).size
   }
@@ -104,6 +108,18 @@ fn find_gaps(
     invariant every frame in 0..program.length {
       found.count(it => it.shot.frames.has(frame))
         <= pieces[..done].count(it => it.shot.frames.has(frame))
+    }
+
+    invariant every i in 1..found.size {
+      found[i - 1].shot.frames.from <= found[i].shot.frames.from
+    }
+
+    invariant are_unbroken(found) and ended <= found.size
+    invariant if done < pieces.size {
+      every at, gap in found {
+        gap.shot.frames.from <= pieces[done].shot.frames.from
+          and (at >= ended or gap.shot.frames.to < pieces[done].shot.frames.from)
+      }
     }
 
     while ended < found.size and found[ended].shot.frames.to < piece.shot.frames.from { ended += 1 }
@@ -156,6 +172,17 @@ pub spec fn are_all_listed(
   }
 }
 
+// No gap takes up the same footage where another leaves off, and lacks the same.
+pub spec fn are_unbroken(found: [Gap]) -> Bool {
+  every a in found {
+    every b in found {
+      a.shot.frames.to != b.shot.frames.from
+        or a.missing != b.missing
+        or a.shot != Shot { ..b.shot, frames: a.shot.frames }
+    }
+  }
+}
+
 spec fn is_cleared(piece: Piece, request: Rights) -> Bool {
   every showing: Showing {
     if request.includes(showing) { any_includes(piece.held, showing) }
@@ -169,6 +196,26 @@ spec fn is_listed(shot: Shot, found: [Gap]) -> Bool {
 // Neither a license that has no bearing on the request, nor a dissolve's edge, should break one gap
 // into several. At a dissolve, the other picture's gaps may have come between the two parts.
 fn add(edit found: List<Gap>, ended: Size, take gap: Gap) {
+  spec new = old gap.shot
+
+  proved require ended <= found.size and not gap.shot.frames.is_empty()
+  proved require every at, it in found {
+    it.shot.frames.from <= gap.shot.frames.from
+      and not it.shot.frames.is_empty()
+      and (at >= ended or it.shot.frames.to < gap.shot.frames.from)
+  }
+
+  claim is_listed(new, found)
+  claim every shot: Shot {
+    if is_listed(shot, old found) { is_listed(shot, found) }
+  }
+
+  claim if are_unbroken(old found) { are_unbroken(found) }
+  claim every frame: Int {
+    found.count(it => it.shot.frames.has(frame))
+      <= (old found).count(it => it.shot.frames.has(frame)) + Int(new.frames.has(frame))
+  }
+
   if found[ended..].find_last_where(it => it.runs_into(gap)) is some(at) {
     found[ended + at].shot.frames.to = gap.shot.frames.to
   } else {

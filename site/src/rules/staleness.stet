@@ -1,7 +1,9 @@
 // A form holds a copy of its record, which another tab may have changed or deleted since.
 import ./changes { Change }
-import ./logging
-import ./records { License, Owner, Passage, Program, Records, Reel, Source }
+import ./edit_list { EditList }
+import ./extending
+import ./logging { Choices }
+import ./records { License, Owner, Passage, Program, ProgramId, Records, Reel, ReelId, Source }
 import ./register { Fault, Register }
 
 pub type Record = owner(Owner) | reel(Reel) | program(Program) | passage(Passage) | license(License)
@@ -43,15 +45,22 @@ pub fn apply_if_current(before: Register, change: Change, seen: Record?) -> Regi
   // A record that's been changed or deleted since she saw it is never saved over, or brought back.
   claim if succeeds and seen is some(record) { holds(was, record) }
 
-  // Nothing is overwritten or deleted but what she saw, unless the whole register is replaced.
-  claim if succeeds and change is not :replace_all(_) {
-    (every it in was.owners { result.records.owners.has(it) or seen == :owner(it) })
-      and (every it in was.reels { result.records.reels.has(it) or seen == :reel(it) })
-      and (every it in was.licenses { result.records.licenses.has(it) or seen == :license(it) })
+  // Nothing is overwritten or deleted but what she saw, unless the whole register is replaced. An
+  // import first extends reels, which it names as she saw them.
+  spec kept = if change is :import_program(_, _, extensions) {
+    extending.extend_records(was, extensions)
+  } else {
+    was
   }
 
   claim if succeeds and change is not :replace_all(_) {
-    every it in was.programs {
+    (every it in kept.owners { result.records.owners.has(it) or seen == :owner(it) })
+      and (every it in kept.reels { result.records.reels.has(it) or seen == :reel(it) })
+      and (every it in kept.licenses { result.records.licenses.has(it) or seen == :license(it) })
+  }
+
+  claim if succeeds and change is not :replace_all(_) {
+    every it in kept.programs {
       seen == :program(it)
         or (result.records.program(it.id) is some(now)
           and (now.title, now.year, now.start) == (it.title, it.year, it.start)
@@ -92,6 +101,46 @@ pub fn apply_if_current(before: Register, change: Change, seen: Record?) -> Regi
   }
 
   after
+}
+
+// An import extends only the reels that the clerk chose, and each just enough.
+pub proof fn an_import_extends_just_enough(
+  before: Register,
+  list: EditList,
+  choices: Choices,
+  chosen: Set<ReelId>,
+  id: ProgramId,
+  title: Str,
+  after: Register,
+) {
+  spec change = changes.import_of(list, choices, chosen, id, title)
+  spec extensions = extending.among(extending.offered(list, choices), chosen)
+  spec logged_with = extending.extend_choices(choices, extensions)
+
+  require apply_if_current(before, change, none) returns changed and changed == after
+
+  claim every was in before.records.reels {
+    any now in after.records.reels {
+      now == Reel { ..was, start: now.start, length: now.length }
+        and if chosen.has(was.id) {
+          extending.just_fits(now.start, now.start + now.length, was, list.clips, choices)
+        } else {
+          now == was
+        }
+    }
+  }
+
+  // The program was logged against the reels as they now are, so its frames are counted rightly.
+  claim after.records.programs.has(logging.program(list, logged_with, id, title))
+  claim every name: Text {
+    if logged_with.get(name) is some(:reel(it)) | some(:new_reel(it)) {
+      after.records.reels.has(it)
+    }
+  }
+
+  prove every _, choice in choices {
+    if choice is :reel(it) { before.records.reels.has(it) }
+  }
 }
 
 fn are_sources_current(all: Records, change: Change) -> Bool {
