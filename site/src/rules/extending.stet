@@ -264,25 +264,6 @@ pub proof fn no_answer_changes(
       == every it in pictures(now.programs, b, frame) {
         is_licensed(now.licenses, it.origin, showing)
       }
-  } by {
-    licensed_alike(
-      was,
-      now,
-      pictures(was.programs, a, frame),
-      pictures(now.programs, b, frame),
-      showing,
-    )
-  }
-}
-
-proof fn licensed_alike(was: Records, now: Records, a: [Picture], b: [Picture], showing: Showing) {
-  require keep_licenses(was, now) and look_alike(was, now, a, b)
-  claim (every it in a { is_licensed(was.licenses, it.origin, showing) })
-    == every it in b { is_licensed(now.licenses, it.origin, showing) }
-
-  prove every at in 0..a.size {
-    is_licensed(was.licenses, a[at].origin, showing)
-      == is_licensed(now.licenses, b[at].origin, showing)
   }
 }
 
