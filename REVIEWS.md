@@ -81,3 +81,57 @@ Each follows README.md, and could hurt a clerk.
   short is refused, and one with a byte order mark is read.
 - A program of 1,500 shots from 200 reels, under 600 licenses with differing territories and terms. The
   whole test took 11 s.
+
+## 2027-01-08, of fd1fcc7
+
+The code hasn't changed since the review above, so its two bugs are still open. That review was mostly of
+edit lists and extending. This one is of the desk, the territory and date fields, and saving. I drove the
+built site in Chromium with real key and mouse events, from scripts that aren't committed.
+
+### Bugs
+
+I found no new one.
+
+### For the owner to decide
+
+None breaks README.md. The first four can give a Cleared stamp that the clerk wouldn't want.
+
+- **A tab whose save has failed stops following other tabs, and doesn't say so.** Fill the browser's
+  storage, and add an owner in tab A. In tab B, delete license DEED-2, which is saved since it frees room.
+  Tab A still stamps Voices of the Quay Cleared for Streaming in the United States and Australia through
+  2030, though 4 min of it now has no license. Its warning says only that its own changes weren't saved,
+  and the backup that it asks for has DEED-2 in it. Should it say that it's out of date?
+- **"EU" and Enter gives all of Europe,** since that's the start of the word. Ask about Coastal News
+  No. 212 for Home video in Russia, press "License…", and replace Russia with "EU". The use is Cleared.
+  The chip does say "Europe", but contracts often say "EU", and there's no entry for it.
+- **One Backspace too many widens a license.** With the chips "Europe" and "Except Russia", type "ch" and
+  press Backspace three times. The third removes the exception, and once that's saved the use above is
+  Cleared. Holding the key down is safe.
+- **A list's first event can be skipped too.** If a file begins with a byte order mark and then an event,
+  and has one Latin-1 byte further on, that event is dropped. A 20 s list whose first shot is unlicensed
+  became a 10 s program, and was Cleared. It's a rare file, and another case of "A skipped line isn't
+  reported", above.
+- **Searching the licenses for a country finds only those that spell it out.** "France" finds none of
+  the sample's, though most of them grant it, as part of Europe or the world.
+- **A very large program stalls the desk.** I tried 2,000 shots from 200 reels, under 1,000 licenses with
+  differing territories and terms. Each territory that was typed and picked took 12 s, and so did a saved
+  license, an Undo and a reload. With 300 shots and 180 licenses, each took under 2 s.
+
+### What held
+
+- 40 random registers with borrowing, second sources and starts, whose licenses drew on all 250
+  territories and all six outlets. I read the page's words back, "except" included, and compared them with
+  a frame-by-frame model written apart. The stamp, 237 windows, the map, the calendar and 241 downloaded
+  stretches matched, and so did the lengths of 15 cleared cuts.
+- Dates typed a key at a time: February 30, and years of two and five digits. The desk gives no stamp for
+  them. Terms read the same in four time zones, from UTC−11 to UTC+14.
+- The territory field with the arrows, a resting mouse, Escape, Tab, and double clicks on entries and chips.
+- Dragging a lender's passage, with either answer and then Undo. A held Enter, a double click on Save,
+  Escape and the browser's Back never agree to "Change the borrowed footage too?". A double click makes
+  one cleared cut.
+- A browser that's killed just after a save keeps it. A tab that was frozen, or that Back returns to, drops
+  its stamp for a license that was deleted meanwhile. A tab that only looks leaves another's Undo alone.
+- After a failed save, no edit, Undo or Redo overwrote what another tab had saved since.
+- A backup with odd characters in a title restores the same records. One with a repeated key, or an empty
+  or impossible last day, isn't restored. A UTF-16 list is refused.
+- The print layout at a page's width, which has all 500 rows of a full page of stretches.
