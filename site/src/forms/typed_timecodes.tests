@@ -1,9 +1,10 @@
 // A passage or a license is saved at the timecodes that were typed, whatever another tab does.
 import test_tabs { BrowserTab, css, open_tab }
-import ../helpers { open_desk, preview_list, problem, rows, set_start }
+import ../helpers { add_territory, open_desk, preview_list, problem, rows, set_start }
 import ../rules/extending
-import ../rules/fixtures
-import ../rules/spans { Span }
+import ../rules/fixtures { lender, license, program, reel, span, streaming, with_reel }
+import ../rules/records { Records, Reel, ReelId }
+import ../rules/terms { years }
 import ../sample
 
 with test_tabs
@@ -18,6 +19,11 @@ fn type_stretch(tab: BrowserTab, source: Str, from: Str, to: Str) {
 }
 
 fn typed_stretch(tab: BrowserTab) -> Text { "{tab.value("In point")} – {tab.value("Out point")}" }
+
+fn extend(all: Records, target: Reel, frames: Int) -> Records {
+  wider = span(target.start - frames, target.range().to)
+  extending.extend_records(all, Map.of([target], it => (it, wider)))
+}
 
 fn give_harvest_the_fleet(tab: BrowserTab) {
   tab.click("Edit passage 3")
@@ -69,8 +75,7 @@ test "a license is refused if its reel has been extended, though its tab hasn't 
   tab.type("Reference", "HAL-4")
   expect typed_stretch(tab) == "01:01:02:12 – 01:01:20:00"
 
-  wider = Span { from: 88_500, to: all.reels[3].range().to }
-  extended = extending.extend_records(all, Map.of([all.reels[3]], it => (it, wider)))
+  extended = extend(all, all.reels[3], 1500)
   tab.store(:unsent, "register", fixtures.as_saved(extended), is_heard: false)
   tab.click("Save")
   expect tab.stored(:unsent, "register") == fixtures.as_saved(extended)
@@ -100,5 +105,121 @@ test "a passage is refused if the start changes of a reel that was added after i
   } else {
     tab.click("Save")
     expect tab.texts(css(".passage"))[3].ends_with("T9 05:02:00:00 – 05:02:10:00")
+  }
+}
+
+// Every place where timecodes are typed in a source. Reel 8 and program 3 have no other use.
+table Place     | address: Str  | opener: Str      | select: Str     | source: Str             | field: Str {
+  new_license   | "/licenses"   | "Add license"    | "Reel"          | "R-8"                   | "In point"
+  license       | "/licenses"   | "Edit L-1"       | "Reel"          | "R-7 Reel 7"            | "In point"
+  own_reel      | "/programs/1" | "Edit passage 1" | "Source"        | "Reel R-7 Reel 7"       | "In point"
+  other_reel    | "/programs/1" | "Edit passage 1" | "Source"        | "Reel R-8"              | "In point"
+  lender        | "/programs/1" | "Edit passage 1" | "Source"        | "Borrow from Program 3" | "In point"
+  second_reel   | "/programs/1" | "Edit passage 1" | "Second source" | "Reel R-8"              | "Second in point"
+  second_lender | "/programs/1" | "Edit passage 1" | "Second source" | "Borrow from Program 3" | "Second in point"
+}
+
+const hour = 90_000
+
+// Program 2 borrows from program 1, so saving that one's passage asks a question.
+fn as_opened() -> Records {
+  var all = with_reel([program(1, [(reel(7), 0, 50)]), program(2, [(lender(1), 0, 50)])])
+  all.reels[0].start = hour
+  all.licenses.push(license(1, 7, span(0, 50), streaming([:japan], years(2000, 2030))))
+  all
+}
+
+fn as_typed() -> Records {
+  var all = as_opened()
+  all.reels.push(Reel { ..all.reels[0], id: ReelId(8), code: "R-8", title: "R-8" })
+  all.programs.push(program(3, [(:unidentified, 0, 100)]))
+  all.programs[2].start = hour
+  all
+}
+
+// The typed timecodes still lie in a source that's been extended or nudged, but not in one that's
+// been moved.
+type Shift = extended | nudged | moved
+
+fn shifted(place: Place, shift: Shift) -> Records {
+  var all = as_typed()
+  start = if shift == :moved { 2 * hour } else { hour - 10 }
+  at = if place is :license | :own_reel { 0 } else { 1 }
+  if place is :lender | :second_lender {
+    all.programs[2].start = start
+  } else if shift == :extended {
+    return extend(all, all.reels[at], 10)
+  } else {
+    all.reels[at].start = start
+  }
+
+  all
+}
+
+fn hear(tab: BrowserTab, all: Records, is_heard: Bool = true) {
+  tab.store(:unsent, "register", fixtures.as_saved(all), is_heard: is_heard)
+}
+
+// Gives the form the two seconds from 01:00:01:00 of its source.
+fn fill_in(tab: BrowserTab, place: Place, opened_on: Records) {
+  hear(tab, opened_on)
+  tab.click(place.opener)
+  hear(tab, as_typed())
+  if place == :new_license {
+    tab.click("In perpetuity")
+    tab.click("Cinema")
+    add_territory(tab, "Peru")
+    for (field, text) in [
+      ("Reference", "L-2"), ("Granted by", "Owner 1"), ("First day", "2027-01-01"),
+    ] {
+      tab.type(field, text)
+    }
+  }
+
+  tab.type(place.select, place.source)
+  tab.type(place.field, "01:00:01:00")
+  if place.field == "In point" { tab.type("Out point", "01:00:03:00") }
+}
+
+fn agree_if_asked(tab: BrowserTab) {
+  if tab.is_visible("Correct the log") { tab.click("Correct the log") }
+}
+
+type Timing = heard | unheard | undone_unheard | heard_in_question | unheard_in_question
+
+test "no form saves timecodes in a source whose start has changed, however late" {
+  set_time_limit(240s)
+  place = Place.all[each(0..Place.all.size)]
+  tab = open_tab(place.address)
+  for timing in Timing.all {
+    is_in_question = timing is :heard_in_question | :unheard_in_question
+    if is_in_question and place is :new_license | :license { continue }
+    for shift in Shift.all {
+      fill_in(tab, place, as_opened())
+      if is_in_question { tab.click("Save") }
+      hear(tab, shifted(place, shift), is_heard: timing is not :unheard | :unheard_in_question)
+      if timing == :undone_unheard { hear(tab, as_typed(), is_heard: false) }
+      before = tab.stored(:unsent, "register")
+      if not is_in_question { tab.click("Save") }
+      agree_if_asked(tab)
+      expect tab.stored(:unsent, "register") == before
+      expect problem(tab) == start_changed and tab.value(place.field) == "01:00:01:00"
+      tab.click("Cancel")
+    }
+  }
+}
+
+test "every form saves what was typed, beside a change to the start of another source" {
+  set_time_limit(120s)
+  place = Place.all[each(0..Place.all.size)]
+  other = if place is :lender | :second_lender { Place.other_reel } else { :lender }
+  tab = open_tab(place.address)
+  for (opened_on, is_heard) in [(as_opened(), true), (as_typed(), false)] {
+    fill_in(tab, place, opened_on)
+    hear(tab, shifted(other, :extended), is_heard: is_heard)
+    tab.click("Save")
+    agree_if_asked(tab)
+    expect tab.count(css("dialog")) == 0
+    expect tab.has_text(css("main"), "01:00:01:00 – 01:00:03:00")
   }
 }

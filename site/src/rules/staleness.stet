@@ -1,5 +1,6 @@
 // A form holds a copy of its record, which another tab may have changed or deleted since.
 import ./changes { Change }
+import ./drafts { LicenseDraft }
 import ./edit_list { EditList }
 import ./extending
 import ./logging { Choices }
@@ -141,6 +142,24 @@ pub proof fn an_import_extends_just_enough(
   prove every _, choice in choices {
     if choice is :reel(it) { before.records.reels.has(it) }
   }
+}
+
+// A license is saved at the timecodes that were typed, whatever has happened to the register since
+// its form was read.
+pub proof fn a_license_is_saved_as_typed(
+  draft: LicenseDraft,
+  read_from: Records,
+  change: Change,
+  before: Register,
+  seen: Record?,
+  after: Register,
+) {
+  require draft.read(read_from) == :complete(change)
+  require apply_if_current(before, change, seen) returns changed and changed == after
+
+  claim after.records.license(draft.id) is some(it)
+    and Int(it.reel) == draft.reel
+    and draft.stretch.means(it.frames, after.records.start_of(:reel(it.reel)))
 }
 
 fn are_sources_current(all: Records, change: Change) -> Bool {
