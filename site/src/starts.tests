@@ -133,14 +133,11 @@ test "a form that's open when its source's start changes never saves other foota
   tab.click(opener)
   var all = sample.archive().records
   all.reels[2].start = 250
-  is_heard = each(true, false)
-  tab.store(:unsent, "register", fixtures.as_saved(all), is_heard: is_heard)
+  tab.store(:unsent, "register", fixtures.as_saved(all), is_heard: each(true, false))
   tab.click("Save")
   expect tab.stored(:unsent, "register") == fixtures.as_saved(all)
-  if is_heard {
-    expect problem(tab).starts_with("The source's start has been changed in another tab")
-    expect tab.value("In point") == "00:01:00:00"
-  }
+  expect problem(tab).starts_with("The source's start has been changed in another tab")
+  expect tab.value("In point") == "00:01:00:00"
 }
 
 test "a second source counts from its own start" {

@@ -93,6 +93,8 @@ pub fn refusal(fault: Fault) -> Text {
     :too_long => "A program has to be under 100 hours long."
     :gone => "That record has been deleted."
     :stale => "That record has been changed in another tab."
+    :start_changed =>
+      "The source's start has been changed in another tab. Cancel, and open the form again."
     :unreadable => "The saved register can't be read. Restore a backup first."
   }
 }

@@ -21,6 +21,7 @@ pub view LicenseForm(start: LicenseDraft, on.close) {
     noun="license"
     entry={@draft.read(archive.records)}
     removal={:remove_license(start.id)}
+    sources={if @reel is some(it) { [:reel(it.id)] } else { [] }}
     on.close={on.close()}
   >
     <div class="halves">

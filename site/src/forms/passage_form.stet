@@ -58,13 +58,16 @@ pub view PassageForm(within: ProgramId, id: PassageId, on.close) {
       }
     }
 
-    :complete(:edit_program(within, :put_passage(passage)))
+    :complete(
+      :edit_program(within, :put_passage(passage, chosen.start, @second_choice?.start else 0))
+    )
   }
 
   <RecordDialog
     noun="passage"
     entry={entry()}
     removal={:edit_program(within, :remove_passage(id, @filler))}
+    sources={[@choice, @second_choice].filter_map(it => it?.source)}
     on.close={on.close()}
   >
     <SourceSelect

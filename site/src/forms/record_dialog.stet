@@ -4,28 +4,45 @@ import widgets/toasts
 import ../archive
 import ../rules/changes { Change }
 import ../rules/reading { Reading }
+import ../rules/records { Source }
 import ../rules/staleness
 import ../wording
 import ./agreement
 
-// A click outside doesn't close the dialog, since that would lose what has been typed.
+// A click outside doesn't close the dialog, since that would lose what has been typed. `sources`
+// are those that the form's timecodes are in.
 pub view RecordDialog(
   noun: Str,
   entry: Reading<Change>,
   removal: Change,
+  sources: List<Source> = [],
   children: view(),
   on.close,
 ) {
   var problem: Text? = none
   var seen = staleness.subject(archive.records, removal)
-  var seen_starts = staleness.starts(archive.records)
+  var seen_starts = staleness.first_starts(Map(), archive.records)
   live title = if @seen is none { "New {noun}" } else { "Edit {noun}" }
+
+  live has_start_changed =
+    sources.any(it => @seen_starts.get(it) is some(start) and start != archive.records.start_of(it))
 
   live overtaken: Text? = match staleness.subject(archive.records, removal) {
     // The form's own save changes the record too, just before the form closes.
-    now if now == @seen or attempt.running => none
-    none => "This {noun} has been deleted in another tab, so it can't be saved or deleted here."
-    some(_) => "This {noun} has been changed in another tab, so it can't be saved or deleted here. Cancel, and open it again."
+    _ if attempt.running => none
+    none if @seen is not none =>
+      "This {noun} has been deleted in another tab, so it can't be saved or deleted here."
+    // Extending a reel recounts the records on it, but what the clerk sees change is its start.
+    _ if @has_start_changed => wording.refusal(:start_changed)
+    now if now == @seen => none
+    _ => "This {noun} has been changed in another tab, so it can't be saved or deleted here. Cancel, and open it again."
+  }
+
+  // Another tab may add a source while the form is open.
+  task note_starts {
+    restart on archive.records
+
+    @seen_starts = staleness.first_starts(@seen_starts, archive.records)
   }
 
   task forget_problem {
@@ -54,9 +71,8 @@ pub view RecordDialog(
   }
 
   fn save() {
+    if @has_start_changed { return }
     match entry {
-      :complete(change) if staleness.is_relabeled(archive.records, change, @seen_starts) =>
-        @problem = "The source's start has been changed in another tab, so these timecodes would name other footage. Cancel, and open the form again."
       :complete(change) => attempt(change, "Saved")
       :incomplete(advice) => @problem = advice
     }

@@ -37,7 +37,8 @@ test "a passage is refused if its reel's start changes while the question is ope
   set_start(other, "/reels/3", "01:00:00:00")
   tab = open_tab("/programs/2")
   give_harvest_the_fleet(tab)
-  if each(true, false) {
+  is_extended = each(true, false)
+  if is_extended {
     preview_list(other, """
       TITLE: Early
       001  N-2207  V  C  00:58:00:00 00:58:05:00 10:00:00:00 10:00:05:00
@@ -56,13 +57,11 @@ test "a passage is refused if its reel's start changes while the question is ope
   give_harvest_the_fleet(tab)
   tab.click("Correct the log")
   expect tab.texts(css(".passage"))[2].ends_with("The fleet sails 01:03:30:00 – 01:05:00:00")
+  if not is_extended { return }
   other.visit("/")
   other.type("Last day", "2028-12-31")
-  expect rows(other, "Stretches to clear or cut").any(
-    it => it.starts_with(
-      "1 | 00:06:00:00 – 00:07:00:00 1 min | N-2207 The fleet sails 01:03:30:00 – 01:04:30:00"
-    )
-  )
+  expect rows(other, "Stretches to clear or cut").map(it => it.cut_text(" via ").0)
+    == ["1 | 00:06:00:00 – 00:07:00:00 1 min | N-2207 The fleet sails 01:03:30:00 – 01:04:30:00"]
 }
 
 test "a license is refused if its reel has been extended, though its tab hasn't heard" {

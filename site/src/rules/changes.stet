@@ -10,11 +10,12 @@ import ./spans { Span }
 import ./timecode { Frame, Length }
 import ./tracing { have_same_logs, pictures }
 
-// Putting a record replaces the one that has its id, or else adds it.
+// Putting a record replaces the one that has its id, or else adds it. A license or a passage comes
+// with the start of each source, as it was when the typed timecodes were turned into frames.
 pub type Change =
   | put_owner(Owner)
   | put_reel(Reel)
-  | put_license(License)
+  | put_license(License, start: Frame)
   | add_program(Program)
   // Extends these reels, and then adds a program that was logged with these choices, and the new
   // reels among them.
@@ -28,7 +29,7 @@ pub type Change =
 
 pub type Edit =
   | describe(title: Text, year: Int?, length: Length, start: Frame)
-  | put_passage(Passage)
+  | put_passage(Passage, start: Frame, second_start: Frame)
   | move_passage(id: PassageId, before: PassageId?)
   // `filler` is the id for the unidentified footage that may take its place.
   | remove_passage(id: PassageId, filler: PassageId)
@@ -37,7 +38,7 @@ pub type Edit =
 pub spec fn Edit.turns(self, was: Program, now: Program) -> Bool {
   match self {
     :describe(title, year, length, start) => now == Program { ..was, title, year, length, start }
-    :put_passage(passage) => {
+    :put_passage(passage, _, _) => {
       is_new = every it in was.passages { it.id != passage.id }
       now == Program { ..was, passages: now.passages, length: now.length }
         and now.length == max(was.length, now.passages.sum(it => it.frames.to - it.frames.from))
@@ -126,7 +127,7 @@ pub fn apply(before: Register, change: Change) -> Register {
   claim if succeeds {
     every it: License {
       result.records.licenses.has(it) == match change {
-        :put_license(license) if license.id == it.id => it == license
+        :put_license(license, _) if license.id == it.id => it == license
         :remove_license(id) if id == it.id => false
         else => was.licenses.has(it)
       }
@@ -162,7 +163,7 @@ pub fn apply(before: Register, change: Change) -> Register {
   }
 
   // A license that fits is always recorded, and one that's wrong can always be withdrawn.
-  claim if change is :put_license(license) {
+  claim if change is :put_license(license, _) {
     succeeds
       == (was.owner(license.owner) is not none
         and was.reel(license.reel) is some(reel)
@@ -175,7 +176,7 @@ pub fn apply(before: Register, change: Change) -> Register {
   match change {
     :put_owner(owner) => put(edit all.owners, owner, it => it.id == owner.id)
     :put_reel(reel) => put(edit all.reels, reel, it => it.id == reel.id)
-    :put_license(license) => put(edit all.licenses, license, it => it.id == license.id)
+    :put_license(license, _) => put(edit all.licenses, license, it => it.id == license.id)
     :add_program(program) => all.programs.push(program)
     :import_program(program, choices, extensions) => {
       all = extending.extend_records(before.records, extensions)
@@ -242,7 +243,7 @@ fn edit_program(edit program: Program, step: Edit) {
       length,
       start,
     }
-    :put_passage(passage) => {
+    :put_passage(passage, _, _) => {
       put(edit program.passages, passage, it => it.id == passage.id)
       program.length =
         Length.of(max(program.length, program.logged_length())) else fail Fault.too_long

@@ -205,12 +205,13 @@ pub fn LicenseDraft.of(all: Records, license: License) -> LicenseDraft {
 
 pub fn LicenseDraft.read(self, all: Records) -> Reading<Change> {
   claim if result is :complete(change) {
-    change is :put_license(it)
+    change is :put_license(it, start)
       and it.id == @id
       and Int(it.owner) == @owner
       and Int(it.reel) == @reel
       and all.reel(it.reel) is some(reel)
-      and @stretch.means(it.frames, reel.start)
+      and start == reel.start
+      and @stretch.means(it.frames, start)
       and @granted.means(it.rights)
   }
 
@@ -242,7 +243,7 @@ pub fn LicenseDraft.read(self, all: Records) -> Reading<Change> {
     note,
   }
 
-  :complete(:put_license(license))
+  :complete(:put_license(license, reel.start))
 }
 
 // A license that's opened and saved again grants just what it did.
@@ -250,6 +251,6 @@ pub proof fn license_reads_back(all: Records, license: License) {
   require all.reel(license.reel) is some(reel)
     and license.frames.to <= reel.length <= timecode.max_frame - reel.start
   require not license.reference.is_blank()
-  claim LicenseDraft.of(all, license).read(all) is :complete(:put_license(saved))
+  claim LicenseDraft.of(all, license).read(all) is :complete(:put_license(saved, _))
     and saved == License { ..license, reference: saved.reference, note: saved.note }
 }

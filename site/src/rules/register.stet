@@ -15,6 +15,7 @@ pub type Fault =
   | too_long
   | gone
   | stale
+  | start_changed
   | unreadable
 
 // A register that's read from the browser's storage doesn't go through `Register.of`, and is tested

@@ -14,13 +14,13 @@ pub fn subject(all: Records, change: Change) -> Record? {
   match change {
     :put_owner(Owner { id, .. }) | :remove_owner(id) => :owner(try all.owner(id))
     :put_reel(Reel { id, .. }) | :remove_reel(id) => :reel(try all.reel(id))
-    :put_license(License { id, .. }) | :remove_license(id) => :license(try all.license(id))
+    :put_license(License { id, .. }, _) | :remove_license(id) => :license(try all.license(id))
     :add_program(Program { id, .. }) | :remove_program(id) => :program(try all.program(id))
     :edit_program(within, step) => {
       program = try all.program(within)
       match step {
         :describe(_, _, _, _) => :program(program)
-        :put_passage(Passage { id, .. }) | :remove_passage(id, _) =>
+        :put_passage(Passage { id, .. }, _, _) | :remove_passage(id, _) =>
           :passage(try program.passages.first_where(it => it.id == id))
         :move_passage(_, _) => none
       }
@@ -84,9 +84,18 @@ pub fn apply_if_current(before: Register, change: Change, seen: Record?) -> Regi
     }
   }
 
+  // A passage is saved only in sources that start where they did when its timecodes were read.
+  claim if succeeds and change is :edit_program(id, :put_passage(passage, start, second_start)) {
+    result.records.program(id) is some(program)
+      and program.passages.has(passage)
+      and result.records.start_of(passage.source) == start
+      and if passage.second is some(it) { result.records.start_of(it.source) == second_start }
+  }
+
   // Otherwise it's the change as it would have been.
   claim if subject(was, change) == seen
       and are_sources_current(was, change)
+      and are_starts_current(was, change)
       and changes.apply(before, change) returns after {
     succeeds and result == after
   }
@@ -94,6 +103,9 @@ pub fn apply_if_current(before: Register, change: Change, seen: Record?) -> Regi
   if subject(before.records, change) != seen { fail Fault.stale }
   if not are_sources_current(before.records, change) { fail Fault.stale }
   after = changes.apply(before, change)
+
+  // This comes last, so that a source that's been deleted isn't said to have another start.
+  if not are_starts_current(before.records, change) { fail Fault.start_changed }
 
   // An edit keeps every passage of its program but the one that it names.
   prove if change is :edit_program(id, _) and was.program(id) is some(original) {
@@ -167,24 +179,20 @@ fn are_sources_current(all: Records, change: Change) -> Bool {
   choices.all(it => it.brought_up_to(all) == it)
 }
 
-pub fn starts(all: Records) -> Map<Source, Int> {
-  var found = Map<Source, Int>()
-  for reel in all.reels { found[:reel(reel.id)] = reel.start }
-  for program in all.programs { found[:program(program.id)] = program.start }
-  found
+// Counted from another start, the same frames would have other timecodes than were typed.
+fn are_starts_current(all: Records, change: Change) -> Bool {
+  match change {
+    :put_license(license, start) => all.start_of(:reel(license.reel)) == start
+    :edit_program(_, :put_passage(passage, start, second_start)) => all.start_of(passage.source)
+        == start
+      and all.start_of(passage.second?.source else :unidentified) == second_start
+    else => true
+  }
 }
 
-// A form's timecodes were written for the starts that it opened on. Against another start, the same
-// text would name other footage.
-pub fn is_relabeled(all: Records, change: Change, seen_starts: Map<Source, Int>) -> Bool {
-  typed_in: List<Source> = match change {
-    :put_license(license) => [:reel(license.reel)]
-    :edit_program(_, :put_passage(passage)) => [
-      passage.source,
-      passage.second?.source else :unidentified,
-    ]
-    else => []
-  }
-
-  typed_in.any(source => seen_starts.get(source) is some(start) and start != all.start_of(source))
+// The start that each source had when it was first seen.
+pub fn first_starts(take seen: Map<Source, Int>, all: Records) -> Map<Source, Int> {
+  for reel in all.reels { _ = seen.get_or_insert(:reel(reel.id), reel.start) }
+  for program in all.programs { _ = seen.get_or_insert(:program(program.id), program.start) }
+  seen
 }
