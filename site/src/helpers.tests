@@ -67,9 +67,9 @@ pub fn set_start(tab: BrowserTab, address: Str, start: Str) {
   tab.click("Save")
 }
 
-pub fn preview_list(tab: BrowserTab, text: Str) {
+pub fn preview_list(tab: BrowserTab, file: [u8]) {
   tab.visit("/programs")
   tab.click("Import an edit list")
-  tab.add_file("list.edl", "text/plain", text.bytes)
+  tab.add_file("list.edl", "text/plain", file)
   tab.type(css("main input[type=file]"), "list.edl")
 }

@@ -259,3 +259,55 @@ test "a name whose source has been deleted, or whose code has been taken, become
   expect ["BBC7", "H-03", "A-12", "harvest.mov"].map(it => tab.value("Source for {it}"))
     == ["unidentified", "unidentified", "reel-6", "program-2"]
 }
+
+const first_event = "001  R-101   V  C  00:02:00:00 00:02:10:00 10:00:00:00 10:00:10:00"
+const last_event = "002  N-2207  V  C  00:05:00:00 00:05:10:00 10:00:10:00 10:00:20:00"
+
+fn mail(last_line: Str) -> Text { "TITLE: Mail\n{first_event}\n{last_line}\n" }
+
+fn latin_1(text: Str) -> List<u8> { text.chars.list().map(it => u8(Int(it))) }
+
+// Where each stretch is in the program and in its source.
+fn places(tab: BrowserTab) -> List<Text> {
+  stretches(tab).map(it => it.split_text(" | ").list()[1..3].join(" | "))
+}
+
+test "an event that has no-break spaces is read, in UTF-8 or in Latin-1" {
+  set_time_limit(120s)
+  text = mail("\u{a0}" + last_event.replace(" ", each(" ", "\u{a0}")))
+  tab = open_desk()
+  preview_list(tab, if each(true, false) { text.bytes } else { latin_1(text) })
+  import_and_check(tab)
+  expect finding(tab) == "10 s of 20 s must be cleared or cut, in 1 stretch."
+  expect places(tab)
+    == ["10:00:10:00 – 10:00:20:00 10 s | N-2207 The fleet sails 00:05:00:00 – 00:05:10:00"]
+}
+
+test "an event whose number can't be read refuses the list, unless it's in a comment" {
+  set_time_limit(120s)
+  tab = open_desk()
+  for line in ["> " + last_event, "O" + last_event[1..]] {
+    preview_list(tab, mail(line))
+    expect problem(tab).starts_with("Nothing was imported. Line 3 ")
+  }
+
+  preview_list(tab, mail("* " + last_event))
+  import_and_check(tab)
+  expect finding(tab) == "Every frame of its 10 s is licensed for this use."
+}
+
+test "a byte order mark is ignored, even in a file that's read as Latin-1" {
+  set_time_limit(120s)
+  text = """
+    001  N-2207  V  C  00:05:00:00 00:05:10:00 10:00:00:00 10:00:10:00
+    * Café
+    002  R-101   V  C  00:02:00:00 00:02:10:00 10:00:10:00 10:00:20:00
+    """
+  tab = open_desk()
+  preview_list(tab, concat(["\u{feff}", latin_1(text)]))
+  tab.type("Program title", "Marked")
+  import_and_check(tab)
+  expect finding(tab) == "10 s of 20 s must be cleared or cut, in 1 stretch."
+  expect places(tab)
+    == ["10:00:00:00 – 10:00:10:00 10 s | N-2207 The fleet sails 00:05:00:00 – 00:05:10:00"]
+}
