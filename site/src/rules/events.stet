@@ -1,4 +1,5 @@
 // The events of a CMX 3600 edit list, as they're written.
+import unicode
 import ./spans { Span }
 import ./timecode { Frame, frames_per_second }
 
@@ -43,10 +44,18 @@ pub fn Event.name_of(self, entry: Entry) -> Text {
 
 // Returns the list's title, which may be empty, and its events.
 pub fn read(text: Str) -> (Text, List<Event>) {
+  // No event is lost without a word.
+  claim if succeeds {
+    every index, it in lines_of(text) {
+      if has_four_timecodes(it) and not it.starts_with("*") and after_label(it, "TITLE:") is none {
+        any event in result.1 { event.entries.any(entry => entry.line == index + 1) }
+      }
+    }
+  }
+
   var title = "", events = List<Event>()
-  for index, written in text.replace("\r\n", "\n").replace("\r", "\n").lines() {
-    (line, content) = (index + 1, written.trim())
-    words = content.words().list()
+  for index, content in lines_of(text) {
+    (line, words) = (index + 1, content.words().list())
     first = words.first() else continue
     if first[0].is_digit() {
       number = first.parse_digits(10) else fail Refusal.at(line, :unreadable)
@@ -68,6 +77,17 @@ pub fn read(text: Str) -> (Text, List<Event>) {
   }
 
   (title, events)
+}
+
+fn lines_of(text: Str) -> List<Text> {
+  text.replace("\r\n", "\n").replace("\r", "\n").lines().map(it => it.trim())
+}
+
+// This goes by their shape alone, so that it finds them whatever stands between them. Each has three
+// colons or semicolons, with a digit on either side.
+fn has_four_timecodes(line: Str) -> Bool {
+  runs = unicode.split_where(line.replace(";", ":"), it => it != ':' and not it.is_digit())
+  runs.sum(run => (run.split(':').list().count(it => not it.is_empty()) - 1) / 3) >= 4
 }
 
 fn after_label(text: Str, label: Str) -> Text? {

@@ -1,5 +1,6 @@
 import test_tabs { BrowserTab, css, open_tab, role }
 import ../helpers { finding, open_desk, preview_list, problem, rows, set_start }
+import ../rules/events { Refusal }
 import ../rules/fixtures { harbor_lights, harbor_lights_with }
 import ../sample
 
@@ -310,4 +311,43 @@ test "a byte order mark is ignored, even in a file that's read as Latin-1" {
   expect finding(tab) == "10 s of 20 s must be cleared or cut, in 1 stretch."
   expect places(tab)
     == ["10:00:00:00 – 10:00:10:00 10 s | N-2207 The fleet sails 00:05:00:00 – 00:05:10:00"]
+}
+
+// What a mail program or a slip of the hand may put in a line.
+table Litter       | text: Str {
+  space            | " "
+  no_break_space   | "\u{a0}"
+  narrow_space     | "\u{202f}"
+  zero_width_space | "\u{200b}"
+  vertical_tab     | "\u{b}"
+  byte_order_mark  | "\u{feff}"
+  quote            | ">"
+  comma            | ","
+  semicolon        | ";"
+  letter           | "O"
+  speed            | "M2 "
+  mode             | "FCM: "
+  clip_name        | "FROM CLIP NAME: "
+}
+
+test "whatever litters an event's line, the event is read or the list is refused at that line" (
+  before: List<Litter>,
+  between: Litter,
+  is_first: Bool,
+  has_mark: Bool,
+  has_latin_1: Bool,
+) {
+  littered = before.map(it => it.text).join("") + last_event.words().list().join(between.text)
+  lines = if is_first { "{littered}\n{first_event}" } else { "{first_event}\n{littered}" }
+  note = if has_latin_1 { latin_1("\n* Café") } else { [] }
+  file = concat([if has_mark { "\u{feff}" } else { "" }, lines, note])
+  list = edit_list.read(as_text(file)) catch why {
+    expect why is :at(line, _) and line == if is_first { 1 } else { 2 }
+    expect not (before + [between]).all(
+      it => it == :space or (it == :no_break_space and not has_latin_1)
+    )
+    return
+  }
+
+  expect list.clips.map(it => it.name).sorted() == ["N-2207", "R-101"]
 }
