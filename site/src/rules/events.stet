@@ -5,6 +5,7 @@ import ./timecode { Frame, frames_per_second }
 
 pub type Flaw =
   | unreadable
+  | stray_timecodes
   | drop_frame
   | frame_over_24
   | key
@@ -47,20 +48,29 @@ pub fn read(text: Str) -> (Text, List<Event>) {
   // No event is lost without a word.
   claim if succeeds {
     every index, it in lines_of(text) {
-      if has_four_timecodes(it) and not it.starts_with("*") and after_label(it, "TITLE:") is none {
-        any event in result.1 { event.entries.any(entry => entry.line == index + 1) }
+      if looks_like_event(it) and after_label(it, "TITLE:") is none {
+        has_line(result.1, index + 1)
       }
     }
   }
 
   var title = "", events = List<Event>()
-  for index, content in lines_of(text) {
+  lines = lines_of(text)
+  for index, content in lines {
+    invariant every done, it in lines[..index] {
+      if looks_like_event(it) and after_label(it, "TITLE:") is none { has_line(events, done + 1) }
+    }
+
     (line, words) = (index + 1, content.words().list())
-    first = words.first() else continue
-    if first[0].is_digit() {
+    first = words.first() else ""
+    if not first.is_empty() and first[0].is_digit() {
       number = first.parse_digits(10) else fail Refusal.at(line, :unreadable)
       if events.last()?.number != number { events.push(Event { number }) }
       events[events.size - 1].entries.push(read_entry(line, words[1..]))
+    } else if title.is_empty() and after_label(content, "TITLE:") is some(given) {
+      title = given
+    } else if looks_like_event(content) {
+      fail Refusal.at(line, :stray_timecodes)
     } else if first.equals_no_case_ascii("M2") {
       if events.is_empty() { fail Refusal.at(line, :unreadable) }
       events[events.size - 1].has_speed_change = true
@@ -69,8 +79,6 @@ pub fn read(text: Str) -> (Text, List<Event>) {
       if words is [_, _, _, time] and time[0].is_digit() { _ = read_timecode(line, time) }
     } else if after_label(content, "FCM") is some(mode) {
       if is_drop_frame(mode) { fail Refusal.at(line, :drop_frame) }
-    } else if title.is_empty() and after_label(content, "TITLE:") is some(given) {
-      title = given
     } else if not events.is_empty() and read_clip_name(line, content) is some(comment) {
       events[events.size - 1].clip_names.push(comment)
     }
@@ -79,12 +87,21 @@ pub fn read(text: Str) -> (Text, List<Event>) {
   (title, events)
 }
 
-fn lines_of(text: Str) -> List<Text> {
-  text.replace("\r\n", "\n").replace("\r", "\n").lines().map(it => it.trim())
+spec fn has_line(events: [Event], line: Int) -> Bool {
+  any event in events {
+    any entry in event.entries { entry.line == line }
+  }
 }
 
-// This goes by their shape alone, so that it finds them whatever stands between them. Each has three
-// colons or semicolons, with a digit on either side.
+// Text that's been through an email may have no-break spaces.
+fn lines_of(text: Str) -> List<Text> {
+  text.replace("\u{a0}", " ").replace("\r\n", "\n").replace("\r", "\n").lines().map(it => it.trim())
+}
+
+fn looks_like_event(line: Str) -> Bool { not line.starts_with("*") and has_four_timecodes(line) }
+
+// This goes by their shape alone, so that it finds them whatever stands between them. Each has
+// three colons or semicolons, with a digit on either side.
 fn has_four_timecodes(line: Str) -> Bool {
   runs = unicode.split_where(line.replace(";", ":"), it => it != ':' and not it.is_digit())
   runs.sum(run => (run.split(':').list().count(it => not it.is_empty()) - 1) / 3) >= 4

@@ -62,11 +62,23 @@ test "a line that can't be trusted refuses the list" {
     ("00:02:10:00", "", 4, :unreadable),
     ("r-101", "r 101", 4, :unreadable),
     ("001", "1st", 4, :unreadable),
+    ("00:02:10:00", "00021000", 4, :unreadable),
+    ("001", "\u{200b}001", 4, :stray_timecodes),
+    ("\n002", "\n> 9 R V C 0:0:1;29 0:0:2;29 1:0:0;00 1:0:1;00\n002", 5, :stray_timecodes),
+    ("NON-DROP FRAME", "NON-DROP FRAME 9 R V C {times}", 2, :stray_timecodes),
+    ("\n002", "\nTITLE: Again 9 R V C {times}\n002", 5, :stray_timecodes),
     ("10:00:32:00", "10:00:41:00", 9, :unreadable),
     ("\n001", "\nM2 r-101 050.0 00:02:00:00\n001", 4, :unreadable),
   ] {
     expect read(harbor_lights_with(was, now)) fails Refusal.at(line, flaw)
   }
+}
+
+test "a title or a comment may have four timecodes, and any other line three" {
+  note =
+    each("* 9 R V C {times}", "\u{a0} *{times}", "SPLIT: 0:0:0:1 0:0:0:2 0:0:0:3 10:30 12:00:00")
+  (title, events) = read("TITLE: {times}\n1 R V C {times}\n{note}")
+  expect title == times and events == read("\n1 R V C {times}").1
 }
 
 test "any text is read or refused" (text: Text, at: u16) {

@@ -43,7 +43,12 @@ view ImportPage() at "/programs/import" in Layout {
   }
 }
 
+const byte_order_mark = "\u{feff}"
+
 // Older edit suites write Latin-1. Reading it as that keeps names with different accents apart.
-fn as_text(bytes: [u8]) -> Text { bytes.utf8() else bytes.map(it => "{Char(it)}").join("") }
+fn as_text(file: [u8]) -> Text {
+  bytes = file.strip_prefix(byte_order_mark) else file
+  bytes.utf8() else bytes.map(it => "{Char(it)}").join("")
+}
 
 expect as_text("é".bytes) == "é" and as_text([0xe9, 0xe8]) == "éè"

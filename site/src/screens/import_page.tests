@@ -1,6 +1,5 @@
 import test_tabs { BrowserTab, css, open_tab, role }
 import ../helpers { finding, open_desk, preview_list, problem, rows, set_start }
-import ../rules/events { Refusal }
 import ../rules/fixtures { harbor_lights, harbor_lights_with }
 import ../sample
 
@@ -289,7 +288,8 @@ test "an event whose number can't be read refuses the list, unless it's in a com
   tab = open_desk()
   for line in ["> " + last_event, "O" + last_event[1..]] {
     preview_list(tab, mail(line))
-    expect problem(tab).starts_with("Nothing was imported. Line 3 ")
+    expect problem(tab)
+      == "Nothing was imported. Line 3 has four timecodes, but doesn't begin with an event's number."
   }
 
   preview_list(tab, mail("* " + last_event))
