@@ -1,6 +1,8 @@
 // Countries that have no tile of their own, from the license form to the desk's answer.
+import json
 import test_tabs { BrowserTab, css, open_tab }
-import ./helpers { add_territory, chips, open_desk, restore_from, rows }
+import ./helpers { add_territory, chips, finding, open_desk, restore_from, rows }
+import ./rules/register { Register }
 import ./rules/territories { Territory }
 
 with test_tabs
@@ -135,4 +137,40 @@ test "an exception has a chip of its own, and removing that puts the place back"
   desk.type("Add a territory", "Europe")
   desk.press("enter")
   expect chips(desk) == ["Europe"]
+}
+
+fn enter(tab: BrowserTab, typed: Str) {
+  tab.type("Add a territory", typed)
+  tab.press("enter")
+}
+
+test "a license for the EU clears its members, and no other part of Europe" {
+  set_time_limit(120s)
+  desk = open_desk()
+  desk.type("Program", "Coastal News No. 212")
+  for outlet in ["Home video", "Streaming"] { desk.click(outlet) }
+  expect stretches_in(desk, "Russia").size == 1
+  desk.click("License stretch 1")
+  desk.type("Reference", "MER-3000")
+  desk.click(css("dialog [aria-label='Remove: Russia']"))
+  desk.type(css("dialog [aria-label='Add a territory']"), "EU")
+  desk.press("enter")
+  expect desk.texts(css("dialog .chip")) == ["European Union ×"]
+  desk.click("Save")
+  desk.reload()
+  for place in ["Russia", "United Kingdom", "Norway", "Switzerland"] {
+    expect stretches_in(desk, place).size == 1
+    expect finding(desk).starts_with("2 min of 3 min 30 s must be cleared or cut")
+  }
+
+  for place in ["France", "Malta"] { expect stretches_in(desk, place).is_empty() }
+  enter(desk, "eu")
+  expect chips(desk) == ["European Union"] and desk.texts(css(".stamp")) == ["Cleared"]
+  for typed in ["Worldwide", "Except EU"] { enter(desk, typed) }
+  expect chips(desk) == ["Worldwide", "Except European Union"]
+
+  // The license has the countries themselves, so a change of members can't alter it.
+  saved = json.decode<Register>(desk.stored(:unsent, "register") else "").records.licenses
+  expect saved.last()?.rights.territories.size == 27
+  expect json.encode(saved.last()).contains(`"territories":["ireland","france","germany",`)
 }
