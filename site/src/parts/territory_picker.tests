@@ -1,3 +1,4 @@
+import ../rules/fixtures { european_union }
 import ../rules/territories { Area, inside }
 
 // What's chosen after typing this text and pressing Enter.
@@ -88,5 +89,33 @@ test "a name that's part of a longer one, or that a country used to have, enters
     ("Aland", :aland_islands),
   ] {
     expect entered(typed, []) == [country]
+  }
+}
+
+// An exception may have nothing on offer, if none of its place is chosen.
+fn excepted(name: Str, chosen: [Territory]) -> List<Territory> {
+  if options_for("Except {name}", chosen).is_empty() { return chosen }
+  entered("Except {name}", chosen)
+}
+
+test "the EU adds or removes its 27 members and no other, whatever was chosen" (
+  areas: List<Area>,
+  left_out: List<Area>,
+) {
+  (members, missing) = (european_union(), inside(left_out))
+  before = inside(areas).filter(it => not missing.has(it))
+  for name in ["EU", " eu ", "European Union"] {
+    expect entered(name, before) == Territory.all.filter(it => before.has(it) or members.has(it))
+    expect excepted(name.trim(), before) == before.filter(it => not members.has(it))
+  }
+}
+
+test "an exception's whole name is never taken for the start of another place's" {
+  set_time_limit(120s)
+  for area in all_areas() {
+    others = Territory.all.filter(it => not area.has(it))
+    for name in area.names() {
+      expect (name, others.size - excepted(name, others).size) == (name, 0)
+    }
   }
 }

@@ -40,6 +40,18 @@ pub fn license(id: Int, on_reel: Int, frames: Span, granted: Rights) -> License 
   }
 }
 
+// The member states, written out apart from the program's own list.
+pub fn european_union() -> List<Territory> {
+  names = """
+    Austria Belgium Bulgaria Croatia Cyprus Czechia Denmark Estonia Finland France Germany Greece
+    Hungary Ireland Italy Latvia Lithuania Luxembourg Malta Netherlands Poland Portugal Romania
+    Slovakia Slovenia Spain Sweden
+    """
+  Territory.all.filter(it => names.words().list().has(it.label))
+}
+
+expect european_union().size == 27
+
 // These programs, with one owner and reel 7, which has 100 frames.
 pub fn with_reel(programs: List<Program>) -> Records {
   Records {
