@@ -34,9 +34,16 @@ fn options_for(search: Str, chosen: [Territory]) -> List<Option> {
     .flat_map(area => picking.offers(area, chosen))
     .filter_map(pick => (pick, try fit(pick, typed)))
     .sorted_by(((pick, how)) => (Int(how), pick is :excepting(_)))
-    .map(((pick, _)) => as_option(pick))
 
-  if typed.is_blank() { [prompt] + found } else { found }
+  // With no member chosen, “Except EU” isn't on offer, and mustn't be taken for “Except Europe”.
+  if found.first() is some((:excepting(_), how))
+      and how != :whole_name
+      and all_areas().any(area => fit(:excepting(area), typed) == :whole_name) {
+    return []
+  }
+
+  options = found.map(((pick, _)) => as_option(pick))
+  if typed.is_blank() { [prompt] + options } else { options }
 }
 
 // MultiSelect gives the chips that are left, and any option that's been taken.

@@ -119,3 +119,13 @@ test "an exception's whole name is never taken for the start of another place's"
     }
   }
 }
+
+test "the start of “Europe” still enters Europe, and the world except the EU has 223 territories" {
+  europe = inside([:region(:europe)])
+  for typed in ["Eur", "Euro", "Europe"] {
+    expect entered(typed, each([], european_union())) == europe
+    expect entered("Except {typed}", europe).is_empty()
+  }
+
+  expect entered("Except EU", Territory.all).size == 223
+}

@@ -292,13 +292,25 @@ pub fn Rest.territories(self) -> List<Territory> {
   Territory.all.filter(territory => territory.is_in_rest and territory.region == @region)
 }
 
+// A license is saved with the countries themselves, so to change this would alter none.
+const eu_members: List<Territory> = [
+  :austria, :belgium, :bulgaria, :croatia, :cyprus, :czechia, :denmark, :estonia, :finland, :france,
+  :germany, :greece, :hungary, :ireland, :italy, :latvia, :lithuania, :luxembourg, :malta,
+  :netherlands, :poland, :portugal, :romania, :slovakia, :slovenia, :spain, :sweden,
+]
+
+proof fn the_eu_is_in_europe() {
+  claim every territory: Territory { if eu_members.has(territory) { territory.region == :europe } }
+}
+
 // A name that stands for one territory or for several.
-pub type Area = world | region(Region) | rest(Rest) | single(Territory)
+pub type Area = world | region(Region) | european_union | rest(Rest) | single(Territory)
 
 pub fn Area.label(self) -> Str {
   match self {
     :world => "Worldwide"
     :region(region) => region.label
+    :european_union => "European Union"
     :rest(rest) => rest.label
     :single(territory) => territory.label
   }
@@ -306,6 +318,7 @@ pub fn Area.label(self) -> Str {
 
 // Its label, its code, and any other name that a contract is likely to use.
 pub fn Area.names(self) -> List<Text> {
+  if self == :european_union { return [@label(), "EU"] }
   :single(territory) = self else return [@label()]
   others: List<Text> = match territory {
     :united_states => ["USA", "United States of America"]
@@ -336,6 +349,7 @@ pub fn Area.has(self, territory: Territory) -> Bool {
   match self {
     :world => true
     :region(region) => territory.region == region
+    :european_union => eu_members.has(territory)
     :rest(rest) => territory.is_in_rest and territory.region == rest.region
     :single(only) => territory == only
   }
@@ -344,6 +358,7 @@ pub fn Area.has(self, territory: Territory) -> Bool {
 pub fn all_areas() -> List<Area> {
   var areas: List<Area> = [:world]
   for region in Region.all { areas.push(:region(region)) }
+  areas.push(:european_union)
   for rest in Rest.all { areas.push(:rest(rest)) }
   for territory in Territory.all.sorted_by(it => it.label) { areas.push(:single(territory)) }
   areas
@@ -408,6 +423,12 @@ fn areas_within(region: Region, is_chosen: Marks) -> List<Area> {
     return members.filter(it => not it.is_in_rest).map(it => Area.single(it)) + [Area.rest(rest)]
   }
 
+  if region == :europe and eu_members.all(territory => is_chosen[Int(territory)]) {
+    proof the_eu_is_in_europe()
+    others = members.filter(it => not eu_members.has(it))
+    return [Area.european_union] + others.map(it => Area.single(it))
+  }
+
   members.map(it => Area.single(it))
 }
 
@@ -449,10 +470,14 @@ fn nearly_whole(is_chosen: Marks, is_missing: Marks) -> List<Area> {
   for region in Region.all {
     (parts, missing) = (areas_within(region, is_chosen), areas_within(region, is_missing))
     var count = parts.size
-    saving = parts.count(is_from_rest) - missing.count(is_from_rest) - 1
-    if saving > 0 and Rest.all.first_where(it => it.region == region) is some(rest) {
+
+    // With the “Rest of” entry, those of its countries that are missing are named, and any others
+    // that are chosen.
+    with_rest =
+      1 + Territory.all.count(it => it.region == region and it.is_in_rest != is_chosen[Int(it)])
+    if with_rest < count and Rest.all.first_where(it => it.region == region) is some(rest) {
       wholes.push(:rest(rest))
-      count -= saving
+      count = with_rest
     }
 
     // A handful of countries are clearer by name than as "Africa except Rest of Africa".
@@ -469,11 +494,10 @@ fn nearly_whole(is_chosen: Marks, is_missing: Marks) -> List<Area> {
   if names > missing_names + 2 { [:world] } else { wholes }
 }
 
-fn is_from_rest(area: Area) -> Bool { area is :single(it) and it.is_in_rest }
-
 fn Area.takes_in(self, part: Area) -> Bool {
   match part {
     :single(territory) => @has(territory)
+    :european_union => self == :world or self == :region(:europe)
     :rest(rest) => self == :world or self == :region(rest.region)
     else => self == :world
   }

@@ -1,3 +1,5 @@
+import ./fixtures
+
 expect describe(Territory.all) == "Worldwide"
 expect describe([:japan, :canada, :united_states]) == "North America, Japan"
 expect describe([:canada]) == "Canada"
@@ -23,6 +25,19 @@ test "most of a region is written by what it leaves out, but a few countries by 
   expect described([:world], [africa, :single(:france)]) == "Worldwide except France, Africa"
   expect described([africa], [:rest(:other_africa)])
     == "Morocco, Egypt, Nigeria, Kenya, South Africa"
+}
+
+test "the European Union is named only where all of its members are meant" {
+  (union, europe) = (Area.european_union, Area.region(:europe))
+  expect describe(fixtures.european_union()) == "European Union"
+  expect described([union, :single(:canada), :single(:iceland), :single(:norway)], [])
+    == "Canada, European Union, Norway, Iceland"
+  expect described([:world], [union]) == "Worldwide except European Union"
+  expect described([europe], [union, :single(:russia)]) == "Europe except European Union, Russia"
+  expect described([europe], [:single(:russia)]) == "Europe except Russia"
+  for member in fixtures.european_union() {
+    expect described([union], [:single(member)]).split_text(", ").list().size == 26
+  }
 }
 
 fn areas_in(names: Str) -> List<Area> {
