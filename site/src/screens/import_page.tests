@@ -351,3 +351,22 @@ test "whatever litters an event's line, the event is read or the list is refused
 
   expect list.clips.map(it => it.name).sorted() == ["N-2207", "R-101"]
 }
+
+test "a speed change that's under another reel's event refuses the list" {
+  set_time_limit(120s)
+  picture = "TITLE: Speed\n001  H-03   V  C  00:00:52:00 00:01:02:00 10:00:00:00 10:00:10:00\n"
+  music = "002  MUSIC  A  C  00:00:00:00 00:00:10:00 10:00:00:00 10:00:10:00\n"
+  tab = open_desk()
+  preview_list(tab, picture + music + "M2   H-03   050.0   00:00:52:00")
+  expect problem(tab)
+    == "Nothing was imported. Line 4 has a speed change (M2) that names no reel of the event above it."
+  for name in ["H-03", "h-03"] {
+    preview_list(tab, picture + "M2   {name}   050.0   00:00:52:00\n" + music)
+    expect unknowns(tab)
+      == ["10:00:00:00 – 10:00:10:00 | H-03, line 2 | Its event has a speed change (M2)."]
+  }
+
+  preview_list(tab, picture + music + "M2   MUSIC   050.0   00:00:52:00")
+  import_and_check(tab)
+  expect tab.texts(css(".stamp")) == ["Cleared"]
+}
