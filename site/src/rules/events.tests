@@ -85,3 +85,39 @@ test "any text is read or refused" (text: Text, at: u16) {
   cut = Int(at) % harbor_lights.size
   _ = read(harbor_lights[..cut] + text + harbor_lights[cut..]) catch _ { return }
 }
+
+type Tape = Int where 0 <= it <= 3
+
+// The last is what AX stands for, which isn't written in an event's own lines.
+const tapes: List<Text> = ["Été", "H-0", "H-03", "AX", "clip"]
+
+// An event has one line or two, and may have an M2 line under each.
+data Drawn { first: Tape, second: Tape?, is_picture: Bool, speeds: (Speed?, Speed?) }
+type Speed = Int where 0 <= it <= 4
+
+test "every speed change goes to an event that has its reel, or the first that doesn't is refused" (
+  drawn: List<Drawn>,
+  is_upper: Bool,
+) {
+  var lines = List<Text>(), stray: Int? = none
+  for number, it in drawn {
+    for (tape, speed) in [(some(it.first), it.speeds.0), (it.second, it.speeds.1)] {
+      if tape is some(at) {
+        lines.push("{number} {tapes[at]} {if it.is_picture { "V" } else { "A" }} C {times}")
+        lines.push("* FROM CLIP NAME: clip")
+      }
+
+      named = speed else continue
+      name = if is_upper { unicode.upper(tapes[named]) } else { unicode.lower(tapes[named]) }
+      lines.push("M2 {name} 050.0 00:00:01:00")
+      if stray is none and named != it.first and named != it.second { stray = lines.size }
+    }
+  }
+
+  if stray is some(line) {
+    expect read(lines.join("\n")) fails Refusal.at(line, _)
+  } else {
+    expect read(lines.join("\n")).1.map(it => it.has_speed_change)
+      == drawn.map(it => it.speeds != (none, none))
+  }
+}
