@@ -108,6 +108,7 @@ fn list_flaw(it: Flaw) -> Text {
   match it {
     :unreadable => "can't be read as part of an event"
     :stray_timecodes => "has four timecodes, but doesn't begin with an event's number"
+    :stray_speed_change => "has a speed change (M2) that names no reel of the event above it"
     :drop_frame => "is drop-frame, and every list is read at 25 frames a second"
     :frame_over_24 => "has a frame number over 24, and every list is read at 25 frames a second"
     :key => "has a key (K), which can't be logged"

@@ -78,7 +78,7 @@ fn clips_of(event: Event) -> List<Clip> {
       name: event.name_of(entry),
       source,
       record,
-      has_speed_change: event.has_speed_change,
+      has_speed_change: event.has_speed_change(),
     }
 
     if entry.transition is some(count) {

@@ -6,6 +6,7 @@ import ./timecode { Frame, frames_per_second }
 pub type Flaw =
   | unreadable
   | stray_timecodes
+  | stray_speed_change
   | drop_frame
   | frame_over_24
   | key
@@ -28,12 +29,21 @@ pub data Entry {
 // A FROM CLIP NAME comment, or for an incoming shot a TO CLIP NAME.
 data ClipName { line: Int, is_incoming: Bool, name: Text }
 
+// An M2 line, and the reel that it names.
+data SpeedChange { line: Int, name: Text }
+
 // Lines that have the same number and follow each other, with the notes that are under them.
 pub data Event {
   number: Int,
   entries: List<Entry> = [],
   clip_names: List<ClipName> = [],
-  has_speed_change: Bool = false,
+  speed_changes: List<SpeedChange> = [],
+}
+
+pub fn Event.has_speed_change(self) -> Bool { not @speed_changes.is_empty() }
+
+fn Event.has_reel(self, name: Str) -> Bool {
+  @entries.any(it => unicode.name_key(it.name) == unicode.name_key(name))
 }
 
 // If an event has several comments of a kind, each is for the lines above it.
@@ -73,7 +83,7 @@ pub fn read(text: Str) -> (Text, List<Event>) {
       fail Refusal.at(line, :stray_timecodes)
     } else if first.equals_no_case_ascii("M2") {
       if events.is_empty() { fail Refusal.at(line, :unreadable) }
-      events[events.size - 1].has_speed_change = true
+      events[events.size - 1].speed_changes.push(SpeedChange { line, name: words.get(1) else "" })
 
       // Its timecode isn't used, but may show that the list has another frame rate.
       if words is [_, _, _, time] and time[0].is_digit() { _ = read_timecode(line, time) }
@@ -82,6 +92,12 @@ pub fn read(text: Str) -> (Text, List<Event>) {
     } else if not events.is_empty() and read_clip_name(line, content) is some(comment) {
       events[events.size - 1].clip_names.push(comment)
     }
+  }
+
+  // This waits for the end, since an M2 line may stand between two lines of its event.
+  for event in events {
+    stray = event.speed_changes.first_where(it => not event.has_reel(it.name)) else continue
+    fail Refusal.at(stray.line, :stray_speed_change)
   }
 
   (title, events)

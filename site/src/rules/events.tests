@@ -41,7 +41,7 @@ test "AX takes its name from its own event's comment, and an incoming shot never
 
 test "a speed change belongs to the event above it" {
   text = harbor_lights_with("\n002", "\n* A note\nM2   r-101   050.0   00:02:00:00\n002")
-  expect read(text).1.map(it => it.has_speed_change) == [true, false, false, false, false]
+  expect read(text).1.map(it => it.has_speed_change()) == [true, false, false, false, false]
 }
 
 test "a line that can't be trusted refuses the list" {
@@ -52,6 +52,7 @@ test "a line that can't be trusted refuses the list" {
     ("00:02:10:00", "00:02:10:25", 4, :frame_over_24),
     ("00:00:40:00 10", "00:00:40:29 10", 5, :frame_over_24),
     ("\n002", "\nM2 r-101 050.0 00:02:00:29\n002", 5, :frame_over_24),
+    ("\n002", "\nM2\n002", 5, :stray_speed_change),
     ("B   C", "B   K B", 6, :key),
     ("D  025", "K  025", 8, :key),
     ("D  025", "D", 8, :unreadable),
@@ -115,9 +116,9 @@ test "every speed change goes to an event that has its reel, or the first that d
   }
 
   if stray is some(line) {
-    expect read(lines.join("\n")) fails Refusal.at(line, _)
+    expect read(lines.join("\n")) fails Refusal.at(line, :stray_speed_change)
   } else {
-    expect read(lines.join("\n")).1.map(it => it.has_speed_change)
+    expect read(lines.join("\n")).1.map(it => it.has_speed_change())
       == drawn.map(it => it.speeds != (none, none))
   }
 }

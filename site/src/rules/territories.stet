@@ -300,7 +300,9 @@ const eu_members: List<Territory> = [
 ]
 
 proof fn the_eu_is_in_europe() {
-  claim every territory: Territory { if eu_members.has(territory) { territory.region == :europe } }
+  claim every territory: Territory {
+    if eu_members.has(territory) { territory.region == :europe }
+  }
 }
 
 // A name that stands for one territory or for several.
