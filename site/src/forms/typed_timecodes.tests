@@ -1,6 +1,6 @@
-// A passage or a license is saved at the timecodes that were typed, whatever another tab does.
+// A passage or a license is saved at the timecodes that were typed, or isn't saved.
 import test_tabs { BrowserTab, css, open_tab }
-import ../helpers { add_territory, open_desk, preview_list, problem, rows, set_start }
+import ../helpers { add_territory, finding, open_desk, preview_list, problem, rows, set_start }
 import ../rules/extending
 import ../rules/fixtures { lender, license, program, reel, span, streaming, with_reel }
 import ../rules/records { Records, Reel, ReelId }
@@ -105,6 +105,41 @@ test "a passage is refused if the start changes of a reel that was added after i
     tab.click("Save")
     expect tab.texts(css(".passage"))[3].ends_with("T9 05:02:00:00 – 05:02:10:00")
   }
+}
+
+fn set_deed_out_point(tab: BrowserTab, typed: Str) {
+  tab.click("Edit DEED-1")
+  tab.type("Out point", typed)
+  tab.click("Save")
+}
+
+fn deed(tab: BrowserTab) -> Text {
+  rows(tab, "Recorded licenses").filter(it => it.starts_with("DEED-1")).join("")
+}
+
+test "eight digits alone are a whole timecode, one or two are seconds, and others are refused" {
+  set_time_limit(120s)
+  tab = open_desk()
+  tab.click("Licenses")
+  for (typed, out) in [
+    ("90", "00:01:30:00"), ("4:10", "00:04:10:00"), ("00000512", "00:00:05:12"),
+  ] {
+    set_deed_out_point(tab, typed)
+    expect deed(tab).contains("00:00:00:00 – {out}")
+  }
+
+  for typed in ["512", "000512", "00000525", "00006000"] {
+    set_deed_out_point(tab, typed)
+    expect problem(tab) == "Enter the out point as a timecode."
+    tab.type("Out point", "00000512")
+    expect tab.texts(css("input.timecode + small")) == ["0 s", "5 s 12 fr"]
+    tab.click("Cancel")
+  }
+
+  tab.click("Clearance")
+  expect finding(tab) == "3 min 17 s 13 fr of 12 min must be cleared or cut, in 3 stretches."
+  set_start(tab, "/reels/5", "01000000")
+  expect tab.is_visible("Reel C-58 · 5 min from 01:00:00:00 · Coastal Television")
 }
 
 // Every place where timecodes are typed in a source. Reel 8 and program 3 have no other use.
