@@ -67,11 +67,18 @@ pub fn format_length(frames: Int) -> Text {
 }
 
 // This defines the frame that some text names. It has up to three numbers as on a clock, of which
-// the last counts seconds and only the first may reach 60. A fourth counts frames.
+// the last counts seconds and only the first may reach 60. A fourth counts frames. Eight digits
+// alone are all four, and otherwise a number alone has no more than two.
 pub spec fn frame_named(text: [u8]) -> Int? {
   fields = text.trim().parts(':')
   if fields.size > 4 or any field in fields { field.parse_digits(10) is none } { return none }
-  numbers = fields.map(field => field.parse_digits(10) else 0)
+  var numbers = fields.map(field => field.parse_digits(10) else 0)
+  if fields.size == 1 and fields[0].size > 2 {
+    if fields[0].size != 8 { return none }
+    all = numbers[0]
+    numbers = [all / 1_000_000, all / 10_000 % 100, all / 100 % 100, all % 100]
+  }
+
   last = min(numbers.size, 3) - 1
   frames = numbers.get(3) else 0
   if frames >= 25 or any i in 1..=last { numbers[i] >= 60 } { return none }

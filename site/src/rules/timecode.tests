@@ -14,6 +14,24 @@ expect parse("1:04:10") == 96_250
 
 test "a timecode reads back as its frame" (frame: Frame) { expect parse(format(frame)) == frame }
 
+type Pair = Int where 0 <= it <= 99
+
+test "eight digits alone mean what they would with colons" (pairs: [Pair; 4], frame: Frame) {
+  written = pairs.map(it => it.zero_pad(2))
+  expect parse(written.join("")) == parse(written.join(":"))
+  expect parse(format(frame).replace(":", "")) == frame
+}
+
+test "other digits alone are seconds if there are one or two, and else are refused" (
+  seconds: Pair,
+) {
+  for width in 1..=24 {
+    if width == 8 { continue }
+    typed = seconds.zero_pad(width)
+    expect parse(" {typed} ") == if typed.size <= 2 { some(25 * seconds) } else { none }
+  }
+}
+
 test "what isn't a timecode is refused" {
   expect parse(each("", "4:", "-1", "1.5", "4:60", "0:60:00", "0:0:0:25", "1:2:3:4:5")) is none
   expect parse(each("100:00:00", "99999999999999999999")) is none
