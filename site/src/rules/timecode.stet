@@ -87,21 +87,30 @@ pub spec fn frame_named(text: [u8]) -> Int? {
   if seconds < 100 * 3600 { 25 * seconds + frames } else { none }
 }
 
-// Reads a whole timecode, or a time as a clock shows it: 1:04:10, 4:10 or just 10 seconds.
+// No timecode has a larger number in it, so the sums below can't overflow.
+type Digits = Int where 0 <= it <= 99_999_999
+
+// Reads a whole timecode, with its colons or as eight digits, or a time as a clock shows it:
+// 1:04:10, 4:10 or just 10 seconds.
 pub fn parse(text: Str) -> Frame? {
   claim result == frame_named(text)
 
-  var parts = List<Frame>()
+  typed = text.trim()
+  var parts = List<Digits>()
   spec fields = text.bytes.trim().parts(':')
-  for part in text.trim().split(':') {
+  for part in typed.split(':') {
     invariant parts.size <= fields.size and _rest.remaining() == fields[parts.size..]
     invariant every i, number in parts { fields[i].parse_digits(10) == Int(number) }
 
-    parts.push(try Frame.of(try part.parse_digits(10)))
+    parts.push(try Digits.of(try part.parse_digits(10)))
+  }
+
+  if parts is [all] and typed.size == 8 {
+    parts = [all / 1_000_000, all / 10_000 % 100, all / 100 % 100, all % 100]
   }
 
   match parts {
-    [seconds] => frame_at(0, 0, seconds, 0)
+    [seconds] if typed.size <= 2 => frame_at(0, 0, seconds, 0)
     [minutes, seconds] if seconds < 60 => frame_at(0, minutes, seconds, 0)
     [hours, minutes, seconds] if minutes < 60 and seconds < 60 =>
       frame_at(hours, minutes, seconds, 0)

@@ -38,8 +38,9 @@ test "what isn't a timecode is refused" {
 }
 
 test "each field stops at its limit" {
-  expect parse("99:59:59:24") == max_frame and parse("359999") == max_frame - 24
-  expect parse(each("0:0:60", "0:0:60:0", "0:60:0:0", "360000", "6000:00", "1: 2", "+1")) is none
+  expect parse("99:59:59:24") == max_frame and parse("99595924") == max_frame
+  expect parse(each("0:0:60", "0:0:60:0", "0:60:0:0", "359999", "360000", "6000:00", "1: 2", "+1"))
+    is none
 }
 
 test "the words for a length add up to it" (frames: Length) {
