@@ -183,9 +183,10 @@ fn are_sources_current(all: Records, change: Change) -> Bool {
 fn are_starts_current(all: Records, change: Change) -> Bool {
   match change {
     :put_license(license, start) => all.start_of(:reel(license.reel)) == start
-    :edit_program(_, :put_passage(passage, start, second_start)) => all.start_of(passage.source)
-        == start
-      and all.start_of(passage.second?.source else :unidentified) == second_start
+    :edit_program(_, :put_passage(passage, start, second_start)) => {
+      second = passage.second?.source else :unidentified
+      all.start_of(passage.source) == start and all.start_of(second) == second_start
+    }
     else => true
   }
 }
