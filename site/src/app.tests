@@ -1,5 +1,5 @@
 import test_tabs { css, open_tab }
-import ./helpers { finding, open_desk }
+import ./helpers { finding, open_desk, store_records, store_text }
 import ./rules/fixtures { license, program, reel, span, streaming, with_reel }
 import ./rules/terms { years }
 import ./rules/territories { Territory }
@@ -13,7 +13,7 @@ test "an unknown address offers a way back" {
 test "a saved register that can't be read is reported" {
   tab = open_tab("/programs")
   expect tab.count(css(".alert")) == 0
-  tab.store(:unsent, "register", "damaged")
+  store_text(tab, "damaged")
   expect tab.has_text(css(".alert"), "can't be read")
 }
 
@@ -21,11 +21,11 @@ test "a saved program can't hide unidentified footage past its end" {
   var all = with_reel([program(1, [(reel(7), 0, 50), (:unidentified, 0, 50)])])
   all.licenses.push(license(1, 7, span(0, 50), streaming(Territory.all, years(2000, none))))
   tab = open_desk()
-  tab.store(:unsent, "register", fixtures.as_saved(all))
+  store_records(tab, all)
   expect finding(tab) == "2 s of 4 s must be cleared or cut, in 1 stretch."
 
   all.programs[0].length = 50
-  tab.store(:unsent, "register", fixtures.as_saved(all))
+  store_records(tab, all)
   expect tab.texts(css(".stamp")) == ["Not cleared"]
   expect finding(tab) == "2 s of 4 s must be cleared or cut, in 1 stretch."
   expect tab.has_text(css(".alert"), "can't be read, so this is an earlier copy")

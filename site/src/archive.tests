@@ -1,10 +1,8 @@
 import json
 import test_tabs { BrowserTab, css, open_tab }
-import ./helpers { add_owner, problem }
+import ./helpers { add_owner, problem, store_text, stored_text }
 
 with test_tabs
-
-fn stored_text(tab: BrowserTab) -> Text { tab.stored(:unsent, "register") else "" }
 
 // The clerk's register, with one date that's been spoiled.
 fn damaged() -> Text {
@@ -13,7 +11,7 @@ fn damaged() -> Text {
 
 test "a register that can't be read isn't replaced by an edit to the sample" {
   tab = open_tab("/owners")
-  tab.store(:unsent, "register", damaged())
+  store_text(tab, damaged())
   tab.reload()
   add_owner(tab, "Aurora Films")
   expect stored_text(tab).contains("Our own")
@@ -23,7 +21,7 @@ test "a register that can't be read isn't replaced by an edit to the sample" {
 test "Undo doesn't erase a save that this tab hasn't heard of yet" {
   tab = open_tab("/owners")
   add_owner(tab, "Aurora Films")
-  tab.store(:unsent, "register", stored_text(tab).replace("Coastal", "Borealis"), is_heard: false)
+  store_text(tab, stored_text(tab).replace("Coastal", "Borealis"), is_heard: false)
   tab.click("Undo")
   expect stored_text(tab).contains("Borealis")
 }
@@ -43,7 +41,7 @@ test "nothing but an agreed replacement saves over what was stored from outside"
   if write == :cut { tab.click("Clearance") }
 
   outside = each(damaged(), damaged().replace("2037-13", "2037-12"))
-  tab.store(:unsent, "register", outside, is_heard: lapse != :unheard)
+  store_text(tab, outside, is_heard: lapse != :unheard)
   match write {
     :form => add_owner(tab, "Cassiopeia")
     :cut => tab.click("Make a cleared cut")
@@ -56,7 +54,7 @@ test "nothing but an agreed replacement saves over what was stored from outside"
 
 test "a register that can't be read can be replaced, and then edited again" {
   tab = open_tab("/owners")
-  tab.store(:unsent, "register", damaged())
+  store_text(tab, damaged())
   tab.click("Backups")
   tab.click(each("Start an empty register", "Load the sample archive"))
   tab.click("Replace")
@@ -82,7 +80,7 @@ test "a change that couldn't be saved can still be undone and redone" {
 
 test "a register that can't be read can be downloaded, and the sample can't pass for it" {
   tab = open_tab("/owners")
-  tab.store(:unsent, "register", damaged())
+  store_text(tab, damaged())
   tab.click("Download what was saved")
   expect tab.downloads().map(it => it.text()) == [damaged()]
   tab.click("Backups")

@@ -1,7 +1,9 @@
 // Countries that have no tile of their own, from the license form to the desk's answer.
 import json
 import test_tabs { BrowserTab, css, open_tab }
-import ./helpers { add_territory, chips, finding, open_desk, restore_from, rows }
+import ./helpers {
+  add_territory, chips, finding, open_desk, restore_from, rows, store_text, stored_text,
+}
 import ./rules/register { Register }
 import ./rules/territories { Territory }
 
@@ -70,7 +72,7 @@ test "an old backup or saved register grants what it did" {
     restore_from(desk, old_backup.utf8_lossy())
     desk.click("Replace")
   } else {
-    desk.store(:unsent, "register", `{"records":` + old_backup.utf8_lossy() + "}")
+    store_text(desk, `{"records":` + old_backup.utf8_lossy() + "}")
   }
 
   desk.type("Program", "Voices of the Quay")
@@ -170,7 +172,7 @@ test "a license for the EU clears its members, and no other part of Europe" {
   expect chips(desk) == ["Worldwide", "Except European Union"]
 
   // The license has the countries themselves, so a change of members can't alter it.
-  saved = json.decode<Register>(desk.stored(:unsent, "register") else "").records.licenses
+  saved = json.decode<Register>(stored_text(desk)).records.licenses
   expect saved.last()?.rights.territories.size == 27
   expect json.encode(saved.last()).contains(`"territories":["ireland","france","germany",`)
 }

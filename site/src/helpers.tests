@@ -1,5 +1,28 @@
 // Steps that the page tests share.
 import test_tabs { BrowserTab, css, open_tab, role }
+import ./rules/fixtures { as_saved }
+import ./rules/records { Records }
+
+// This isn't taken from archive.stet, so that tests fail if the page stops looking where earlier
+// versions saved.
+const storage_key = "register"
+
+// Saves this as another tab would. Unless `is_heard`, the page hasn't been told of it yet.
+pub fn store_text(tab: BrowserTab, text: Str, is_heard: Bool = true) {
+  tab.store(:unsent, storage_key, text, is_heard: is_heard)
+}
+
+pub fn store_records(tab: BrowserTab, all: Records, is_heard: Bool = true) {
+  store_text(tab, as_saved(all), is_heard: is_heard)
+}
+
+pub fn stored_text(tab: BrowserTab) -> Text {
+  tab.stored(:unsent, storage_key) else panic("no register is stored")
+}
+
+pub fn has_stored(tab: BrowserTab, all: Records) -> Bool { stored_text(tab) == as_saved(all) }
+
+pub fn has_stored_nothing(tab: BrowserTab) -> Bool { tab.stored(:unsent, storage_key) is none }
 
 // The cells of each row of a table, leaving out those that have only buttons.
 pub fn rows(tab: BrowserTab, label: Str) -> List<Text> {

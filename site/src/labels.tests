@@ -1,5 +1,6 @@
 // Labels on timelines that are crowded.
 import test_tabs { BrowserTab, css, open_tab, role, wait }
+import ./helpers { store_records }
 import ./rules/fixtures { license, program, reel, span, streaming, with_reel }
 import ./rules/records { Reel, ReelId }
 import ./rules/terms { years }
@@ -18,7 +19,7 @@ fn open_with(address: Str, width: Int, passages: [(Int, Bool)]) -> BrowserTab {
   all.licenses.push(license(1, 7, span(0, 15_000), streaming(Territory.all, years(2000, none))))
   tab = open_tab(address)
   tab.resize(width, 800)
-  tab.store(:unsent, "register", fixtures.as_saved(all))
+  store_records(tab, all)
   tab
 }
 
@@ -86,7 +87,7 @@ test "after a late start, a ruler's times keep apart and on the screen" {
   start = each(900_000, 900_005, 900_020)
   (all.reels[0].start, all.programs[0].start) = (start, start)
   tab = open_tab("/")
-  tab.store(:unsent, "register", fixtures.as_saved(all))
+  store_records(tab, all)
   for (address, width) in [("/", 360), ("/", 520), ("/reels/7", 360), ("/reels/7", 800)] {
     tab.resize(width, 800)
     tab.visit(address)

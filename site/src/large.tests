@@ -1,7 +1,9 @@
 // A register of a realistic size.
 import json
 import test_tabs { css, open_tab }
-import ./helpers { add_owner, finding, open_desk, preview_list }
+import ./helpers {
+  add_owner, finding, open_desk, preview_list, store_records, store_text, stored_text,
+}
 import ./rules/fixtures { lender, license, program, reel, span, with_reel }
 import ./rules/outlets { Outlet }
 import ./rules/records { Records, Reel, ReelId }
@@ -44,7 +46,7 @@ fn large_register() -> Register {
 test "a compilation of 500 shots is answered" {
   set_time_limit(180s)
   tab = open_tab("/")
-  tab.store(:unsent, "register", json.encode(large_register()))
+  store_text(tab, json.encode(large_register()))
   tab.type("Program", "Program 100")
   expect finding(tab) == "1 min 40 s of 1 h 23 min 20 s must be cleared or cut, in 10 stretches."
   expect tab.count(css(".strip .shot")) == 500
@@ -65,14 +67,14 @@ test "a large register that an earlier version saved opens, and an edit to it st
   for edit it in all.licenses { it.rights.territories = [:japan] }
   saved = fixtures.as_saved(all).replace(`["japan"]`, json.encode(old_world.words().list()))
   tab = open_tab("/owners")
-  tab.store(:unsent, "register", saved)
+  store_text(tab, saved)
   add_owner(tab, "Aurora Films")
   expect tab.count(css(".alert")) == 0
   tab.reload()
   expect tab.is_visible("Aurora Films") and tab.is_visible("980")
 
   // A browser keeps about 5 MB, so the new countries mustn't make a Worldwide license any longer.
-  expect (tab.stored(:unsent, "register") else "").size < saved.size + 100
+  expect stored_text(tab).size < saved.size + 100
 }
 
 // It has 2,000 events of two seconds, from 200 names. Every tenth comes in by a dissolve.
@@ -113,7 +115,7 @@ test "a list of 2,000 events extends 200 reels at both ends, under passages and 
   var all = large_register().records
   for at, edit it in all.reels { (it.code, it.start) = ("TAPE{at}", 20_000) }
   tab = open_desk()
-  tab.store(:unsent, "register", fixtures.as_saved(all))
+  store_records(tab, all)
   preview_list(tab, long_list())
   tab.click("Extend all")
   expect tab.is_visible("1–25 of 200") and tab.is_visible("There are none.")

@@ -1,7 +1,8 @@
 // Start timecodes, on every screen that has a position.
 import test_tabs { BrowserTab, css, open_tab }
-import ./helpers { finding, open_desk, problem, restore_from, rows, set_start }
-import ./rules/fixtures
+import ./helpers {
+  finding, has_stored, open_desk, problem, restore_from, rows, set_start, store_records,
+}
 import ./sample
 
 with test_tabs
@@ -133,9 +134,9 @@ test "a form that's open when its source's start changes never saves other foota
   tab.click(opener)
   var all = sample.archive().records
   all.reels[2].start = 250
-  tab.store(:unsent, "register", fixtures.as_saved(all), is_heard: each(true, false))
+  store_records(tab, all, is_heard: each(true, false))
   tab.click("Save")
-  expect tab.stored(:unsent, "register") == fixtures.as_saved(all)
+  expect has_stored(tab, all)
   expect problem(tab).starts_with("The source's start has been changed in another tab")
   expect tab.value("In point") == "00:01:00:00"
 }

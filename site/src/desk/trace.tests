@@ -1,6 +1,5 @@
 import test_tabs { css }
-import ../helpers { bar_place, finding, open_desk }
-import ../rules/fixtures
+import ../helpers { bar_place, finding, open_desk, store_records }
 import ../rules/records { ProgramId, Second }
 import ../sample
 
@@ -85,7 +84,7 @@ test "a frame with two pictures traces to both, and each loan has a lane" {
   all.programs[2].passages[2].second = Second { source: :program(ProgramId(4)), from: 3750 }
   all.programs.swap(2, 3)
   tab = open_desk()
-  tab.store(:unsent, "register", fixtures.as_saved(all))
+  store_records(tab, all)
   expect finding(tab) == "1 min 17 s 13 fr of 12 min must be cleared or cut, in 2 stretches."
   expect tab.is_visible("This frame has 2 pictures, and isn't cleared.")
   expect tab.texts(css(".lineage li:last-child"))

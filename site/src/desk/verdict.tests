@@ -1,6 +1,6 @@
 import json
 import test_tabs { css }
-import ../helpers { add_territory, finding, open_desk }
+import ../helpers { add_territory, finding, open_desk, store_text }
 import ../rules/model { Archive, Grant, Log, Scope, Splice, Which }
 
 with test_tabs
@@ -41,7 +41,7 @@ test "a request that's entered at the desk gets the model's verdict" {
   request = asked.rights()
 
   tab = open_desk()
-  tab.store(:unsent, "register", json.encode(built))
+  store_text(tab, json.encode(built))
   tab.click(css("label", text: "Streaming"))
   tab.click("Remove: United States")
   tab.click("Remove: Australia")

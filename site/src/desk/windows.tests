@@ -1,5 +1,5 @@
 import test_tabs { css }
-import ../helpers { add_territory, bar_place, finding, open_desk, rows }
+import ../helpers { add_territory, bar_place, finding, open_desk, rows, store_records }
 import ../rules/fixtures { license, program, reel, span, streaming, with_reel }
 import ../rules/terms { years }
 import ../rules/territories { Territory }
@@ -84,6 +84,6 @@ test "a report has every window, though each territory has one of its own" {
   }
 
   tab = open_desk()
-  tab.store(:unsent, "register", fixtures.as_saved(all))
+  store_records(tab, all)
   expect rows(tab, "All permitted windows").size == 250
 }

@@ -1,6 +1,7 @@
 import test_tabs { BrowserTab, css, open_tab }
-import ../helpers { move_first_down }
+import ../helpers { has_stored, move_first_down, store_records }
 import ../rules/fixtures { lender, program, reel, with_reel }
+import ../rules/records { Records }
 
 with test_tabs
 
@@ -22,9 +23,9 @@ test "the question is asked again if another tab adds a borrower while it's open
 }
 
 // Program 1 has two passages, and this many other programs borrow the first.
-fn lent_to(count: Size) -> Text {
+fn lent_to(count: Size) -> Records {
   borrowers = List.filled_by(count, i => program(i + 2, [(lender(1), 0, 50)]))
-  fixtures.as_saved(with_reel([program(1, [(reel(7), 0, 50), (reel(7), 50, 100)])] + borrowers))
+  with_reel([program(1, [(reel(7), 0, 50), (reel(7), 50, 100)])] + borrowers)
 }
 
 type Touch = save | delete | move
@@ -41,18 +42,16 @@ test "no edit is made until the clerk has agreed for every borrower that there i
   set_time_limit(120s)
   (touch, is_heard) = (Touch.all[each(0..Touch.all.size)], each(true, false))
   tab = open_tab("/programs/1")
-  tab.store(:unsent, "register", lent_to(0))
-  tab.store(:unsent, "register", lent_to(1), is_heard: is_heard)
+  store_records(tab, lent_to(0))
+  store_records(tab, lent_to(1), is_heard: is_heard)
   touch_first_passage(tab, touch)
   for count in 1..=3 {
-    expect tab.stored(:unsent, "register") == lent_to(count)
+    expect has_stored(tab, lent_to(count))
     expect tab.has_text(css("dialog.confirm"), "“Program {count + 1}”")
-    if count < 3 {
-      tab.store(:unsent, "register", lent_to(count + 1), is_heard: is_heard)
-    }
+    if count < 3 { store_records(tab, lent_to(count + 1), is_heard: is_heard) }
 
     tab.click("Correct the log")
   }
 
-  expect tab.count(css("dialog")) == 0 and tab.stored(:unsent, "register") != lent_to(3)
+  expect tab.count(css("dialog")) == 0 and not has_stored(tab, lent_to(3))
 }

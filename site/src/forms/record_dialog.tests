@@ -1,5 +1,5 @@
 import test_tabs { BrowserTab, css, open_tab }
-import ../helpers { problem }
+import ../helpers { has_stored, problem, store_records, stored_text }
 import ../rules/fixtures { license, program, reel, span, streaming, with_reel }
 import ../rules/records { Owner, OwnerId, Records, Reel, ReelId }
 import ../rules/terms { years }
@@ -54,7 +54,7 @@ fn deleted(form: Opening) -> Records {
 // Opens the form, and types "1" in one of its fields.
 fn open_form(form: Opening) -> BrowserTab {
   tab = open_tab(form.address)
-  tab.store(:unsent, "register", fixtures.as_saved(start()))
+  store_records(tab, start())
   tab.click(form.button)
   tab.type(form.field, "1")
   tab
@@ -66,10 +66,10 @@ test "no form saves or deletes a record that's been changed or deleted since it 
   (outside, verb) =
     each((changed(form), "changed"), (deleted(form), "deleted"), (Records.empty(), "deleted"))
   tab = open_form(form)
-  tab.store(:unsent, "register", fixtures.as_saved(outside), is_heard: each(true, false))
+  store_records(tab, outside, is_heard: each(true, false))
   for button in each(["Save", "Delete"], ["Delete", "Save"]) {
     tab.click(button)
-    expect tab.stored(:unsent, "register") == fixtures.as_saved(outside)
+    expect has_stored(tab, outside)
     expect problem(tab).starts_with("This {form.noun} has been {verb} in another tab")
     expect tab.value(form.field) == "1"
   }
@@ -82,9 +82,8 @@ test "every form saves and deletes beside a change to another record" {
   outside.owners[0].contact = "Borealis"
   if form == :passage { outside.programs[0].passages[0].frames = span(1, 51) }
   tab = open_form(form)
-  tab.store(:unsent, "register", fixtures.as_saved(outside), is_heard: each(true, false))
+  store_records(tab, outside, is_heard: each(true, false))
   tab.click(each("Save", "Delete"))
-  stored = tab.stored(:unsent, "register") else ""
-  expect stored != fixtures.as_saved(outside) and stored.contains("Borealis")
+  expect not has_stored(tab, outside) and stored_text(tab).contains("Borealis")
   expect tab.count(css("dialog")) == 0
 }

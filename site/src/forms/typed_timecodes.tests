@@ -1,6 +1,9 @@
 // A passage or a license is saved at the timecodes that were typed, or isn't saved.
 import test_tabs { BrowserTab, css, open_tab }
-import ../helpers { add_territory, finding, open_desk, preview_list, problem, rows, set_start }
+import ../helpers {
+  add_territory, finding, has_stored, open_desk, preview_list, problem, rows, set_start,
+  store_records, stored_text,
+}
 import ../rules/extending
 import ../rules/fixtures { lender, license, program, reel, span, streaming, with_reel }
 import ../rules/records { Records, Reel, ReelId }
@@ -69,15 +72,15 @@ test "a license is refused if its reel has been extended, though its tab hasn't 
   var all = sample.archive().records
   all.reels[3].start = 90_000
   tab = open_desk()
-  tab.store(:unsent, "register", fixtures.as_saved(all))
+  store_records(tab, all)
   tab.click("License stretch 2")
   tab.type("Reference", "HAL-4")
   expect typed_stretch(tab) == "01:01:02:12 – 01:01:20:00"
 
   extended = extend(all, all.reels[3], 1500)
-  tab.store(:unsent, "register", fixtures.as_saved(extended), is_heard: false)
+  store_records(tab, extended, is_heard: false)
   tab.click("Save")
-  expect tab.stored(:unsent, "register") == fixtures.as_saved(extended)
+  expect has_stored(tab, extended)
   expect problem(tab) == start_changed and typed_stretch(tab) == "01:01:02:12 – 01:01:20:00"
 }
 
@@ -190,15 +193,11 @@ fn shifted(place: Place, shift: Shift) -> Records {
   all
 }
 
-fn hear(tab: BrowserTab, all: Records, is_heard: Bool = true) {
-  tab.store(:unsent, "register", fixtures.as_saved(all), is_heard: is_heard)
-}
-
 // Gives the form the two seconds from 01:00:01:00 of its source.
 fn fill_in(tab: BrowserTab, place: Place, opened_on: Records) {
-  hear(tab, opened_on)
+  store_records(tab, opened_on)
   tab.click(place.opener)
-  hear(tab, as_typed())
+  store_records(tab, as_typed())
   if place == :new_license {
     tab.click("In perpetuity")
     tab.click("Cinema")
@@ -231,12 +230,16 @@ test "no form saves timecodes in a source whose start has changed, however late"
     for shift in Shift.all {
       fill_in(tab, place, as_opened())
       if is_in_question { tab.click("Save") }
-      hear(tab, shifted(place, shift), is_heard: timing is not :unheard | :unheard_in_question)
-      if timing == :undone_unheard { hear(tab, as_typed(), is_heard: false) }
-      before = tab.stored(:unsent, "register")
+      store_records(
+        tab,
+        shifted(place, shift),
+        is_heard: timing is not :unheard | :unheard_in_question,
+      )
+      if timing == :undone_unheard { store_records(tab, as_typed(), is_heard: false) }
+      before = stored_text(tab)
       if not is_in_question { tab.click("Save") }
       agree_if_asked(tab)
-      expect tab.stored(:unsent, "register") == before
+      expect stored_text(tab) == before
       expect problem(tab) == start_changed and tab.value(place.field) == "01:00:01:00"
       tab.click("Cancel")
     }
@@ -250,7 +253,7 @@ test "every form saves what was typed, beside a change to the start of another s
   tab = open_tab(place.address)
   for (opened_on, is_heard) in [(as_opened(), true), (as_typed(), false)] {
     fill_in(tab, place, opened_on)
-    hear(tab, shifted(other, :extended), is_heard: is_heard)
+    store_records(tab, shifted(other, :extended), is_heard: is_heard)
     tab.click("Save")
     agree_if_asked(tab)
     expect tab.count(css("dialog")) == 0

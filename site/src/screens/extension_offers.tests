@@ -1,6 +1,7 @@
 import test_tabs { BrowserTab, css, open_tab }
-import ../helpers { finding, open_desk, preview_list, problem, rows }
-import ../rules/fixtures
+import ../helpers {
+  finding, has_stored, has_stored_nothing, open_desk, preview_list, problem, rows, store_records,
+}
 import ../sample
 
 with test_tabs
@@ -83,7 +84,7 @@ test "one step extends all the reels, once the list is imported" {
   tab.click("Extend all")
   expect tab.is_checked(harbor_box) and tab.is_disabled("Extend all")
   expect offers(tab) == [harbor_offer, aerial_offer] and tab.is_visible("There are none.")
-  expect tab.stored(:unsent, "register") is none
+  expect has_stored_nothing(tab)
   import_and_check(tab)
   tab.reload()
   tab.type("First day", "2027-01-01")
@@ -100,7 +101,7 @@ test "one Undo takes back the program and the extensions" {
   tab.click("Import")
   expect running_times(tab) == ["00:10:05:00", "00:07:01:00"]
   tab.click("Undo")
-  expect tab.stored(:unsent, "register") == fixtures.as_saved(sample.archive().records)
+  expect has_stored(tab, sample.archive().records)
 }
 
 test "a reel that's taken back, or whose shot has a speed change, isn't extended" {
@@ -190,7 +191,7 @@ test "a license doesn't come to cover the footage that's added before it" {
   var all = sample.archive().records
   all.reels[3].start = 90_000
   tab = open_desk()
-  tab.store(:unsent, "register", fixtures.as_saved(all))
+  store_records(tab, all)
   before = stretches(tab)
   expect before[1].contains("H-03 Halvorsen home movies 01:01:02:12 – 01:01:20:00")
   preview_list(tab, "TITLE: Early\n1 H-03 V C 00:59:58:00 01:00:03:00 01:00:00:00 01:00:05:00")
@@ -224,11 +225,11 @@ test "two names that saw different versions of a reel are brought together by a 
   tab = open_preview("{second_episode}\n{dawn}")
   var all = sample.archive().records
   all.reels[0].owner = none
-  tab.store(:unsent, "register", fixtures.as_saved(all))
+  store_records(tab, all)
   tab.type("Source for dawn.mov", "Reel R-101 Harbor at dawn")
   tab.click("Extend all")
   tab.click("Import")
-  expect tab.stored(:unsent, "register") == fixtures.as_saved(all)
+  expect has_stored(tab, all)
   expect offers(tab) == [harbor_offer.replace("00:10:05:00", "00:12:02:00"), aerial_offer]
   tab.click("Import")
   expect running_times(tab) == ["00:12:02:00", "00:07:01:00"]

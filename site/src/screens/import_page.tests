@@ -1,5 +1,8 @@
 import test_tabs { BrowserTab, css, open_tab, role }
-import ../helpers { finding, open_desk, preview_list, problem, rows, set_start }
+import ../helpers {
+  finding, has_stored, has_stored_nothing, open_desk, preview_list, problem, rows, set_start,
+  store_records, stored_text,
+}
 import ../rules/fixtures { harbor_lights, harbor_lights_with }
 import ../sample
 
@@ -41,7 +44,7 @@ test "the preview matches the reels, leaves out the sound, and saves nothing" {
   tab.type("Program title", " ")
   tab.click("Import")
   expect problem(tab) == "Give the program a title."
-  expect tab.stored(:unsent, "register") is none
+  expect has_stored_nothing(tab)
 }
 
 test "an imported list is answered to the frame, and has a cleared cut" {
@@ -96,7 +99,7 @@ test "a list that's refused names its line, and leaves the register as it was" {
   ] {
     preview_list(tab, harbor_lights_with(was, now))
     expect problem(tab).starts_with("Nothing was imported. {why}")
-    expect not tab.is_visible(role(:button, "Import")) and tab.stored(:unsent, "register") is none
+    expect not tab.is_visible(role(:button, "Import")) and has_stored_nothing(tab)
   }
 }
 
@@ -117,7 +120,7 @@ test "one Undo takes back an import and its new reel" {
   tab.click(css(".reels a"))
   expect tab.is_visible("Reel BBC7 · 10 min 5 s from 03:00:00:00 · Owner unknown")
   tab.click("Undo")
-  expect tab.stored(:unsent, "register") == fixtures.as_saved(sample.archive().records)
+  expect has_stored(tab, sample.archive().records)
 }
 
 test "making the unmatched names new reels leaves every other choice alone" {
@@ -139,14 +142,14 @@ test "an import is refused if another tab has changed a source, and the choices 
   } else {
     var all = sample.archive().records
     all.reels[0].start = 1500
-    tab.store(:unsent, "register", fixtures.as_saved(all), is_heard: false)
+    store_records(tab, all, is_heard: false)
   }
 
-  before = tab.stored(:unsent, "register")
+  before = stored_text(tab)
   tab.click("Import")
   expect problem(tab)
     .starts_with("Nothing was imported, because the source for “r-101” has been changed")
-  expect tab.stored(:unsent, "register") == before
+  expect stored_text(tab) == before
   expect tab.value("Source for harvest.mov") == "program-2"
     and tab.value("Program title") == "Lights"
   expect tab.is_visible("00:01:00:00 – 00:11:00:00")
@@ -252,10 +255,10 @@ test "a name whose source has been deleted, or whose code has been taken, become
   var all = sample.archive().records
   all.programs.retain(it => it.title != "Voices of the Quay")
   all.reels[1].code = "bbc7"
-  tab.store(:unsent, "register", fixtures.as_saved(all))
+  store_records(tab, all)
   tab.click("Import")
   expect problem(tab).contains("“BBC7” and “H-03”")
-  expect tab.stored(:unsent, "register") == fixtures.as_saved(all)
+  expect has_stored(tab, all)
   expect ["BBC7", "H-03", "A-12", "harvest.mov"].map(it => tab.value("Source for {it}"))
     == ["unidentified", "unidentified", "reel-6", "program-2"]
 }

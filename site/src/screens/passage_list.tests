@@ -1,5 +1,7 @@
 import test_tabs { BrowserTab, css, open_tab }
-import ../helpers { move_first_down, open_desk, problem, rows }
+import ../helpers {
+  has_stored, has_stored_nothing, move_first_down, open_desk, problem, rows, store_records,
+}
 import ../rules/fixtures { lender, program, reel, with_reel }
 import ../rules/records { Source }
 
@@ -76,7 +78,7 @@ test "no deletion moves another passage unasked, and none asks needlessly" {
   cuts[at] = (source, 10, 60)
   tab = open_tab("/programs/1")
   all = with_reel([program(2, [(reel(7), 0, 100)]), program(1, cuts)])
-  tab.store(:unsent, "register", fixtures.as_saved(all))
+  store_records(tab, all)
   before = tab.texts(css(".passage"))
   tab.click("Edit passage {at + 1}")
   tab.click("Delete")
@@ -89,14 +91,14 @@ test "a passage that another tab has just added isn't moved unasked either" {
   set_time_limit(120s)
   tab = open_tab("/programs/1")
   var cuts: List<(Source, Int, Int)> = [(:unidentified, 0, 50)]
-  tab.store(:unsent, "register", fixtures.as_saved(with_reel([program(1, cuts)])))
+  store_records(tab, with_reel([program(1, cuts)]))
   tab.click("Edit passage 1")
   for button in ["Delete", "Close it up"] {
     cuts.push((reel(7), 0, 25))
-    text = fixtures.as_saved(with_reel([program(1, cuts)]))
-    tab.store(:unsent, "register", text, is_heard: false)
+    outside = with_reel([program(1, cuts)])
+    store_records(tab, outside, is_heard: false)
     tab.click(button)
-    expect tab.stored(:unsent, "register") == text and tab.is_visible("Close it up")
+    expect has_stored(tab, outside) and tab.is_visible("Close it up")
   }
 }
 
@@ -123,7 +125,7 @@ test "an edit to frames that others have borrowed is made only if the clerk agre
   tab.click("Save")
   expect tab.has_text(css("dialog.confirm"), "Passages in “The Herring Years” will trace")
   tab.click("Leave it")
-  expect tab.value("In point") == "0:21" and tab.stored(:unsent, "register") is none
+  expect tab.value("In point") == "0:21" and has_stored_nothing(tab)
   tab.click("Save")
   tab.click("Correct the log")
   tab.visit("/programs/3")

@@ -1,6 +1,5 @@
 import test_tabs { css, open_tab }
-import ../helpers { rows }
-import ../rules/fixtures
+import ../helpers { rows, store_records }
 import ../sample
 
 with test_tabs
@@ -20,7 +19,7 @@ test "programs that share a title are told apart wherever one is chosen" {
   all.programs[3].title = "Silver Harvest"
   all.programs[4] = Program { ..all.programs[4], title: "silver  harvest", year: none }
   tab = open_tab("/")
-  tab.store(:unsent, "register", fixtures.as_saved(all))
+  store_records(tab, all)
   namesakes: List<Text> = [
     "Silver Harvest (1961, 6 min)",
     "Silver Harvest (1988, 6 min)",

@@ -1,6 +1,5 @@
 import test_tabs { css, open_tab, role, wait }
-import ../helpers { bar_place, open_desk, problem, rows }
-import ../rules/fixtures
+import ../helpers { bar_place, open_desk, problem, rows, store_records }
 import ../sample
 
 with test_tabs
@@ -82,7 +81,7 @@ test "a reel whose title is its code is named once" {
   var all = sample.archive().records
   all.reels[4].title = "C-58"
   tab = open_desk()
-  tab.store(:unsent, "register", fixtures.as_saved(all))
+  store_records(tab, all)
   expect tab.texts(css(".reels li")).has("C-58") and tab.texts(css(".lineage li")).size == 4
   expect tab.texts(css(".lineage li"))[3] == "C-58 00:00:30:00"
   expect rows(tab, "Stretches to clear or cut")[0].contains("| C-58 00:00:30:00 – 00:01:30:00 via")
