@@ -2,7 +2,7 @@
 import json
 import test_tabs { BrowserTab, css, open_tab }
 import ./helpers {
-  add_territory, chips, finding, open_desk, restore_from, rows, store_text, stored_text,
+  add_territory, chips, finding, open_desk, restore_from, rows, store_text, stored_text, stretches,
 }
 import ./rules/register { Register }
 import ./rules/territories { Territory }
@@ -24,7 +24,7 @@ fn amend(reference: Str, pick: Str) {
 fn stretches_in(desk: BrowserTab, place: Str) -> List<Text> {
   for chip in chips(desk) { desk.click("Remove: {chip}") }
   add_territory(desk, place)
-  found = rows(desk, "Stretches to clear or cut")
+  found = stretches(desk)
   expect desk.texts(css(".stamp")) == [if found.is_empty() { "Cleared" } else { "Not cleared" }]
   found
 }

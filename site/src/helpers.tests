@@ -33,6 +33,19 @@ pub fn rows(tab: BrowserTab, label: Str) -> List<Text> {
   )
 }
 
+pub fn stretches(desk: BrowserTab) -> List<Text> { rows(desk, "Stretches to clear or cut") }
+
+// Just where each stretch is in the program and in its source.
+pub fn stretch_places(desk: BrowserTab) -> List<Text> {
+  stretches(desk).map(it => it.split_text(" | ").list()[1..3].join(" | "))
+}
+
+// Downloads the list of stretches, and returns it without its quotation marks.
+pub fn download_list(desk: BrowserTab) -> Text {
+  desk.click("Download list")
+  desk.downloads()[0].text().replace(`"`, "")
+}
+
 // Opens the desk on its example, which is streaming The Herring Years in the United States and
 // Australia, and asks about 2027 through 2030.
 pub fn open_desk() -> BrowserTab {
@@ -56,6 +69,23 @@ pub fn add_owner(tab: BrowserTab, name: Str) {
   tab.click("Add owner")
   tab.type("Name", name)
   tab.click("Save")
+}
+
+// The reel has its code as its title, and no owner.
+pub fn add_reel(tab: BrowserTab, code: Str, start: Str, length: Str) {
+  tab.click("Add reel")
+  tab.type("Code", code)
+  tab.type("Title", code)
+  tab.type("Start", start)
+  tab.type("Length", length)
+  tab.click("Save")
+}
+
+// Fills in a passage's form, which is already open.
+pub fn type_stretch(tab: BrowserTab, source: Str, from: Str, to: Str) {
+  tab.type("Source", source)
+  tab.type("In point", from)
+  tab.type("Out point", to)
 }
 
 pub fn move_first_down(tab: BrowserTab) {
@@ -95,4 +125,18 @@ pub fn preview_list(tab: BrowserTab, file: [u8]) {
   tab.click("Import an edit list")
   tab.add_file("list.edl", "text/plain", file)
   tab.type(css("main input[type=file]"), "list.edl")
+}
+
+// Previews a list in a tab whose desk has the request of `open_desk`.
+pub fn open_preview(file: [u8]) -> BrowserTab {
+  tab = open_desk()
+  preview_list(tab, file)
+  tab
+}
+
+pub fn unknowns(preview: BrowserTab) -> List<Text> { rows(preview, "Unidentified stretches") }
+
+pub fn import_and_check(preview: BrowserTab) {
+  preview.click("Import")
+  preview.click("Check its rights")
 }

@@ -2,7 +2,7 @@
 import json
 import test_tabs { css, open_tab }
 import ./helpers {
-  add_owner, finding, open_desk, preview_list, store_records, store_text, stored_text,
+  add_owner, finding, open_desk, open_preview, preview_list, store_records, store_text, stored_text,
 }
 import ./rules/fixtures { lender, license, program, reel, span, with_reel }
 import ./rules/outlets { Outlet }
@@ -98,8 +98,7 @@ fn long_list() -> Text {
 
 test "a list of 2,000 events is imported with 200 new reels, and none of it is cleared" {
   set_time_limit(240s)
-  tab = open_desk()
-  preview_list(tab, long_list())
+  tab = open_preview(long_list())
   tab.click("Make all unmatched names new reels")
   expect tab.is_visible("There are none.")
   tab.click("Import")

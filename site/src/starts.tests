@@ -1,7 +1,8 @@
 // Start timecodes, on every screen that has a position.
 import test_tabs { BrowserTab, css, open_tab }
 import ./helpers {
-  finding, has_stored, open_desk, problem, restore_from, rows, set_start, store_records,
+  download_list, finding, has_stored, open_desk, problem, restore_from, rows, set_start,
+  store_records, stretches,
 }
 import ./sample
 
@@ -21,8 +22,6 @@ fn open_with_starts(address: Str) -> BrowserTab {
   tab
 }
 
-fn first_stretch(desk: BrowserTab) -> Text { rows(desk, "Stretches to clear or cut")[0] }
-
 const relabeled =
   "1 | 10:05:00:00 – 10:06:00:00 1 min | C-58 The great storm 01:00:30:00 – 01:01:30:00 "
 
@@ -30,13 +29,10 @@ test "a new start relabels the desk and its download, and changes no answer" {
   set_time_limit(120s)
   tab = open_with_starts("/")
   expect finding(tab) == "1 min 17 s 13 fr of 12 min must be cleared or cut, in 2 stretches."
-  expect first_stretch(tab).starts_with(relabeled)
+  expect stretches(tab)[0].starts_with(relabeled)
   expect tab.attribute("Playhead", "aria-valuetext") == "10:05:00:00"
   expect tab.texts(css(".diagram .ruler span")) == ["10:00:00", "10:05:00", "10:10:00"]
-  tab.click("Download list")
-  expect tab.downloads()[0]
-    .text()
-    .replace(`"`, "")
+  expect download_list(tab)
     .lines()[1]
     .starts_with("10:05:00:00,10:06:00:00,1500,C-58 The great storm,01:00:30:00,01:01:30:00,")
 
@@ -118,13 +114,13 @@ test "a backup keeps the starts, and in an older one they're all zero" {
   backup = tab.downloads()[0].text()
   restore_from(tab, old_backup.utf8_lossy())
   tab.click("Replace")
-  expect first_stretch(tab).starts_with(
+  expect stretches(tab)[0].starts_with(
     "1 | 00:05:00:00 – 00:06:00:00 1 min | C-58 The great storm 00:00:30:00 – 00:01:30:00 "
   )
 
   restore_from(tab, backup)
   tab.click("Replace")
-  expect first_stretch(tab).starts_with(relabeled)
+  expect stretches(tab)[0].starts_with(relabeled)
 }
 
 test "a form that's open when its source's start changes never saves other footage" {

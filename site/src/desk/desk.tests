@@ -1,9 +1,7 @@
 import test_tabs { css }
-import ../helpers { add_territory, finding, open_desk, rows }
+import ../helpers { add_territory, finding, open_desk, stretches }
 
 with test_tabs
-
-const stretches = "Stretches to clear or cut"
 
 test "a use that isn't cleared lists each stretch, its source frames and what it lacks" {
   tab = open_desk()
@@ -11,7 +9,7 @@ test "a use that isn't cleared lists each stretch, its source frames and what it
   expect tab.texts(css(".asked"))
     == ["Streaming · United States, Australia · Jan 1, 2027 – Dec 31, 2030"]
   expect finding(tab) == "1 min 17 s 13 fr of 12 min must be cleared or cut, in 2 stretches."
-  expect rows(tab, stretches) == [
+  expect stretches(tab) == [
     "1 | 00:05:00:00 – 00:06:00:00 1 min"
       + " | C-58 The great storm 00:00:30:00 – 00:01:30:00 via Silver Harvest › Coastal News No. 212"
       + " | Streaming · United States, Australia · Jan 1, 2029 – Dec 31, 2030"
@@ -27,7 +25,7 @@ test "a use is cleared through a license's last day, and not a day longer" {
   tab = open_desk()
   tab.click("Remove: United States")
   tab.type("Last day", "2028-12-31")
-  expect tab.texts(css(".stamp")) == ["Cleared"] and rows(tab, stretches).is_empty()
+  expect tab.texts(css(".stamp")) == ["Cleared"] and stretches(tab).is_empty()
   expect finding(tab) == "Every frame of its 12 min is licensed for this use."
   tab.type("Last day", "2029-01-01")
   expect tab.is_visible("Streaming · Australia · on Jan 1, 2029")
@@ -49,7 +47,7 @@ test "footage with no source or no license is never cleared" {
   set_time_limit(120s)
   tab = open_desk()
   tab.type("Program", "A Century of the Coast")
-  found = rows(tab, stretches)
+  found = stretches(tab)
   expect found[1]
     == "2 | 00:02:00:00 – 00:02:20:00 20 s | No recorded source | Anything: no license is recorded Find and log its reel first | "
   expect found[2].contains("00:05:00:00 – 00:06:00:00 | Anything: no license is recorded")

@@ -1,5 +1,5 @@
 import test_tabs { css }
-import ../helpers { finding, open_desk }
+import ../helpers { download_list, finding, open_desk }
 
 with test_tabs
 
@@ -46,8 +46,7 @@ test "no cut is offered if nothing would be left" {
 
 test "the downloaded list has each gap's frames" {
   tab = open_desk()
-  tab.click("Download list")
-  lines = tab.downloads()[0].text().replace(`"`, "").lines()
+  lines = download_list(tab).lines()
   expect lines.size == 3
   expect lines[2].starts_with(
     "00:06:42:12,00:07:00:00,438,H-03 Halvorsen home movies,00:01:02:12,00:01:20:00,Silver Harvest,Streaming · United States ·"

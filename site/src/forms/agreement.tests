@@ -1,5 +1,5 @@
 import test_tabs { BrowserTab, css, open_tab }
-import ../helpers { has_stored, move_first_down, store_records }
+import ../helpers { has_stored, move_first_down, store_records, type_stretch }
 import ../rules/fixtures { lender, program, reel, with_reel }
 import ../rules/records { Records }
 
@@ -12,9 +12,7 @@ test "the question is asked again if another tab adds a borrower while it's open
   first.type("In point", "0:21")
   first.click("Save")
   second.click("Add passage")
-  second.type("Source", "Borrow from Silver Harvest")
-  second.type("In point", "4:00")
-  second.type("Out point", "4:10")
+  type_stretch(second, "Borrow from Silver Harvest", "4:00", "4:10")
   second.click("Save")
   first.click("Correct the log")
   expect first.has_text(css("dialog.confirm"), "“Voices of the Quay”")

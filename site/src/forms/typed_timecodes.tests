@@ -1,8 +1,8 @@
 // A passage or a license is saved at the timecodes that were typed, or isn't saved.
 import test_tabs { BrowserTab, css, open_tab }
 import ../helpers {
-  add_territory, finding, has_stored, open_desk, preview_list, problem, rows, set_start,
-  store_records, stored_text,
+  add_reel, add_territory, finding, has_stored, open_desk, preview_list, problem, rows, set_start,
+  store_records, stored_text, stretches, type_stretch,
 }
 import ../rules/extending
 import ../rules/fixtures { lender, license, program, reel, span, streaming, with_reel }
@@ -14,12 +14,6 @@ with test_tabs
 
 const start_changed =
   "The source's start has been changed in another tab. Cancel, and open the form again."
-
-fn type_stretch(tab: BrowserTab, source: Str, from: Str, to: Str) {
-  tab.type("Source", source)
-  tab.type("In point", from)
-  tab.type("Out point", to)
-}
 
 fn typed_stretch(tab: BrowserTab) -> Text { "{tab.value("In point")} – {tab.value("Out point")}" }
 
@@ -63,7 +57,7 @@ test "a passage is refused if its reel's start changes while the question is ope
   if not is_extended { return }
   other.visit("/")
   other.type("Last day", "2028-12-31")
-  expect rows(other, "Stretches to clear or cut").map(it => it.cut_text(" via ").0)
+  expect stretches(other).map(it => it.cut_text(" via ").0)
     == ["1 | 00:06:00:00 – 00:07:00:00 1 min | N-2207 The fleet sails 01:03:30:00 – 01:04:30:00"]
 }
 
@@ -88,14 +82,7 @@ test "a passage is refused if the start changes of a reel that was added after i
   set_time_limit(120s)
   (tab, other) = (open_tab("/programs/4"), open_tab("/reels"))
   tab.click("Add passage")
-  other.click("Add reel")
-  for (field, text) in [
-    ("Code", "T9"), ("Title", "T9"), ("Start", "5:00:00"), ("Length", "10:00"),
-  ] {
-    other.type(field, text)
-  }
-
-  other.click("Save")
+  add_reel(other, "T9", "5:00:00", "10:00")
   type_stretch(tab, "Reel T9", "05:02:00:00", "05:02:10:00")
   if each(true, false) {
     other.click(css("main a", text: "T9"))

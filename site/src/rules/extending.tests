@@ -1,5 +1,5 @@
 import ./changes
-import ./fixtures { span }
+import ./fixtures { event_line, span }
 import ./model { Archive, Scope }
 import ./records { ProgramId }
 import ./register { Register }
@@ -35,19 +35,14 @@ fn choices_from(start: Int) -> Choices {
   )
 }
 
-fn line(event: Int, name: Str, kind: Str, source: Span, record: Span) -> Text {
-  times = [source.from, source.to, record.from, record.to].map(it => format(it)).join(" ")
-  "{event} {name} V {kind} {times}\n"
-}
-
 // The takes are counted from the source timecode `base`.
 fn list_of(takes: [Take], base: Int) -> EditList {
   var text = ""
   for number, it in takes {
     source = span(base + it.from, base + it.from + it.more + 1)
     record = span(100 * number, 100 * number + source.size() + Int(it.oddity == :stretched))
-    text += line(number, it.name.name, "C", source, record)
-    text += line(number, "BL", "D {it.runs_on}", span(0, 20), span(record.to, record.to + 20))
+    text += event_line(number, it.name.name, "C", source, record)
+    text += event_line(number, "BL", "D {it.runs_on}", span(0, 20), span(record.to, record.to + 20))
     if it.oddity == :sped_up { text += "M2 {it.name.name} 050.0 {format(source.from)}\n" }
   }
 

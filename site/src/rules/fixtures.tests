@@ -8,6 +8,7 @@ import ./rights { Rights }
 import ./spans { Span }
 import ./terms { Term }
 import ./territories { Territory }
+import ./timecode { format }
 
 pub fn span(from: Int, to: Int) -> Span { Span { from, to } }
 
@@ -64,6 +65,12 @@ pub fn with_reel(programs: List<Program>) -> Records {
 
 // The text of a saved register that has these records, whether or not they fit each other.
 pub fn as_saved(all: Records) -> Text { `{"records":` + json.encode(all) + "}" }
+
+// A picture's line in an edit list. `kind` is "C" for a cut, or else a transition such as "D 025".
+pub fn event_line(event: Int, name: Str, kind: Str, source: Span, record: Span) -> Text {
+  times = [source.from, source.to, record.from, record.to].map(it => format(it)).join(" ")
+  "{event} {name} V {kind} {times}\n"
+}
 
 // An edit list with sound, a dissolve, a hole and a clip name, for the sample archive.
 pub const harbor_lights = """

@@ -1,5 +1,5 @@
 // Generated cuts are written out as an edit list, read back, and compared frame by frame.
-import ./fixtures { reel, span, with_reel }
+import ./fixtures { event_line, reel, span, with_reel }
 import ./register { Register }
 import ./timecode { format }
 
@@ -18,11 +18,6 @@ const extent = span(hour + 1, hour + 9)
 // A name, and a timecode in its source. It's none for a picture that's unidentified.
 type Still = (Name, Int)?
 
-fn line(event: Int, name: Name, kind: Str, source: Span, record: Span) -> Text {
-  times = [source.from, source.to, record.from, record.to].map(it => format(it)).join(" ")
-  "{event} {name.name} V {kind} {times}\n"
-}
-
 fn stills(name: Name, source: Span, is_odd: Bool) -> List<Still> {
   is_inside = name == :fresh or (extent.from <= source.from and source.to <= extent.to)
   is_known = is_inside and name != :unknown and not is_odd
@@ -40,13 +35,13 @@ fn write_out(takes: [Take], is_reversed: Bool) -> (Text, List<List<Still>>) {
     var text = "", kind = "C", under = List<Still>()
     if before is some((name, out)) and it.fade is some(fade) {
       count = min(fade, record.size())
-      text = line(number, name, "C", span(out, out), span(record.from, record.from))
+      text = event_line(number, name.name, "C", span(out, out), span(record.from, record.from))
       kind = "D {count}"
       under = stills(name, span(out, out + count), it.oddity == :sped_up)
     }
 
     written = span(source.from, source.to + Int(it.oddity == :stretched))
-    text += line(number, it.name, kind, written, record)
+    text += event_line(number, it.name.name, kind, written, record)
     if it.oddity == :sped_up { text += "M2 {it.name.name} 050.0 {format(source.from)}\n" }
     events.push(text)
     for i, still in stills(it.name, source, it.oddity is :sped_up | :stretched) {

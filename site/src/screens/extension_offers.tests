@@ -1,6 +1,7 @@
 import test_tabs { BrowserTab, css, open_tab }
 import ../helpers {
-  finding, has_stored, has_stored_nothing, open_desk, preview_list, problem, rows, store_records,
+  add_reel, download_list, finding, has_stored, has_stored_nothing, import_and_check, open_desk,
+  open_preview, preview_list, problem, rows, store_records, stretch_places, unknowns,
 }
 import ../sample
 
@@ -30,27 +31,10 @@ const harbor_gap = "10:00:05:00 – 10:00:10:00 5 s | R-101 Harbor at dawn 00:10
 const aerial_gap =
   "10:00:20:00 – 10:00:21:00 1 s | A-12 The coast from the air 00:07:00:00 – 00:07:01:00"
 
-fn open_preview(text: Str) -> BrowserTab {
-  tab = open_desk()
-  preview_list(tab, text)
-  tab
-}
-
-fn import_and_check(tab: BrowserTab) {
-  tab.click("Import")
-  tab.click("Check its rights")
-}
-
 fn offers(tab: BrowserTab) -> List<Text> { rows(tab, "Reels to extend") }
 
-fn unknowns(tab: BrowserTab) -> List<Text> {
-  rows(tab, "Unidentified stretches").map(it => it.cut_text(" | ").0)
-}
-
-// Where each stretch is in the program and in its source.
-fn stretches(tab: BrowserTab) -> List<Text> {
-  rows(tab, "Stretches to clear or cut").map(it => it.split_text(" | ").list()[1..3].join(" | "))
-}
+// Where each unidentified stretch is in the program.
+fn unknown_places(tab: BrowserTab) -> List<Text> { unknowns(tab).map(it => it.cut_text(" | ").0) }
 
 // The running times of R-101 and A-12.
 fn running_times(tab: BrowserTab) -> List<Text> {
@@ -71,10 +55,10 @@ test "reels are offered, and none is extended unless it's chosen" {
     tab.click("Extend none")
   }
 
-  expect unknowns(tab) == ["10:00:00:00 – 10:00:10:00", "10:00:20:00 – 10:00:21:00"]
+  expect unknown_places(tab) == ["10:00:00:00 – 10:00:10:00", "10:00:20:00 – 10:00:21:00"]
   import_and_check(tab)
   expect finding(tab) == "11 s of 30 s must be cleared or cut, in 2 stretches."
-  expect stretches(tab).all(it => it.ends_with("No recorded source"))
+  expect stretch_places(tab).all(it => it.ends_with("No recorded source"))
   expect running_times(tab) == ["00:10:00:00", "00:07:00:00"]
 }
 
@@ -90,7 +74,7 @@ test "one step extends all the reels, once the list is imported" {
   tab.type("First day", "2027-01-01")
   tab.type("Last day", "2030-12-31")
   expect finding(tab) == "6 s of 30 s must be cleared or cut, in 2 stretches."
-  expect stretches(tab) == [harbor_gap, aerial_gap]
+  expect stretch_places(tab) == [harbor_gap, aerial_gap]
   expect running_times(tab) == ["00:10:05:00", "00:07:01:00"]
 }
 
@@ -111,10 +95,10 @@ test "a reel that's taken back, or whose shot has a speed change, isn't extended
   tab = open_preview(second_episode.replace("\n002", "{note}\n002"))
   tab.click("Extend all")
   if is_sped_up { expect offers(tab) == [aerial_offer] } else { tab.click(harbor_box) }
-  expect unknowns(tab) == ["10:00:00:00 – 10:00:10:00"]
+  expect unknown_places(tab) == ["10:00:00:00 – 10:00:10:00"]
   import_and_check(tab)
   expect finding(tab) == "11 s of 30 s must be cleared or cut, in 2 stretches."
-  expect stretches(tab) == ["10:00:00:00 – 10:00:10:00 10 s | No recorded source", aerial_gap]
+  expect stretch_places(tab) == ["10:00:00:00 – 10:00:10:00 10 s | No recorded source", aerial_gap]
   expect running_times(tab) == ["00:10:00:00", "00:07:01:00"]
 }
 
@@ -136,9 +120,9 @@ test "a lender is never extended, and a reel's range follows the names' sources"
   tab.click("Extend all")
   tab.type("Source for dawn.mov", "Borrow from Silver Harvest")
   expect offers(tab) == [harbor_offer, aerial_offer]
-  expect unknowns(tab) == ["10:00:30:00 – 10:00:32:00"]
+  expect unknown_places(tab) == ["10:00:30:00 – 10:00:32:00"]
   import_and_check(tab)
-  expect stretches(tab)
+  expect stretch_places(tab)
     == [harbor_gap, aerial_gap, "10:00:30:00 – 10:00:32:00 2 s | No recorded source"]
   expect running_times(tab) == ["00:10:05:00", "00:07:01:00"]
   tab.visit("/programs/2")
@@ -153,7 +137,7 @@ test "a reel that's offered later, or offered again, has to be chosen then" {
   tab.type("Source for R-101", "Unidentified footage")
   tab.type("Source for R-101", "Reel R-101 Harbor at dawn")
   expect offers(tab).size == 3
-  expect unknowns(tab) == ["10:00:00:00 – 10:00:10:00", "10:00:30:00 – 10:00:32:00"]
+  expect unknown_places(tab) == ["10:00:00:00 – 10:00:10:00", "10:00:30:00 – 10:00:32:00"]
   tab.click("Import")
   expect running_times(tab) == ["00:10:00:00", "00:07:01:00"]
 }
@@ -162,24 +146,14 @@ test "a reel is extended at its beginning" {
   set_time_limit(120s)
   tab = open_desk()
   tab.click("Reels")
-  tab.click("Add reel")
-  for (field, text) in [
-    ("Code", "T9"), ("Title", "T9"), ("Start", "05:00:00:00"), ("Length", "10:00"),
-  ] {
-    tab.type(field, text)
-  }
-
-  tab.click("Save")
+  add_reel(tab, "T9", "05:00:00:00", "10:00")
   preview_list(tab, "001  T9  V  C  04:59:58:00 05:00:03:00 01:00:00:00 01:00:05:00")
   tab.type("Program title", "Sting")
   expect offers(tab) == ["T9 | 05:00:00:00 – 05:10:00:00 | 04:59:58:00 – 05:10:00:00"]
   tab.click("Extend T9")
   import_and_check(tab)
-  expect stretches(tab) == ["01:00:00:00 – 01:00:05:00 5 s | T9 04:59:58:00 – 05:00:03:00"]
-  tab.click("Download list")
-  expect tab.downloads()[0]
-    .text()
-    .replace(`"`, "")
+  expect stretch_places(tab) == ["01:00:00:00 – 01:00:05:00 5 s | T9 04:59:58:00 – 05:00:03:00"]
+  expect download_list(tab)
     .lines()[1]
     .starts_with("01:00:00:00,01:00:05:00,125,T9,04:59:58:00,05:00:03:00,")
   tab.click(css(".reels a"))
@@ -192,15 +166,15 @@ test "a license doesn't come to cover the footage that's added before it" {
   all.reels[3].start = 90_000
   tab = open_desk()
   store_records(tab, all)
-  before = stretches(tab)
+  before = stretch_places(tab)
   expect before[1].contains("H-03 Halvorsen home movies 01:01:02:12 – 01:01:20:00")
   preview_list(tab, "TITLE: Early\n1 H-03 V C 00:59:58:00 01:00:03:00 01:00:00:00 01:00:05:00")
   tab.click("Extend all")
   import_and_check(tab)
-  expect stretches(tab)
+  expect stretch_places(tab)
     == ["01:00:00:00 – 01:00:02:00 2 s | H-03 Halvorsen home movies 00:59:58:00 – 01:00:00:00"]
   tab.type("Program", "The Herring Years")
-  expect stretches(tab) == before
+  expect stretch_places(tab) == before
 }
 
 test "an import is refused whole if another tab has changed a reel, and then goes by that" {
@@ -246,7 +220,7 @@ test "a shot that dissolves in is one stretch, beside the extended reel's" {
   tab.click("Extend all")
   import_and_check(tab)
   expect finding(tab) == "15 s of 30 s must be cleared or cut, in 3 stretches."
-  expect stretches(tab) == [
+  expect stretch_places(tab) == [
     harbor_gap,
     "10:00:20:00 – 10:00:30:00 10 s | N-2207 The fleet sails 00:05:00:00 – 00:05:10:00",
     aerial_gap,

@@ -1,7 +1,7 @@
 import test_tabs { BrowserTab, css, open_tab, role }
 import ../helpers {
-  finding, has_stored, has_stored_nothing, open_desk, preview_list, problem, rows, set_start,
-  store_records, stored_text,
+  finding, has_stored, has_stored_nothing, import_and_check, open_desk, open_preview, preview_list,
+  problem, set_start, store_records, stored_text, stretch_places, stretches, type_stretch, unknowns,
 }
 import ../rules/fixtures { harbor_lights, harbor_lights_with }
 import ../sample
@@ -10,21 +10,12 @@ with test_tabs
 
 const hole = "10:00:30:00 – 10:00:32:00 |  | There's no picture."
 
-fn open_preview(text: Str) -> BrowserTab {
-  tab = open_desk()
-  preview_list(tab, text)
+// Previews the list, with Silver Harvest as the source of its harvest.mov.
+fn open_with_lender(text: Str) -> BrowserTab {
+  tab = open_preview(text)
   tab.type("Source for harvest.mov", "Borrow from Silver Harvest")
   tab
 }
-
-fn import_and_check(tab: BrowserTab) {
-  tab.click("Import")
-  tab.click("Check its rights")
-}
-
-fn unknowns(tab: BrowserTab) -> List<Text> { rows(tab, "Unidentified stretches") }
-
-fn stretches(tab: BrowserTab) -> List<Text> { rows(tab, "Stretches to clear or cut") }
 
 test "the preview matches the reels, leaves out the sound, and saves nothing" {
   set_time_limit(120s)
@@ -49,7 +40,7 @@ test "the preview matches the reels, leaves out the sound, and saves nothing" {
 
 test "an imported list is answered to the frame, and has a cleared cut" {
   set_time_limit(120s)
-  tab = open_preview(
+  tab = open_with_lender(
     each(harbor_lights, harbor_lights.replace("\n", "\r\n"), harbor_lights_with(" D ", " W001 "))
   )
   expect unknowns(tab) == [hole]
@@ -80,7 +71,7 @@ test "a shot that's in doubt is unidentified, with its reason" {
     ("00:02:10:00", "00:02:20:00", "Its source and record lengths differ."),
     ("00:02:00:00 00:02:10:00", "00:09:55:00 00:10:05:00", "It falls outside its source."),
   )
-  tab = open_preview(harbor_lights_with(was, now))
+  tab = open_with_lender(harbor_lights_with(was, now))
   expect unknowns(tab) == ["10:00:00:00 – 10:00:10:00 | r-101, line 4 | {why}", hole]
   import_and_check(tab)
   expect finding(tab) == "16 s of 40 s must be cleared or cut, in 4 stretches."
@@ -105,8 +96,7 @@ test "a list that's refused names its line, and leaves the register as it was" {
 
 test "one Undo takes back an import and its new reel" {
   set_time_limit(120s)
-  tab = open_desk()
-  preview_list(tab, """
+  tab = open_preview("""
     001  BBC7  V  C  03:10:00:00 03:10:05:00 01:00:00:00 01:00:05:00
     002  BBC7  V  C  03:02:00:00 03:02:04:00 01:00:05:00 01:00:09:00
     003  BL    V  C  00:00:00:00 00:00:01:00 01:00:09:00 01:00:10:00
@@ -125,7 +115,7 @@ test "one Undo takes back an import and its new reel" {
 
 test "making the unmatched names new reels leaves every other choice alone" {
   set_time_limit(120s)
-  tab = open_preview(harbor_lights_with("r-101", "BBC7"))
+  tab = open_with_lender(harbor_lights_with("r-101", "BBC7"))
   tab.type("Source for A-12", "Unidentified footage")
   tab.click("Make all unmatched names new reels")
   expect ["BBC7", "H-03", "A-12", "harvest.mov"].map(it => tab.value("Source for {it}"))
@@ -135,7 +125,7 @@ test "making the unmatched names new reels leaves every other choice alone" {
 
 test "an import is refused if another tab has changed a source, and the choices are kept" {
   set_time_limit(120s)
-  tab = open_preview(harbor_lights)
+  tab = open_with_lender(harbor_lights)
   tab.type("Program title", "Lights")
   if each(true, false) {
     set_start(open_tab("/"), "/reels/1", "00:01:00:00")
@@ -162,7 +152,7 @@ test "an import is refused if another tab has changed a source, and the choices 
 
 test "both sources of a dissolve are listed, and the total counts its frames once" {
   set_time_limit(120s)
-  tab = open_preview(
+  tab = open_with_lender(
     harbor_lights_with(
       "A-12    V   D  025   00:03:00:00 00:03:10:00",
       "N-2207  V   D  025   00:05:00:00 00:05:10:00",
@@ -185,7 +175,7 @@ test "both sources of a dissolve are listed, and the total counts its frames onc
 
 test "where two stretches coincide, the diagram numbers the first" {
   set_time_limit(120s)
-  tab = open_preview(
+  tab = open_with_lender(
     harbor_lights_with(
       "A-12    V   D  025   00:03:00:00 00:03:10:00 10:00:20:00 10:00:30:00",
       "N-2207  V   D  025   00:05:00:00 00:05:01:00 10:00:20:00 10:00:21:00",
@@ -197,7 +187,7 @@ test "where two stretches coincide, the diagram numbers the first" {
 
 test "a borrowed dissolve needs both its sources, until one is taken out of the lender" {
   set_time_limit(120s)
-  tab = open_preview(harbor_lights)
+  tab = open_with_lender(harbor_lights)
   tab.click("Import")
   lender = tab.address()
   tab.click("Programs")
@@ -206,9 +196,7 @@ test "a borrowed dissolve needs both its sources, until one is taken out of the 
   tab.type("Length", "2")
   tab.click("Save")
   tab.click("Add passage")
-  tab.type("Source", "Borrow from Harbor Lights")
-  tab.type("In point", "10:00:19:12")
-  tab.type("Out point", "10:00:21:12")
+  type_stretch(tab, "Borrow from Harbor Lights", "10:00:19:12", "10:00:21:12")
   tab.click("Save")
   expect tab.texts(css(".sources .lines")).map(it => it.starts_with("At the same time H-03"))
     == [false, false, true, false]
@@ -241,7 +229,7 @@ test "a borrowed dissolve needs both its sources, until one is taken out of the 
 
 test "the preview is under Programs, and fits a phone" {
   set_time_limit(120s)
-  tab = open_preview(harbor_lights)
+  tab = open_with_lender(harbor_lights)
   expect tab.texts(css("nav [aria-current=page]"))[0] == "Programs"
   tab.resize(360, 800)
   expect not tab.overflows_horizontally(css("html"))
@@ -249,7 +237,7 @@ test "the preview is under Programs, and fits a phone" {
 
 test "a name whose source has been deleted, or whose code has been taken, becomes unidentified" {
   set_time_limit(120s)
-  tab = open_preview(harbor_lights_with("r-101", "BBC7"))
+  tab = open_with_lender(harbor_lights_with("r-101", "BBC7"))
   tab.type("Source for BBC7", "A new reel")
   tab.type("Source for H-03", "Borrow from Voices of the Quay")
   var all = sample.archive().records
@@ -270,19 +258,13 @@ fn mail(last_line: Str) -> Text { "TITLE: Mail\n{first_event}\n{last_line}\n" }
 
 fn latin_1(text: Str) -> List<u8> { text.chars.list().map(it => u8(Int(it))) }
 
-// Where each stretch is in the program and in its source.
-fn places(tab: BrowserTab) -> List<Text> {
-  stretches(tab).map(it => it.split_text(" | ").list()[1..3].join(" | "))
-}
-
 test "an event that has no-break spaces is read, in UTF-8 or in Latin-1" {
   set_time_limit(120s)
   text = mail("\u{a0}" + last_event.replace(" ", each(" ", "\u{a0}")))
-  tab = open_desk()
-  preview_list(tab, if each(true, false) { text.bytes } else { latin_1(text) })
+  tab = open_preview(if each(true, false) { text.bytes } else { latin_1(text) })
   import_and_check(tab)
   expect finding(tab) == "10 s of 20 s must be cleared or cut, in 1 stretch."
-  expect places(tab)
+  expect stretch_places(tab)
     == ["10:00:10:00 – 10:00:20:00 10 s | N-2207 The fleet sails 00:05:00:00 – 00:05:10:00"]
 }
 
@@ -307,12 +289,11 @@ test "a byte order mark is ignored, even in a file that's read as Latin-1" {
     * Café
     002  R-101   V  C  00:02:00:00 00:02:10:00 10:00:10:00 10:00:20:00
     """
-  tab = open_desk()
-  preview_list(tab, concat(["\u{feff}", latin_1(text)]))
+  tab = open_preview(concat(["\u{feff}", latin_1(text)]))
   tab.type("Program title", "Marked")
   import_and_check(tab)
   expect finding(tab) == "10 s of 20 s must be cleared or cut, in 1 stretch."
-  expect places(tab)
+  expect stretch_places(tab)
     == ["10:00:00:00 – 10:00:10:00 10 s | N-2207 The fleet sails 00:05:00:00 – 00:05:10:00"]
 }
 
@@ -359,8 +340,7 @@ test "a speed change that's under another reel's event refuses the list" {
   set_time_limit(120s)
   picture = "TITLE: Speed\n001  H-03   V  C  00:00:52:00 00:01:02:00 10:00:00:00 10:00:10:00\n"
   music = "002  MUSIC  A  C  00:00:00:00 00:00:10:00 10:00:00:00 10:00:10:00\n"
-  tab = open_desk()
-  preview_list(tab, picture + music + "M2   H-03   050.0   00:00:52:00")
+  tab = open_preview(picture + music + "M2   H-03   050.0   00:00:52:00")
   expect problem(tab)
     == "Nothing was imported. Line 4 has a speed change (M2) that names no reel of the event above it."
   for name in ["H-03", "h-03"] {

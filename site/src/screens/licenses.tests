@@ -1,5 +1,5 @@
 import test_tabs { css, open_tab }
-import ../helpers { add_territory, chips, finding, open_desk, problem, rows }
+import ../helpers { add_territory, chips, finding, open_desk, problem, rows, stretches }
 
 with test_tabs
 
@@ -108,7 +108,7 @@ test "a note doesn't bring back a term that another tab has shortened" {
   desk = open_desk()
   desk.type("Program", "Voices of the Quay")
   expect desk.texts(css(".stamp")) == ["Not cleared"]
-  [stretch] = rows(desk, "Stretches to clear or cut") else panic("there isn't just one stretch")
+  [stretch] = stretches(desk) else panic("there isn't just one stretch")
   expect stretch.starts_with("1 | 00:04:00:00 – 00:05:00:00")
   expect stretch.contains("Streaming · United States, Australia · Jan 1, 2029 – Dec 31, 2030")
 }

@@ -1,22 +1,17 @@
-import test_tabs { BrowserTab, css, open_tab }
+import test_tabs { css, open_tab }
 import ../helpers {
-  has_stored, has_stored_nothing, move_first_down, open_desk, problem, rows, store_records,
+  has_stored, has_stored_nothing, move_first_down, open_desk, problem, store_records, stretches,
+  type_stretch,
 }
 import ../rules/fixtures { lender, program, reel, with_reel }
 import ../rules/records { Source }
 
 with test_tabs
 
-fn fill_passage(tab: BrowserTab, source: Str, from: Str, to: Str) {
-  tab.click("Add passage")
-  tab.type("Source", source)
-  tab.type("In point", from)
-  tab.type("Out point", to)
-}
-
 test "a newly borrowed passage is traced to the frame" {
   tab = open_tab("/programs/4")
-  fill_passage(tab, "Borrow from Silver Harvest", "00:02:29:24", "00:02:30:02")
+  tab.click("Add passage")
+  type_stretch(tab, "Borrow from Silver Harvest", "00:02:29:24", "00:02:30:02")
   expect tab.is_visible("This makes the program 3 fr longer.")
   tab.click("Save")
   expect tab.is_visible("1988 · 6 min 3 fr")
@@ -26,7 +21,8 @@ test "a newly borrowed passage is traced to the frame" {
 
 test "a program can't borrow from one that borrows from it" {
   tab = open_tab("/programs/1")
-  fill_passage(tab, "Borrow from The Herring Years", "0", "10")
+  tab.click("Add passage")
+  type_stretch(tab, "Borrow from The Herring Years", "0", "10")
   tab.click("Save")
   expect problem(tab)
     == "“Coastal News No. 212” would be caught in a loop of programs that borrow from each other."
@@ -57,7 +53,7 @@ test "a deleted passage leaves unidentified footage, which closes up only if the
 
   desk = open_desk()
   desk.type("Program", "Voices of the Quay")
-  [stretch] = rows(desk, "Stretches to clear or cut") else panic("there isn't just one stretch")
+  [stretch] = stretches(desk) else panic("there isn't just one stretch")
   expect stretch.starts_with("1 | 00:00:00:00 – 00:04:00:00")
 
   tab.click("Edit passage 1")

@@ -1,5 +1,5 @@
 import test_tabs { css, open_tab, role, wait }
-import ../helpers { bar_place, open_desk, problem, rows, store_records }
+import ../helpers { bar_place, download_list, open_desk, problem, rows, store_records, stretches }
 import ../sample
 
 with test_tabs
@@ -84,9 +84,8 @@ test "a reel whose title is its code is named once" {
   store_records(tab, all)
   expect tab.texts(css(".reels li")).has("C-58") and tab.texts(css(".lineage li")).size == 4
   expect tab.texts(css(".lineage li"))[3] == "C-58 00:00:30:00"
-  expect rows(tab, "Stretches to clear or cut")[0].contains("| C-58 00:00:30:00 – 00:01:30:00 via")
-  tab.click("Download list")
-  expect tab.downloads()[0].text().replace(`"`, "").contains(",C-58,00:00:30:00,")
+  expect stretches(tab)[0].contains("| C-58 00:00:30:00 – 00:01:30:00 via")
+  expect download_list(tab).contains(",C-58,00:00:30:00,")
   tab.click("License stretch 1")
   expect tab.texts(css("dialog option")).has("C-58")
   tab.visit("/reels")
