@@ -176,3 +176,17 @@ test "a license for the EU clears its members, and no other part of Europe" {
   expect saved.last()?.rights.territories.size == 27
   expect json.encode(saved.last()).contains(`"territories":["ireland","france","germany",`)
 }
+
+test "the EU is named beside another country, and can't be excepted if no member is chosen" {
+  set_time_limit(120s)
+  desk = open_desk()
+  for chip in chips(desk) { desk.click("Remove: {chip}") }
+  for typed in ["EU", "UK"] { enter(desk, typed) }
+  expect desk.texts(css(".asked"))
+    == ["Streaming · European Union, United Kingdom · Jan 1, 2027 – Dec 31, 2030"]
+
+  for chip in chips(desk) { desk.click("Remove: {chip}") }
+  for typed in ["Russia", "Except EU"] { enter(desk, typed) }
+  expect chips(desk) == ["Russia"] and desk.texts(css(".stamp")).is_empty()
+  expect desk.is_visible("Pick “Except EU” from the list of territories, or erase it.")
+}

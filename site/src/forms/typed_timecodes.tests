@@ -97,6 +97,57 @@ test "a passage is refused if the start changes of a reel that was added after i
   }
 }
 
+test "a source that's been deleted has to be chosen again, and isn't said to have a new start" {
+  set_time_limit(120s)
+  (tab, other) = (open_tab("/programs/4"), open_tab("/reels"))
+  add_reel(other, "T9", "05:00:00:00", "10:00")
+  (select, advice) = each(
+    ("Second source", "Choose the second source again, or “None”."),
+    ("Source", "Choose where the passage comes from."),
+  )
+  if select == "Source" {
+    tab.click("Add passage")
+    type_stretch(tab, "Reel T9", "05:00:00:00", "05:00:10:00")
+  } else {
+    tab.click("Edit passage 2")
+    tab.type(select, "Reel T9")
+    tab.type("Second in point", "05:00:00:00")
+  }
+
+  other.click(css("main a", text: "T9"))
+  other.click("Edit details")
+  other.click("Delete")
+  tab.click("Save")
+  expect problem(tab) == advice and not tab.is_visible("Second in point")
+
+  // The form still has its choice if the reel comes back.
+  other.click("Undo")
+  tab.click("Save")
+  expect tab.count(css("dialog")) == 0
+  expect tab.texts(css(".passage")).count(it => it.contains("T9 05:00:00:00 – ")) == 1
+}
+
+test "a changed start stops Save only while it lasts, and doesn't stop Delete" {
+  set_time_limit(120s)
+  (tab, other) = (open_desk(), open_tab("/"))
+  tab.click("Licenses")
+  tab.click("Edit HAL-1")
+  tab.type("Out point", "1:20")
+  set_start(other, "/reels/4", "01:00:00:00")
+  expect problem(tab) == start_changed
+  if each(true, false) {
+    set_start(other, "/reels/4", "0")
+    expect problem(tab) == ""
+    tab.click("Save")
+    tab.click("Clearance")
+    expect finding(tab) == "1 min of 12 min must be cleared or cut, in 1 stretch."
+  } else {
+    tab.click("Delete")
+    tab.click("Clearance")
+    expect finding(tab) == "2 min of 12 min must be cleared or cut, in 3 stretches."
+  }
+}
+
 fn set_deed_out_point(tab: BrowserTab, typed: Str) {
   tab.click("Edit DEED-1")
   tab.type("Out point", typed)

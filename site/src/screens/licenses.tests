@@ -47,6 +47,21 @@ test "a license is saved only once every part of it makes sense" {
       + " | Cinema Africa | May 6, 2004 from Feb 3, 2001 | Expired"
 }
 
+test "an empty license is asked for its reference, its owner and its in point in turn" {
+  tab = open_tab("/licenses")
+  tab.click("Add license")
+  tab.click("Save")
+  expect problem(tab) == "Give the license a reference, such as its contract number."
+  tab.type("Reference", "NEW-1")
+  tab.click("Save")
+  expect problem(tab) == "Choose who granted it."
+  tab.type("Granted by", "Coastal Television")
+  tab.type("Reel", "C-58 The great storm")
+  tab.type("Out point", "1:00")
+  tab.click("Save")
+  expect problem(tab) == "Enter the in point as a timecode."
+}
+
 test "a license that's opened and saved is unchanged" {
   tab = open_tab("/licenses")
   tab.click(each("Edit HAL-1", "Edit HAL-2"))

@@ -41,6 +41,24 @@ test "deleting the last passage leaves time unlogged, which another can fill" {
   expect tab.count(css(".alert")) == 0
 }
 
+test "unidentified footage needs a length, which leaves its program under 100 hours" {
+  set_time_limit(120s)
+  tab = open_tab("/programs/4")
+  tab.click("Add passage")
+  tab.type("Source", "Unidentified footage")
+  for (length, advice) in [
+    ("", "Enter its length as a timecode."),
+    ("99540000", "A program has to be under 100 hours long."),
+    ("99535924", ""),
+  ] {
+    tab.type("Length", length)
+    tab.click("Save")
+    expect problem(tab) == advice
+  }
+
+  expect tab.is_visible("1988 · 99 h 59 min 59 s 24 fr")
+}
+
 test "a deleted passage leaves unidentified footage, which closes up only if the clerk agrees" {
   set_time_limit(120s)
   tab = open_tab("/programs/4")

@@ -59,6 +59,25 @@ test "a new reel needs a code of its own and a length, and can be deleted" {
   expect tab.is_visible("This reel isn't in the register")
 }
 
+test "a reel needs a code, a title and a start, and its own code isn't taken" {
+  tab = open_tab("/reels/4")
+  tab.click("Edit details")
+  for (code, title, start, advice) in [
+    ("", "Halvorsen home movies", "00:00:00:00", "Give the reel a code."),
+    ("h-03", "", "00:00:00:00", "Give the reel a title."),
+    ("h-03", "Home movies", "1:60", "Enter the start as a timecode."),
+    ("h-03", "Home movies", "0", ""),
+  ] {
+    tab.type("Code", code)
+    tab.type("Title", title)
+    tab.type("Start", start)
+    tab.click("Save")
+    expect problem(tab) == advice
+  }
+
+  expect tab.is_visible("Reel h-03 · 6 min · Estate of Ingrid Halvorsen")
+}
+
 test "a reel can't be made shorter than what's used of it" {
   tab = open_tab("/reels/3")
   tab.click("Edit details")
