@@ -6,6 +6,7 @@ import ../rules/drafts { StretchDraft, read_length, read_second }
 import ../rules/reading { Reading }
 import ../rules/records { Passage, PassageId, Program, ProgramId, Second }
 import ../rules/spans { Span }
+import ../rules/starts
 import ../rules/timecode { Stretch, format, format_length }
 import ./record_dialog { RecordDialog }
 
@@ -59,7 +60,7 @@ pub view PassageForm(within: ProgramId, id: PassageId, on.close) {
     }
 
     :complete(
-      :edit_program(within, :put_passage(passage, chosen.start, @second_choice?.start else 0))
+      :edit_program(within, :put_passage(passage, starts.of(passage.sources(), archive.records)))
     )
   }
 

@@ -6,11 +6,12 @@ import ../rules/changes { Change }
 import ../rules/reading { Reading }
 import ../rules/records { Source }
 import ../rules/staleness
+import ../rules/starts { Starts }
 import ../wording
 import ./agreement
 
 // A click outside doesn't close the dialog, since that would lose what has been typed. `sources`
-// are those that the form's timecodes are in.
+// are those that the form's timecodes are in, and that are still in the register.
 pub view RecordDialog(
   noun: Str,
   entry: Reading<Change>,
@@ -21,11 +22,12 @@ pub view RecordDialog(
 ) {
   var problem: Text? = none
   var seen = staleness.subject(archive.records, removal)
-  var seen_starts = staleness.first_starts(Map(), archive.records)
+  var seen_starts = starts.with_new_sources(Starts(), archive.records)
   live title = if @seen is none { "New {noun}" } else { "Edit {noun}" }
 
-  live has_start_changed =
-    sources.any(it => @seen_starts.get(it) is some(start) and start != archive.records.start_of(it))
+  // This is the first check in rules/starts.stet. `entry` is read against the starts as they are
+  // now, so nothing later could tell that its timecodes were typed for others.
+  live has_start_changed = not starts.are_current(@seen_starts, sources, archive.records)
 
   live overtaken: Text? = match staleness.subject(archive.records, removal) {
     // The form's own save changes the record too, just before the form closes.
@@ -42,7 +44,7 @@ pub view RecordDialog(
   task note_starts {
     restart on archive.records
 
-    @seen_starts = staleness.first_starts(@seen_starts, archive.records)
+    @seen_starts = starts.with_new_sources(@seen_starts, archive.records)
   }
 
   task forget_problem {

@@ -256,6 +256,8 @@ fn agree_if_asked(tab: BrowserTab) {
   if tab.is_visible("Correct the log") { tab.click("Correct the log") }
 }
 
+// Of the two checks in rules/starts.stet, `heard` and `undone_unheard` need the first, and the
+// others need the second.
 type Timing = heard | unheard | undone_unheard | heard_in_question | unheard_in_question
 
 test "no form saves timecodes in a source whose start has changed, however late" {

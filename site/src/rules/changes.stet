@@ -7,15 +7,16 @@ import ./records {
 }
 import ./register { Fault, Register }
 import ./spans { Span }
+import ./starts { Starts }
 import ./timecode { Frame, Length }
 import ./tracing { have_same_logs, pictures }
 
 // Putting a record replaces the one that has its id, or else adds it. A license or a passage comes
-// with the start of each source, as it was when the typed timecodes were turned into frames.
+// with the starts that its typed timecodes were counted from, for the second check in starts.stet.
 pub type Change =
   | put_owner(Owner)
   | put_reel(Reel)
-  | put_license(License, start: Frame)
+  | put_license(License, Starts)
   | add_program(Program)
   // Extends these reels, and then adds a program that was logged with these choices, and the new
   // reels among them.
@@ -29,7 +30,7 @@ pub type Change =
 
 pub type Edit =
   | describe(title: Text, year: Int?, length: Length, start: Frame)
-  | put_passage(Passage, start: Frame, second_start: Frame)
+  | put_passage(Passage, Starts)
   | move_passage(id: PassageId, before: PassageId?)
   // `filler` is the id for the unidentified footage that may take its place.
   | remove_passage(id: PassageId, filler: PassageId)
@@ -38,7 +39,7 @@ pub type Edit =
 pub spec fn Edit.turns(self, was: Program, now: Program) -> Bool {
   match self {
     :describe(title, year, length, start) => now == Program { ..was, title, year, length, start }
-    :put_passage(passage, _, _) => {
+    :put_passage(passage, _) => {
       is_new = every it in was.passages { it.id != passage.id }
       now == Program { ..was, passages: now.passages, length: now.length }
         and now.length == max(was.length, now.passages.sum(it => it.frames.to - it.frames.from))
@@ -243,7 +244,7 @@ fn edit_program(edit program: Program, step: Edit) {
       length,
       start,
     }
-    :put_passage(passage, _, _) => {
+    :put_passage(passage, _) => {
       put(edit program.passages, passage, it => it.id == passage.id)
       program.length =
         Length.of(max(program.length, program.logged_length())) else fail Fault.too_long

@@ -15,7 +15,7 @@ fn edited(step: Edit) -> Records { apply(start(), :edit_program(ProgramId(1), st
 
 fn removal(id: Int) -> Edit { :remove_passage(PassageId(id), PassageId(9)) }
 
-fn starts(all: Records) -> List<Int> { all.programs[0].passages.map(it => it.frames.from) }
+fn in_points(all: Records) -> List<Int> { all.programs[0].passages.map(it => it.frames.from) }
 
 test "a record that's in use can't be removed" {
   expect apply(start(), :remove_owner(OwnerId(1))) fails Fault.missing_link("Reel 7")
@@ -27,23 +27,25 @@ test "a record that's in use can't be removed" {
 test "putting a record twice keeps the second" {
   first = license(1, 7, span(0, 10), streaming([:japan], years(2000, none)))
   second = License { ..first, frames: span(5, 20) }
-  expect apply(apply(start(), :put_license(first, 0)), :put_license(second, 0)).records.licenses
-    == [second]
+  expect apply(
+    apply(start(), :put_license(first, Starts())),
+    :put_license(second, Starts()),
+  ).records.licenses == [second]
 }
 
 test "a new passage lengthens a program, but removing one doesn't shorten it" {
   passage = Passage { id: PassageId(9), source: :unidentified, frames: span(0, 5) }
-  expect edited(:put_passage(passage, 0, 0)).programs[0].length == 35
-  expect starts(edited(removal(1))) == [0, 0, 40] and starts(edited(removal(2))) == [0, 20]
+  expect edited(:put_passage(passage, Starts())).programs[0].length == 35
+  expect in_points(edited(removal(1))) == [0, 0, 40] and in_points(edited(removal(2))) == [0, 20]
   expect edited(removal(each(1, 2))).programs[0].length == 30
   expect edited(
-    :put_passage(Passage { ..passage, frames: span(0, timecode.max_frame) }, 0, 0)
+    :put_passage(Passage { ..passage, frames: span(0, timecode.max_frame) }, Starts())
   ) fails Fault.too_long
 }
 
 test "a passage moves to before another, or to the end" {
-  expect starts(edited(:move_passage(PassageId(0), PassageId(2)))) == [20, 0, 40]
-  expect starts(edited(:move_passage(PassageId(0), none))) == [20, 40, 0]
+  expect in_points(edited(:move_passage(PassageId(0), PassageId(2)))) == [20, 0, 40]
+  expect in_points(edited(:move_passage(PassageId(0), none))) == [20, 40, 0]
 }
 
 test "a passage or a program that has been deleted can't be moved, or moved to" {
@@ -65,8 +67,8 @@ test "an edit disturbs just the programs whose footage it changes" {
 test "unidentified footage that has a second source doesn't close up when it's deleted" {
   second = Second { source: reel(7), from: 0 }
   passage = Passage { id: PassageId(1), source: :unidentified, frames: span(0, 10), second }
-  before = apply(start(), :edit_program(ProgramId(1), :put_passage(passage, 0, 0)))
+  before = apply(start(), :edit_program(ProgramId(1), :put_passage(passage, Starts())))
   expect closed_up(before.records.programs[0], removal(1)).is_empty()
   after = apply(before, :edit_program(ProgramId(1), removal(1))).records
-  expect starts(after) == [0, 0, 40] and after.programs[0].passages[1].second is none
+  expect in_points(after) == [0, 0, 40] and after.programs[0].passages[1].second is none
 }

@@ -5,9 +5,12 @@ import ./changes { Change }
 import ./outlets { Outlet }
 import ./reading { Reading }
 import ./records { License, LicenseId, OwnerId, Records, Reel, ReelId }
+import ./register { Register }
 import ./rights { Rights, Showing }
 import ./saved_places { SavedPlace, pack, unpack }
 import ./spans { Span }
+import ./staleness { Record, apply_if_current }
+import ./starts
 import ./terms { Term }
 import ./territories { Territory }
 import ./timecode { Frame, Length, Stretch, format, frame_named, parse }
@@ -205,13 +208,13 @@ pub fn LicenseDraft.of(all: Records, license: License) -> LicenseDraft {
 
 pub fn LicenseDraft.read(self, all: Records) -> Reading<Change> {
   claim if result is :complete(change) {
-    change is :put_license(it, start)
+    change is :put_license(it, read_with)
       and it.id == @id
       and Int(it.owner) == @owner
       and Int(it.reel) == @reel
       and all.reel(it.reel) is some(reel)
-      and start == reel.start
-      and @stretch.means(it.frames, start)
+      and read_with.get(:reel(it.reel)) == reel.start
+      and @stretch.means(it.frames, reel.start)
       and @granted.means(it.rights)
   }
 
@@ -243,7 +246,7 @@ pub fn LicenseDraft.read(self, all: Records) -> Reading<Change> {
     note,
   }
 
-  :complete(:put_license(license, reel.start))
+  :complete(:put_license(license, starts.of([:reel(reel.id)], all)))
 }
 
 // A license that's opened and saved again grants just what it did.
@@ -253,4 +256,22 @@ pub proof fn license_reads_back(all: Records, license: License) {
   require not license.reference.is_blank()
   claim LicenseDraft.of(all, license).read(all) is :complete(:put_license(saved, _))
     and saved == License { ..license, reference: saved.reference, note: saved.note }
+}
+
+// A license is saved at the timecodes that were typed, whatever has happened to the register since
+// its form was read.
+pub proof fn a_license_is_saved_as_typed(
+  draft: LicenseDraft,
+  read_from: Records,
+  change: Change,
+  before: Register,
+  seen: Record?,
+  after: Register,
+) {
+  require draft.read(read_from) == :complete(change)
+  require apply_if_current(before, change, seen) returns changed and changed == after
+
+  claim after.records.license(draft.id) is some(it)
+    and Int(it.reel) == draft.reel
+    and draft.stretch.means(it.frames, after.records.start_of(:reel(it.reel)))
 }

@@ -1,4 +1,5 @@
 // Extends reels to take in the shots of an edit list that fall outside them.
+import ./changes
 import ./clearance { may_show }
 import ./coverage { is_licensed }
 import ./edit_list { Clip, EditList }
@@ -7,6 +8,7 @@ import ./records { License, Passage, Program, ProgramId, Records, Reel, ReelId, 
 import ./register { Register, are_in_order }
 import ./rights { Showing }
 import ./spans { Span }
+import ./staleness
 import ./timecode { Stretch, max_frame }
 import ./tracing { Picture, pictures, pictures_in, position }
 
@@ -211,6 +213,46 @@ pub proof fn order_is_kept(before: Register, now: Records, program: Program) {
         }
       }
     }
+  }
+}
+
+// An import extends only the reels that the clerk chose, and each just enough.
+pub proof fn an_import_extends_just_enough(
+  before: Register,
+  list: EditList,
+  choices: Choices,
+  chosen: Set<ReelId>,
+  id: ProgramId,
+  title: Str,
+  after: Register,
+) {
+  spec change = changes.import_of(list, choices, chosen, id, title)
+  spec extensions = among(offered(list, choices), chosen)
+  spec logged_with = extend_choices(choices, extensions)
+
+  require staleness.apply_if_current(before, change, none) returns changed and changed == after
+
+  claim every was in before.records.reels {
+    any now in after.records.reels {
+      now == Reel { ..was, start: now.start, length: now.length }
+        and if chosen.has(was.id) {
+          just_fits(now.start, now.start + now.length, was, list.clips, choices)
+        } else {
+          now == was
+        }
+    }
+  }
+
+  // The program was logged against the reels as they now are, so its frames are counted rightly.
+  claim after.records.programs.has(logging.program(list, logged_with, id, title))
+  claim every name: Text {
+    if logged_with.get(name) is some(:reel(it)) | some(:new_reel(it)) {
+      after.records.reels.has(it)
+    }
+  }
+
+  prove every _, choice in choices {
+    if choice is :reel(it) { before.records.reels.has(it) }
   }
 }
 

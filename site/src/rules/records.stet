@@ -44,6 +44,10 @@ pub data Passage is Json {
   second: Second? = none,
 }
 
+pub fn Passage.sources(self) -> List<Source> {
+  if @second is some(it) { [@source, it.source] } else { [@source] }
+}
+
 pub fn Passage.draws_on(self, source: Source) -> Bool {
   @source == source or @second?.source == source
 }

@@ -1,11 +1,15 @@
-// A form holds a copy of its record, which another tab may have changed or deleted since.
+// The clerk makes a change from what she saw, which another tab may have changed since. So every
+// change goes through `apply_if_current`, which refuses it unless three things are as they were:
+//
+// - the record that it would overwrite or delete;
+// - the reels and lenders that were chosen for an import;
+// - the starts that its timecodes were counted from, as starts.stet explains.
 import ./changes { Change }
-import ./drafts { LicenseDraft }
-import ./edit_list { EditList }
 import ./extending
-import ./logging { Choices }
-import ./records { License, Owner, Passage, Program, ProgramId, Records, Reel, ReelId, Source }
+import ./logging
+import ./records { License, Owner, Passage, Program, Records, Reel }
 import ./register { Fault, Register }
+import ./starts
 
 pub type Record = owner(Owner) | reel(Reel) | program(Program) | passage(Passage) | license(License)
 
@@ -20,7 +24,7 @@ pub fn subject(all: Records, change: Change) -> Record? {
       program = try all.program(within)
       match step {
         :describe(_, _, _, _) => :program(program)
-        :put_passage(Passage { id, .. }, _, _) | :remove_passage(id, _) =>
+        :put_passage(Passage { id, .. }, _) | :remove_passage(id, _) =>
           :passage(try program.passages.first_where(it => it.id == id))
         :move_passage(_, _) => none
       }
@@ -85,23 +89,25 @@ pub fn apply_if_current(before: Register, change: Change, seen: Record?) -> Regi
   }
 
   // A passage is saved only in sources that start where they did when its timecodes were read.
-  claim if succeeds and change is :edit_program(id, :put_passage(passage, start, second_start)) {
+  claim if succeeds and change is :edit_program(id, :put_passage(passage, read_with)) {
     result.records.program(id) is some(program)
       and program.passages.has(passage)
-      and result.records.start_of(passage.source) == start
-      and if passage.second is some(it) { result.records.start_of(it.source) == second_start }
+      and read_with.get(passage.source) == result.records.start_of(passage.source)
+      and if passage.second is some(it) {
+        read_with.get(it.source) == result.records.start_of(it.source)
+      }
   }
 
   // Otherwise it's the change as it would have been.
   claim if subject(was, change) == seen
-      and are_sources_current(was, change)
+      and are_choices_current(was, change)
       and are_starts_current(was, change)
       and changes.apply(before, change) returns after {
     succeeds and result == after
   }
 
   if subject(before.records, change) != seen { fail Fault.stale }
-  if not are_sources_current(before.records, change) { fail Fault.stale }
+  if not are_choices_current(before.records, change) { fail Fault.stale }
   after = changes.apply(before, change)
 
   // This comes last, so that a source that's been deleted isn't said to have another start.
@@ -116,84 +122,15 @@ pub fn apply_if_current(before: Register, change: Change, seen: Record?) -> Regi
   after
 }
 
-// An import extends only the reels that the clerk chose, and each just enough.
-pub proof fn an_import_extends_just_enough(
-  before: Register,
-  list: EditList,
-  choices: Choices,
-  chosen: Set<ReelId>,
-  id: ProgramId,
-  title: Str,
-  after: Register,
-) {
-  spec change = changes.import_of(list, choices, chosen, id, title)
-  spec extensions = extending.among(extending.offered(list, choices), chosen)
-  spec logged_with = extending.extend_choices(choices, extensions)
-
-  require apply_if_current(before, change, none) returns changed and changed == after
-
-  claim every was in before.records.reels {
-    any now in after.records.reels {
-      now == Reel { ..was, start: now.start, length: now.length }
-        and if chosen.has(was.id) {
-          extending.just_fits(now.start, now.start + now.length, was, list.clips, choices)
-        } else {
-          now == was
-        }
-    }
-  }
-
-  // The program was logged against the reels as they now are, so its frames are counted rightly.
-  claim after.records.programs.has(logging.program(list, logged_with, id, title))
-  claim every name: Text {
-    if logged_with.get(name) is some(:reel(it)) | some(:new_reel(it)) {
-      after.records.reels.has(it)
-    }
-  }
-
-  prove every _, choice in choices {
-    if choice is :reel(it) { before.records.reels.has(it) }
-  }
-}
-
-// A license is saved at the timecodes that were typed, whatever has happened to the register since
-// its form was read.
-pub proof fn a_license_is_saved_as_typed(
-  draft: LicenseDraft,
-  read_from: Records,
-  change: Change,
-  before: Register,
-  seen: Record?,
-  after: Register,
-) {
-  require draft.read(read_from) == :complete(change)
-  require apply_if_current(before, change, seen) returns changed and changed == after
-
-  claim after.records.license(draft.id) is some(it)
-    and Int(it.reel) == draft.reel
-    and draft.stretch.means(it.frames, after.records.start_of(:reel(it.reel)))
-}
-
-fn are_sources_current(all: Records, change: Change) -> Bool {
+fn are_choices_current(all: Records, change: Change) -> Bool {
   :import_program(_, choices, _) = change else return true
   choices.all(it => it.brought_up_to(all) == it)
 }
 
-// Counted from another start, the same frames would have other timecodes than were typed.
 fn are_starts_current(all: Records, change: Change) -> Bool {
   match change {
-    :put_license(license, start) => all.start_of(:reel(license.reel)) == start
-    :edit_program(_, :put_passage(passage, start, second_start)) => {
-      second = passage.second?.source else :unidentified
-      all.start_of(passage.source) == start and all.start_of(second) == second_start
-    }
+    :put_license(it, seen) => starts.are_current(seen, [:reel(it.reel)], all)
+    :edit_program(_, :put_passage(it, seen)) => starts.are_current(seen, it.sources(), all)
     else => true
   }
-}
-
-// The start that each source had when it was first seen.
-pub fn first_starts(take seen: Map<Source, Int>, all: Records) -> Map<Source, Int> {
-  for reel in all.reels { _ = seen.get_or_insert(:reel(reel.id), reel.start) }
-  for program in all.programs { _ = seen.get_or_insert(:program(program.id), program.start) }
-  seen
 }
