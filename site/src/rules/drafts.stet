@@ -160,26 +160,6 @@ pub fn StretchDraft.read(self, start: Frame, source_length: Int) -> Reading<Stre
   :complete(Span { from: from - start, to: to - start })
 }
 
-// Reads the in point of a second source, which has to last as long as its passage.
-pub fn read_second(text: Str, size: Length, start: Frame, source_length: Int) -> Reading<Frame> {
-  claim if result is :complete(from) { frame_named(text) == start + from }
-  claim (result is :complete(_))
-    == (frame_named(text) is some(first)
-      and start <= first
-      and first + size <= start + source_length)
-
-  from = parse(text) else return :incomplete("Enter the second in point as a timecode.")
-  if from < start {
-    return :incomplete("The second source starts at {format(start)}.")
-  }
-
-  if from - start + size > source_length {
-    return :incomplete("The second source ends at {format(start + source_length)}.")
-  }
-
-  :complete(from - start)
-}
-
 pub data LicenseDraft {
   id: LicenseId,
   reference: Text = "",

@@ -135,11 +135,24 @@ pub fn Records.license(self, id: LicenseId) -> read License? {
   @licenses.first_where(it => it.id == id)
 }
 
+pub fn Records.passage(self, within: ProgramId, id: PassageId) -> read Passage? {
+  (try @program(within)).passages.first_where(it => it.id == id)
+}
+
 // The timecode of a source's first frame. Footage with no source is counted from zero.
 pub fn Records.start_of(self, source: Source) -> Frame {
   match source {
     :reel(id) if @reel(id) is some(reel) => reel.start
     :program(id) if @program(id) is some(program) => program.start
     else => 0
+  }
+}
+
+// It's none for a source that isn't in the register. Footage with no source may be of any length.
+pub fn Records.length_of(self, source: Source) -> Length? {
+  match source {
+    :reel(id) => @reel(id)?.length
+    :program(id) => @program(id)?.length
+    :unidentified => timecode.max_frame
   }
 }

@@ -4,7 +4,7 @@ import router
 import extra/data_table { DataTable, Footer, Table, column }
 import widgets/toasts
 import ../archive
-import ../parts/source_offers { offers_for, option_value }
+import ../parts/source_offers { offers_for, option_value, source_of }
 import ../rules/changes
 import ../rules/edit_list { EditList }
 import ../rules/extending
@@ -83,7 +83,7 @@ view Names(list: EditList, edit choices: Choices) {
   live table = data_table.table(@rows, row => row.name, @columns)
 
   fn choose(name: Str, picked: Str) {
-    @choices[name] = match @offers.first_where(it => option_value(it.source) == picked)?.source {
+    @choices[name] = match source_of(@offers, picked) {
       some(:reel(id)) if archive.records.reel(id) is some(reel) => :reel(reel)
       some(:program(id)) if archive.records.program(id) is some(lender) => :program(lender)
       _ if picked == new_reel_value =>
