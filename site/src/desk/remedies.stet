@@ -6,7 +6,8 @@ import ../archive
 import ../forms/open_form
 import ../rules/clearance { Gap }
 import ../rules/cutting
-import ../rules/drafts { LicenseDraft, RightsDraft, StretchDraft }
+import ../rules/drafts { RightsDraft, StretchDraft }
+import ../rules/license_draft { LicenseDraft }
 import ../rules/records { LicenseId, Program, ProgramId }
 import ../rules/rights { Rights }
 import ../wording

@@ -2,14 +2,15 @@ import ../archive
 import ../parts/owner_select { OwnerSelect }
 import ../parts/rights_fields { RightsFields }
 import ../parts/timecode_fields { StretchFields }
-import ../rules/drafts { LicenseDraft, StretchDraft }
+import ../rules/drafts { StretchDraft }
+import ../rules/license_draft { LicenseDraft }
 import ../rules/records { Reel }
 import ../rules/spans { Span }
 import ../wording
 import ./record_dialog { RecordDialog }
 
-pub view LicenseForm(start: LicenseDraft, on.close) {
-  var draft = start
+pub view LicenseForm(initial: LicenseDraft, on.close) {
+  var draft = initial
   live reels = archive.records.reels.sorted_by(it => it.code[..])
   live reel = @reels.first_where(it => Int(it.id) == @draft.reel)
 
@@ -20,7 +21,7 @@ pub view LicenseForm(start: LicenseDraft, on.close) {
   <RecordDialog
     noun="license"
     entry={@draft.read(archive.records)}
-    removal={:remove_license(start.id)}
+    removal={:remove_license(initial.id)}
     sources={if @reel is some(it) { [:reel(it.id)] } else { [] }}
     on.close={on.close()}
   >

@@ -2,7 +2,7 @@
 // deletes its record, and would take what had been typed with it.
 import router
 import ../archive
-import ../rules/drafts { LicenseDraft }
+import ../rules/license_draft { LicenseDraft }
 import ../rules/records { OwnerId, PassageId, ProgramId, ReelId }
 import ./license_form { LicenseForm }
 import ./owner_form { OwnerForm }
@@ -42,6 +42,6 @@ pub view OpenForm() {
     :new_program(id) => <ProgramForm id={id} on.close={finish_adding(id)}/>
     :program(id) => <ProgramForm id={id} on.close={@current = none}/>
     :passage(within, id) => <PassageForm within={within} id={id} on.close={@current = none}/>
-    :license(draft) => <LicenseForm start={draft} on.close={@current = none}/>
+    :license(draft) => <LicenseForm initial={draft} on.close={@current = none}/>
   }
 }

@@ -1,25 +1,25 @@
 import ../archive
-import ../rules/changes { Change }
-import ../rules/reading { Reading }
-import ../rules/records { Owner, OwnerId }
+import ../rules/owner_draft { OwnerDraft }
+import ../rules/records { OwnerId }
 import ./record_dialog { RecordDialog }
 
 // Edits the owner that has this id, or adds one if none has.
 pub view OwnerForm(id: OwnerId, on.close) {
-  live saved = archive.records.owner(id)
-  var name: Text = @saved?.name else ""
-  var contact: Text = @saved?.contact else ""
+  var draft = OwnerDraft.of(archive.records, id)
 
-  fn entry() -> Reading<Change> {
-    if @name.is_blank() { return :incomplete("Give the owner a name.") }
-    :complete(:put_owner(Owner { id, name: @name.trim(), contact: @contact.trim() }))
-  }
-
-  <RecordDialog noun="owner" entry={entry()} removal={:remove_owner(id)} on.close={on.close()}>
-    <label>"Name" <input value={edit @name}/></label>
+  <RecordDialog
+    noun="owner"
+    entry={@draft.read()}
+    removal={:remove_owner(id)}
+    on.close={on.close()}
+  >
+    <label>"Name" <input value={edit @draft.name}/></label>
     <label>
       "Contact"
-      <input placeholder="An email address, a phone number or a person" value={edit @contact}/>
+      <input
+        placeholder="An email address, a phone number or a person"
+        value={edit @draft.contact}
+      />
     </label>
   </RecordDialog>
 }

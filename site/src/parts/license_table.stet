@@ -6,7 +6,7 @@ import extra/data_table { DataTable, actions_column, column }
 import ../archive
 import ../clock
 import ../forms/open_form
-import ../rules/drafts { LicenseDraft }
+import ../rules/license_draft { LicenseDraft }
 import ../rules/outlets
 import ../rules/records { License, LicenseId, Records }
 import ../rules/terms { Term }

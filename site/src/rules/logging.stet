@@ -1,5 +1,4 @@
 // Turns an edit list into a program, given what each of its names stands for.
-import unicode
 import ./edit_list { Clip, EditList, Segment }
 import ./records { Passage, PassageId, Program, ProgramId, Records, Reel, ReelId, Second, Source }
 import ./spans { Span }
@@ -29,13 +28,8 @@ pub fn Choice.extent(self) -> Span? {
   }
 }
 
-pub fn reels_coded(all: Records, name: Str) -> List<Reel> {
-  spelling = unicode.name_key(name)
-  all.reels.filter(it => unicode.name_key(it.code) == spelling)
-}
-
 pub fn first_choices(all: Records, list: EditList) -> Choices {
-  Map.of(list.names, name => match reels_coded(all, name) {
+  Map.of(list.names, name => match all.reels_coded(name) {
     [only] => (name, Choice.reel(only))
     else => (name, Choice.unidentified)
   })
@@ -46,7 +40,7 @@ pub fn Choice.brought_up_to(self, all: Records) -> Choice {
   match self {
     :reel(it) if all.reel(it.id) is some(now) => :reel(now)
     :program(it) if all.program(it.id) is some(now) => :program(now)
-    :new_reel(it) if reels_coded(all, it.code).is_empty() => self
+    :new_reel(it) if all.reels_coded(it.code).is_empty() => self
     else => :unidentified
   }
 }

@@ -1,5 +1,6 @@
 // The records that the clerk maintains.
 import json { Json }
+import unicode
 import ./rights { Rights }
 import ./spans { Span }
 import ./timecode { Frame, Length, Stretch }
@@ -133,6 +134,12 @@ pub fn Records.license(self, id: LicenseId) -> read License? {
   claim (result is none) == every license in @licenses { license.id != id }
 
   @licenses.first_where(it => it.id == id)
+}
+
+// Codes that differ only in case are the same code.
+pub fn Records.reels_coded(self, code: Str) -> List<Reel> {
+  spelling = unicode.name_key(code)
+  @reels.filter(it => unicode.name_key(it.code) == spelling)
 }
 
 pub fn Records.passage(self, within: ProgramId, id: PassageId) -> read Passage? {

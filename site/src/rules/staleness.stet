@@ -6,7 +6,6 @@
 // - the starts that its timecodes were counted from, as starts.stet explains.
 import ./changes { Change }
 import ./extending
-import ./logging
 import ./records { License, Owner, Passage, Program, Records, Reel }
 import ./register { Fault, Register }
 import ./starts
@@ -82,7 +81,7 @@ pub fn apply_if_current(before: Register, change: Change, seen: Record?) -> Regi
       match choice {
         :reel(it) => was.reels.has(it)
         :program(it) => was.programs.has(it)
-        :new_reel(it) => logging.reels_coded(was, it.code).is_empty()
+        :new_reel(it) => was.reels_coded(it.code).is_empty()
         :unidentified => true
       }
     }

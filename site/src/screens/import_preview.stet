@@ -68,7 +68,7 @@ const new_reel_value = "new"
 
 view Names(list: EditList, edit choices: Choices) {
   live offers = offers_for(archive.records, none)
-  live free = Set.of(list.names.filter(it => logging.reels_coded(archive.records, it).is_empty()))
+  live free = Set.of(list.names.filter(it => archive.records.reels_coded(it).is_empty()))
   live unmatched = list.names.filter(it => @free.has(it) and @choices[it] == :unidentified)
   live rows = list.names.map(name => NameRow {
     name,

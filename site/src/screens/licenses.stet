@@ -4,7 +4,7 @@ import ../forms/open_form
 import ../layout { Layout }
 import ../parts/buttons { AddButton }
 import ../parts/license_table { LicenseTable }
-import ../rules/drafts { LicenseDraft }
+import ../rules/license_draft { LicenseDraft }
 import ../rules/records { LicenseId }
 
 view Licenses() at "/licenses" in Layout {

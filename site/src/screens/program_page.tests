@@ -35,6 +35,23 @@ test "a new program is uncleared until its passages are logged" {
   expect finding(tab) == "1 min 30 s of 1 min 30 s must be cleared or cut, in 1 stretch."
 }
 
+test "a program needs a title, a running time and a start, and keeps them when it's saved again" {
+  tab = open_tab("/programs/2")
+  tab.click("Edit details")
+  tab.click("Save")
+  expect tab.is_visible("Saved the program.") and tab.is_disabled("Undo")
+  tab.click("Edit details")
+  for (field, advice) in [
+    ("Start", "Enter the start as a timecode."),
+    ("Length", "Enter the running time as a timecode."),
+    ("Program title", "Give the program a title."),
+  ] {
+    tab.type(field, "")
+    tab.click("Save")
+    expect problem(tab) == advice
+  }
+}
+
 test "a lender can't be deleted, or made shorter than its passages" {
   tab = open_tab("/programs/2")
   tab.click("Edit details")

@@ -6,7 +6,7 @@ import ../parts/bar { Bar }
 import ../parts/buttons { AddButton }
 import ../parts/license_table { LicenseTable }
 import ../parts/ruler { Ruler }
-import ../rules/drafts { LicenseDraft }
+import ../rules/license_draft { LicenseDraft }
 import ../rules/records { LicenseId, Reel, ReelId }
 import ../rules/reel_use
 import ../rules/spans { Span }
