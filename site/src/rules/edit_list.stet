@@ -50,8 +50,8 @@ pub spec fn are_laid_out(segments: [Segment], clips: [Clip], record: Span) -> Bo
     }
 }
 
-pub fn read(text: Str) -> EditList {
-  (title, listed) = events.read(text)
+pub fn read(file: [u8]) -> EditList {
+  (title, listed) = events.read(file)
   var clips = listed.flat_map(event => clips_of(event)), spellings = Map<Text, Text>()
   if clips.is_empty() { fail Refusal.no_picture }
   for edit clip in clips {

@@ -1,4 +1,4 @@
-import ./fixtures { harbor_lights, harbor_lights_with }
+import ./fixtures { first_event, harbor_lights, harbor_lights_with, last_event, latin_1 }
 import ./timecode { format_span }
 
 fn layout(text: Str) -> List<Text> {
@@ -60,4 +60,43 @@ test "a list with no picture is refused" {
       "001 R-101 V C 00:00:00:00 00:00:00:00 01:00:00:00 01:00:00:00",
     )
   ) fails Refusal.no_picture
+}
+
+// What a mail program or a slip of the hand may put in a line.
+table Litter       | text: Str {
+  space            | " "
+  no_break_space   | "\u{a0}"
+  narrow_space     | "\u{202f}"
+  zero_width_space | "\u{200b}"
+  vertical_tab     | "\u{b}"
+  byte_order_mark  | "\u{feff}"
+  quote            | ">"
+  comma            | ","
+  semicolon        | ";"
+  letter           | "O"
+  speed            | "M2 "
+  mode             | "FCM: "
+  clip_name        | "FROM CLIP NAME: "
+}
+
+test "whatever litters an event's line, the event is read or the list is refused at that line" (
+  before: List<Litter>,
+  between: Litter,
+  is_first: Bool,
+  has_mark: Bool,
+  has_latin_1: Bool,
+) {
+  littered = before.map(it => it.text).join("") + last_event.words().list().join(between.text)
+  lines = if is_first { "{littered}\n{first_event}" } else { "{first_event}\n{littered}" }
+  note = if has_latin_1 { latin_1("\n* Café") } else { [] }
+  file = concat([if has_mark { "\u{feff}" } else { "" }, lines, note])
+  list = read(file) catch why {
+    expect why is :at(line, _) and line == if is_first { 1 } else { 2 }
+    expect not (before + [between]).all(
+      it => it == :space or (it == :no_break_space and not has_latin_1)
+    )
+    return
+  }
+
+  expect list.clips.map(it => it.name).sorted() == ["N-2207", "R-101"]
 }

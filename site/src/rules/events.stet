@@ -1,5 +1,6 @@
 // The events of a CMX 3600 edit list, as they're written.
 import unicode
+import ./list_file { lines_of }
 import ./spans { Span }
 import ./timecode { Frame, frames_per_second }
 
@@ -54,10 +55,10 @@ pub fn Event.name_of(self, entry: Entry) -> Text {
 }
 
 // Returns the list's title, which may be empty, and its events.
-pub fn read(text: Str) -> (Text, List<Event>) {
+pub fn read(file: [u8]) -> (Text, List<Event>) {
   // No event is lost without a word.
   claim if succeeds {
-    every index, it in lines_of(text) {
+    every index, it in lines_of(file) {
       if looks_like_event(it) and after_label(it, "TITLE:") is none {
         has_line(result.1, index + 1)
       }
@@ -65,41 +66,25 @@ pub fn read(text: Str) -> (Text, List<Event>) {
   }
 
   var title = "", events = List<Event>()
-  lines = lines_of(text)
+  lines = lines_of(file)
   for index, content in lines {
     invariant every done, it in lines[..index] {
       if looks_like_event(it) and after_label(it, "TITLE:") is none { has_line(events, done + 1) }
     }
 
     (line, words) = (index + 1, content.words().list())
-    first = words.first() else ""
-    if not first.is_empty() and first[0].is_digit() {
-      number = first.parse_digits(10) else fail Refusal.at(line, :unreadable)
-      if events.last()?.number != number { events.push(Event { number }) }
-      events[events.size - 1].entries.push(read_entry(line, words[1..]))
-    } else if title.is_empty() and after_label(content, "TITLE:") is some(given) {
-      title = given
-    } else if looks_like_event(content) {
-      fail Refusal.at(line, :stray_timecodes)
-    } else if first.equals_no_case_ascii("M2") {
-      if events.is_empty() { fail Refusal.at(line, :unreadable) }
-      events[events.size - 1].speed_changes.push(SpeedChange { line, name: words.get(1) else "" })
-
-      // Its timecode isn't used, but may show that the list has another frame rate.
-      if words is [_, _, _, time] and time[0].is_digit() { _ = read_timecode(line, time) }
-    } else if after_label(content, "FCM") is some(mode) {
-      if is_drop_frame(mode) { fail Refusal.at(line, :drop_frame) }
-    } else if not events.is_empty() and read_clip_name(line, content) is some(comment) {
-      events[events.size - 1].clip_names.push(comment)
+    match kind_of(content, words.first() else "", has_title: not title.is_empty()) {
+      :entry => add_entry(edit events, line, words)
+      :title(given) => title = given
+      :stray_timecodes => fail Refusal.at(line, :stray_timecodes)
+      :speed_change => add_speed_change(edit events, line, words)
+      :frame_mode(mode) => if is_drop_frame(mode) { fail Refusal.at(line, :drop_frame) }
+      :note => add_clip_name(edit events, line, content)
     }
   }
 
   // This waits for the end, since an M2 line may stand between two lines of its event.
-  for event in events {
-    stray = event.speed_changes.first_where(it => not event.has_reel(it.name)) else continue
-    fail Refusal.at(stray.line, :stray_speed_change)
-  }
-
+  for event in events { check_speed_changes(event) }
   (title, events)
 }
 
@@ -109,9 +94,19 @@ spec fn has_line(events: [Event], line: Int) -> Bool {
   }
 }
 
-// Text that's been through an email may have no-break spaces.
-fn lines_of(text: Str) -> List<Text> {
-  text.replace("\u{a0}", " ").replace("\r\n", "\n").replace("\r", "\n").lines().map(it => it.trim())
+type Kind = entry | title(Text) | stray_timecodes | speed_change | frame_mode(Text) | note
+
+// A line may fit several kinds, and is of the first, so this order decides which lines refuse a
+// list. An entry and the list's title come before the stray timecodes, since they may have four.
+// The others come after, so that no event can hide behind "M2", "FCM", a clip name or a second
+// title.
+fn kind_of(content: Str, first_word: Str, has_title: Bool) -> Kind {
+  if not first_word.is_empty() and first_word[0].is_digit() { return :entry }
+  if not has_title and after_label(content, "TITLE:") is some(title) { return :title(title) }
+  if looks_like_event(content) { return :stray_timecodes }
+  if first_word.equals_no_case_ascii("M2") { return :speed_change }
+  if after_label(content, "FCM") is some(mode) { return :frame_mode(mode) }
+  :note
 }
 
 fn looks_like_event(line: Str) -> Bool { not line.starts_with("*") and has_four_timecodes(line) }
@@ -130,6 +125,32 @@ fn after_label(text: Str, label: Str) -> Text? {
 
 fn is_drop_frame(mode: Str) -> Bool {
   mode.upper_ascii().contains("DROP") and not mode.upper_ascii().contains("NON")
+}
+
+fn add_entry(edit events: List<Event>, line: Int, words: [Str]) {
+  number = words[0].parse_digits(10) else fail Refusal.at(line, :unreadable)
+  if events.last()?.number != number { events.push(Event { number }) }
+  events[events.size - 1].entries.push(read_entry(line, words[1..]))
+}
+
+fn add_speed_change(edit events: List<Event>, line: Int, words: [Str]) {
+  if events.is_empty() { fail Refusal.at(line, :unreadable) }
+  events[events.size - 1].speed_changes.push(SpeedChange { line, name: words.get(1) else "" })
+
+  // Its timecode isn't used, but may show that the list has another frame rate.
+  if words is [_, _, _, time] and time[0].is_digit() { _ = read_timecode(line, time) }
+}
+
+fn check_speed_changes(event: Event) {
+  stray = event.speed_changes.first_where(it => not event.has_reel(it.name)) else return
+  fail Refusal.at(stray.line, :stray_speed_change)
+}
+
+// A note is skipped unless it's a clip name under an event.
+fn add_clip_name(edit events: List<Event>, line: Int, content: Str) {
+  if not events.is_empty() and read_clip_name(line, content) is some(comment) {
+    events[events.size - 1].clip_names.push(comment)
+  }
 }
 
 fn read_clip_name(line: Int, content: Str) -> ClipName? {

@@ -82,6 +82,11 @@ test "a title or a comment may have four timecodes, and any other line three" {
   expect title == times and events == read("\n1 R V C {times}").1
 }
 
+test "the title is the first that isn't empty, and a clip name above every event is skipped" {
+  (title, events) = read("TITLE:\n* FROM CLIP NAME: a\nTITLE: {times}\nTITLE: B\n1 AX V C {times}")
+  expect title == times and events[0].name_of(events[0].entries[0]) == "AX"
+}
+
 test "any text is read or refused" (text: Text, at: u16) {
   cut = Int(at) % harbor_lights.size
   _ = read(harbor_lights[..cut] + text + harbor_lights[cut..]) catch _ { return }

@@ -91,3 +91,9 @@ pub fn harbor_lights_with(was: Str, now: Str) -> Text {
   if harbor_lights.split_text(was).list().size != 2 { panic("“{was}” isn't there just once") }
   harbor_lights.replace(was, now)
 }
+
+// Two events for the sample archive, of which only the first is licensed.
+pub const first_event = "001  R-101   V  C  00:02:00:00 00:02:10:00 10:00:00:00 10:00:10:00"
+pub const last_event = "002  N-2207  V  C  00:05:00:00 00:05:10:00 10:00:10:00 10:00:20:00"
+
+pub fn latin_1(text: Str) -> List<u8> { text.chars.list().map(it => u8(Int(it))) }

@@ -17,8 +17,8 @@ view ImportPage() at "/programs/import" in Layout {
     bytes = await Files.read_bytes(file)
     (@list, @refusal) = (none, none)
     @files_read += 1
-    text = as_text(bytes else return refuse("That file couldn't be read."))
-    @list = edit_list.read(text) catch why { return refuse(wording.list_refusal(why)) }
+    contents = bytes else return refuse("That file couldn't be read.")
+    @list = edit_list.read(contents) catch why { return refuse(wording.list_refusal(why)) }
   }
 
   fn refuse(reason: Str) { @refusal = "Nothing was imported. {reason}" }
@@ -42,13 +42,3 @@ view ImportPage() at "/programs/import" in Layout {
     </DropZone>
   }
 }
-
-const byte_order_mark = "\u{feff}"
-
-// Older edit suites write Latin-1. Reading it as that keeps names with different accents apart.
-fn as_text(file: [u8]) -> Text {
-  bytes = file.strip_prefix(byte_order_mark) else file
-  bytes.utf8() else bytes.map(it => "{Char(it)}").join("")
-}
-
-expect as_text("é".bytes) == "é" and as_text([0xe9, 0xe8]) == "éè"

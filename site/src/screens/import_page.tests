@@ -3,7 +3,7 @@ import ../helpers {
   finding, has_stored, has_stored_nothing, import_and_check, open_desk, open_preview, preview_list,
   problem, set_start, store_records, stored_text, stretch_places, stretches, type_stretch, unknowns,
 }
-import ../rules/fixtures { harbor_lights, harbor_lights_with }
+import ../rules/fixtures { first_event, harbor_lights, harbor_lights_with, last_event, latin_1 }
 import ../sample
 
 with test_tabs
@@ -251,12 +251,7 @@ test "a name whose source has been deleted, or whose code has been taken, become
     == ["unidentified", "unidentified", "reel-6", "program-2"]
 }
 
-const first_event = "001  R-101   V  C  00:02:00:00 00:02:10:00 10:00:00:00 10:00:10:00"
-const last_event = "002  N-2207  V  C  00:05:00:00 00:05:10:00 10:00:10:00 10:00:20:00"
-
 fn mail(last_line: Str) -> Text { "TITLE: Mail\n{first_event}\n{last_line}\n" }
-
-fn latin_1(text: Str) -> List<u8> { text.chars.list().map(it => u8(Int(it))) }
 
 test "an event that has no-break spaces is read, in UTF-8 or in Latin-1" {
   set_time_limit(120s)
@@ -295,45 +290,6 @@ test "a byte order mark is ignored, even in a file that's read as Latin-1" {
   expect finding(tab) == "10 s of 20 s must be cleared or cut, in 1 stretch."
   expect stretch_places(tab)
     == ["10:00:00:00 – 10:00:10:00 10 s | N-2207 The fleet sails 00:05:00:00 – 00:05:10:00"]
-}
-
-// What a mail program or a slip of the hand may put in a line.
-table Litter       | text: Str {
-  space            | " "
-  no_break_space   | "\u{a0}"
-  narrow_space     | "\u{202f}"
-  zero_width_space | "\u{200b}"
-  vertical_tab     | "\u{b}"
-  byte_order_mark  | "\u{feff}"
-  quote            | ">"
-  comma            | ","
-  semicolon        | ";"
-  letter           | "O"
-  speed            | "M2 "
-  mode             | "FCM: "
-  clip_name        | "FROM CLIP NAME: "
-}
-
-test "whatever litters an event's line, the event is read or the list is refused at that line" (
-  before: List<Litter>,
-  between: Litter,
-  is_first: Bool,
-  has_mark: Bool,
-  has_latin_1: Bool,
-) {
-  littered = before.map(it => it.text).join("") + last_event.words().list().join(between.text)
-  lines = if is_first { "{littered}\n{first_event}" } else { "{first_event}\n{littered}" }
-  note = if has_latin_1 { latin_1("\n* Café") } else { [] }
-  file = concat([if has_mark { "\u{feff}" } else { "" }, lines, note])
-  list = edit_list.read(as_text(file)) catch why {
-    expect why is :at(line, _) and line == if is_first { 1 } else { 2 }
-    expect not (before + [between]).all(
-      it => it == :space or (it == :no_break_space and not has_latin_1)
-    )
-    return
-  }
-
-  expect list.clips.map(it => it.name).sorted() == ["N-2207", "R-101"]
 }
 
 test "a speed change that's under another reel's event refuses the list" {
