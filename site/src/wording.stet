@@ -3,13 +3,13 @@ import locale
 import time { Date }
 import unicode
 import ./rules/events { Flaw, Refusal }
+import ./rules/naming
 import ./rules/outlets
 import ./rules/records { Program, ProgramId, Records, Reel, Source }
 import ./rules/register { Fault }
 import ./rules/rights { Rights }
 import ./rules/spans { Span }
 import ./rules/terms { Term }
-import ./rules/territories
 import ./rules/timecode { format, format_length, format_span }
 import ./rules/tracing { Shot }
 
@@ -22,7 +22,7 @@ pub fn term(it: Term) -> Text {
 pub fn last_day(last: Date?) -> Text { locale.date(last else return "In perpetuity") }
 
 pub fn scope(it: Rights) -> Text {
-  "{outlets.describe(it.outlets)} · {territories.describe(it.territories)} · {term(it.term)}"
+  "{outlets.describe(it.outlets)} · {naming.describe(it.territories)} · {term(it.term)}"
 }
 
 // An import gives a new reel its code as its title.

@@ -2,10 +2,10 @@
 import ../archive
 import ../layout { Layout }
 import ../parts/rights_fields { RightsFields }
+import ../rules/areas
 import ../rules/clearance
 import ../rules/records { Program, ProgramId }
 import ../rules/rights { Rights }
-import ../rules/territories
 import ../wording
 import ./question
 import ./remedies { Remedies }
@@ -66,7 +66,7 @@ view Desk() at "/" in Layout {
             <Windows
               program={program}
               request={request}
-              on.pick={@asked.wanted.territories = territories.inside([value])}
+              on.pick={@asked.wanted.territories = areas.inside([value])}
             />
           }
           :incomplete(advice) => <p class="alert" role="status">{advice}</p>

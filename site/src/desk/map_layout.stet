@@ -1,5 +1,6 @@
 // Where each tile goes on the map.
-import ../rules/territories { Area }
+import ../rules/areas { Area }
+import ../rules/territories
 
 // Each has its column, and then its row.
 pub const tiles: List<(Area, Int, Int)> = [
@@ -54,6 +55,6 @@ pub const tiles: List<(Area, Int, Int)> = [
 ]
 
 test "each territory is on just one tile, and no two tiles share a place" {
-  expect tiles.flat_map(it => territories.inside([it.0])) == territories.Territory.all
+  expect tiles.flat_map(it => areas.inside([it.0])) == territories.Territory.all
   expect Set.of(tiles.map(it => (it.1, it.2))).size == tiles.size
 }

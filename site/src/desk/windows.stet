@@ -4,11 +4,12 @@ import locale
 import time { Date }
 import extra/data_table { Footer, Query, Table, column }
 import ../archive
+import ../rules/areas { Area }
 import ../rules/clearance
+import ../rules/naming
 import ../rules/outlets
 import ../rules/records { Program }
 import ../rules/rights { Rights }
-import ../rules/territories { Area }
 import ../wording
 import ./calendar { Calendar }
 import ./world_map { WorldMap }
@@ -55,7 +56,7 @@ view WindowTable(windows: List<Rights>) {
   var query = Query { page_size: 500 }
   live rows = windows.map(it => Row {
     how: outlets.describe(it.outlets),
-    places: territories.describe(it.territories),
+    places: naming.describe(it.territories),
     opens: it.term.first,
     closes: it.term.last,
   })

@@ -1,8 +1,9 @@
 // Where a program may be shown, for the outlets and the term that were asked for.
+import ../rules/areas { Area, inside }
 import ../rules/rights { Rights, Showing, any_includes }
 import ../rules/spans { Span }
 import ../rules/terms
-import ../rules/territories { Area, Territory, inside }
+import ../rules/territories { Territory }
 import ../wording
 import ./map_layout
 

@@ -7,10 +7,10 @@ import ../archive
 import ../clock
 import ../forms/open_form
 import ../rules/license_draft { LicenseDraft }
+import ../rules/naming
 import ../rules/outlets
 import ../rules/records { License, LicenseId, Records }
 import ../rules/terms { Term }
-import ../rules/territories
 import ../wording
 import ./buttons { EditButton }
 
@@ -59,7 +59,7 @@ fn row_for(all: Records, license: License, today: Date) -> Row {
     reel: wording.source(all, :reel(license.reel)),
     frames: wording.frames_in(all, :reel(license.reel), license.frames),
     how: outlets.describe(license.rights.outlets),
-    places: territories.describe(license.rights.territories),
+    places: naming.describe(license.rights.territories),
     first: term.first,
     last: term.last,
     status: status_of(term, today),

@@ -2,8 +2,9 @@
 import text_search
 import widgets/combobox { MultiSelect, Option }
 import widgets/menus { Popover }
+import ../rules/areas { all_areas }
 import ../rules/picking { Pick }
-import ../rules/territories { Rest, Territory, all_areas }
+import ../rules/territories { Rest, Territory }
 
 fn as_option(pick: Pick) -> Option { Option { value: pick.label(), label: pick.label() } }
 

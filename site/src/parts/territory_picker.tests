@@ -1,5 +1,5 @@
+import ../rules/areas { Area, inside }
 import ../rules/fixtures { european_union }
-import ../rules/territories { Area, inside }
 
 // What's chosen after typing this text and pressing Enter.
 fn entered(text: Str, chosen: [Territory]) -> List<Territory> {

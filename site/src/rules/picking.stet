@@ -1,6 +1,8 @@
 // How territories are picked by country or region. Whatever has some of those that are chosen is
 // offered as an exception, which is how to enter "Worldwide except France".
-import ./territories { Area, Naming, Territory, all_areas, inside, naming }
+import ./areas { Area, all_areas, inside }
+import ./naming { Naming }
+import ./territories { Territory }
 
 pub type Pick = including(Area) | keeping(Area) | excepting(Area)
 
@@ -40,7 +42,7 @@ pub fn chips(chosen: [Territory]) -> List<Pick> {
         and not any area: Area { area.has(territory) and result.has(:excepting(area)) })
   }
 
-  Naming { named, excepted } = naming(chosen)
+  Naming { named, excepted } = Naming.of(chosen)
   named.map(area => Pick.including(area)) + excepted.map(area => Pick.excepting(area))
 }
 

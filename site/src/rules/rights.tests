@@ -1,6 +1,6 @@
+import ./areas { Area, inside }
 import ./fixtures { streaming }
 import ./terms { years }
-import ./territories { Area, inside }
 
 test "terms that meet leave nothing missing" {
   held = [streaming([:japan], years(2020, 2027)), streaming([:japan], years(2028, none))]

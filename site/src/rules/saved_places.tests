@@ -1,6 +1,6 @@
 import json
+import ./areas { Area, inside }
 import ./drafts { RightsDraft }
-import ./territories { Area, inside }
 
 test "every name reads back as what it was written for" {
   places = Rest.all.map(it => SavedPlace.rest(it)) + Territory.all.map(it => SavedPlace.single(it))

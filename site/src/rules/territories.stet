@@ -1,4 +1,5 @@
-// Where a program may be shown: every entry of ISO 3166-1, and Kosovo.
+// Where a program may be shown: every entry of ISO 3166-1, and Kosovo. areas.stet has the names
+// for groups of these, and naming.stet finds a short way to write any list of them.
 
 pub table Region | label: Str {
   north_america  | "North America"
@@ -286,240 +287,10 @@ pub fn Region.territories(self) -> List<Territory> {
 }
 
 pub fn Rest.territories(self) -> List<Territory> {
-  claim every territory: Territory { result.has(territory) == Area.rest(self).has(territory) }
+  claim every territory: Territory {
+    result.has(territory) == (territory.is_in_rest and territory.region == @region)
+  }
 
   proof all_are_listed()
   Territory.all.filter(territory => territory.is_in_rest and territory.region == @region)
 }
-
-// A license is saved with the countries themselves, so to change this would alter none.
-const eu_members: List<Territory> = [
-  :austria, :belgium, :bulgaria, :croatia, :cyprus, :czechia, :denmark, :estonia, :finland, :france,
-  :germany, :greece, :hungary, :ireland, :italy, :latvia, :lithuania, :luxembourg, :malta,
-  :netherlands, :poland, :portugal, :romania, :slovakia, :slovenia, :spain, :sweden,
-]
-
-proof fn the_eu_is_in_europe() {
-  claim every territory: Territory {
-    if eu_members.has(territory) { territory.region == :europe }
-  }
-}
-
-// A name that stands for one territory or for several.
-pub type Area = world | region(Region) | european_union | rest(Rest) | single(Territory)
-
-pub fn Area.label(self) -> Str {
-  match self {
-    :world => "Worldwide"
-    :region(region) => region.label
-    :european_union => "European Union"
-    :rest(rest) => rest.label
-    :single(territory) => territory.label
-  }
-}
-
-// Its label, its code, and any other name that a contract is likely to use.
-pub fn Area.names(self) -> List<Text> {
-  if self == :european_union { return [@label(), "EU"] }
-  :single(territory) = self else return [@label()]
-  others: List<Text> = match territory {
-    :united_states => ["USA", "United States of America"]
-    :united_kingdom => ["GB"]
-    :czechia => ["Czech Republic"]
-    :turkey => ["Turkey"]
-    :emirates => ["UAE"]
-    :south_korea => ["Korea"]
-    :caribbean_netherlands => ["Bonaire, Sint Eustatius and Saba"]
-    :russia => ["Russian Federation"]
-    :vatican_city => ["Holy See"]
-    :cape_verde => ["Cabo Verde"]
-    :congo_brazzaville => ["Congo"]
-    :congo_kinshasa => ["DR Congo", "DRC"]
-    :cote_d_ivoire => ["Ivory Coast"]
-    :eswatini => ["Swaziland"]
-    :macau => ["Macao"]
-    :myanmar => ["Burma"]
-    :timor_leste => ["East Timor"]
-    :vietnam => ["Viet Nam"]
-    else => []
-  }
-
-  others + [territory.label, territory.code]
-}
-
-pub fn Area.has(self, territory: Territory) -> Bool {
-  match self {
-    :world => true
-    :region(region) => territory.region == region
-    :european_union => eu_members.has(territory)
-    :rest(rest) => territory.is_in_rest and territory.region == rest.region
-    :single(only) => territory == only
-  }
-}
-
-pub fn all_areas() -> List<Area> {
-  var areas: List<Area> = [:world]
-  for region in Region.all { areas.push(:region(region)) }
-  areas.push(:european_union)
-  for rest in Rest.all { areas.push(:rest(rest)) }
-  for territory in Territory.all.sorted_by(it => it.label) { areas.push(:single(territory)) }
-  areas
-}
-
-pub fn inside(areas: [Area]) -> List<Territory> {
-  claim every territory: Territory {
-    result.has(territory) == any area in areas { area.has(territory) }
-  }
-
-  proof all_are_listed()
-  Territory.all.filter(territory => areas.any(area => area.has(territory)))
-}
-
-// Whether each territory is in a list, by its place in the table. It saves searching the list.
-type Marks = [Bool; Territory.all.size]
-
-fn marks(chosen: [Territory]) -> Marks {
-  claim every territory: Territory { result[Int(territory)] == chosen.has(territory) }
-
-  var found = [false; Territory.all.size]
-  for territory in chosen { found[Int(territory)] = true }
-  found
-}
-
-// The fewest names that stand for exactly these territories.
-pub fn as_areas(chosen: [Territory]) -> List<Area> {
-  claim every territory: Territory {
-    chosen.has(territory) == any area in result { area.has(territory) }
-  }
-
-  claim are_apart(result)
-
-  proof all_are_listed()
-  is_chosen = marks(chosen)
-  if Territory.all.all(territory => is_chosen[Int(territory)]) { return [:world] }
-  var areas = List<Area>()
-  for done, region in Region.all {
-    invariant every territory: Territory {
-      (any area in areas { area.has(territory) })
-        == (chosen.has(territory) and Int(territory.region) < done)
-    }
-
-    areas.append(areas_within(region, is_chosen))
-  }
-
-  areas
-}
-
-fn areas_within(region: Region, is_chosen: Marks) -> List<Area> {
-  claim every territory: Territory {
-    (any area in result { area.has(territory) })
-      == (is_chosen[Int(territory)] and territory.region == region)
-  }
-
-  claim are_apart(result)
-
-  members = region.territories().filter(territory => is_chosen[Int(territory)])
-  if members == region.territories() { return [:region(region)] }
-  if Rest.all.first_where(it => it.region == region) is some(rest)
-      and rest.territories().all(territory => is_chosen[Int(territory)]) {
-    return members.filter(it => not it.is_in_rest).map(it => Area.single(it)) + [Area.rest(rest)]
-  }
-
-  if region == :europe and eu_members.all(territory => is_chosen[Int(territory)]) {
-    proof the_eu_is_in_europe()
-    others = members.filter(it => not eu_members.has(it))
-    return [Area.european_union] + others.map(it => Area.single(it))
-  }
-
-  members.map(it => Area.single(it))
-}
-
-// No territory is in two of the areas.
-pub spec fn are_apart(areas: [Area]) -> Bool {
-  every territory: Territory {
-    every a in areas {
-      every b in areas {
-        if a.has(territory) and b.has(territory) { a == b }
-      }
-    }
-  }
-}
-
-// Some territories, as the areas that they lie in and the parts of those that are left out.
-pub data Naming { named: List<Area>, excepted: List<Area> }
-
-pub fn naming(chosen: [Territory]) -> Naming {
-  claim every territory: Territory {
-    chosen.has(territory)
-      == ((any area in result.named { area.has(territory) })
-        and not any area in result.excepted { area.has(territory) })
-  }
-
-  claim are_apart(result.named) and are_apart(result.excepted)
-
-  plain = as_areas(chosen)
-  if plain.size <= 2 { return Naming { named: plain, excepted: [] } }
-  is_chosen = marks(chosen)
-  missing = Territory.all.filter(territory => not is_chosen[Int(territory)])
-  wholes = nearly_whole(is_chosen, marks(missing))
-  left_out = missing.filter(territory => wholes.any(area => area.has(territory)))
-  Naming { named: as_areas(left_out + chosen), excepted: as_areas(left_out) }
-}
-
-// The areas that it's shorter to name with their exceptions than part by part.
-fn nearly_whole(is_chosen: Marks, is_missing: Marks) -> List<Area> {
-  var wholes = List<Area>(), names = 0, missing_names = 0
-  for region in Region.all {
-    (parts, missing) = (areas_within(region, is_chosen), areas_within(region, is_missing))
-    var count = parts.size
-
-    // With the “Rest of” entry, those of its countries that are missing are named, and any others
-    // that are chosen.
-    with_rest =
-      1 + Territory.all.count(it => it.region == region and it.is_in_rest != is_chosen[Int(it)])
-    if with_rest < count and Rest.all.first_where(it => it.region == region) is some(rest) {
-      wholes.push(:rest(rest))
-      count = with_rest
-    }
-
-    // A handful of countries are clearer by name than as "Africa except Rest of Africa".
-    is_handful = count <= 8 and missing.any(it => it is :rest(_))
-    if 1 + missing.size < count and not is_handful {
-      wholes.push(:region(region))
-      count = 1 + missing.size
-    }
-
-    names += count
-    missing_names += missing.size
-  }
-
-  if names > missing_names + 2 { [:world] } else { wholes }
-}
-
-fn Area.takes_in(self, part: Area) -> Bool {
-  match part {
-    :single(territory) => @has(territory)
-    :european_union => self == :world or self == :region(:europe)
-    :rest(rest) => self == :world or self == :region(rest.region)
-    else => self == :world
-  }
-}
-
-// Areas that have exceptions come last, so that no other name can be taken for an exception.
-pub fn describe(chosen: [Territory]) -> Text {
-  Naming { named, excepted } = naming(chosen)
-  var whole = List<Area>(), phrases = List<Text>()
-  for area in named {
-    left_out = excepted.filter(it => area.takes_in(it))
-    if left_out.is_empty() {
-      whole.push(area)
-    } else {
-      phrases.push("{area.label()} except {labels(left_out)}")
-    }
-  }
-
-  if not whole.is_empty() { phrases.insert(0, labels(whole)) }
-  phrases.join("; ")
-}
-
-fn labels(areas: [Area]) -> Text { areas.map(area => area.label()).join(", ") }
