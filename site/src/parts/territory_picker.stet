@@ -1,8 +1,6 @@
 // The field in which territories are picked.
-import text_search
 import widgets/combobox { MultiSelect, Option }
 import widgets/menus { Popover }
-import ../rules/areas { all_areas }
 import ../rules/picking { Pick }
 import ../rules/territories { Rest, Territory }
 
@@ -12,39 +10,13 @@ fn as_option(pick: Pick) -> Option { Option { value: pick.label(), label: pick.l
 // chips say "Europe" and "Except France".
 fn as_chip(pick: Pick) -> Option { Option { value: "Chip {pick.label()}", label: pick.label() } }
 
-// Each word has a space before it, so that "us" isn't found in "Australia".
-fn as_words(text: Str) -> Text { " " + text_search.fold(text.trim()).replace("-", " ") }
-
-type Fit = whole_name | start_of_name | later_word
-
-fn fit(pick: Pick, typed: Str) -> Fit? {
-  names = pick.spellings().map(it => as_words(it))
-  if names.any(it => it == typed) { return :whole_name }
-  if names.any(it => it.starts_with(typed)) { return :start_of_name }
-  if names.any(it => it.contains(typed)) { :later_word } else { none }
-}
-
 // MultiSelect always has an option ready for Enter. With nothing typed it's this one, which is no
 // pick.
 const prompt = Option { value: "", label: "Type a name, or move to one" }
 
-// Enter takes the first, so the best fit leads, and an exception never wins a tie.
 fn options_for(search: Str, chosen: [Territory]) -> List<Option> {
-  typed = as_words(search)
-  found = all_areas()
-    .flat_map(area => picking.offers(area, chosen))
-    .filter_map(pick => (pick, try fit(pick, typed)))
-    .sorted_by(((pick, how)) => (Int(how), pick is :excepting(_)))
-
-  // With no member chosen, “Except EU” isn't on offer, and mustn't be taken for “Except Europe”.
-  if found.first() is some((:excepting(_), how))
-      and how != :whole_name
-      and all_areas().any(area => fit(:excepting(area), typed) == :whole_name) {
-    return []
-  }
-
-  options = found.map(((pick, _)) => as_option(pick))
-  if typed.is_blank() { [prompt] + options } else { options }
+  options = picking.matching(search, chosen).map(as_option)
+  if picking.is_nothing_typed(search) { [prompt] + options } else { options }
 }
 
 // MultiSelect gives the chips that are left, and any option that's been taken.

@@ -1,4 +1,5 @@
-import ../rules/areas { Area, inside }
+import text_search
+import ../rules/areas { Area, all_areas, inside }
 import ../rules/fixtures { european_union }
 
 // What's chosen after typing this text and pressing Enter.

@@ -2,13 +2,13 @@
 import ./territories { Region, Rest, Territory, all_are_listed }
 
 // A license is saved with the countries themselves, so to change this would alter none.
-pub const eu_members: List<Territory> = [
+const eu_members: List<Territory> = [
   :austria, :belgium, :bulgaria, :croatia, :cyprus, :czechia, :denmark, :estonia, :finland, :france,
   :germany, :greece, :hungary, :ireland, :italy, :latvia, :lithuania, :luxembourg, :malta,
   :netherlands, :poland, :portugal, :romania, :slovakia, :slovenia, :spain, :sweden,
 ]
 
-pub proof fn the_eu_is_in_europe() {
+proof fn the_eu_is_in_europe() {
   claim every territory: Territory {
     if eu_members.has(territory) { territory.region == :europe }
   }
@@ -26,33 +26,33 @@ pub fn Area.label(self) -> Str {
   }
 }
 
-// Its label, its code, and any other name that a contract is likely to use.
+// Its label, a country's code, and any other name that a contract is likely to use.
 pub fn Area.names(self) -> List<Text> {
-  if self == :european_union { return [@label(), "EU"] }
-  :single(territory) = self else return [@label()]
-  others: List<Text> = match territory {
-    :united_states => ["USA", "United States of America"]
-    :united_kingdom => ["GB"]
-    :czechia => ["Czech Republic"]
-    :turkey => ["Turkey"]
-    :emirates => ["UAE"]
-    :south_korea => ["Korea"]
-    :caribbean_netherlands => ["Bonaire, Sint Eustatius and Saba"]
-    :russia => ["Russian Federation"]
-    :vatican_city => ["Holy See"]
-    :cape_verde => ["Cabo Verde"]
-    :congo_brazzaville => ["Congo"]
-    :congo_kinshasa => ["DR Congo", "DRC"]
-    :cote_d_ivoire => ["Ivory Coast"]
-    :eswatini => ["Swaziland"]
-    :macau => ["Macao"]
-    :myanmar => ["Burma"]
-    :timor_leste => ["East Timor"]
-    :vietnam => ["Viet Nam"]
-    else => []
-  }
+  own: List<Text> = if self is :single(it) { [it.label, it.code] } else { [@label()] }
+  own + other_names(self)
+}
 
-  others + [territory.label, territory.code]
+table other_names(area: Area) -> List<Text> {
+  :european_union                 => ["EU"]
+  :single(:united_states)         => ["USA", "United States of America"]
+  :single(:united_kingdom)        => ["GB"]
+  :single(:czechia)               => ["Czech Republic"]
+  :single(:turkey)                => ["Turkey"]
+  :single(:emirates)              => ["UAE"]
+  :single(:south_korea)           => ["Korea"]
+  :single(:caribbean_netherlands) => ["Bonaire, Sint Eustatius and Saba"]
+  :single(:russia)                => ["Russian Federation"]
+  :single(:vatican_city)          => ["Holy See"]
+  :single(:cape_verde)            => ["Cabo Verde"]
+  :single(:congo_brazzaville)     => ["Congo"]
+  :single(:congo_kinshasa)        => ["DR Congo", "DRC"]
+  :single(:cote_d_ivoire)         => ["Ivory Coast"]
+  :single(:eswatini)              => ["Swaziland"]
+  :single(:macau)                 => ["Macao"]
+  :single(:myanmar)               => ["Burma"]
+  :single(:timor_leste)           => ["East Timor"]
+  :single(:vietnam)               => ["Viet Nam"]
+  else                            => []
 }
 
 pub fn Area.has(self, territory: Territory) -> Bool {
@@ -65,14 +65,32 @@ pub fn Area.has(self, territory: Territory) -> Bool {
   }
 }
 
-pub fn Area.takes_in(self, part: Area) -> Bool {
-  match part {
-    :single(territory) => @has(territory)
-    :european_union => self == :world or self == :region(:europe)
-    :rest(rest) => self == :world or self == :region(rest.region)
-    else => self == :world
+// The region that it's a part of.
+pub fn Area.parent(self) -> Region? {
+  claim every territory: Territory {
+    if result is some(region) and @has(territory) { territory.region == region }
+  }
+
+  proof the_eu_is_in_europe()
+  match self {
+    :world | :region(_) => none
+    :european_union => Region.europe
+    :rest(rest) => rest.region
+    :single(territory) => territory.region
   }
 }
+
+pub fn Area.takes_in(self, part: Area) -> Bool {
+  match self {
+    :world => true
+    :region(region) => part.parent() == region
+    else => part is :single(territory) and @has(territory)
+  }
+}
+
+// The areas that have several of one region's territories. Rest of Europe and the European Union
+// overlap, so only one can be named, and that's the one that comes first here.
+pub const groups: List<Area> = Rest.all.map(it => Area.rest(it)) + [Area.european_union]
 
 pub fn all_areas() -> List<Area> {
   var areas: List<Area> = [:world]

@@ -1,5 +1,5 @@
 // Finds a short way to write a list of territories, such as "Europe except France".
-import ./areas { Area, eu_members, the_eu_is_in_europe }
+import ./areas { Area, groups }
 import ./territories { Region, Rest, Territory, all_are_listed }
 
 // Whether each territory is in a list, by its place in the table. It saves searching the list.
@@ -45,20 +45,16 @@ fn areas_within(region: Region, is_chosen: Marks) -> List<Area> {
 
   claim are_apart(result)
 
-  members = region.territories().filter(territory => is_chosen[Int(territory)])
-  if members == region.territories() { return [:region(region)] }
-  if Rest.all.first_where(it => it.region == region) is some(rest)
-      and rest.territories().all(territory => is_chosen[Int(territory)]) {
-    return members.filter(it => not it.is_in_rest).map(it => Area.single(it)) + [Area.rest(rest)]
-  }
+  in_region = region.territories()
+  members = in_region.filter(it => is_chosen[Int(it)])
+  if members == in_region { return [:region(region)] }
+  group = groups.first_where(
+    area => area.parent() == region and in_region.all(it => is_chosen[Int(it)] or not area.has(it))
+  ) else return members.map(it => Area.single(it))
 
-  if region == :europe and eu_members.all(territory => is_chosen[Int(territory)]) {
-    proof the_eu_is_in_europe()
-    others = members.filter(it => not eu_members.has(it))
-    return [Area.european_union] + others.map(it => Area.single(it))
-  }
-
-  members.map(it => Area.single(it))
+  // A “Rest of” entry reads as what's left after the others.
+  others = members.filter(it => not group.has(it)).map(it => Area.single(it))
+  if group is :rest(_) { others + [group] } else { [group] + others }
 }
 
 // No territory is in two of the areas.
@@ -120,7 +116,10 @@ fn nearly_whole(is_chosen: Marks, is_missing: Marks) -> List<Area> {
     missing_names += missing.size
   }
 
-  if names > missing_names + 2 { [:world] } else { wholes }
+  // “Worldwide” is a name too. What's granted is plainer to read than what isn't, so it has to save
+  // more than one name: four regions are listed, and five are “Worldwide except” the sixth.
+  names_saved = names - (1 + missing_names)
+  if names_saved > 1 { [:world] } else { wholes }
 }
 
 // Areas that have exceptions come last, so that no other name can be taken for an exception.

@@ -28,6 +28,18 @@ test "most of a region is written by what it leaves out, but a few countries by 
     == "Morocco, Egypt, Nigeria, Kenya, South Africa"
 }
 
+test "“Worldwide except” is written only where it saves more than one name" {
+  expect described([:world], [:region(:africa)]) == "Worldwide except Africa"
+  expect described([:world], [:region(:africa), :region(:asia_pacific)])
+    == "North America, Latin America, Europe, Middle East"
+}
+
+test "“Rest of Europe” is named in place of the European Union if both are whole" {
+  expect described([:european_union, :rest(:other_europe)], [])
+    == "Europe except United Kingdom, Switzerland, Norway, Ukraine"
+  expect as_areas(inside([:european_union, :rest(:other_europe)])).last() == :rest(:other_europe)
+}
+
 test "the European Union is named only where all of its members are meant" {
   (union, europe) = (Area.european_union, Area.region(:europe))
   expect describe(fixtures.european_union()) == "European Union"

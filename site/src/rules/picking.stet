@@ -1,5 +1,6 @@
 // How territories are picked by country or region. Whatever has some of those that are chosen is
 // offered as an exception, which is how to enter "Worldwide except France".
+import text_search
 import ./areas { Area, all_areas, inside }
 import ./naming { Naming }
 import ./territories { Territory }
@@ -23,7 +24,7 @@ pub fn Pick.label(self) -> Text {
 }
 
 // What may be typed to get this pick.
-pub fn Pick.spellings(self) -> List<Text> {
+fn Pick.spellings(self) -> List<Text> {
   match self {
     :including(area) | :keeping(area) => area.names()
     :excepting(area) => area.names().map(name => "Except {name}")
@@ -46,7 +47,7 @@ pub fn chips(chosen: [Territory]) -> List<Pick> {
   named.map(area => Pick.including(area)) + excepted.map(area => Pick.excepting(area))
 }
 
-pub fn offers(area: Area, chosen: [Territory]) -> List<Pick> {
+fn offers(area: Area, chosen: [Territory]) -> List<Pick> {
   // Enter takes the first, and entering a place's name must never take that place out.
   claim result.size > 0 and result[0] is not :excepting(_)
   claim every pick in result {
@@ -65,6 +66,42 @@ pub fn offers(area: Area, chosen: [Territory]) -> List<Pick> {
   } else {
     [:including(area)]
   }
+}
+
+// The offers that fit what's been typed. Enter takes the first, so the best fit leads, and an
+// exception never wins a tie.
+pub fn matching(search: Str, chosen: [Territory]) -> List<Pick> {
+  typed = as_words(search)
+  found = all_areas()
+    .flat_map(area => offers(area, chosen))
+    .filter_map(pick => (pick, try fit(pick, typed)))
+    .sorted_by(((pick, how)) => (Int(how), pick is :excepting(_)))
+    .map(((pick, _)) => pick)
+
+  if found.first() is some(best) and is_wrong_exception(best, typed) { [] } else { found }
+}
+
+// What's typed is the whole name of an exception, but not of this one. With no member chosen,
+// “Except EU” isn't on offer, and mustn't be taken for the start of “Except Europe”.
+fn is_wrong_exception(pick: Pick, typed: Str) -> Bool {
+  pick is :excepting(_)
+    and fit(pick, typed) != :whole_name
+    and all_areas().any(area => fit(:excepting(area), typed) == :whole_name)
+}
+
+pub fn is_nothing_typed(search: Str) -> Bool { as_words(search).is_blank() }
+
+// Each word has a space before it, so that "us" isn't found in "Australia".
+fn as_words(text: Str) -> Text { " " + text_search.fold(text.trim()).replace("-", " ") }
+
+// The best fit is first.
+type Fit = whole_name | start_of_name | later_word
+
+fn fit(pick: Pick, typed: Str) -> Fit? {
+  names = pick.spellings().map(it => as_words(it))
+  if names.any(it => it == typed) { return :whole_name }
+  if names.any(it => it.starts_with(typed)) { return :start_of_name }
+  if names.any(it => it.contains(typed)) { :later_word } else { none }
 }
 
 // Taking an offer adds just its area, or if it's an exception, removes just that.
