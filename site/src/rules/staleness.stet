@@ -6,7 +6,7 @@
 // - the starts that its timecodes were counted from, as starts.stet explains.
 import ./changes { Change }
 import ./extending
-import ./records { License, Owner, Passage, Program, Records, Reel }
+import ./records { License, Owner, Passage, Program, Records, Reel, Source }
 import ./register { Fault, Register }
 import ./starts
 
@@ -111,6 +111,11 @@ pub fn apply_if_current(before: Register, change: Change, seen: Record?) -> Regi
 
   // This comes last, so that a source that's been deleted isn't said to have another start.
   if not are_starts_current(before.records, change) { fail Fault.start_changed }
+
+  // Saving a passage changes no source's start, so the starts that were checked still hold.
+  prove if change is :edit_program(_, :put_passage(_, _)) {
+    every source: Source { after.records.start_of(source) == was.start_of(source) }
+  }
 
   // An edit keeps every passage of its program but the one that it names.
   prove if change is :edit_program(id, _) and was.program(id) is some(original) {
