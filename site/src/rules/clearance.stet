@@ -80,6 +80,9 @@ pub fn gaps(
   found
 }
 
+// The prover doesn't see through this loop from `gaps`, and knows only what's claimed here. So
+// these five claims are what the loop has to establish. `gaps` repeats them for its own callers,
+// and derives its other three from them.
 fn find_gaps(
   lenders: [Program],
   licenses: [License],

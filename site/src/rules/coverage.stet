@@ -83,12 +83,10 @@ pub fn pieces(lenders: [Program], licenses: [License], program: Program) -> List
 
 fn pieces_of(licenses: [License], shot: Shot) -> List<Piece> {
   claim every piece in result { piece.shot.is_part_of(shot) and piece.agrees_with(licenses) }
+
+  // Each of the shot's frames is in just one piece, and no other frame is in any.
   claim every frame: Int {
     result.count(it => it.shot.frames.has(frame)) == Int(shot.frames.has(frame))
-  }
-
-  claim every frame in shot.frames.from..shot.frames.to {
-    any piece in result { piece.shot.frames.has(frame) }
   }
 
   var found = List<Piece>(), next = shot.frames.from

@@ -1,5 +1,10 @@
-// Generated archives are put through the whole engine, and compared with a model that writes out
-// every frame.
+// Generated archives are cut, and compared with a model that writes out every frame. It's a smaller
+// model than the one in model.tests, but checks things that the other doesn't:
+//
+// - that a cut's frames come through the right frames of each lender, and not just from the right
+//   frames of the reel;
+// - a cut's recorded length, and that it's cleared even before it's added to the register;
+// - any number of passages and licenses, where the other draws at most four and ten.
 import ./fixtures { lender, license, program, reel, span, streaming, with_reel }
 import ./records { License, Records, Source }
 import ./terms { years }

@@ -85,16 +85,14 @@ pub spec fn are_same(a: Records, b: Records) -> Bool {
 pub fn Register.of(take all: Records) -> Register {
   // No record is lost, added or altered.
   claim if succeeds { are_same(result.records, old all) }
+
+  // Nor is any moved, if lenders already come first, as they do in a register's own records.
   claim if succeeds and are_in_order((old all).programs) { result.records == old all }
 
   // Whatever could be a register is accepted. So a check can't be added here without its claim on
   // Register.
   claim every valid: Register {
     if are_same(valid.records, old all) { succeeds }
-  }
-
-  claim every valid: Register {
-    if valid.records == old all { succeeds and result == valid }
   }
 
   check_ids(all)
