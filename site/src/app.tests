@@ -1,10 +1,39 @@
+import clock { FakeClock }
 import test_tabs { css, open_tab }
-import ./helpers { finding, open_desk, store_records, store_text }
+import time
+import ./helpers { finding, has_stored, open_desk, store_records, store_text }
 import ./rules/fixtures { license, program, reel, span, streaming, with_reel }
 import ./rules/terms { years }
 import ./rules/territories { Territory }
+import ./sample
 
 with test_tabs
+
+test "the README's example runs as shown, before, during and after its term" {
+  set_time_limit(120s)
+  today = each("2020-06-01", "2029-06-01", "2045-06-01")
+  noon = time.parse("{today}T12:00:00Z") else panic("it's no date")
+  with Clock = FakeClock { ms: noon.ms() } {
+    tab = open_tab("/")
+    expect tab.value("First day") == today
+    tab.type("First day", "2027-01-01")
+    tab.type("Last day", "2030-12-31")
+    at_first = "1 min 17 s 13 fr of 12 min must be cleared or cut, in 2 stretches."
+    expect tab.texts(css(".stamp")) == ["Not cleared"] and finding(tab) == at_first
+
+    tab.click("License stretch 2")
+    tab.type("Reference", "HAL-4")
+    tab.click("Save")
+    expect finding(tab) == "1 min of 12 min must be cleared or cut, in 1 stretch."
+    tab.click("Make a cleared cut")
+    expect tab.texts(css(".verdict h2")) == ["The Herring Years (cut 1) 1974"]
+    expect tab.texts(css(".stamp")) == ["Cleared"]
+    expect finding(tab) == "Every frame of its 11 min is licensed for this use."
+
+    for _ in 0..2 { tab.click("Undo") }
+    expect finding(tab) == at_first and has_stored(tab, sample.archive().records)
+  }
+}
 
 test "an unknown address offers a way back" {
   expect open_tab("/nowhere").is_visible("Go to the clearance desk")
